@@ -1,0 +1,59 @@
+// Estimates queueing from one sender's delays, as how far they are above their recent minimum.
+must only panic explicitly
+
+// The minimum is kept for each span of time, so that old ones can be forgotten.
+const span_length = 10s
+const max_spans = 60
+
+const reading_lifetime = 1s
+
+data Sample { delay: Duration, at: MonotonicTime }
+data Span { began: MonotonicTime, lowest: Sample }
+data Reading { queueing: Duration, at: MonotonicTime }
+
+pub type Gauge {
+  spans: List<Span> = [],  // The oldest is first.
+  lowest_of_tick: Sample? = none,
+  reading: Reading? = none,
+}
+
+pub fn Gauge.new() -> Gauge { Gauge {} }
+
+// Only the quickest piece of each tick counts. A queue holds up every piece, so one that's slow by
+// itself is just noise.
+pub fn Gauge.add(edit self, delay: Duration, at: MonotonicTime) {
+  if @lowest_of_tick is some(lowest) and lowest.delay <= delay { return }
+  @lowest_of_tick = Sample { delay, at }
+}
+
+// Turns the delays since the last tick into a reading.
+pub fn Gauge.tick(edit self) {
+  sample = @lowest_of_tick.take() else return
+  @remember(sample)
+  @reading = Reading { queueing: sample.delay - @base(sample), at: sample.at }
+}
+
+// Returns none if the sender hasn't been heard lately.
+pub fn Gauge.queueing(self, now: MonotonicTime) -> Duration? {
+  reading = try @reading
+  if now - reading.at <= reading_lifetime { reading.queueing } else { none }
+}
+
+fn Gauge.remember(edit self, sample: Sample) {
+  if edit @spans.last() is some(span) and sample.at - span.began < span_length {
+    if sample.delay < span.lowest.delay { span.lowest = sample }
+    return
+  }
+
+  if @spans.size >= max_spans { _ = @spans.remove(0) }
+  @spans.push(Span { began: sample.at, lowest: sample })
+}
+
+// The delay that this sample would have had on an empty line.
+fn Gauge.base(self, sample: Sample) -> Duration {
+  claim result <= sample.delay
+
+  var base = sample.delay
+  for span in @spans { base = min(base, span.lowest.delay) }
+  base
+}

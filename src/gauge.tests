@@ -1,0 +1,55 @@
+type Bench { gauge: Gauge = Gauge(), elapsed: Duration = 0s }
+
+fn Bench.now(self) -> MonotonicTime { MonotonicTime.distant_past() + @elapsed }
+
+fn Bench.queueing(self) -> Duration { @gauge.queueing(@now()) else panic("there's no reading") }
+
+// Gives the gauge a delay every 100 ms, and returns its highest reading. `delay_at` is given the
+// time since the bench was made.
+fn Bench.run(edit self, length: Duration, delay_at: fn(Duration) -> Duration) -> Duration {
+  var highest = 0s
+  for _ in 0..length / 100ms {
+    @elapsed += 100ms
+    @gauge.add(delay_at(@elapsed), @now())
+    @gauge.tick()
+    highest = max(highest, @queueing())
+  }
+
+  highest
+}
+
+test "queueing is the rise above the lowest delay" {
+  var bench = Bench {}
+  expect bench.run(1s, _ => 7ms) == 0s
+  expect bench.run(1s, _ => 47ms) == 40ms
+  expect bench.run(1s, _ => -3ms) == 0s
+  expect bench.run(1s, _ => 7ms) == 10ms
+}
+
+test "one slow piece among quick ones isn't queueing" {
+  var bench = Bench {}
+  _ = bench.run(1s, _ => 0s)
+  for delay in [90ms, 2ms, 80ms] { bench.gauge.add(delay, bench.now()) }
+  bench.gauge.tick()
+  expect bench.queueing() == 2ms
+}
+
+test "a silent sender has no reading" {
+  var bench = Bench {}
+  expect bench.gauge.queueing(bench.now()) is none
+  _ = bench.run(1s, _ => 0s)
+  expect bench.gauge.queueing(bench.now() + 1s) == 0s
+  expect bench.gauge.queueing(bench.now() + 1001ms) is none
+}
+
+// A queue that never empties, and swings between 40 and 70 ms.
+fn restless_queue(time: Duration) -> Duration { 40ms + 10ms * (time.seconds() % 4) }
+
+test "the minimum is remembered for ten minutes" {
+  var bench = Bench {}
+  _ = bench.run(20s, _ => 0s)
+  _ = bench.run(9m, restless_queue)
+  expect bench.run(4s, restless_queue) == 70ms
+  _ = bench.run(1m, restless_queue)
+  expect bench.run(4s, restless_queue) == 30ms
+}
