@@ -7,6 +7,12 @@ const max_spans = 60
 
 const reading_lifetime = 1s
 
+// How fast the clocks move apart, in millionths. Two ordinary crystals stay within 200.
+const max_drift = 250
+const min_slopes = 3
+
+type Drift = Int where -max_drift <= it <= max_drift
+
 data Sample { delay: Duration, at: MonotonicTime }
 data Span { began: MonotonicTime, lowest: Sample }
 data Reading { queueing: Duration, at: MonotonicTime }
@@ -15,6 +21,7 @@ pub type Gauge {
   spans: List<Span> = [],  // The oldest is first.
   lowest_of_tick: Sample? = none,
   reading: Reading? = none,
+  drift: Drift = 0,
 }
 
 pub fn Gauge.new() -> Gauge { Gauge {} }
@@ -45,6 +52,7 @@ fn Gauge.remember(edit self, sample: Sample) {
     return
   }
 
+  if measure_drift(@spans) is some(drift) { @drift = drift }
   if @spans.size >= max_spans { _ = @spans.remove(0) }
   @spans.push(Span { began: sample.at, lowest: sample })
 }
@@ -54,6 +62,29 @@ fn Gauge.base(self, sample: Sample) -> Duration {
   claim result <= sample.delay
 
   var base = sample.delay
-  for span in @spans { base = min(base, span.lowest.delay) }
+  for span in @spans { base = min(base, span.lowest.delay_at(sample.at, @drift)) }
   base
+}
+
+// What this delay would measure at another time, if nothing changed but the clocks.
+fn Sample.delay_at(self, time: MonotonicTime, drift: Drift) -> Duration {
+  @delay + (time - @at) * drift / 1_000_000
+}
+
+// The median slope from each span's minimum to the next. A queue or a new route makes a slope that
+// no clock could, and if half of them are like that, the spans say nothing about the drift.
+fn measure_drift(spans: [Span]) -> Drift? {
+  var slopes = List<Drift>(), pairs = 0
+  for i in 1..spans.size {
+    (earlier, later) = (spans[i - 1].lowest, spans[i].lowest)
+    gap = later.at - earlier.at
+    if gap < span_length / 2 { continue }  // Noise would swamp so short a slope.
+    pairs += 1
+    slope = (later.delay - earlier.delay) * 1_000_000 / gap
+    if Drift.of(slope) is some(drift) { slopes.push(drift) }
+  }
+
+  if slopes.size < min_slopes or slopes.size <= pairs / 2 { return none }
+  slopes.sort()
+  slopes[slopes.size / 2]
 }

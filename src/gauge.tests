@@ -53,3 +53,26 @@ test "the minimum is remembered for ten minutes" {
   _ = bench.run(1m, restless_queue)
   expect bench.run(4s, restless_queue) == 30ms
 }
+
+fn drifted(time: Duration, millionths: Int) -> Duration { time * millionths / 1_000_000 }
+
+// Up to half a millisecond, with no pattern that lines up with the spans.
+fn jitter(time: Duration) -> Duration { (time.ms() / 100 * 7919 % 499) * 1us }
+
+test "drift isn't taken for queueing, and doesn't hide any" {
+  drift = each(-200, -50, 0, 50, 200)
+  var bench = Bench {}
+  expect bench.run(1m, time => drifted(time, drift) + jitter(time)) < 12ms
+  expect bench.run(30m, time => drifted(time, drift) + jitter(time)) < 2ms
+
+  // Over these five minutes, the clocks may move as far as the queue is long.
+  _ = bench.run(5m, time => drifted(time, drift) + restless_queue(time))
+  seen = bench.run(4s, time => drifted(time, drift) + restless_queue(time))
+  expect (seen - 70ms).abs() < 3ms
+}
+
+test "a queue that builds by a millisecond a second isn't taken for drift" {
+  var bench = Bench {}
+  _ = bench.run(20s, _ => 0s)
+  expect bench.run(100s, time => drifted(time - 20s, 1000)) == 100ms
+}
