@@ -13,8 +13,12 @@ const min_slopes = 3
 
 type Drift = Int where -max_drift <= it <= max_drift
 
+// A longer route holds the delay this steady, for this many spans. A queue comes and goes.
+const steady_band = 5ms
+const steady_spans = 3
+
 data Sample { delay: Duration, at: MonotonicTime }
-data Span { began: MonotonicTime, lowest: Sample }
+data Span { began: MonotonicTime, lowest: Sample, highest: Duration, had_loss: Bool = false }
 data Reading { queueing: Duration, at: MonotonicTime }
 
 pub type Gauge {
@@ -40,6 +44,11 @@ pub fn Gauge.tick(edit self) {
   @reading = Reading { queueing: sample.delay - @base(sample), at: sample.at }
 }
 
+// A queue that's full is as steady as a longer route, but it also loses pieces.
+pub fn Gauge.note_loss(edit self) {
+  if edit @spans.last() is some(span) { span.had_loss = true }
+}
+
 // Returns none if the sender hasn't been heard lately.
 pub fn Gauge.queueing(self, now: MonotonicTime) -> Duration? {
   reading = try @reading
@@ -49,12 +58,27 @@ pub fn Gauge.queueing(self, now: MonotonicTime) -> Duration? {
 fn Gauge.remember(edit self, sample: Sample) {
   if edit @spans.last() is some(span) and sample.at - span.began < span_length {
     if sample.delay < span.lowest.delay { span.lowest = sample }
+    span.highest = max(span.highest, sample.delay)
     return
   }
 
   if measure_drift(@spans) is some(drift) { @drift = drift }
+  if @has_longer_route() { @spans = copy @spans.last_items(steady_spans) }
   if @spans.size >= max_spans { _ = @spans.remove(0) }
-  @spans.push(Span { began: sample.at, lowest: sample })
+  @spans.push(Span { began: sample.at, lowest: sample, highest: sample.delay })
+}
+
+// A shorter route needs no such test, since it sets a new minimum at once.
+fn Gauge.has_longer_route(self) -> Bool {
+  if @spans.size <= steady_spans { return false }
+  level = @spans[@spans.size - 1].lowest
+  is_steady = @spans.last_items(steady_spans).all(span => {
+    not span.had_loss
+      and span.highest - span.lowest.delay <= steady_band
+      and (span.lowest.delay_at(level.at, @drift) - level.delay).abs() <= steady_band
+  })
+
+  is_steady and level.delay - @base(level) > steady_band
 }
 
 // The delay that this sample would have had on an empty line.

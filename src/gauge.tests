@@ -76,3 +76,30 @@ test "a queue that builds by a millisecond a second isn't taken for drift" {
   _ = bench.run(20s, _ => 0s)
   expect bench.run(100s, time => drifted(time - 20s, 1000)) == 100ms
 }
+
+test "a longer route counts as queueing at first, and is learned within 40 seconds" {
+  (drift, step) = (each(-200, 0, 200), each(10ms, 80ms, 2s))
+  var bench = Bench {}
+  _ = bench.run(each(120s, 125s), time => drifted(time, drift) + jitter(time))
+
+  _ = bench.run(25s, time => drifted(time, drift) + jitter(time) + step)
+  expect (bench.queueing() - step).abs() < 2ms
+  _ = bench.run(15s, time => drifted(time, drift) + jitter(time) + step)
+  expect bench.run(5m, time => drifted(time, drift) + jitter(time) + step) < 2ms
+}
+
+test "a shorter route is learned at once, and a queue on it is seen in full" {
+  var bench = Bench {}
+  _ = bench.run(2m, _ => 80ms)
+  expect bench.run(1s, _ => 0s) == 0s
+  expect bench.run(1s, _ => 30ms) == 30ms
+}
+
+test "a full queue that loses pieces isn't taken for a longer route" {
+  var bench = Bench {}
+  _ = bench.run(1m, _ => 0s)
+  for _ in 0..60 {
+    expect bench.run(5s, _ => 200ms) == 200ms
+    bench.gauge.note_loss()
+  }
+}
