@@ -1,0 +1,98 @@
+// How fast the senders may go, all together.
+//
+// The total climbs slowly and falls quickly. Each fall takes it below what the line has to spare,
+// so the archives' own queue keeps emptying, and never passes for the line's minimum delay.
+must not panic
+
+pub const tick_length = 50ms
+
+// Rates are in bytes a second, counting each datagram's headers.
+pub const max_rate = 100_000_000_000
+
+pub type Rate = Int where 0 <= it <= max_rate
+pub type LineRate = Int where 32_000 <= it <= max_rate
+pub type Target = Duration where 1ms <= it <= 10s
+
+// `target` is the most queueing that the archives may ride on.
+pub data Policy { line_rate: LineRate, target: Target }
+
+// On an empty line, the total climbs by this much each tick, so it takes 13 s to fill the line.
+pub fn Policy.step(self) -> Rate { @line_rate / 256 }
+
+// What was seen since the last tick. `queueing` is none if nothing could be measured.
+pub data Conditions { queueing: Duration?, is_losing: Bool = false, is_disk_behind: Bool = false }
+
+// Why the total did what it did at the last tick.
+table Mode    | is_yielding: Bool | description: Str {
+  unmeasured  | false             | "no sender is being heard"
+  clear       | false             | "the line is clear"
+  queueing    | true              | "yielding to a queue"
+  losing      | true              | "yielding to lost pieces"
+  disk_behind | false             | "waiting for the disk"
+}
+
+pub type Allowance {
+  pub readonly policy: Policy,
+  pub readonly mode: Mode = :unmeasured,
+  pub readonly total: Rate = 0,
+}
+  claim @total <= @policy.line_rate
+
+pub fn Allowance.new(policy: Policy) -> Allowance { Allowance { policy } }
+
+// Call this once a tick. `usable` is the most that the senders could make use of.
+pub fn Allowance.adjust(edit self, seen: Conditions, usable: Int) {
+  // **Yielding.** Above the target the total never grows, and it loses at least an eighth.
+  claim if seen.queueing is some(queueing) and queueing > @policy.target {
+    8 * @total <= 7 * old @total and @mode.is_yielding
+  }
+
+  // Nor does it grow on no evidence, or on bad news of another kind. It never grows in a leap.
+  claim if seen.queueing is none or seen.is_losing or seen.is_disk_behind { @total <= old @total }
+  claim @total <= old @total + @policy.line_rate / 256
+
+  // The archives do get a line that's clear.
+  claim if seen.queueing is some(queueing)
+      and queueing <= @policy.target
+      and not seen.is_losing
+      and not seen.is_disk_behind
+      and old @total < min(usable, @policy.line_rate) {
+    @total > old @total
+  }
+
+  claim @policy == old @policy
+
+  (mode, total) = decide(@policy, @total, seen, usable)
+  @mode = mode
+  @total = total
+}
+
+fn decide(policy: Policy, total: Rate, seen: Conditions, usable: Int) -> (Mode, Rate) {
+  queueing = seen.queueing else return (:unmeasured, total / 2)
+  if queueing > policy.target { return (:queueing, shrunk(policy, total, queueing)) }
+  if seen.is_losing { return (:losing, total * 7 / 8) }
+  if seen.is_disk_behind { return (:disk_behind, total * 7 / 8) }
+
+  // A line hasn't been shown to bear an allowance that nobody is using.
+  (:clear, if total < usable { grown(policy, total, queueing) } else { total })
+}
+
+// The longer the queue, the deeper the cut.
+fn shrunk(policy: Policy, total: Rate, queueing: Duration) -> Rate {
+  require queueing > policy.target
+
+  min(total * 7 / 8, total * policy.target.micros() / queueing.micros())
+}
+
+// The climb slows to a quarter as the queue nears the target. If it stopped, the queue could stand.
+fn grown(policy: Policy, total: Rate, queueing: Duration) -> Rate {
+  quarters = if queueing < policy.target / 4 {
+    4
+  } else if queueing < policy.target / 2 {
+    2
+  } else {
+    1
+  }
+
+  min(total + policy.step() * quarters / 4, policy.line_rate)
+}
