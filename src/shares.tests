@@ -1,0 +1,25 @@
+fn needing(needed: Rate, usable: Rate = 1_000_000) -> Request { Request { needed, usable } }
+
+test "needs come first, and what's spare is split equally" {
+  expect divide(1000, [needing(600), needing(100)]) == [750, 250]
+  expect divide(1000, [needing(0), needing(0), needing(0)]) == [333, 333, 333]
+}
+
+test "late archives share what's left by the others, and can't starve them" {
+  expect divide(1000, [needing(900_000), needing(100), needing(50_000)]) == [450, 100, 450]
+}
+
+test "what a slow sender can't use goes to the others" {
+  expect divide(1000, [needing(900_000, usable: 50), needing(10)]) == [50, 950]
+}
+
+test "there may be nothing to divide, or nobody to give it to" {
+  expect divide(0, [needing(5), needing(0)]) == [0, 0]
+  expect divide(1000, []).is_empty()
+}
+
+test "only rounding goes to waste" (total: u16, wishes: List<(u16, u16)>) {
+  requests = wishes.first_items(max_senders).map(((needed, usable)) => needing(needed, usable))
+  given = divide(total, requests).sum()
+  expect given >= min(Int(total), requests.sum(request => request.usable)) - requests.size
+}
