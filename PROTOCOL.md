@@ -1,0 +1,42 @@
+# The protocol
+Each message is one UDP datagram of at most 1,232 bytes. Numbers are unsigned and big-endian.
+
+| Bytes | Field |
+|-|-|
+| 1 | The kind of message |
+| 8 | The transfer: a random number that the sender picks for one run |
+| any | The fields of that kind |
+| 32 | HMAC-SHA-256 of everything before it, under the shared key |
+
+A datagram that fails its check, or is malformed, gets no reply.
+
+| Kind | From | Fields, with their sizes |
+|-|-|-|
+| 1, offer | sender | size (8), milliseconds until the target (8), SHA-256 (32), name (the rest) |
+| 2, piece | sender | sequence (8), stamp (8), index (8), the piece's bytes (the rest) |
+| 3, probe | sender | sequence (8), stamp (8) |
+| 4, grant | receiver | latest sequence seen (8), share (8), up to 64 gaps of start (8) and end (8) |
+| 5, verdict | receiver | code (1) |
+
+- **Pieces** hold 1,152 bytes, except for the last, and their indexes count from 0.
+- **The sequence** goes up by one with every piece or probe, even a piece that's sent again.
+- **The stamp** is the sender's steady clock in microseconds, from any starting point.
+- **The share** is in bytes a second. Each piece counts as 1,265, which includes its headers.
+- **The gaps** are the first runs of missing pieces. A gap doesn't include its end.
+
+## A transfer
+1. The sender repeats its offer twice a second whenever it has no grant.
+2. It sends a probe whenever it has sent nothing for 100 ms, so delay is measured even at a share
+   of nothing. Offers and probes don't count against the share.
+3. The receiver sends a grant every 50 ms. The sender paces the pieces in its gaps at that share,
+   leaving out any that it sent after the sequence that the grant has seen.
+4. A grant lapses one second after the sender sent that sequence.
+5. A verdict ends the transfer. If it's lost, the next offer finds out where things stand.
+
+| Code | Verdict | Meaning |
+|-|-|-|
+| 0 | stored | The archive is on disk, and its SHA-256 matches |
+| 1 | conflict | A different archive is stored under that name |
+| 2 | corrupt | Every piece arrived, but the SHA-256 didn't match, so they were discarded |
+| 3 | busy | Someone else is sending that name, or the receiver is full. Offer again later |
+| 4 | trouble | The receiver's disk failed or is full. Offer again later |
