@@ -14,7 +14,12 @@ pub fn SenderClock.delay(self, stamp: u64, arrival: MonotonicTime) -> Duration {
   (arrival - @first_arrival) - Int.wrap(stamp -% @first_stamp) * 1us
 }
 
-// **Clocks.** Setting a sender's clock ahead or behind, by any amount, changes no delay.
+// The same clock, had it been set ahead.
+pub spec fn SenderClock.shifted(self, offset: u64) -> SenderClock {
+  SenderClock { first_stamp: @first_stamp +% offset, first_arrival: @first_arrival }
+}
+
+// Setting a sender's clock ahead or behind, by any amount, changes no delay.
 pub proof fn offset_cancels(
   offset: u64,
   first_stamp: u64,
