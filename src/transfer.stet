@@ -1,0 +1,99 @@
+// One archive on its way in. Its pieces wait here until they're taken to be written.
+must only panic explicitly
+
+import /share/archive { Archive }
+import /share/pieces { Missing }
+import /share/wire { Grant, Mark, Piece }
+import ./allowance { Policy, Rate }
+import ./link { Link, Tally }
+import ./meter { Meter }
+import ./shares { Request }
+
+const silence_limit = 5s
+
+// An archive aims to be done this long before its target, which leaves time to check it.
+const target_margin = 10s
+
+// Once `pieces` and all the earlier batches are written, only `missing` is missing. `yielded` is
+// the time spent yielding since the transfer began.
+pub data Batch { pieces: List<Piece>, missing: Missing, yielded: Duration, is_abandoned: Bool }
+
+pub type Transfer {
+  pub readonly archive: Archive,
+  due: MonotonicTime,
+  heard_at: MonotonicTime,
+  link: Link? = none,                    // None until the first piece or probe.
+  missing: Missing = Missing.nothing(),  // Nothing is asked for until `open`.
+  waiting: List<Piece> = [],
+  being_written: Size = 0,
+  arriving: Meter = Meter(400ms),
+  yielded: Duration = 0s,
+}
+
+pub fn Transfer.new(take archive: Archive, now: MonotonicTime) -> Transfer {
+  Transfer { archive, due: now, heard_at: now }
+}
+
+// Starts asking for pieces, once the disk is ready for them.
+pub fn Transfer.open(edit self, take missing: Missing, due: MonotonicTime) {
+  @missing = missing
+  @due = due
+}
+
+pub fn Transfer.hear(edit self, mark: Mark, now: MonotonicTime) {
+  if edit @link is some(link) {
+    if not link.hear(mark, now) { return }
+  } else {
+    @link = Link(mark, now)
+  }
+
+  @heard_at = now
+}
+
+// Keeps a piece only if it's missing and has the right size.
+pub fn Transfer.accept(edit self, take piece: Piece) {
+  @arriving.add(wire.piece_cost)
+  if pieces.size_of(piece.index, @archive.size) != piece.bytes.size { return }
+  if @missing.fill(piece.index) { @waiting.push(piece) }
+}
+
+// The previous batch has to have been written.
+pub fn Transfer.take_batch(edit self, now: MonotonicTime) -> Batch {
+  @being_written = @waiting.size
+  Batch {
+    pieces: replace(edit @waiting, []),
+    missing: @missing,
+    yielded: @yielded,
+    is_abandoned: now - @heard_at > silence_limit,
+  }
+}
+
+// How many pieces are only in memory.
+pub fn Transfer.backlog(self) -> Int { @waiting.size + @being_written }
+
+// `was_yielding` is about the time that has elapsed since the last tick.
+pub fn Transfer.tick(edit self, elapsed: Duration, was_yielding: Bool) -> Tally {
+  @arriving.tick(elapsed)
+  if was_yielding and not @missing.is_empty() { @yielded += elapsed }
+  if edit @link is some(link) { link.tick() } else { Tally {} }
+}
+
+pub fn Transfer.queueing(self, now: MonotonicTime) -> Duration? { (try @link).queueing(now) }
+
+// A sender may have twice what it has lately used, and a little more to get started on. It needs a
+// quarter more than would just meet its target, since the line will sometimes be busy.
+pub fn Transfer.request(self, policy: Policy, now: MonotonicTime) -> Request {
+  if @missing.is_empty() { return Request { needed: 0, usable: 0 } }
+  seconds_left = max((@due - now - target_margin).seconds(), 1)
+  needed = (@missing.count() * wire.piece_cost * 5 / 4).ceil_div(seconds_left)
+  usable = 2 * @arriving.rate() + 4 * policy.step()
+  Request { needed: min(needed, policy.line_rate), usable: min(usable, policy.line_rate) }
+}
+
+// Only a sender that has been heard can be granted anything.
+pub fn Transfer.grant(self, share: Rate) -> Grant {
+  claim result.share == share
+
+  link = @link else panic("the sender has been heard")
+  Grant { seen: link.latest, share, gaps: @missing.gaps.first_items(wire.max_grant_gaps) }
+}

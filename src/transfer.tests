@@ -1,0 +1,44 @@
+import /share/pieces { Gap, piece_size }
+
+const start = MonotonicTime.distant_past()
+const policy = Policy { line_rate: 256_000, target: 25ms }
+
+// The archive has 100 pieces, and the last is one byte.
+fn opened(time_left: Duration = 1h) -> Transfer {
+  archive = Archive { name: "ledger", size: 99 * piece_size + 1, digest: [0; 32] }
+  var transfer = Transfer(archive, start)
+  transfer.open(Missing.everything(archive.size), start + time_left)
+  transfer.hear(Mark { sequence: 0, stamp: 0 }, start)
+  transfer
+}
+
+fn piece(index: pieces.PieceIndex, size: Size = piece_size) -> Piece {
+  Piece { index, bytes: List.filled(size, u8(1)) }
+}
+
+test "a piece is kept once, and only if it belongs to the archive" {
+  var transfer = opened()
+  for wrong in [piece(0, size: 1), piece(99), piece(100), piece(100, size: 0)] {
+    transfer.accept(wrong)
+  }
+
+  for right in [piece(1), piece(1), piece(99, size: 1)] { transfer.accept(right) }
+
+  expect transfer.grant(0).gaps == [Gap { start: 0, end: 1 }, Gap { start: 2, end: 99 }]
+  expect transfer.take_batch(start).pieces.map(kept => kept.index) == [1, 99]
+  expect transfer.backlog() == 2
+  expect transfer.take_batch(start).pieces.is_empty()
+  expect transfer.backlog() == 0
+}
+
+test "an archive needs more as its target nears, and the whole of itself once it's late" {
+  expect opened(time_left: 110s).request(policy, start).needed == 1582
+  expect opened(time_left: each(5s, 0s, -1h)).request(policy, start).needed == 158_125
+}
+
+test "a sender is given up on after five silent seconds, and copies don't keep it going" {
+  var transfer = opened()
+  transfer.hear(Mark { sequence: 0, stamp: 0 }, start + 4s)
+  expect not transfer.take_batch(start + 5s).is_abandoned
+  expect transfer.take_batch(start + 5001ms).is_abandoned
+}
