@@ -23,12 +23,12 @@ pub fn Policy.step(self) -> Rate { @line_rate / 256 }
 pub data Conditions { queueing: Duration?, is_losing: Bool = false, is_disk_behind: Bool = false }
 
 // Why the total did what it did at the last tick.
-table Mode    | is_yielding: Bool | description: Str {
-  unmeasured  | false             | "no sender is being heard"
-  clear       | false             | "the line is clear"
-  queueing    | true              | "yielding to a queue"
-  losing      | true              | "yielding to lost pieces"
-  disk_behind | false             | "waiting for the disk"
+pub table Mode | is_yielding: Bool | description: Str {
+  unmeasured   | false             | "no sender is being heard"
+  clear        | false             | "the line is clear"
+  queueing     | true              | "yielding to a queue"
+  losing       | true              | "yielding to lost pieces"
+  disk_behind  | false             | "waiting for the disk"
 }
 
 pub type Allowance {

@@ -1,0 +1,179 @@
+// All the transfers on the line, and the allowance that they share. Nothing here waits or uses a
+// port, so a test can run it against a simulated line.
+must only panic explicitly
+
+import /share/archive { Archive }
+import /share/pieces { Missing }
+import /share/wire { Grant, Mark, Piece, TransferId }
+import ./allowance { Allowance, Conditions, Policy }
+import ./link { Tally }
+import ./shares { max_senders }
+import ./transfer { Batch, Transfer }
+
+// About 128 MiB of pieces may wait for the disk.
+const default_max_backlog = 116_000
+
+pub data Granted { transfer: TransferId, grant: Grant }
+
+pub type Receiver {
+  pub readonly allowance: Allowance,
+  pub readonly grants: List<Granted> = [],  // From the latest tick.
+  pub readonly seen: Conditions = Conditions { queueing: none },
+  pub readonly yielded: Duration = 0s,
+  transfers: Map<TransferId, Transfer> = Map(),
+  ticked_at: MonotonicTime,
+  max_backlog: Size,
+}
+  // **Shares.** What's granted never adds up to more than the total.
+  claim @grants.sum(granted => granted.grant.share) <= @allowance.total
+  claim @transfers.size <= max_senders
+
+  // **Yielding.** Nothing makes the total grow, unless queueing is measured and within the target.
+  claim every method {
+    if @allowance.total > old @allowance.total {
+      @seen.queueing is some(queueing) and queueing <= @allowance.policy.target
+    }
+  }
+
+pub fn Receiver.new(
+  policy: Policy,
+  now: MonotonicTime,
+  max_backlog: Size = default_max_backlog,
+) -> Receiver {
+  Receiver { allowance: Allowance(policy), ticked_at: now, max_backlog }
+}
+
+// ## A transfer's life
+
+pub type Admission = started | repeated | busy
+
+// Only one transfer at a time may have a name, since it has the use of that name's files.
+pub fn Receiver.admit(
+  edit self,
+  id: TransferId,
+  archive: Archive,
+  now: MonotonicTime,
+) -> Admission {
+  if @transfers.has(id) { return :repeated }
+  if @transfers.size >= max_senders { return :busy }
+  if @transfers.any((_, other) => other.archive.name == archive.name) { return :busy }
+  @transfers[id] = Transfer(archive, now)
+  :started
+}
+
+pub fn Receiver.open(edit self, id: TransferId, take missing: Missing, due: MonotonicTime) {
+  edit transfer = @transfers.get(id) else panic("a transfer is opened before it's removed")
+  transfer.open(missing, due)
+}
+
+// A probe has no piece. While the disk is behind, pieces are dropped, and asked for again later.
+pub fn Receiver.hear(
+  edit self,
+  id: TransferId,
+  mark: Mark,
+  take piece: Piece?,
+  now: MonotonicTime,
+) {
+  edit transfer = @transfers.get(id) else return
+  transfer.hear(mark, now)
+  if @seen.is_disk_behind { return }
+  if take piece is some(arrived) { transfer.accept(arrived) }
+}
+
+pub fn Receiver.take_batch(edit self, id: TransferId, now: MonotonicTime) -> Batch {
+  edit transfer = @transfers.get(id) else panic("a transfer is written before it's removed")
+  transfer.take_batch(now)
+}
+
+pub fn Receiver.remove(edit self, id: TransferId) { _ = @transfers.swap_remove(id) }
+
+// ## Each tick
+
+// Measures the line, adjusts the total, and divides it into new `grants`.
+pub fn Receiver.tick(edit self, now: MonotonicTime) {
+  // Queueing on any one sender's link is enough, whatever the archives' targets are.
+  claim every _, transfer in @transfers {
+    if transfer.queueing(now) is some(queueing) and queueing > @allowance.policy.target {
+      8 * @allowance.total <= 7 * old @allowance.total
+    }
+  }
+
+  elapsed = now - @ticked_at
+  @ticked_at = now
+  was_yielding = @allowance.mode.is_yielding
+  if was_yielding { @yielded += elapsed }
+
+  tally = tick_each(edit @transfers, elapsed, was_yielding)
+  backlog = @transfers.map((_, transfer) => i128(transfer.backlog())).sum()
+  @seen = Conditions {
+    queueing: worst_queueing(@transfers, now),
+    is_losing: tally.is_losing(),
+    is_disk_behind: backlog >= @max_backlog,
+  }
+
+  @grants = allot(edit @allowance, @seen, @transfers, now)
+}
+
+fn tick_each(
+  edit transfers: Map<TransferId, Transfer>,
+  elapsed: Duration,
+  was_yielding: Bool,
+) -> Tally {
+  claim transfers.size == old transfers.size
+
+  var all = Tally {}
+  for _, edit transfer in transfers {
+    tally = transfer.tick(elapsed, was_yielding)
+    all.sent += tally.sent
+    all.arrived += tally.arrived
+  }
+
+  all
+}
+
+// The senders share one line, and one that began during a queue can't see it. So the highest
+// reading is the one to believe.
+fn worst_queueing(transfers: Map<TransferId, Transfer>, now: MonotonicTime) -> Duration? {
+  claim every _, transfer in transfers {
+    if transfer.queueing(now) is some(queueing) { result is some(worst) and queueing <= worst }
+  }
+
+  var worst: Duration? = none
+  for _, transfer in transfers {
+    queueing = transfer.queueing(now) else continue
+    worst = max(worst else queueing, queueing)
+  }
+
+  worst
+}
+
+// A sender that isn't being heard gets no grant, and stops when its last one lapses.
+fn allot(
+  edit allowance: Allowance,
+  seen: Conditions,
+  transfers: Map<TransferId, Transfer>,
+  now: MonotonicTime,
+) -> List<Granted> {
+  require transfers.size <= max_senders
+  claim result.sum(granted => granted.grant.share) <= allowance.total
+
+  var ids = List<TransferId>(), requests = List<shares.Request>()
+  for id, transfer in transfers {
+    if transfer.queueing(now) is none { continue }
+    ids.push(id)
+    requests.push(transfer.request(allowance.policy, now))
+  }
+
+  allowance.adjust(seen, requests.sum(request => request.usable))
+
+  var grants = List<Granted>()
+  portions = shares.divide(allowance.total, requests)
+  for at, share in portions {
+    invariant grants.sum(granted => granted.grant.share) == portions[..at].sum()
+
+    transfer = transfers.get(ids[at]) else panic("the id came from this map")
+    grants.push(Granted { transfer: ids[at], grant: transfer.grant(share) })
+  }
+
+  grants
+}

@@ -1,0 +1,87 @@
+import /share/archive { Name }
+import /share/pieces { piece_size }
+
+const start = MonotonicTime.distant_past()
+const policy = Policy { line_rate: 256_000, target: 25ms }
+
+fn archive_named(name: Name) -> Archive { Archive { name, size: 1 << 30, digest: [0; 32] } }
+
+// Two senders, 0 and 1. The first one's archive is already late.
+type Bench { receiver: Receiver, ticks: wire.Sequence = 0 }
+
+fn Bench.new(max_backlog: Size = 1000) -> Bench {
+  var receiver = Receiver(policy, start, max_backlog)
+  for i, time_left in [-1h, 1000h] {
+    id = TransferId(u64(i))
+    expect receiver.admit(id, archive_named("archive-{i}"), start) == :started
+    receiver.open(id, Missing.everything(1 << 30), start + time_left)
+  }
+
+  Bench { receiver }
+}
+
+fn Bench.now(self) -> MonotonicTime { start + allowance.tick_length * @ticks }
+
+// In each tick, each sender that has a delay gets one piece through.
+fn Bench.run(edit self, ticks: Int, delays: [Duration]) {
+  for _ in 0..ticks {
+    @ticks += 1
+    for i, delay in delays {
+      mark = Mark { sequence: @ticks, stamp: u64.wrap((@now() - delay - start).micros()) }
+      piece = Piece { index: @ticks, bytes: List.filled(piece_size, u8(0)) }
+      @receiver.hear(TransferId(u64(i)), mark, piece, @now())
+    }
+
+    @receiver.tick(@now())
+  }
+}
+
+fn Bench.shares(self) -> List<Int> { @receiver.grants.map(granted => granted.grant.share) }
+
+test "a name has one sender at a time, and there's a limit on senders" {
+  var receiver = Receiver(policy, start)
+  expect receiver.admit(TransferId(0), archive_named("a"), start) == :started
+  expect receiver.admit(TransferId(0), archive_named("a"), start) == :repeated
+  expect receiver.admit(TransferId(1), archive_named("a"), start) == :busy
+  receiver.remove(TransferId(0))
+
+  for i in 1..=max_senders {
+    expect receiver.admit(TransferId(u64(i)), archive_named("{i}"), start) == :started
+  }
+
+  expect receiver.admit(TransferId(0), archive_named("a"), start) == :busy
+}
+
+test "a late archive gets the larger share, and yields to a queue that only the other one sees" {
+  var bench = Bench()
+  bench.run(40, [0s, 0s])
+  expect bench.receiver.allowance.total == 40_000
+  expect bench.shares() == [39_590, 410]
+
+  bench.run(1, [0s, 50ms])
+  expect bench.receiver.allowance.total == 20_000
+  bench.run(20, [0s, 50ms])
+  expect bench.shares() == [0, 0]
+  expect bench.receiver.yielded == 1s
+  expect bench.receiver.take_batch(TransferId(0), bench.now()).yielded == 1s
+}
+
+test "a silent sender's share goes to the other, and the total fades when both are silent" {
+  var bench = Bench()
+  bench.run(10, [0s, 0s])
+  bench.run(21, [0s])
+  expect bench.shares() == [bench.receiver.allowance.total]
+  bench.run(40, [])
+  expect bench.shares().is_empty() and bench.receiver.allowance.total == 0
+}
+
+test "while the disk is behind, pieces are dropped and the total shrinks" {
+  var bench = Bench(max_backlog: 10)
+  bench.run(100, [0s])
+  expect bench.receiver.allowance.mode == :disk_behind and bench.receiver.allowance.total == 0
+  expect bench.receiver.take_batch(TransferId(0), bench.now()).pieces.size == 10
+
+  _ = bench.receiver.take_batch(TransferId(0), bench.now())
+  bench.run(1, [0s])
+  expect bench.receiver.allowance.mode == :clear
+}
