@@ -1,0 +1,119 @@
+// Decides what a sender sends next, and when. It does no sending itself.
+must only panic explicitly
+
+import /share/pieces { Gap, PieceIndex }
+import /share/wire { Grant, Sequence, piece_cost }
+
+const offer_interval = 500ms
+const probe_interval = 100ms
+const refusal_pause = 2s
+
+// A grant is timed from when the datagram that it has seen was sent, so one that was held up on the
+// way isn't obeyed for any longer.
+const grant_lifetime = 1s
+
+// After a late wake, this much of the share may be sent at once.
+const max_burst = 4ms
+
+pub type Action = offer | piece(Sequence, PieceIndex) | probe(Sequence) | wait(Duration)
+
+// A probe has no piece.
+data Sent { sequence: Sequence, at: MonotonicTime, piece: PieceIndex? }
+data Lease { seen: Sequence, share: Size, ends: MonotonicTime }
+
+pub type Pacer {
+  next_sequence: Sequence = 0,
+  recent: Deque<Sent> = Deque(),       // What no grant has seen yet, oldest first.
+  in_flight: Set<PieceIndex> = Set(),  // The pieces among those.
+  wanted: List<Gap> = [],              // The next piece to try is at the start of the last gap.
+  lease: Lease? = none,
+  credit: F64 = 0.0,  // In bytes.
+  credited_at: MonotonicTime,
+  offer_at: MonotonicTime,
+  probe_at: MonotonicTime,
+}
+
+pub fn Pacer.new(now: MonotonicTime) -> Pacer {
+  Pacer { credited_at: now, offer_at: now, probe_at: now }
+}
+
+pub fn Pacer.follow(edit self, grant: Grant, now: MonotonicTime) {
+  @earn_credit(now)
+  @lease = @lease_from(grant) else return
+  @wanted = grant.gaps.reversed()
+  while @recent.first() is some(first) and first.sequence <= grant.seen { @forget_oldest() }
+}
+
+// Returns none for a grant that was overtaken by a later one, or that has lapsed already.
+fn Pacer.lease_from(self, grant: Grant) -> Lease? {
+  // Two grants that have seen the same datagram may have come in either order.
+  if @lease is some(lease) and lease.seen == grant.seen {
+    return Lease { ..lease, share: min(lease.share, grant.share) }
+  }
+
+  oldest = try @recent.first()
+  sent = try @recent.get(grant.seen - oldest.sequence)
+  Lease { seen: grant.seen, share: grant.share, ends: sent.at + grant_lifetime }
+}
+
+// The receiver has ended the transfer, but may take it again.
+pub fn Pacer.offer_later(edit self, now: MonotonicTime) {
+  @lease = none
+  @offer_at = now + refusal_pause
+}
+
+// The caller has to do what this returns, and then ask again.
+pub fn Pacer.next(edit self, now: MonotonicTime) -> Action {
+  if @lease is some(lease) and now >= lease.ends { @lease = none }
+  while @recent.first() is some(first) and now - first.at >= grant_lifetime { @forget_oldest() }
+  @earn_credit(now)
+
+  if @lease is none and now >= @offer_at {
+    @offer_at = now + offer_interval
+    return :offer
+  }
+
+  if @share() > 0 and @credit >= F64(piece_cost) and @take_wanted() is some(index) {
+    @credit -= F64(piece_cost)
+    @in_flight.add(index)
+    return :piece(@record(index, now), index)
+  }
+
+  if now >= @probe_at { return :probe(@record(none, now)) }
+  :wait(min(@probe_at - now, @time_until_piece()))
+}
+
+fn Pacer.share(self) -> Size { @lease?.share else 0 }
+
+fn Pacer.earn_credit(edit self, now: MonotonicTime) {
+  share = F64(@share())
+  most = F64(piece_cost) + share * max_burst.float_seconds()
+  @credit = min(@credit + share * (now - @credited_at).float_seconds(), most)
+  @credited_at = now
+}
+
+fn Pacer.time_until_piece(self) -> Duration {
+  if @share() == 0 or @wanted.is_empty() { return forever }
+  seconds = (F64(piece_cost) - @credit) / F64(@share())
+  (Duration.from_float_seconds(seconds) else panic("the share is at least 1")) + 1us
+}
+
+fn Pacer.take_wanted(edit self) -> PieceIndex? {
+  loop {
+    Gap { start, end } = try @wanted.pop()
+    if start + 1 < end { @wanted.push(Gap { start: start + 1, end }) }
+    if not @in_flight.has(start) { return start }
+  }
+}
+
+fn Pacer.record(edit self, piece: PieceIndex?, now: MonotonicTime) -> Sequence {
+  sequence = @next_sequence
+  @next_sequence = Sequence.of(sequence + 1) else panic("no run sends 2^62 datagrams")
+  @recent.push_back(Sent { sequence, at: now, piece })
+  @probe_at = now + probe_interval
+  sequence
+}
+
+fn Pacer.forget_oldest(edit self) {
+  if @recent.pop_front()?.piece is some(index) { @in_flight.swap_remove(index) }
+}
