@@ -1,10 +1,13 @@
 // How fast the senders may go, all together.
 //
-// The total climbs slowly and falls quickly. Each fall takes it below what the line has to spare,
-// so the archives' own queue keeps emptying, and never passes for the line's minimum delay.
+// The total climbs slowly and falls quickly. After a fall it waits for the queue to drain, or the
+// archives' own queue would stand, pass for the line's minimum delay, and be built on.
 must not panic
 
 pub const tick_length = 50ms
+
+// A queue has drained once it has gone this many ticks without getting shorter.
+const settling_ticks = 10
 
 // Rates are in bytes a second, counting each datagram's headers.
 pub const max_rate = 100_000_000_000
@@ -26,15 +29,19 @@ pub data Conditions { queueing: Duration?, is_losing: Bool = false, is_disk_behi
 pub table Mode | is_yielding: Bool | description: Str {
   unmeasured   | false             | "no sender is being heard"
   clear        | false             | "the line is clear"
+  draining     | false             | "letting a queue drain"
   queueing     | true              | "yielding to a queue"
   losing       | true              | "yielding to lost pieces"
   disk_behind  | false             | "waiting for the disk"
 }
 
+data Drain { shortest: Duration, ticks_left: Size = settling_ticks }
+
 pub type Allowance {
   pub readonly policy: Policy,
   pub readonly mode: Mode = :unmeasured,
   pub readonly total: Rate = 0,
+  drain: Drain? = none,
 }
   claim @total <= @policy.line_rate
 
@@ -51,27 +58,44 @@ pub fn Allowance.adjust(edit self, seen: Conditions, usable: Int) {
   claim if seen.queueing is none or seen.is_losing or seen.is_disk_behind { @total <= old @total }
   claim @total <= old @total + @policy.line_rate / 256
 
-  // The archives do get a line that's clear.
+  // The archives do get a line that's clear, once any queue has drained.
   claim if seen.queueing is some(queueing)
       and queueing <= @policy.target
       and not seen.is_losing
       and not seen.is_disk_behind
+      and old @drain is none
       and old @total < min(usable, @policy.line_rate) {
     @total > old @total
   }
 
   claim @policy == old @policy
 
-  (mode, total) = decide(@policy, @total, seen, usable)
+  if seen.queueing is some(queueing) { @drain = follow_drain(@drain, queueing, @policy.target) }
+  (mode, total) = decide(@policy, @total, seen, usable, is_draining: @drain is not none)
   @mode = mode
   @total = total
 }
 
-fn decide(policy: Policy, total: Rate, seen: Conditions, usable: Int) -> (Mode, Rate) {
+// Returns none if there's no queue to wait for.
+fn follow_drain(drain: Drain?, queueing: Duration, target: Target) -> Drain? {
+  if queueing > target { return Drain { shortest: queueing } }
+  Drain { shortest, ticks_left } = try drain
+  if queueing < shortest { return Drain { shortest: queueing } }
+  if ticks_left > 1 { Drain { shortest, ticks_left: ticks_left - 1 } } else { none }
+}
+
+fn decide(
+  policy: Policy,
+  total: Rate,
+  seen: Conditions,
+  usable: Int,
+  is_draining: Bool,
+) -> (Mode, Rate) {
   queueing = seen.queueing else return (:unmeasured, total / 2)
   if queueing > policy.target { return (:queueing, shrunk(policy, total, queueing)) }
   if seen.is_losing { return (:losing, total * 7 / 8) }
   if seen.is_disk_behind { return (:disk_behind, total * 7 / 8) }
+  if is_draining { return (:draining, total) }
 
   // A line hasn't been shown to bear an allowance that nobody is using.
   (:clear, if total < usable { grown(policy, total, queueing) } else { total })

@@ -33,3 +33,17 @@ test "loss, a slow disk and silence each cut the total" {
   expect total_after(1, Conditions { queueing: 0s, is_disk_behind: true }) == 2_240_000
   expect total_after(1, Conditions { queueing: none }) == 1_280_000
 }
+
+test "after a cut, the total waits until the queue has stopped getting shorter" {
+  var allowance = Allowance(policy)
+  allowance.adjust(Conditions { queueing: 26ms }, max_rate)
+  for queueing in reverse 5..25 {
+    allowance.adjust(Conditions { queueing: 1ms * queueing }, max_rate)
+  }
+
+  for _ in 1..settling_ticks { allowance.adjust(Conditions { queueing: 5ms }, max_rate) }
+  expect allowance.total == 0 and allowance.mode == :draining
+
+  allowance.adjust(Conditions { queueing: 5ms }, max_rate)
+  expect allowance.total == 10_000
+}

@@ -56,7 +56,7 @@ test "a late archive gets the larger share, and yields to a queue that only the 
   var bench = Bench()
   bench.run(40, [0s, 0s])
   expect bench.receiver.allowance.total == 40_000
-  expect bench.shares() == [39_590, 410]
+  expect bench.shares() == [35_000, 5_000]
 
   bench.run(1, [0s, 50ms])
   expect bench.receiver.allowance.total == 20_000

@@ -10,8 +10,8 @@ pub const max_senders = 256
 // could make use of.
 pub data Request { needed: Rate, usable: Rate }
 
-// Needs are met first, and then what's spare is split equally. The shares are in the order of the
-// requests.
+// Needs are met first, counting each as at least a quarter of an equal part. What's spare is then
+// split equally. The shares are in the order of the requests.
 pub fn divide(total: Rate, requests: [Request]) -> List<Rate> {
   require requests.size <= max_senders
 
@@ -23,7 +23,10 @@ pub fn divide(total: Rate, requests: [Request]) -> List<Rate> {
     min(min(request.needed, request.usable), total / requests.size) <= result[i] <= request.usable
   }
 
-  needs = split_fairly(total, requests.map(request => min(request.needed, request.usable)))
+  // An archive with time in hand gets ahead while it can, since the line may be busier later.
+  least: Rate = if requests.is_empty() { 0 } else { total / requests.size / 4 }
+  needs =
+    split_fairly(total, requests.map(request => min(max(request.needed, least), request.usable)))
   room: List<Rate> = List.filled_by(requests.size, i => requests[i].usable - needs[i])
   extras = split_fairly(total - needs.sum(), room)
 

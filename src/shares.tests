@@ -1,7 +1,7 @@
 fn needing(needed: Rate, usable: Rate = 1_000_000) -> Request { Request { needed, usable } }
 
 test "needs come first, and what's spare is split equally" {
-  expect divide(1000, [needing(600), needing(100)]) == [750, 250]
+  expect divide(1000, [needing(600), needing(200)]) == [700, 300]
   expect divide(1000, [needing(0), needing(0), needing(0)]) == [333, 333, 333]
 }
 
@@ -22,4 +22,8 @@ test "only rounding goes to waste" (total: u16, wishes: List<(u16, u16)>) {
   requests = wishes.first_items(max_senders).map(((needed, usable)) => needing(needed, usable))
   given = divide(total, requests).sum()
   expect given >= min(Int(total), requests.sum(request => request.usable)) - requests.size
+}
+
+test "an archive with time in hand doesn't crawl beside a late one" {
+  expect divide(1000, [needing(900_000), needing(1)]) == [875, 125]
 }

@@ -1,0 +1,249 @@
+// The real receiver and the senders' real pacers, on a model of a 10 Mbit/s line that also carries
+// payments. These tests look at what the payments go through, and not at what the receiver reckons.
+import random
+import /share/archive { Archive, ByteCount }
+import /share/pieces { Missing }
+import /share/wire { Mark, Piece, TransferId }
+import ./allowance { Policy }
+import ./receiver { Granted, Receiver }
+import ./send/pacer { Pacer }
+
+const capacity = 1250  // Bytes in each millisecond.
+const probe_cost = 105
+const start = MonotonicTime.distant_past()
+const endless: ByteCount = 1 << 40
+
+// `drift` is in millionths.
+data SenderTime { offset: u64 = 0, drift: Int = 0 }
+
+data Sender {
+  archive: Archive,
+  pacer: Pacer,
+  time: SenderTime,
+  delivered: Int = 0,
+  done_at: Duration? = none,
+}
+
+data Datagram { arrives: MonotonicTime, from: Int, mark: Mark, piece: Piece? }
+
+type Line {
+  receiver: Receiver = Receiver(Policy { line_rate: 1000 * capacity, target: 25ms }, start),
+  senders: List<Sender> = [],
+  outbound: Deque<Datagram> = Deque(),
+  inbound: Deque<(MonotonicTime, Granted)> = Deque(),
+  elapsed: Duration = 0s,
+  queued: Int = 0,  // In bytes.
+  rng: random.Rng = random.new(1),
+  totals: List<Int> = [],  // The allowance after each tick.
+
+  // A test may change these as it goes.
+  payments_percent: Int = 0,
+  route: Duration = 10ms,
+  buffer: Duration = 500ms,
+  losses_per_thousand: Int = 0,
+}
+
+// How a stretch of time went. The waits are those of a payment in the line's queue.
+data Outcome { mean_wait: Duration, worst_wait: Duration, archives_percent: Int }
+
+fn Line.now(self) -> MonotonicTime { start + @elapsed }
+
+fn Line.add_sender(
+  edit self,
+  size: ByteCount = endless,
+  within: Duration = 1h,
+  time: SenderTime = SenderTime {},
+) {
+  id = TransferId(u64(@senders.size))
+  archive = Archive { name: "archive-{@senders.size}", size, digest: [0; 32] }
+  expect @receiver.admit(id, archive, @now()) == :started
+  @receiver.open(id, Missing.everything(size), @now() + within)
+  @senders.push(Sender { archive, pacer: Pacer(@now()), time })
+}
+
+fn Line.run(edit self, length: Duration) -> Outcome {
+  before = @senders.sum(sender => sender.delivered)
+  var all_waits = 0s, worst_wait = 0s
+  for _ in 0..length.ms() {
+    @elapsed += 1ms
+    @queued = max(@queued - capacity, 0)
+    _ = @enqueue(capacity * @payments_percent / 100)
+    for from in 0..@senders.size { @send(from) }
+    @deliver()
+    if @elapsed.ms() % allowance.tick_length.ms() == 0 { @tick() }
+    all_waits += @wait()
+    worst_wait = max(worst_wait, @wait())
+  }
+
+  carried = (@senders.sum(sender => sender.delivered) - before) * wire.piece_cost
+  Outcome {
+    mean_wait: all_waits / length.ms(),
+    worst_wait,
+    archives_percent: 100 * carried / (capacity * length.ms()),
+  }
+}
+
+fn Line.wait(self) -> Duration { 1ms * @queued / capacity }
+
+// Returns false if the buffer is full.
+fn Line.enqueue(edit self, bytes: Int) -> Bool {
+  if @wait() >= @buffer { return false }
+  @queued += bytes
+  true
+}
+
+fn Line.send(edit self, from: Int) {
+  SenderTime { offset, drift } = @senders[from].time
+  stamp = offset +% u64((@elapsed + @elapsed * drift / 1_000_000).micros())
+  loop {
+    match @senders[from].pacer.next(@now()) {
+      :wait(_) => return
+      :offer => {}
+      :probe(sequence) => @carry(from, Mark { sequence, stamp }, none)
+      :piece(sequence, index) => {
+        size = pieces.size_of(index, @senders[from].archive.size) else panic("no such piece")
+        @carry(from, Mark { sequence, stamp }, Piece { index, bytes: List.filled(size, u8(0)) })
+      }
+    }
+  }
+}
+
+fn Line.carry(edit self, from: Int, mark: Mark, take piece: Piece?) {
+  if not @enqueue(if piece is none { probe_cost } else { wire.piece_cost }) { return }
+  if @rng.below(1000) < @losses_per_thousand { return }
+  @outbound.push_back(Datagram { arrives: @now() + @wait() + @route, from, mark, piece })
+}
+
+fn Line.deliver(edit self) {
+  now = @now()
+  while @outbound.first() is some(first) and first.arrives <= now {
+    Datagram { from, mark, piece, .. } = @outbound.pop_front() else panic("it was there")
+    @receiver.hear(TransferId(u64(from)), mark, piece, now)
+  }
+
+  while @inbound.first() is some(first) and first.0 <= now {
+    (_, granted) = @inbound.pop_front() else panic("it was there")
+    @senders[Int(u64(granted.transfer))].pacer.follow(granted.grant, now)
+  }
+}
+
+fn Line.tick(edit self) {
+  now = @now()
+  @receiver.tick(now)
+  @totals.push(@receiver.allowance.total)
+  for granted in @receiver.grants {
+    if @rng.below(1000) >= @losses_per_thousand { @inbound.push_back((now + @route, granted)) }
+  }
+
+  for i, edit sender in @senders {
+    batch = @receiver.take_batch(TransferId(u64(i)), now)
+    sender.delivered += batch.pieces.size
+    if batch.missing.is_empty() and sender.done_at is none { sender.done_at = @elapsed }
+  }
+}
+
+// The archives fill most of what the payments leave, and the payments hardly notice.
+fn Line.expect_harmony(edit self, length: Duration) {
+  outcome = @run(length)
+  expect outcome.mean_wait < 10ms and outcome.worst_wait < 50ms
+  expect outcome.archives_percent >= (100 - @payments_percent) / 2
+}
+
+test "archives give the line up when payments surge, and take it back afterward" {
+  var line = Line { payments_percent: 10, route: each(2ms, 50ms) }
+  for _ in 0..each(1, 8) { line.add_sender(within: each(0s, 1000h)) }
+  expect line.run(20s).worst_wait < 50ms
+  line.expect_harmony(30s)
+
+  // The surge may come at any point in the climb. The queue has to pass the target, be measured
+  // for a whole tick and be cut twice, and the news takes a round trip.
+  _ = line.run(1ms + 730ms * each(0..6))
+  line.payments_percent = 90
+  expect line.run(3s).worst_wait < 25ms + 3 * allowance.tick_length + 2 * line.route
+  during = line.run(30s)
+  expect during.mean_wait < 15ms and during.worst_wait < 50ms
+
+  line.payments_percent = 10
+  _ = line.run(15s)
+  line.expect_harmony(30s)
+}
+
+test "while payments overfill the line, a late archive sends nothing" {
+  var line = Line { buffer: 2s }
+  line.add_sender(within: 0s)
+  _ = line.run(20s)
+  line.payments_percent = 101
+  _ = line.run(5s)
+
+  before = line.receiver.yielded
+  _ = line.run(1m)
+  expect line.totals.last_items(1200).all(total => total == 0)
+  expect line.receiver.yielded - before == 1m
+}
+
+// Without the wait for a queue to drain, this reached 500 ms.
+test "on a line with almost nothing to spare, the queue doesn't creep up in an hour" {
+  var line = Line { payments_percent: 98 }
+  line.add_sender(time: SenderTime { drift: each(-200, 0, 200) })
+  expect line.run(1h).worst_wait < 50ms
+}
+
+test "drifting clocks neither starve the archives nor hurt the payments" {
+  var line = Line { payments_percent: 50 }
+  for drift in [-200, 200] { line.add_sender(time: SenderTime { drift }) }
+  for _ in 0..5 { line.expect_harmony(3m) }
+}
+
+test "the archives get the line back within a minute of a change of route" {
+  var line = Line { payments_percent: 10, route: 30ms }
+  line.add_sender()
+  _ = line.run(1m)
+  line.route = each(2ms, 45ms, 70ms)
+  expect line.run(1m).worst_wait < 50ms
+  line.expect_harmony(1m)
+}
+
+test "a sender that joins while there's a queue doesn't build on it" {
+  var line = Line { payments_percent: 10 }
+  line.add_sender(size: 20_000_000, within: 0s)
+  while line.wait() < 25ms { _ = line.run(1ms) }
+  line.add_sender()
+  line.expect_harmony(2m)
+  expect line.senders[0].done_at is not none
+}
+
+test "where the buffer is too short to reach the target, losses hold the archives back" {
+  var line = Line { payments_percent: 50, buffer: 10ms }
+  line.add_sender()
+  _ = line.run(1m)
+  expect line.totals.all(total => total < 600 * capacity)
+  line.expect_harmony(1m)
+}
+
+test "the allowance is the same at every tick, however the clocks differ" (a: u64, b: u64) {
+  runs = [(u64(0), u64(0)), (a, b -% 2_000_000)].map(((first, second)) => {
+    var line = Line { payments_percent: 90 }
+    line.add_sender(time: SenderTime { offset: first, drift: 100 })
+    line.add_sender(within: 0s, time: SenderTime { offset: second })
+    _ = line.run(5s)
+    expect line.receiver.yielded > 0s
+    (line.totals, line.senders.map(sender => sender.delivered))
+  })
+
+  expect runs[0] == runs[1]
+}
+
+test "an urgent archive meets a target that an equal share would miss" {
+  var line = Line { payments_percent: 10 }
+  for _ in 0..3 { line.add_sender(size: 100_000_000, within: 10h) }
+  line.add_sender(size: 60_000_000, within: 2m)
+  _ = line.run(2m)
+  expect line.senders[3].done_at is not none
+}
+
+test "every piece gets through a line that loses one datagram in ten" {
+  var line = Line { losses_per_thousand: 100 }
+  line.add_sender(size: 1000 * pieces.piece_size)
+  _ = line.run(2m)
+  expect line.senders[0].delivered == 1000 and line.senders[0].done_at is not none
+}
