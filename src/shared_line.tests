@@ -151,7 +151,11 @@ fn Line.expect_harmony(edit self, length: Duration) {
 
 test "archives give the line up when payments surge, and take it back afterward" {
   var line = Line { payments_percent: 10, route: each(2ms, 50ms) }
-  for _ in 0..each(1, 8) { line.add_sender(within: each(0s, 1000h)) }
+  (senders, late) = each((1, 0), (1, 1), (8, 0), (8, 3), (8, 8))
+  for i in 0..senders {
+    line.add_sender(within: if i < late { 0s } else { 1000h })
+  }
+
   expect line.run(20s).worst_wait < 50ms
   line.expect_harmony(30s)
 
