@@ -2,20 +2,75 @@
 import server/saved_state
 import server/store
 import /share/archive { Archive, Name }
+import /share/pieces { Missing }
 
 pub const max_unfinished = 10_000
 
-// `due` is the archive's target, by the receiver's own clock.
-pub data Unfinished { archive: Archive, due: Moment }
+// `due` is the archive's target, by the receiver's own clock. Every piece that isn't `missing` has
+// been synced to the archive's partial file.
+pub data Unfinished { archive: Archive, due: Moment, missing: Missing, yielded: Duration = 0s }
+pub data Stored { archive: Archive, due: Moment, stored_at: Moment, yielded: Duration }
+
+data StoredIndexes { time: store.Index<Moment> }
+
+StoredIndexes is store.Indexes<Name, Stored> {
+  fn add_keys(edit self, _name: Name, row: Stored) { @time.add(row.stored_at) }
+}
 
 pub type Catalog {
   pub readonly unfinished: store.Table<Name, Unfinished> = store.Table(max_rows: max_unfinished),
+  stored: store.Table<Name, Stored, store.InMemory, StoredIndexes> = store.Table(),
 }
 
 pub Catalog is store.Tables
 
 pub Catalog is saved_state.Stored {
-  fn rules(_before: Catalog, _after: Catalog, edit _tx: saved_state.Tx) {}
+  fn rules(before: Catalog, after: Catalog, edit tx: saved_state.Tx) {
+    is_kept = after.stored.all_old_rows(before.stored, _ => false)
+    tx.guard_rule("a stored archive is never replaced or forgotten", is_kept)
+  }
 }
 
 pub const database = saved_state.Database<Catalog>.new()
+
+pub fn Catalog.stored_as(self, name: Name) -> Archive? { @stored.get(name)?.archive }
+
+// The newest is first.
+pub fn Catalog.latest_stored(self, count: Size) -> List<Stored> {
+  @stored.all_by(it => it.time).reversed().limit(count).values()
+}
+
+// Returns the archive's row, or none if the catalog is full. An archive that's offered again keeps
+// its first target, or retries would hide how late it is. One with other contents starts afresh.
+pub fn Catalog.begin(edit self, archive: Archive, due: Moment) -> Unfinished? {
+  match @unfinished.get(archive.name) {
+    some(row) => if row.archive == archive { return row }
+    none => if @unfinished.size() >= max_unfinished { return none }
+  }
+
+  row = Unfinished { archive, due, missing: Missing.everything(archive.size) }
+  @unfinished.put(archive.name, row)
+  row
+}
+
+pub fn Catalog.record_progress(edit self, name: Name, missing: Missing, yielded: Duration) {
+  edit row = @unfinished.get_to_edit(name) else panic("an archive has begun before it's written")
+  row.missing = missing
+  row.yielded = yielded
+}
+
+pub fn Catalog.discard_pieces(edit self, name: Name) {
+  edit row = @unfinished.get_to_edit(name) else panic("an archive has begun before it's written")
+  row.missing = Missing.everything(row.archive.size)
+}
+
+pub fn Catalog.finish(edit self, name: Name, now: Moment) {
+  row = copy (@unfinished.get(name) else panic("an archive has begun before it's finished"))
+  @unfinished.remove(name)
+  @stored.insert(name, Stored {
+    archive: row.archive,
+    due: row.due,
+    stored_at: now,
+    yielded: row.yielded,
+  })
+}
