@@ -1,0 +1,76 @@
+// The archives' files. One grows in partial/, and moves to archives/ once it's whole and checked.
+import io
+import tasks
+import /share/archive { Archive, Name }
+import /share/digest
+import /share/pieces { piece_size }
+import /share/wire { Piece }
+
+// A write holds up the other tasks, so it's kept short.
+const max_write_size = 1 << 18
+
+pub type Vault { folder: Path }
+
+pub fn Vault.open(folder: Path) -> Vault {
+  io.make_folders("{folder}/partial")
+  io.make_folders("{folder}/archives")
+  Vault { folder }
+}
+
+fn Vault.partial_path(self, name: Name) -> Path { "{@folder}/partial/{name}" }
+fn Vault.final_path(self, name: Name) -> Path { "{@folder}/archives/{name}" }
+
+// The file is created empty if it's missing.
+pub fn Vault.open_partial(self, name: Name) -> io.File { io.open_to_write(@partial_path(name)) }
+
+// Pieces that follow one another are written together. They aren't synced.
+pub fn write_pieces(file: io.File, batch: [Piece]) {
+  var run = List<u8>(), run_start = 0
+  for piece in batch {
+    at = piece.index * piece_size
+    if at != run_start + run.size or run.size >= max_write_size {
+      write_run(file, run_start, run)
+      run.clear()
+      run_start = at
+    }
+
+    run.extend(piece.bytes)
+  }
+
+  write_run(file, run_start, run)
+}
+
+fn write_run(file: io.File, at: Int, run: [u8]) {
+  if run.is_empty() { return }
+  file.write_at(at, run)
+  if not tasks.yield_now() { fail file.error(:canceled) }
+}
+
+// Returns false, and leaves the file where it is, if it isn't the archive.
+pub fn Vault.publish(self, archive: Archive, take partial: io.File) -> Bool {
+  // Nothing reaches archives/ unless it has been read back and matched.
+  claim before io.rename_new(_, _, _) { holds_archive(_, archive) returned true }
+  claim if succeeds and result { io.rename_new returned _ }
+
+  if not holds_archive(partial, archive) { return false }
+  partial.close()
+  io.rename_new(@partial_path(archive.name), @final_path(archive.name))
+  true
+}
+
+pub type Finding = nothing | same | different
+
+// Looks in archives/, which is ahead of the catalog if a run ended just after `publish`. If it's
+// the same archive, it's durable when this returns.
+pub fn Vault.find(self, archive: Archive) -> Finding {
+  path = @final_path(archive.name)
+  file = io.open(path) catch io.Error { reason: :missing, .. } { return :nothing }
+  if not holds_archive(file, archive) { return :different }
+  io.sync(path)
+  io.sync_parent(path)
+  :same
+}
+
+fn holds_archive(file: io.File, archive: Archive) -> Bool {
+  file.size() == archive.size and digest.of_file(file) == archive.digest
+}
