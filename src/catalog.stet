@@ -59,9 +59,10 @@ pub fn Catalog.record_progress(edit self, name: Name, missing: Missing, yielded:
   row.yielded = yielded
 }
 
-pub fn Catalog.discard_pieces(edit self, name: Name) {
+pub fn Catalog.discard_pieces(edit self, name: Name) -> Unfinished {
   edit row = @unfinished.get_to_edit(name) else panic("an archive has begun before it's written")
   row.missing = Missing.everything(row.archive.size)
+  row
 }
 
 pub fn Catalog.finish(edit self, name: Name, now: Moment) {

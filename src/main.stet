@@ -6,13 +6,22 @@ import tasks
 import server/config
 import server/listener
 import server/saved_state
+import /share/wire { Key }
+import ./allowance { LineRate, Policy, Target }
 import ./catalog { database }
 import ./console
+import ./intake
+import ./receiver { Line, Receiver }
+import ./vault { Vault }
 
-// Receives archives over a shared line, and gives way when the line begins to queue.
+// Receives archives over a shared line, and gives way when the line begins to queue. ARCHIVE_KEY
+// holds the senders' key, and OPERATORS has a name:token pair for each operator.
 data Options is cli.Cli {
-  status: net.Address,  // where operators connect, over TCP
-  data: cli.File,       // the folder for the archives and their catalog
+  listen: net.Address,    // where senders send, over UDP
+  status: net.Address,    // where operators connect, over TCP
+  data: cli.File,         // the folder for the archives and their catalog
+  line_rate: LineRate,    // the line's speed in bytes a second, which the allowance never passes
+  target: Target = 25ms,  // the queueing above which the archives yield
 }
 
 // The exit code is 2 for a bad setting, 3 if the data is in use, 4 if it's damaged, and 1 for any
@@ -20,18 +29,26 @@ data Options is cli.Cli {
 fn main() {
   system.private_file_modes()
   options = cli.read<Options>("receive")
+  key = Key.from_env()
   operators = config.tokens_from_env("OPERATORS")
+  policy = Policy { line_rate: options.line_rate, target: options.target }
   folder = options.data.path()
 
-  with saved_state.Store = database.open_in("{folder}/catalog") {
+  with saved_state.Store = database.open_in("{folder}/catalog"),
+      Line = Receiver(policy, Clock.monotonic()) {
+    vault = Vault.open(folder)
+    socket = net.listen_udp(options.listen.host, options.listen.port)
     database.upkeep().run(() => {
       has_listened = listener.serve(
         options.status.host,
         options.status.port,
         console.options,
-        port => Console.line("status on {options.status.line_with_port(port)}"),
+        port => Console.line(
+          "receiving on {options.listen}, status on {options.status.line_with_port(port)}"
+        ),
         connection => console.handle_connection(edit connection, operators),
         console.send_goodbye,
+        background: () => intake.serve(socket, key, vault),
       )
       if not has_listened { tasks.quit(1) }
     })

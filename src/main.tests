@@ -1,14 +1,28 @@
 // These tests run the real programs on a simulated network, disk and clock.
-import server/scenarios { checkpoint, close, send_sigterm, write_bytes }
+import sha256
+import server/scenarios {
+  checkpoint, close, read_file, send_sigterm, udp_connect_to, wait, write_bytes,
+}
+import /share/archive { Archive, Name }
+import /share/pieces { Gap }
+import /share/wire { Body, Mark, Message, Offer, Piece, TransferId }
 
 with scenarios
 
 const operator_token = "an-operators-own-token"
+const secret = "the-key-of-both-sites"
 
 fn with_server(scene: fn()) {
   scenarios.run(
     main,
-    settings: ["--status", "127.0.0.1:8090", "--data", "data", "OPERATORS=olga:{operator_token}"],
+    settings: [
+      "--listen=0.0.0.0:8091",
+      "--status=127.0.0.1:8090",
+      "--data=data",
+      "--line-rate=256000",
+      "OPERATORS=olga:{operator_token}",
+      "ARCHIVE_KEY={secret}",
+    ],
     scene,
   )
 }
@@ -34,5 +48,81 @@ test "a shutdown is prompt and clean" {
     since = checkpoint()
     send_sigterm()
     expect since.exit_codes() == [0] and checkpoint().at - since.at < 1000
+  })
+}
+
+// ## One datagram at a time
+
+// Sends a message as sender number `from`, which also names its transfer.
+fn say(from: u64, body: Body, signed_with: Str = secret) -> Body? {
+  key = Key.of(signed_with) else panic("a short key")
+  udp_connect_to("sender-{from}", 8091)
+  datagram = wire.encode(key, Message { transfer: TransferId(from), body })
+  wire.decode(key, write_bytes("sender-{from}", datagram, 300ms).bytes())?.body
+}
+
+// Skips any grants, and returns the verdict if one comes.
+fn verdict_on(from: u64, body: Body) -> wire.Verdict? {
+  var reply = say(from, body)
+  while reply is some(:grant(_)) {
+    key = Key.of(secret) else panic("a short key")
+    reply = wire.decode(key, write_bytes("sender-{from}", [], 300ms).bytes())?.body
+  }
+
+  if reply is some(:verdict(verdict)) { verdict } else { none }
+}
+
+fn offer(name: Name, contents: Str) -> Body {
+  archive = Archive { name, size: contents.size, digest: sha256.sha256(contents) }
+  :offer(Offer { archive, time_left: 1h })
+}
+
+fn only_piece(contents: Str) -> Body {
+  :piece(Mark { sequence: 1, stamp: 0 }, Piece { index: 0, bytes: contents.bytes })
+}
+
+test "an archive is offered, asked for, sent and stored, and then can't be replaced" {
+  with_server(() => {
+    expect say(1, offer("ledger", "balances")) is none
+    expect say(1, :probe(Mark { sequence: 0, stamp: 0 })) is some(:grant(grant))
+      and grant.share == 1000
+      and grant.gaps == [Gap { start: 0, end: 1 }]
+    expect verdict_on(2, offer("ledger", "balances")) == :busy
+    expect verdict_on(1, only_piece("balances")) == :stored
+
+    expect verdict_on(2, offer("ledger", "balances")) == :stored
+    expect verdict_on(3, offer("ledger", "forgeries")) == :conflict
+    expect read_file("data/archives/ledger") == "balances"
+  })
+}
+
+test "without the key, an offer or a piece gets no reply and changes nothing" {
+  with_server(() => {
+    expect say(1, offer("ledger", "balances"), signed_with: "a-guess-at-the-key") is none
+    expect status() == "0 unfinished\n"
+
+    _ = say(1, offer("ledger", "balances"))
+    expect say(1, only_piece("BALANCES"), signed_with: "a-guess-at-the-key") is none
+    expect verdict_on(1, only_piece("balances")) == :stored
+  })
+}
+
+test "an archive that doesn't match its digest is discarded, and can be sent again" {
+  with_server(() => {
+    _ = say(1, offer("ledger", "balances"))
+    expect verdict_on(1, only_piece("BALANCES")) == :corrupt
+    expect read_file("data/archives/ledger") is none
+
+    _ = say(2, offer("ledger", "balances"))
+    expect verdict_on(2, only_piece("balances")) == :stored
+  })
+}
+
+test "a sender that falls silent gives up its name" {
+  with_server(() => {
+    _ = say(1, offer("ledger", "balances"))
+    wait(5s)
+    expect say(2, offer("ledger", "newer balances")) is none
+    expect verdict_on(2, only_piece("newer balances")) == :stored
   })
 }

@@ -43,6 +43,15 @@ pub fn Receiver.new(
   Receiver { allowance: Allowance(policy), ticked_at: now, max_backlog }
 }
 
+// The server's tasks share one Receiver through this.
+pub shared port Line = Receiver { admit, open, hear, take_batch, remove, tick, latest_grants }
+
+pub fn Receiver.latest_grants(self) -> List<Granted> {
+  claim result == @grants
+
+  @grants
+}
+
 // ## A transfer's life
 
 pub type Admission = started | repeated | busy

@@ -1,0 +1,95 @@
+// The senders' port. One task reads datagrams, one sends grants, and each transfer has a task that
+// waits for the disk, so that a slow disk never holds up a measurement.
+import net
+import tasks
+import /share/wire { Body, Key, Message, Offer, TransferId }
+import ./allowance
+import ./keeper
+import ./receiver { Line }
+import ./vault { Vault }
+
+shared port Senders = Addresses { set, get, remove }
+
+// Where each transfer's latest offer came from.
+type Addresses { peers: Map<TransferId, net.Peer> = Map() }
+
+fn Addresses.set(edit self, id: TransferId, peer: net.Peer) { @peers[id] = peer }
+fn Addresses.get(self, id: TransferId) -> net.Peer? { @peers.get(id) }
+fn Addresses.remove(edit self, id: TransferId) { _ = @peers.swap_remove(id) }
+
+// A transfer gives up its place and its name however its task ends.
+unique type Admitted { id: TransferId, offer: Offer } cleanup dismiss(id)
+
+fn dismiss(id: TransferId) {
+  Line.remove(id)
+  Senders.remove(id)
+}
+
+// Runs until it's canceled.
+pub fn serve(socket: net.Socket, key: Key, vault: Vault) {
+  with Senders = Addresses {} {
+    tasks.cancel_when(
+      () => tasks.workers<Admitted>(
+        max_tasks: tasks.unlimited,  // The Receiver limits them, and reading must never stop.
+        () => next_transfer(socket, key),
+        admitted => {
+          verdict = keeper.receive(vault, admitted.id, admitted.offer) else return
+          tell(socket, key, admitted.id, :verdict(verdict))
+        },
+      ),
+      () => send_grants(socket, key),
+    )
+  }
+}
+
+// Handles datagrams until one of them starts a transfer.
+fn next_transfer(socket: net.Socket, key: Key) -> tasks.Next<Admitted> {
+  var datagram = List<u8>()
+  loop {
+    datagram.clear()
+    peer = match Udp.receive(socket, edit datagram, wire.max_datagram_size) {
+      :ok(_, peer) => peer
+      :refused | :timed_out => return :not_yet
+      :canceled => return :done
+      :closed | :malformed => {
+        Log.line("the senders' socket failed")
+        tasks.quit(1)
+      }
+    }
+
+    now = Clock.monotonic()
+    Message { transfer: id, body } = wire.decode(key, datagram) else continue
+    match take body {
+      :piece(mark, piece) => Line.hear(id, mark, piece, now)
+      :probe(mark) => Line.hear(id, mark, none, now)
+      :offer(offer) => match Line.admit(id, offer.archive, now) {
+        :started => {
+          Senders.set(id, peer)
+          return :ok(Admitted { id, offer })
+        }
+        :repeated => Senders.set(id, peer)
+        :busy => reply(socket, key, peer, Message { transfer: id, body: :verdict(:busy) })
+      }
+      :grant(_) | :verdict(_) => {}  // These are a receiver's own, so two can't talk forever.
+    }
+  }
+}
+
+fn send_grants(socket: net.Socket, key: Key) {
+  while tasks.sleep(allowance.tick_length) is :woke {
+    Line.tick(Clock.monotonic())
+    for granted in Line.latest_grants() {
+      tell(socket, key, granted.transfer, :grant(granted.grant))
+    }
+  }
+}
+
+fn tell(socket: net.Socket, key: Key, id: TransferId, body: Body) {
+  peer = Senders.get(id) else return  // The transfer has ended since the tick.
+  reply(socket, key, peer, Message { transfer: id, body })
+}
+
+// A reply that can't be sent is as good as lost on the way, which senders allow for.
+fn reply(socket: net.Socket, key: Key, peer: net.Peer, message: Message) {
+  _ = Udp.reply(socket, peer, wire.encode(key, message))
+}

@@ -1,0 +1,90 @@
+// Sees one transfer onto the disk, from its offer to its verdict.
+import io
+import tasks
+import server/rules
+import /share/archive { Archive }
+import /share/wire { Offer, TransferId, Verdict }
+import ./catalog { database, Unfinished }
+import ./receiver { Line }
+import ./vault { Vault, write_pieces }
+
+const write_interval = 100ms
+const checkpoint_interval = 2s
+
+// Returns none if the sender fell silent, or the server is stopping.
+pub fn receive(vault: Vault, id: TransferId, offer: Offer) -> Verdict? {
+  settle(vault, id, offer) catch e {
+    if tasks.is_canceled() { return none }
+    Log.line("{offer.archive.name} can't be written: {e}")
+    :trouble
+  }
+}
+
+fn settle(vault: Vault, id: TransferId, offer: Offer) -> Verdict? {
+  archive = offer.archive
+  if database.state().stored_as(archive.name) is some(stored) {
+    return if stored == archive { :stored } else { :conflict }
+  }
+
+  found = vault.find(archive)
+  if found is :different { return :conflict }
+  var row = database.change(
+    rules.no_caller(),
+    (catalog, tx) => catalog.begin(archive, tx.now + offer.time_left),
+  ) else return :busy
+  if found is :same { return record_as_stored(archive) }
+
+  // A file of another size is new, or isn't the one that the catalog's progress was made in.
+  file = vault.open_partial(archive.name)
+  if file.size() != archive.size {
+    row = discard_pieces(archive)
+    file.resize(archive.size)
+  }
+
+  if not fill(file, id, row) { return none }
+  if vault.publish(archive, file) { return record_as_stored(archive) }
+
+  _ = discard_pieces(archive)
+  Log.line("{archive.name} didn't match its SHA-256, and was discarded")
+  :corrupt
+}
+
+// Writes pieces as they arrive, and returns whether they all did. After a failure, the next try
+// goes back to the last checkpoint, since a failed sync may have lost anything that came later.
+fn fill(file: io.File, id: TransferId, row: Unfinished) -> Bool {
+  Line.open(id, row.missing, Clock.monotonic() + (row.due - Clock.now()))
+
+  var checkpoint_at = Clock.monotonic() + checkpoint_interval
+  while tasks.sleep(write_interval) is :woke {
+    batch = Line.take_batch(id, Clock.monotonic())
+    write_pieces(file, batch.pieces)
+
+    is_over = batch.missing.is_empty() or batch.is_abandoned
+    if is_over or Clock.monotonic() >= checkpoint_at {
+      file.sync()
+      database.change(
+        rules.no_caller(),
+        (catalog, _) => catalog.record_progress(
+          row.archive.name,
+          batch.missing,
+          row.yielded + batch.yielded,
+        ),
+      )
+      checkpoint_at = Clock.monotonic() + checkpoint_interval
+    }
+
+    if is_over { return batch.missing.is_empty() }
+  }
+
+  false
+}
+
+fn discard_pieces(archive: Archive) -> Unfinished {
+  database.change(rules.no_caller(), (catalog, _) => catalog.discard_pieces(archive.name))
+}
+
+fn record_as_stored(archive: Archive) -> Verdict {
+  database.change(rules.no_caller(), (catalog, tx) => catalog.finish(archive.name, tx.now))
+  Log.line("{archive.name} is stored")
+  :stored
+}
