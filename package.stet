@@ -5,3 +5,7 @@ limits src/main.stet
   may listen on $--status, $--listen
   may read $BACKUP_SENT
   may edit $--data
+
+limits src/send/main.stet
+  may connect to $--to
+  may read $1

@@ -1,11 +1,14 @@
 // These tests run the real programs on a simulated network, disk and clock.
+import random
 import sha256
 import server/scenarios {
-  checkpoint, close, read_file, send_sigterm, udp_connect_to, wait, write_bytes,
+  HostProcess, host, read_file_bytes, checkpoint, close, read_file, send_sigterm, udp_connect_to,
+  wait, write_bytes,
 }
 import /share/archive { Archive, Name }
 import /share/pieces { Gap }
 import /share/wire { Body, Mark, Message, Offer, Piece, TransferId }
+import ./send/main as sender
 
 with scenarios
 
@@ -23,6 +26,7 @@ fn with_server(scene: fn()) {
       "OPERATORS=olga:{operator_token}",
       "ARCHIVE_KEY={secret}",
     ],
+    other_programs: _ => sender.main(),
     scene,
   )
 }
@@ -124,5 +128,70 @@ test "a sender that falls silent gives up its name" {
     wait(5s)
     expect say(2, offer("ledger", "newer balances")) is none
     expect verdict_on(2, only_piece("newer balances")) == :stored
+  })
+}
+
+// ## With the real sender
+
+// No two pieces are alike, so one that's written in the wrong place shows.
+fn contents(size: Size, seed: u64 = 1) -> List<u8> {
+  var rng = random.new(seed)
+  List.filled_by(size, _ => u8(rng.below(256)))
+}
+
+fn start_sending(
+  machine: Str,
+  name: Str,
+  bytes: [u8],
+  options: Str = "--within 1h",
+) -> HostProcess {
+  host(machine).write_file(name, bytes)
+  host(machine)
+    .start_command("ARCHIVE_KEY={secret} {name} --to server:8091 {options}", program: "send")
+}
+
+fn is_stored(name: Str, bytes: [u8]) -> Bool {
+  read_file_bytes("data/archives/{name}") == some(copy bytes)
+}
+
+test "an archive of any length arrives byte for byte" {
+  with_server(() => {
+    for size in [0, 1, 1151, 1152, 1153, 300_000] {
+      sending = start_sending("branch", "ledger-{size}", contents(size))
+      expect sending.wait_for_exit(1m) == 0 and sending.stdout() == "ledger-{size} is stored\n"
+      expect is_stored("ledger-{size}", contents(size))
+    }
+  })
+}
+
+test "several senders at once each get their own archive through" {
+  with_server(() => {
+    senders =
+      List.filled_by(4, i => start_sending("branch-{i}", "ledger-{i}", contents(50_000, u64(i))))
+    for i, sending in senders {
+      expect sending.wait_for_exit(1m) == 0 and is_stored("ledger-{i}", contents(50_000, u64(i)))
+    }
+  })
+}
+
+test "of two different archives that race for a name, one is stored and the other is told" {
+  with_server(() => {
+    codes = simulate(only: [], () => {
+      senders =
+        List.filled_by(2, i => start_sending("branch-{i}", "ledger", contents(2000, u64(i))))
+      senders.map(sending => sending.wait_for_exit(1m))
+    })
+
+    expect codes == [0, 1] or codes == [1, 0]
+    expect is_stored("ledger", contents(2000, if codes[0] == 0 { 0 } else { 1 }))
+  })
+}
+
+test "a sender gives up on a silent receiver, and refuses a name that can't be stored" {
+  with_server(() => {
+    send_sigterm()
+    sending = start_sending("branch", "ledger", "balances", "--within 1h --patience 5s")
+    expect sending.wait_for_exit(6s) == 1 and sending.stderr().contains("doesn't answer")
+    expect start_sending("branch", ".ledger", "balances").wait_for_exit(1s) == 2
   })
 }

@@ -1,0 +1,120 @@
+// Does what the pacer says, and passes it the receiver's replies.
+import io
+import net
+import tasks
+import /share/archive { Archive }
+import /share/pieces { PieceIndex, piece_size }
+import /share/wire { Body, Key, Mark, Message, Offer, Piece, Sequence, TransferId, Verdict }
+import ./pacer { Pacer }
+
+// Even a sender that can't keep up with its share has to stop and listen for a cut.
+const max_between_replies = 32
+
+pub type Failure = silence | file_shrank | no_such_piece | socket_failed
+
+Failure is Shown {
+  fn text(self) -> LogLine {
+    match self {
+      :silence => "the receiver doesn't answer: it's down, out of reach, or has another key"
+      :file_shrank => "the file got shorter while it was being sent"
+      :no_such_piece => "the receiver asked for a piece that the archive doesn't have"
+      :socket_failed => "the socket failed"
+    }
+  }
+}
+
+pub type Upload {
+  socket: net.Socket,
+  key: Key,
+  id: TransferId,
+  file: io.File,
+  archive: Archive,
+  due: MonotonicTime,
+  pacer: Pacer,
+  heard_at: MonotonicTime,
+  last_refusal: Verdict? = none,
+}
+
+pub fn Upload.new(
+  take socket: net.Socket,
+  key: Key,
+  take file: io.File,
+  archive: Archive,
+  due: MonotonicTime,
+) -> Upload {
+  id = TransferId(Random.bytes(8).be64(0) else panic("there are eight bytes"))
+  now = Clock.monotonic()
+  Upload { socket, key, id, file, archive, due, pacer: Pacer(now), heard_at: now }
+}
+
+// Returns the final verdict, and keeps trying after any other.
+pub fn Upload.run(edit self, patience: Duration) -> Verdict {
+  loop {
+    pause = @send_what_is_due()
+    match @next_reply(pause) {
+      some(:grant(grant)) => @pacer.follow(grant, Clock.monotonic())
+      some(:verdict(verdict)) => {
+        if verdict.is_final { return verdict }
+        if @last_refusal != verdict { Log.line("send: waiting, since {verdict.description}") }
+        @last_refusal = verdict
+        @pacer.offer_later(Clock.monotonic())
+      }
+      some(:offer(_) | :piece(_, _) | :probe(_)) | none => {
+        if Clock.monotonic() - @heard_at > patience { fail Failure.silence }
+        continue
+      }
+    }
+
+    @heard_at = Clock.monotonic()
+  }
+}
+
+// Returns how long it is until more is due.
+fn Upload.send_what_is_due(edit self) -> Duration {
+  for _ in 0..max_between_replies {
+    now = Clock.monotonic()
+    match @pacer.next(now) {
+      :wait(pause) => return pause
+      :offer => @send(:offer(Offer { archive: @archive, time_left: max(@due - now, 0s) }))
+      :probe(sequence) => @send(:probe(mark(sequence)))
+      :piece(sequence, index) => {
+        // This comes first, so that a slow read isn't taken for a queue.
+        piece = @read_piece(index)
+        @send(:piece(mark(sequence), piece))
+      }
+    }
+  }
+
+  0s
+}
+
+fn mark(sequence: Sequence) -> Mark { Mark { sequence, stamp: u64(Clock.monotonic_micros()) } }
+
+fn Upload.read_piece(self, index: PieceIndex) -> Piece {
+  size = pieces.size_of(index, @archive.size) else fail Failure.no_such_piece
+  bytes = @file.read_exact(index * piece_size, size) else fail Failure.file_shrank
+  Piece { index, bytes }
+}
+
+// A datagram that can't be sent is as good as lost on the way.
+fn Upload.send(self, take body: Body) {
+  _ = Udp.write(@socket, wire.encode(@key, Message { transfer: @id, body }))
+}
+
+// Returns none if nothing came for this transfer in that time.
+fn Upload.next_reply(self, pause: Duration) -> Body? {
+  var datagram = List<u8>()
+  match Udp.receive_now(@socket, edit datagram, wire.max_datagram_size) {
+    :ok(_, _) => {}
+    :closed => fail Failure.socket_failed
+    :empty | :refused => {
+      if pause <= 0s { return none }
+      arrival =
+        tasks.limit_waits(pause, () => Udp.receive(@socket, edit datagram, wire.max_datagram_size))
+      if arrival is not :ok(_, _) { return none }
+    }
+  }
+
+  message = try wire.decode(@key, datagram)
+  if message.transfer == @id { message.body } else { none }
+}
