@@ -1,7 +1,6 @@
 // An archive is cut into pieces, numbered from 0. This keeps track of the ones that are missing.
 must only panic explicitly
 
-import bytes { Bytes }
 import ./archive { ByteCount }
 
 // With its headers, a piece fits the 1,280 bytes that every IPv6 line carries.
@@ -29,21 +28,23 @@ pub data Gap { start: PieceIndex, end: PieceIndex } where start < end
 // The gaps are in order, and don't overlap.
 pub type Missing { pub readonly gaps: List<Gap> = [] } where gaps.size <= max_gaps
 
-pub Missing is Bytes
-
 pub fn Missing.nothing() -> Missing { Missing {} }
 
-pub fn Missing.everything(size: ByteCount) -> Missing {
-  if size == 0 { Missing {} } else { Missing { gaps: [Gap { start: 0, end: count(size) }] } }
+// `saved` bytes from the start are there already, and end with a whole piece or with the archive.
+pub fn Missing.after(saved: ByteCount, size: ByteCount) -> Missing {
+  (start, end) = (count(saved), count(size))
+  if start < end { Missing { gaps: [Gap { start, end }] } } else { Missing {} }
 }
+
+pub fn Missing.everything(size: ByteCount) -> Missing { Missing.after(0, size) }
 
 pub fn Missing.is_empty(self) -> Bool { @gaps.is_empty() }
 
 pub fn Missing.count(self) -> Int { @gaps.sum(gap => gap.end - gap.start) }
 
-// How many of the archive's bytes these pieces hold.
-pub fn Missing.byte_count(self, archive_size: ByteCount) -> Int {
-  @gaps.sum(gap => min(gap.end * piece_size, archive_size) - gap.start * piece_size)
+// How many bytes there are before the first gap.
+pub fn Missing.unbroken_bytes(self, size: ByteCount) -> ByteCount {
+  if @gaps.first() is some(gap) { min(gap.start * piece_size, size) } else { size }
 }
 
 // Records that a piece has arrived. Returns false, and changes nothing, if the piece wasn't

@@ -2,7 +2,9 @@ test "the last piece has what's left" {
   expect [0, 1, 1152, 1153].map(size => count(size)) == [0, 1, 1, 2]
   expect size_of(0, 1153) == 1152 and size_of(1, 1153) == 1
   expect size_of(2, 1153) is none and size_of(1, 1152) is none and size_of(0, 0) is none
-  expect Missing.everything(archive.max_size).byte_count(archive.max_size) == archive.max_size
+  expect Missing.after(1152, 1153).gaps == [Gap { start: 1, end: 2 }]
+  expect Missing.after(1153, 1153).is_empty()
+  expect Missing.everything(archive.max_size).count() == max_pieces
 }
 
 test "the gaps match a plain list of the missing pieces" (arrivals: List<u8>) {
@@ -15,7 +17,8 @@ test "the gaps match a plain list of the missing pieces" (arrivals: List<u8>) {
 
     expect missing.gaps.flat_map(gap => List.filled_by(gap.end - gap.start, i => gap.start + i))
       == plain
-    expect missing.byte_count(size) == plain.sum(left => if left == 19 { 7 } else { piece_size })
+    expect missing.unbroken_bytes(size)
+      == (plain.first().map(first => first * piece_size) else size)
   }
 }
 

@@ -1,14 +1,13 @@
 // What the receiver remembers about each archive across restarts.
 import server/saved_state
 import server/store
-import /share/archive { Archive, Name }
-import /share/pieces { Missing }
+import /share/archive { Archive, ByteCount, Name }
 
 pub const max_unfinished = 10_000
 
-// `due` is the archive's target, by the receiver's own clock. Every piece that isn't `missing` has
-// been synced to the archive's partial file.
-pub data Unfinished { archive: Archive, due: Moment, missing: Missing, yielded: Duration = 0s }
+// `due` is the archive's target, by the receiver's own clock. The first `saved` bytes of its
+// partial file are complete, and have been synced.
+pub data Unfinished { archive: Archive, due: Moment, saved: ByteCount = 0, yielded: Duration = 0s }
 pub data Stored { archive: Archive, due: Moment, stored_at: Moment, yielded: Duration }
 
 data StoredIndexes { time: store.Index<Moment> }
@@ -48,20 +47,20 @@ pub fn Catalog.begin(edit self, archive: Archive, due: Moment) -> Unfinished? {
     none => if @unfinished.size() >= max_unfinished { return none }
   }
 
-  row = Unfinished { archive, due, missing: Missing.everything(archive.size) }
+  row = Unfinished { archive, due }
   @unfinished.put(archive.name, row)
   row
 }
 
-pub fn Catalog.record_progress(edit self, name: Name, missing: Missing, yielded: Duration) {
+pub fn Catalog.record_progress(edit self, name: Name, saved: ByteCount, yielded: Duration) {
   edit row = @unfinished.get_to_edit(name) else panic("an archive has begun before it's written")
-  row.missing = missing
+  row.saved = saved
   row.yielded = yielded
 }
 
 pub fn Catalog.discard_pieces(edit self, name: Name) -> Unfinished {
   edit row = @unfinished.get_to_edit(name) else panic("an archive has begun before it's written")
-  row.missing = Missing.everything(row.archive.size)
+  row.saved = 0
   row
 }
 

@@ -7,18 +7,14 @@ fn archive_named(name: Name, version: u8 = 0) -> Archive {
 test "an archive that's offered again keeps its progress and its target, unless it has changed" {
   var catalog = Catalog {}
   _ = catalog.begin(archive_named("a"), noon)
-  catalog.record_progress("a", Missing.nothing(), 3s)
+  catalog.record_progress("a", 1152, 3s)
 
-  expect catalog.begin(archive_named("a"), noon + 1h) == Unfinished {
-    archive: archive_named("a"),
-    due: noon,
-    missing: Missing.nothing(),
-    yielded: 3s,
-  }
+  expect catalog.begin(archive_named("a"), noon + 1h)
+    == Unfinished { archive: archive_named("a"), due: noon, saved: 1152, yielded: 3s }
 
   changed = archive_named("a", version: 1)
   expect catalog.begin(changed, noon + 1h)
-    == Unfinished { archive: changed, due: noon + 1h, missing: Missing.everything(5000) }
+    == Unfinished { archive: changed, due: noon + 1h, saved: 0 }
 }
 
 test "a full catalog takes no new archive until one is finished" {

@@ -3,6 +3,7 @@ import io
 import tasks
 import server/rules
 import /share/archive { Archive }
+import /share/pieces { Missing }
 import /share/wire { Offer, TransferId, Verdict }
 import ./catalog { database, Unfinished }
 import ./receiver { Line }
@@ -34,12 +35,13 @@ fn settle(vault: Vault, id: TransferId, offer: Offer) -> Verdict? {
   ) else return :busy
   if found is :same { return record_as_stored(archive) }
 
-  // A file of another size is new, or isn't the one that the catalog's progress was made in.
+  // A file that's too short isn't the one that the catalog's progress was made in.
   file = vault.open_partial(archive.name)
-  if file.size() != archive.size {
-    row = discard_pieces(archive)
-    file.resize(archive.size)
-  }
+  if file.size() < row.saved { row = discard_pieces(archive) }
+
+  // What came after the last checkpoint may have met a failed sync. It would still read back, and
+  // writing over it wouldn't save it, so it has to be cut off.
+  file.resize(row.saved)
 
   if not fill(file, id, row) { return none }
   if vault.publish(archive, file) { return record_as_stored(archive) }
@@ -49,31 +51,32 @@ fn settle(vault: Vault, id: TransferId, offer: Offer) -> Verdict? {
   :corrupt
 }
 
-// Writes pieces as they arrive, and returns whether they all did. After a failure, the next try
-// goes back to the last checkpoint, since a failed sync may have lost anything that came later.
+// Writes pieces as they arrive, and returns whether they all did.
 fn fill(file: io.File, id: TransferId, row: Unfinished) -> Bool {
-  Line.open(id, row.missing, Clock.monotonic() + (row.due - Clock.now()))
+  missing = Missing.after(row.saved, row.archive.size)
+  Line.open(id, missing, Clock.monotonic() + (row.due - Clock.now()))
 
   var checkpoint_at = Clock.monotonic() + checkpoint_interval
   while tasks.sleep(write_interval) is :woke {
     batch = Line.take_batch(id, Clock.monotonic())
     write_pieces(file, batch.pieces)
 
-    is_over = batch.missing.is_empty() or batch.is_abandoned
+    is_whole = batch.unbroken == row.archive.size
+    is_over = is_whole or batch.is_abandoned
     if is_over or Clock.monotonic() >= checkpoint_at {
       file.sync()
       database.change(
         rules.no_caller(),
         (catalog, _) => catalog.record_progress(
           row.archive.name,
-          batch.missing,
+          batch.unbroken,
           row.yielded + batch.yielded,
         ),
       )
       checkpoint_at = Clock.monotonic() + checkpoint_interval
     }
 
-    if is_over { return batch.missing.is_empty() }
+    if is_over { return is_whole }
   }
 
   false

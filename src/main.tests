@@ -2,8 +2,8 @@
 import random
 import sha256
 import server/scenarios {
-  HostProcess, host, read_file_bytes, checkpoint, close, read_file, send_sigterm, udp_connect_to,
-  wait, write_bytes,
+  HostProcess, heal_network, host, kill, partition, power_loss, read_file_bytes, checkpoint, close,
+  read_file, remove_file, send_sigterm, set_disk_fault, start, udp_connect_to, wait, write_bytes,
 }
 import /share/archive { Archive, Name }
 import /share/pieces { Gap }
@@ -194,4 +194,100 @@ test "a sender gives up on a silent receiver, and refuses a name that can't be s
     expect sending.wait_for_exit(6s) == 1 and sending.stderr().contains("doesn't answer")
     expect start_sending("branch", ".ledger", "balances").wait_for_exit(1s) == 2
   })
+}
+
+// ## Failures
+
+test "after a power failure, an archive goes on from its last checkpoint" {
+  with_server(() => {
+    bytes = contents(4_000_000)
+    sending = start_sending("branch", "ledger", bytes)
+    wait(20s)
+    expect sending.exit_code() is none
+    power_loss()
+    start([])
+
+    // To start from nothing would take over 20 seconds again.
+    expect sending.wait_for_exit(14s) == 0 and is_stored("ledger", bytes)
+  })
+}
+
+test "a sender that's killed and run again goes on from where it was" {
+  with_server(() => {
+    bytes = contents(4_000_000)
+    first = start_sending("branch", "ledger", bytes)
+    wait(20s)
+    expect first.exit_code() is none
+    first.signal(:kill)
+    expect start_sending("branch", "ledger", bytes).wait_for_exit(18s) == 0
+    expect is_stored("ledger", bytes)
+  })
+}
+
+test "a partial file that was removed is sent again in full" {
+  with_server(() => {
+    sending = start_sending("branch", "ledger", contents(500_000))
+    wait(5s)
+    kill()
+    expect read_file_bytes("data/partial/ledger") is not none
+    remove_file("data/partial/ledger")
+    start([])
+    expect sending.wait_for_exit(1m) == 0 and is_stored("ledger", contents(500_000))
+  })
+}
+
+test "a transfer outlasts a cut in the line, and a disk that's full or failing" {
+  with_server(() => {
+    sending = start_sending("branch", "ledger", contents(500_000))
+    wait(3s)
+    partition([host("branch")])
+    wait(20s)
+    heal_network()
+    wait(2s)
+
+    set_disk_fault(each(:full, :error))
+    wait(20s)
+    expect sending.exit_code() is none and sending.stderr().contains("disk is failing or full")
+    set_disk_fault(:ok)
+    expect sending.wait_for_exit(1m) == 0 and is_stored("ledger", contents(500_000))
+  })
+}
+
+// `faults` lets the first four seconds of a transfer pass.
+fn expect_stored_despite(faults: fn()) {
+  with_server(() => {
+    bytes = contents(30_000)
+    var sending = start_sending("branch", "ledger", bytes)
+    faults()
+    expect read_file_bytes("data/archives/ledger") is none or is_stored("ledger", bytes)
+
+    // A sender has to be run again only if it was killed, or couldn't read its own file.
+    was_killed = sending.exit_code() is some(137 | 143)  // By SIGKILL or SIGTERM.
+    was_unreadable = sending.exit_code() == 1 and sending.stderr().starts_with(`error: "ledger": `)
+    if was_killed or was_unreadable { sending = start_sending("branch", "ledger", bytes) }
+    expect sending.wait_for_exit(2m) == 0
+
+    power_loss()
+    start([])
+    expect is_stored("ledger", bytes)
+    expect start_sending("branch", "ledger", "forgeries").wait_for_exit(1m) == 1
+  })
+}
+
+// This runs many times, with a crash, a power loss or a bad disk at each step in turn.
+test "whatever fails, an archive is stored whole, and stays once its sender has been told" {
+  expect_stored_despite(() => simulate(() => wait(4s)))
+}
+
+test "pieces that met a failed sync are cut off, and not just written again" {
+  expect_stored_despite(
+    () => simulate(
+      replay: "error(Disk.sync_yielding, 5, failed(other)), restart(after_failed_sync, 1)",
+      () => wait(4s),
+    )
+  )
+}
+
+test "a sender looks the receiver up again if the first try is lost" {
+  expect_stored_despite(() => simulate(replay: "lost_request(Udp.connect, 1)", () => wait(4s)))
 }

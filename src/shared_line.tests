@@ -138,7 +138,9 @@ fn Line.tick(edit self) {
   for i, edit sender in @senders {
     batch = @receiver.take_batch(TransferId(u64(i)), now)
     sender.delivered += batch.pieces.size
-    if batch.missing.is_empty() and sender.done_at is none { sender.done_at = @elapsed }
+    if batch.unbroken == sender.archive.size and sender.done_at is none {
+      sender.done_at = @elapsed
+    }
   }
 }
 

@@ -1,7 +1,7 @@
 // One archive on its way in. Its pieces wait here until they're taken to be written.
 must only panic explicitly
 
-import /share/archive { Archive }
+import /share/archive { Archive, ByteCount }
 import /share/pieces { Missing }
 import /share/wire { Grant, Mark, Piece }
 import ./allowance { Policy, Rate }
@@ -14,9 +14,9 @@ const silence_limit = 5s
 // An archive aims to be done this long before its target, which leaves time to check it.
 const target_margin = 10s
 
-// Once `pieces` and all the earlier batches are written, only `missing` is missing. `yielded` is
-// the time spent yielding since the transfer began.
-pub data Batch { pieces: List<Piece>, missing: Missing, yielded: Duration, is_abandoned: Bool }
+// Once `pieces` and all the earlier batches are written, the first `unbroken` bytes of the archive
+// are complete. `yielded` is the time spent yielding since the transfer began.
+pub data Batch { pieces: List<Piece>, unbroken: ByteCount, yielded: Duration, is_abandoned: Bool }
 
 pub type Transfer {
   pub readonly archive: Archive,
@@ -62,7 +62,7 @@ pub fn Transfer.take_batch(edit self, now: MonotonicTime) -> Batch {
   @being_written = @waiting.size
   Batch {
     pieces: replace(edit @waiting, []),
-    missing: @missing,
+    unbroken: @missing.unbroken_bytes(@archive.size),
     yielded: @yielded,
     is_abandoned: now - @heard_at > silence_limit,
   }

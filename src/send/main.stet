@@ -1,7 +1,9 @@
 // The sender. README.md says how to run it.
 import cli
 import io
+import net
 import settings
+import tasks
 import /share/archive { Archive, ByteCount, Name }
 import /share/digest
 import /share/wire { Key, TimeLeft }
@@ -35,13 +37,22 @@ fn main() -> u8 {
   size = ByteCount.of(file.size()) else return io.report(1, "send: {name} is over 16 TiB")
   archive = Archive { name, size, digest: digest.of_file(file) }
 
-  :ok(socket) = Udp.connect(options.to.host, options.to.port)
+  socket = connect(options.to, options.patience)
     else return io.report(1, "send: there's no way to reach {options.to.host}")
   verdict = Upload(socket, key, file, archive, due).run(options.patience)
   if verdict is not :stored { return io.report(1, "send: {name}: {verdict.description}") }
 
   Console.print("{name} is stored")
   0
+}
+
+// Looking up the receiver's name can fail for a while, as anything else on the line can.
+fn connect(to: settings.Peer, patience: Duration) -> net.Socket? {
+  deadline = Clock.monotonic() + patience
+  loop {
+    if take Udp.connect(to.host, to.port) is :ok(socket) { return socket }
+    if Clock.monotonic() >= deadline or tasks.sleep(1s) is not :woke { return none }
+  }
 }
 
 fn last_part(path: Str) -> Str { path.split('/').last() else path }
