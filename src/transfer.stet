@@ -5,11 +5,15 @@ import /share/archive { Archive, ByteCount }
 import /share/pieces { Missing }
 import /share/wire { Grant, Mark, Piece }
 import ./allowance { Policy, Rate }
+import ./forecast { Pace }
 import ./link { Link, Tally }
 import ./meter { Meter }
 import ./shares { Request }
 
 const silence_limit = 5s
+
+// The allowance takes about this long to climb, so a pace means little before then.
+const warm_up = 15s
 
 // An archive aims to be done this long before its target, which leaves time to check it.
 const target_margin = 10s
@@ -20,6 +24,7 @@ pub data Batch { pieces: List<Piece>, unbroken: ByteCount, yielded: Duration, is
 
 pub type Transfer {
   pub readonly archive: Archive,
+  began: MonotonicTime,
   due: MonotonicTime,
   heard_at: MonotonicTime,
   link: Link? = none,                    // None until the first piece or probe.
@@ -27,11 +32,12 @@ pub type Transfer {
   waiting: List<Piece> = [],
   being_written: Size = 0,
   arriving: Meter = Meter(400ms),
+  progress: Meter = Meter(20s),
   yielded: Duration = 0s,
 }
 
 pub fn Transfer.new(take archive: Archive, now: MonotonicTime) -> Transfer {
-  Transfer { archive, due: now, heard_at: now }
+  Transfer { archive, began: now, due: now, heard_at: now }
 }
 
 // Starts asking for pieces, once the disk is ready for them.
@@ -54,7 +60,9 @@ pub fn Transfer.hear(edit self, mark: Mark, now: MonotonicTime) {
 pub fn Transfer.accept(edit self, take piece: Piece) {
   @arriving.add(wire.piece_cost)
   if pieces.size_of(piece.index, @archive.size) != piece.bytes.size { return }
-  if @missing.fill(piece.index) { @waiting.push(piece) }
+  if not @missing.fill(piece.index) { return }
+  @progress.add(piece.bytes.size)
+  @waiting.push(piece)
 }
 
 // The previous batch has to have been written.
@@ -74,11 +82,16 @@ pub fn Transfer.backlog(self) -> Int { @waiting.size + @being_written }
 // `was_yielding` is about the time that has elapsed since the last tick.
 pub fn Transfer.tick(edit self, elapsed: Duration, was_yielding: Bool) -> Tally {
   @arriving.tick(elapsed)
+  @progress.tick(elapsed)
   if was_yielding and not @missing.is_empty() { @yielded += elapsed }
   if edit @link is some(link) { link.tick() } else { Tally {} }
 }
 
 pub fn Transfer.queueing(self, now: MonotonicTime) -> Duration? { (try @link).queueing(now) }
+
+pub fn Transfer.pace(self, now: MonotonicTime) -> Pace {
+  if now - @began < warm_up { :starting } else { :bytes_a_second(@progress.rate()) }
+}
 
 // A sender may have twice what it has lately used, and a little more to get started on. It needs a
 // quarter more than would just meet its target, since the line will sometimes be busy.

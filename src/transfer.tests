@@ -42,3 +42,14 @@ test "a sender is given up on after five silent seconds, and copies don't keep i
   expect not transfer.take_batch(start + 5s).is_abandoned
   expect transfer.take_batch(start + 5001ms).is_abandoned
 }
+
+test "the pace counts each piece once, and isn't given until the transfer has warmed up" {
+  var transfer = opened()
+  for index in 0..15 {
+    expect transfer.pace(start + 1s * index) == :starting
+    for _ in 0..2 { transfer.accept(piece(index)) }
+    _ = transfer.tick(1s, false)
+  }
+
+  expect transfer.pace(start + 15s) == :bytes_a_second(piece_size)
+}
