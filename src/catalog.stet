@@ -21,6 +21,8 @@ pub type Catalog {
   stored: store.Table<Name, Stored, store.InMemory, StoredIndexes> = store.Table(),
 }
 
+pub fn Catalog.new() -> Catalog { Catalog {} }
+
 pub Catalog is store.Tables
 
 pub Catalog is saved_state.Stored {

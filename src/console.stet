@@ -4,6 +4,8 @@ import server/auth_throttle
 import server/config
 import server/listener
 import ./catalog { database }
+import ./receiver { Line }
+import ./report
 
 const max_line_size = 512
 
@@ -19,10 +21,14 @@ pub fn handle_connection(edit connection: listener.Connection, operators: config
   ["status", token] = line.words().list()[..] else return connection.send("usage: status TOKEN\n")
 
   match auth_throttle.verify_token_text(connection.socket, token, operators) {
-    :valid(_) => connection.send("{database.state().unfinished.size()} unfinished\n")
+    :valid(_) => connection.send(status())
     :invalid => connection.send("wrong token\n")
     :try_later => connection.send("try later\n")
   }
+}
+
+fn status() -> Text {
+  report.of(database.state(), Line.overview(Clock.monotonic()), Clock.now())
 }
 
 pub fn send_goodbye(socket: net.Conn, reason: listener.EndReason) {

@@ -41,7 +41,7 @@ fn status() -> Text { ask("status {operator_token}") }
 
 test "only an operator sees the report" {
   with_server(() => {
-    expect status() == "0 unfinished\n"
+    expect status().contains("0 unfinished")
     expect ask("status a-guess-at-the-token") == "wrong token\n"
     expect ask("status") == "usage: status TOKEN\n"
   })
@@ -103,7 +103,7 @@ test "an archive is offered, asked for, sent and stored, and then can't be repla
 test "without the key, an offer or a piece gets no reply and changes nothing" {
   with_server(() => {
     expect say(1, offer("ledger", "balances"), signed_with: "a-guess-at-the-key") is none
-    expect status() == "0 unfinished\n"
+    expect status().contains("0 unfinished")
 
     _ = say(1, offer("ledger", "balances"))
     expect say(1, only_piece("BALANCES"), signed_with: "a-guess-at-the-key") is none
@@ -193,6 +193,51 @@ test "a sender gives up on a silent receiver, and refuses a name that can't be s
     sending = start_sending("branch", "ledger", "balances", "--within 1h --patience 5s")
     expect sending.wait_for_exit(6s) == 1 and sending.stderr().contains("doesn't answer")
     expect start_sending("branch", ".ledger", "balances").wait_for_exit(1s) == 2
+  })
+}
+
+// ## What operators see
+
+fn row_of(name: Str) -> Text {
+  report = status()
+  report.lines().first_where(line => line.starts_with("{name} ")) else panic("{name} isn't listed")
+}
+
+test "operators see which archives will miss their targets, before they do" {
+  with_server(() => {
+    _ = start_sending("a", "easy", contents(2_000_000), "--within 5m")
+    hard = start_sending("b", "hard", contents(8_000_000), "--within 40s")
+    wait(20s)
+    expect row_of("easy").contains("on time") and row_of("hard").contains("WILL MISS")
+    expect status().contains("2 unfinished, 1 in trouble")
+
+    wait(21s)
+    expect row_of("hard").contains("MISSED")
+    expect hard.wait_for_exit(1m) == 0
+    wait(1m)
+    expect row_of("hard").contains("stored late") and row_of("easy").contains("stored on time")
+  })
+}
+
+test "the server yields to pieces that are held up, and remembers for how long" {
+  with_server(() => {
+    _ = say(1, offer("ledger", "balances"))
+
+    // Every stamp is the same, so each probe seems to have waited longer than the last.
+    began = checkpoint().at
+    var sequence: wire.Sequence = 0
+    while checkpoint().at - began < 10_500 {
+      _ = say(1, :probe(Mark { sequence, stamp: 0 }))
+      sequence += 1
+    }
+
+    expect status().starts_with("line: yielding to a queue\n")
+    expect status().contains("allowance: 0 B/s") and status().contains("yielded: 10s")
+
+    wait(10s)
+    power_loss()
+    start([])
+    expect row_of("ledger").contains("WILL MISS (no sender)") and row_of("ledger").ends_with(" 11s")
   })
 }
 

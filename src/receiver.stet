@@ -2,10 +2,11 @@
 // port, so a test can run it against a simulated line.
 must only panic explicitly
 
-import /share/archive { Archive }
+import /share/archive { Archive, Name }
 import /share/pieces { Missing }
 import /share/wire { Grant, Mark, Piece, TransferId }
 import ./allowance { Allowance, Conditions, Policy }
+import ./forecast { Pace }
 import ./link { Tally }
 import ./shares { max_senders }
 import ./transfer { Batch, Transfer }
@@ -44,13 +45,18 @@ pub fn Receiver.new(
 }
 
 // The server's tasks share one Receiver through this.
-pub shared port Line = Receiver { admit, open, hear, take_batch, remove, tick, latest_grants }
-
-pub fn Receiver.latest_grants(self) -> List<Granted> {
-  claim result == @grants
-
-  @grants
+pub shared port Line = Receiver {
+  admit,
+  open,
+  hear,
+  take_batch,
+  remove,
+  tick,
+  latest_grants,
+  overview,
 }
+
+pub fn Receiver.latest_grants(self) -> List<Granted> { @grants }
 
 // ## A transfer's life
 
@@ -95,6 +101,27 @@ pub fn Receiver.take_batch(edit self, id: TransferId, now: MonotonicTime) -> Bat
 }
 
 pub fn Receiver.remove(edit self, id: TransferId) { _ = @transfers.swap_remove(id) }
+
+// ## For operators
+
+pub data Sending { share: Size, pace: Pace }
+
+pub data Overview {
+  allowance: Allowance,
+  queueing: Duration?,
+  yielded: Duration,
+  sending: Map<Name, Sending>,
+}
+
+pub fn Receiver.overview(self, now: MonotonicTime) -> Overview {
+  var sending = Map<Name, Sending>()
+  for id, transfer in @transfers {
+    share = @grants.first_where(granted => granted.transfer == id)?.grant.share else 0
+    sending[transfer.archive.name] = Sending { share, pace: transfer.pace(now) }
+  }
+
+  Overview { allowance: @allowance, queueing: @seen.queueing, yielded: @yielded, sending }
+}
 
 // ## Each tick
 

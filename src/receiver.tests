@@ -1,4 +1,3 @@
-import /share/archive { Name }
 import /share/pieces { piece_size }
 
 const start = MonotonicTime.distant_past()

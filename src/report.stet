@@ -1,0 +1,103 @@
+// What operators see: the state of the line, and a row for each archive.
+import printf
+import unicode
+import ./catalog { Catalog, Stored, Unfinished }
+import ./forecast { Forecast }
+import ./receiver { Overview }
+
+const stored_rows = 20
+
+const headings: List<Text> = [
+  "ARCHIVE", "OUTLOOK", "SAVED", "SIZE", "SHARE", "TO GO", "TARGET", "YIELDED",
+]
+
+const alignments: List<unicode.Align> = [
+  :left,
+  :left,
+  :right,
+  :right,
+  :right,
+  :right,
+  :left,
+  :right,
+]
+
+data Entry { row: Unfinished, share: Size?, forecast: Forecast }
+
+// Archives in trouble come first, then the other unfinished ones, and then the latest to be stored.
+pub fn of(catalog: Catalog, line: Overview, now: Moment) -> Text {
+  var entries = catalog.unfinished.all().values().map(row => entry_for(row, line, now))
+  entries.sort_by(entry => (not entry.forecast.outlook.is_miss, entry.row.due))
+  in_trouble = entries.count(entry => entry.forecast.outlook.is_miss)
+
+  var rows: List<List<Text>> = [headings]
+  for entry in entries { rows.push(unfinished_cells(entry)) }
+  for row in catalog.latest_stored(stored_rows) { rows.push(stored_cells(row)) }
+
+  policy = line.allowance.policy
+  queueing = line.queueing.map(time => milliseconds(time)) else "unknown"
+  """
+    line: {line.allowance.mode.description}
+    queueing: {queueing}, with a target of {milliseconds(policy.target)}
+    allowance: {size(line.allowance.total)}/s of {size(policy.line_rate)}/s
+    yielded: {span(line.yielded)} since the server started
+    archives: {entries.size} unfinished, {in_trouble} in trouble
+
+    {unicode.format_table(rows, alignments)}
+    """
+}
+
+fn entry_for(row: Unfinished, line: Overview, now: Moment) -> Entry {
+  sending = line.sending.get(row.archive.name)
+  Entry {
+    row,
+    share: sending?.share,
+    forecast: forecast.of(
+      row.archive.size - row.saved,
+      row.due - now,
+      sending?.pace else :no_sender,
+      line.allowance.policy.line_rate,
+    ),
+  }
+}
+
+fn unfinished_cells(entry: Entry) -> List<Text> {
+  Unfinished { archive, due, saved, yielded } = entry.row
+  [
+    archive.name,
+    entry.forecast.outlook.label,
+    "{if archive.size == 0 { 0 } else { 100 * saved / archive.size }}%",
+    size(archive.size),
+    entry.share.map(share => "{size(share)}/s") else "-",
+    entry.forecast.time_to_go.map(time => span(time)) else "-",
+    date(due),
+    span(yielded),
+  ]
+}
+
+fn stored_cells(row: Stored) -> List<Text> {
+  outcome = if row.stored_at <= row.due { "stored on time" } else { "stored late" }
+  [
+    row.archive.name,
+    outcome,
+    "100%",
+    size(row.archive.size),
+    "-",
+    "-",
+    date(row.due),
+    span(row.yielded),
+  ]
+}
+
+fn size(bytes: Int) -> Text { printf.format_size(bytes, :decimal) }
+
+fn milliseconds(time: Duration) -> Text { "{(time.float_seconds() * 1000.0).to_fixed(1)} ms" }
+
+// To the second.
+fn date(moment: Moment) -> Text { "{"{moment}".cut('.').0}Z" }
+
+fn span(time: Duration) -> Text {
+  (hours, minutes, seconds) = (time.seconds() / 3600, time.seconds() / 60 % 60, time.seconds() % 60)
+  if hours > 0 { return "{hours}h{minutes.zero_pad(2)}m" }
+  if minutes > 0 { "{minutes}m{seconds.zero_pad(2)}s" } else { "{seconds}s" }
+}
