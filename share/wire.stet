@@ -17,6 +17,11 @@ pub const max_grant_gaps = 64
 pub const piece_cost = 33 + pieces.piece_size + tag_size + 48
 
 pub type TransferId = distinct u64
+
+pub fn TransferId.random() -> TransferId {
+  TransferId(Random.bytes(8).be64(0) else panic("there are eight bytes"))
+}
+
 pub type Sequence = Int where 0 <= it <= 1 << 62
 
 // A target is sent as the time that's left, so the two machines needn't agree on the date.

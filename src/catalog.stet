@@ -66,6 +66,8 @@ pub fn Catalog.discard_pieces(edit self, name: Name) -> Unfinished {
   row
 }
 
+pub fn Catalog.abandon(edit self, name: Name) { @unfinished.remove(name) }
+
 pub fn Catalog.finish(edit self, name: Name, now: Moment) {
   row = copy (@unfinished.get(name) else panic("an archive has begun before it's finished"))
   @unfinished.remove(name)

@@ -1,11 +1,14 @@
-// The operators' port. A client sends the line `status TOKEN`, and gets a report.
+// The operators' port. A client sends one line, which ends with its token, and gets one reply.
 import net
 import server/auth_throttle
 import server/config
 import server/listener
+import /share/archive { Name }
 import ./catalog { database }
+import ./keeper
 import ./receiver { Line }
 import ./report
+import ./vault { Vault }
 
 const max_line_size = 512
 
@@ -15,15 +18,51 @@ pub const options: listener.Options = listener.Options {
   shutdown_timeout: 4s,
 }
 
-pub fn handle_connection(edit connection: listener.Connection, operators: config.Tokens) {
-  connection.mark_idle()
-  line = connection.read_line(max_line_size).utf8_lossy()
-  ["status", token] = line.words().list()[..] else return connection.send("usage: status TOKEN\n")
+type Command = status | drop(Name)
 
-  match auth_throttle.verify_token_text(connection.socket, token, operators) {
-    :valid(_) => connection.send(status())
-    :invalid => connection.send("wrong token\n")
-    :try_later => connection.send("try later\n")
+// Returns the command, and its token.
+fn parse(line: Str) -> (Command, Text)? {
+  match line.words().list()[..] {
+    ["status", token] => (:status, token)
+    ["drop", name, token] => (:drop(try Name.of(name)), token)
+    else => none
+  }
+}
+
+pub fn handle_connection(
+  edit connection: listener.Connection,
+  operators: config.Tokens,
+  vault: Vault,
+) {
+  connection.mark_idle()
+  (command, token) = parse(connection.read_line(max_line_size).utf8_lossy())
+    else return connection.send("usage: status TOKEN, or drop ARCHIVE TOKEN\n")
+
+  operator = match auth_throttle.verify_token_text(connection.socket, token, operators) {
+    :valid(operator) => operator
+    :invalid => return connection.send("wrong token\n")
+    :try_later => return connection.send("try later\n")
+  }
+
+  match command {
+    :status => connection.send(status())
+    :drop(name) => connection.send("{drop_archive(vault, name, operator)}\n")
+  }
+}
+
+fn drop_archive(vault: Vault, name: Name, operator: Str) -> Text {
+  outcome = keeper.drop_unfinished(vault, name) catch e {
+    Log.line("{name} can't be dropped: {e}")
+    return "the disk failed, so try again"
+  }
+
+  match outcome {
+    :not_unfinished => "no unfinished archive has that name"
+    :in_use => "it's being sent, or the server is full"
+    :dropped => {
+      Log.line("{name} was dropped by {operator}")
+      "dropped"
+    }
   }
 }
 

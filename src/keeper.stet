@@ -1,8 +1,8 @@
-// Sees one transfer onto the disk, from its offer to its verdict.
+// Sees each transfer onto the disk, from its offer to its verdict, and clears abandoned ones away.
 import io
 import tasks
 import server/rules
-import /share/archive { Archive }
+import /share/archive { Archive, Name }
 import /share/pieces { Missing }
 import /share/wire { Offer, TransferId, Verdict }
 import ./catalog { database, Unfinished }
@@ -90,4 +90,23 @@ fn record_as_stored(archive: Archive) -> Verdict {
   database.change(rules.no_caller(), (catalog, tx) => catalog.finish(archive.name, tx.now))
   Log.line("{archive.name} is stored")
   :stored
+}
+
+// ## Abandoned archives
+
+pub type Dropping = dropped | not_unfinished | in_use
+
+unique type Reservation { id: TransferId } cleanup Line.remove(id)
+
+// Forgets an unfinished archive, and frees its space.
+pub fn drop_unfinished(vault: Vault, name: Name) -> Dropping {
+  archive = copy (database.state().unfinished.get(name)?.archive else return :not_unfinished)
+
+  // This holds the name as a transfer does, so that no sender can start on the file meanwhile.
+  reservation = Reservation { id: TransferId.random() }
+  if Line.admit(reservation.id, archive, Clock.monotonic()) is not :started { return :in_use }
+
+  vault.remove_partial(name)
+  database.change(rules.no_caller(), (catalog, _) => catalog.abandon(name))
+  :dropped
 }

@@ -46,7 +46,7 @@ fn main() {
         port => Console.line(
           "receiving on {options.listen}, status on {options.status.line_with_port(port)}"
         ),
-        connection => console.handle_connection(edit connection, operators),
+        connection => console.handle_connection(edit connection, operators, vault),
         console.send_goodbye,
         background: () => intake.serve(socket, key, vault),
       )

@@ -1,6 +1,7 @@
 // These tests run the real programs on a simulated network, disk and clock.
 import random
 import sha256
+import tasks
 import server/scenarios {
   HostProcess, heal_network, host, kill, partition, power_loss, read_file_bytes, checkpoint, close,
   read_file, remove_file, send_sigterm, set_disk_fault, start, udp_connect_to, wait, write_bytes,
@@ -43,7 +44,7 @@ test "only an operator sees the report" {
   with_server(() => {
     expect status().contains("0 unfinished")
     expect ask("status a-guess-at-the-token") == "wrong token\n"
-    expect ask("status") == "usage: status TOKEN\n"
+    expect ask("status") == "usage: status TOKEN, or drop ARCHIVE TOKEN\n"
   })
 }
 
@@ -238,6 +239,41 @@ test "the server yields to pieces that are held up, and remembers for how long" 
     power_loss()
     start([])
     expect row_of("ledger").contains("WILL MISS (no sender)") and row_of("ledger").ends_with(" 11s")
+  })
+}
+
+test "an operator can drop an abandoned archive, but not one that's being sent or is stored" {
+  with_server(() => {
+    sending = start_sending("branch", "ledger", contents(500_000))
+    wait(3s)
+    expect ask("drop ledger {operator_token}").starts_with("it's being sent")
+    sending.signal(:kill)
+    wait(6s)
+    expect ask("drop ledger a-guess-at-the-token") == "wrong token\n"
+    expect ask("drop ledger {operator_token}") == "dropped\n"
+    expect status().contains("0 unfinished") and read_file_bytes("data/partial/ledger") is none
+
+    expect start_sending("branch", "ledger", "balances").wait_for_exit(1m) == 0
+    expect ask("drop ledger {operator_token}").starts_with("no unfinished archive")
+    expect is_stored("ledger", "balances")
+  })
+}
+
+test "a drop that races a sender doesn't spoil the archive" {
+  with_server(() => {
+    _ = say(1, offer("ledger", "balances"))
+    wait(6s)
+    set_disk_fault(:slow(200ms))
+    simulate(only: [], () => {
+      _ = tasks.all(
+        () => ask("drop ledger {operator_token}"),
+        () => {
+          expect start_sending("branch", "ledger", "balances").wait_for_exit(1m) == 0
+        },
+      )
+    })
+
+    expect is_stored("ledger", "balances") and row_of("ledger").contains("stored on time")
   })
 }
 

@@ -23,6 +23,8 @@ fn Vault.final_path(self, name: Name) -> Path { "{@folder}/archives/{name}" }
 // The file is created empty if it's missing.
 pub fn Vault.open_partial(self, name: Name) -> io.File { io.open_to_write(@partial_path(name)) }
 
+pub fn Vault.remove_partial(self, name: Name) { io.remove(@partial_path(name)) }
+
 // Pieces that follow one another are written together. They aren't synced.
 pub fn write_pieces(file: io.File, batch: [Piece]) {
   var run = List<u8>(), run_start = 0

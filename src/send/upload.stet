@@ -42,9 +42,17 @@ pub fn Upload.new(
   archive: Archive,
   due: MonotonicTime,
 ) -> Upload {
-  id = TransferId(Random.bytes(8).be64(0) else panic("there are eight bytes"))
   now = Clock.monotonic()
-  Upload { socket, key, id, file, archive, due, pacer: Pacer(now), heard_at: now }
+  Upload {
+    socket,
+    key,
+    id: TransferId.random(),
+    file,
+    archive,
+    due,
+    pacer: Pacer(now),
+    heard_at: now,
+  }
 }
 
 // Returns the final verdict, and keeps trying after any other.
