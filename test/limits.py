@@ -1,0 +1,81 @@
+#!/usr/bin/env python3
+"""Takes the built server to its limits: the most senders, the fullest catalog, the largest offer."""
+import filecmp, hmac, os, socket, struct, sys, time
+
+sys.dont_write_bytecode = True
+sys.path.insert(0, os.path.join(os.path.dirname(os.path.abspath(__file__)), "support"))
+from programs import KEY, PORT, start_sender, start_server, status, stop_server
+
+GRANT, VERDICT = 4, 5
+CORRUPT, BUSY = 2, 3
+
+
+# This is written from PROTOCOL.md, and shares nothing with the programs.
+def signed(message):
+    return message + hmac.digest(KEY.encode(), message, "sha256")
+
+
+def offer(transfer, name, size):
+    return signed(struct.pack(">BQQQ", 1, transfer, size, 3_600_000) + bytes(32) + name.encode())
+
+
+def ask(transfer, *datagrams):
+    """Repeats the datagrams until that transfer gets a reply, and returns its kind and fields."""
+    for _ in range(60):
+        for datagram in datagrams:
+            client.send(datagram)
+        try:
+            while True:
+                reply = client.recv(2000)
+                assert reply == signed(reply[:-32])
+                if reply[1:9] == struct.pack(">Q", transfer):
+                    return reply[0], reply[9:-32]
+        except socket.timeout:
+            pass
+    raise AssertionError("no reply")
+
+
+server = start_server(125_000_000)
+client = socket.socket(type=socket.SOCK_DGRAM)
+client.connect(("127.0.0.1", PORT))
+client.settimeout(0.5)
+
+# More senders than the server takes at once, one large archive, and some noise.
+sizes = {"large": 100_000_000, **{f"small-{i}": 100_000 for i in range(270)}}
+senders = [start_sender(name, size, within="10m") for name, size in sizes.items()]
+for size in range(0, 9000, 7):
+    client.send(os.urandom(size))
+for name, sender in zip(sizes, senders):
+    assert sender.wait(300) == 0
+    assert filecmp.cmp(name, f"data/archives/{name}", shallow=False)
+
+# The largest archive is asked for in full.
+largest, fields = 1 << 44, b""
+for sequence in range(100):
+    probe = signed(struct.pack(">BQQQ", 3, 1, sequence, time.monotonic_ns() // 1000))
+    kind, fields = ask(1, offer(1, "largest", largest), probe)
+    assert kind == GRANT
+    if fields[16:]:
+        break
+assert fields[16:] == struct.pack(">QQ", 0, -(-largest // 1152))
+
+# An empty archive with a wrong digest stays unfinished, so these fill the catalog.
+for first in range(2, 10_001, 50):
+    batch = {i: offer(i, f"{i:0200}", 0) for i in range(first, min(first + 50, 10_001))}
+    for datagram in batch.values():
+        client.send(datagram)
+    while batch:
+        try:
+            reply = client.recv(2000)
+        except socket.timeout:
+            for datagram in batch.values():
+                client.send(datagram)
+            continue
+        if reply[0] == VERDICT and reply[9] != BUSY:
+            assert reply[9] == CORRUPT
+            batch.pop(int.from_bytes(reply[1:9], "big"), None)
+assert ask(20_000, offer(20_000, "one-too-many", 0)) == (VERDICT, bytes([BUSY]))
+
+report = status()
+assert "10000 unfinished" in report and len(report.splitlines()) == 7 + 10_000 + 20, report[:500]
+stop_server(server)

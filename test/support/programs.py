@@ -1,0 +1,47 @@
+"""Starts the built programs for the scripts, and makes sure that they stop."""
+import atexit, fcntl, os, socket, subprocess
+
+PORT = int(os.environ["PORT"])  # The senders' port. The next one is the operators'.
+KEY = "the-key-of-both-sites"
+TOKEN = "an-operators-own-token"
+
+# The scripts take turns, since one's load on this machine would look like queueing to the other.
+turn = open(__file__)
+fcntl.flock(turn, fcntl.LOCK_EX)
+
+
+def start(*command, **options):
+    env = {**os.environ, "ARCHIVE_KEY": KEY, "OPERATORS": f"olga:{TOKEN}"}
+    process = subprocess.Popen(command, env=env, **options)
+    atexit.register(process.kill)
+    return process
+
+
+def start_server(line_rate):
+    server = start(
+        os.environ["PROGRAM"], "--data=data", f"--line-rate={line_rate}",
+        f"--listen=127.0.0.1:{PORT}", f"--status=127.0.0.1:{PORT + 1}",
+        stdout=subprocess.PIPE, stderr=open("server.log", "w"),
+    )
+    assert server.stdout.readline().startswith(b"receiving on"), open("server.log").read()
+    return server
+
+
+def stop_server(server):
+    server.terminate()
+    assert server.wait(20) == 0, open("server.log").read()
+
+
+def start_sender(name, size, within, port=PORT):
+    with open(name, "wb") as file:
+        file.write(os.urandom(size))
+    return start(
+        os.path.join(os.environ["BIN"], "send"), name, f"--to=127.0.0.1:{port}",
+        f"--within={within}", "--patience=1m", stdout=subprocess.DEVNULL,
+    )
+
+
+def status():
+    with socket.create_connection(("127.0.0.1", PORT + 1), timeout=30) as connection:
+        connection.sendall(f"status {TOKEN}\n".encode())
+        return connection.makefile().read()
