@@ -220,6 +220,15 @@ test "operators see which archives will miss their targets, before they do" {
   })
 }
 
+test "a sender's date has no bearing on its target" {
+  with_server(() => {
+    host("branch").move_clock(each(24h * -400, 24h * 400))
+    _ = start_sending("branch", "ledger", contents(2_000_000))
+    wait(1s)
+    expect row_of("ledger").contains("starting") and row_of("ledger").contains("2027-03-01T10:00:0")
+  })
+}
+
 test "the server yields to pieces that are held up, and remembers for how long" {
   with_server(() => {
     _ = say(1, offer("ledger", "balances"))
