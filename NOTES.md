@@ -4,7 +4,13 @@
 - SPEC.md gives no target for queueing. It's 25 ms unless the operator sets another. What can the
   payments really bear?
 - SPEC.md doesn't say who may send or look. Senders share one key, and each operator has a token.
-  Pieces are signed but not encrypted, so either the line or the archives have to be.
+  Pieces are signed but not encrypted, so either the line or the archives have to be. Someone who
+  records datagrams and plays them again can delay an unfinished archive, but can't alter one.
+- Delay alone can't tell a queue that never empties from a longer route. One that lasts ten minutes,
+  or is dead steady for 30 seconds with no loss, or was there before any sender began, becomes the
+  minimum. The archives may then add up to one target's worth on top. Is that acceptable?
+- When the line can't meet every target, the archives that are short of time split it equally, so
+  two may miss where one could have been saved. Should some archives outrank others?
 
 ## Rules that must always hold
 1. The total allowance never grows while measured queueing is above the target, even for a late
@@ -14,3 +20,24 @@
 4. When payments need the line, the archives give it up, and they take it back afterward.
 5. An archive that's reported as stored is on disk, whole and byte for byte, and is never replaced.
 6. A piece that's damaged or forged changes nothing.
+
+## Other rules
+- A cut reaches a sender with its next grant. If grants are lost, it stops within a second.
+- A sender's probes take about 1 kB/s beyond its share, even when that's nothing.
+- Losing more than 2% of a tick's datagrams counts as congestion, whatever the cause.
+- The total doesn't grow past about twice what the senders are using.
+- An archive with time in hand still gets a quarter of an equal part, if it can use it.
+- Time spent yielding is the time in which a queue or losses were cutting the total, or holding it
+  at nothing. An archive's survives a restart, and the server's own doesn't.
+- A forecast goes by the last 20 seconds or so. For the first 15, an archive is "starting", unless
+  even the whole line would be too slow for it.
+- The report lists every unfinished archive, and the latest 20 to be stored.
+- Progress is saved every two seconds, up to the first missing piece. A restart resends the rest.
+- An archive that's sent again keeps its first target. Other contents under an unfinished archive's
+  name start it afresh, once its sender has been silent for five seconds.
+- A stored archive's name stays taken, and it's still reported as stored, if its file is moved away.
+- A name has up to 200 letters, digits, dots, dashes and underscores, and doesn't start with a dot.
+- An archive may have 16 TiB, and a target up to 3,650 days away. There may be 256 senders at once,
+  and 10,000 unfinished archives. Further senders wait their turn.
+- A sender keeps trying while the server is busy or its disk is full. It gives up after ten minutes
+  of silence, or its `--patience`.

@@ -1,2 +1,82 @@
 # Archives That Give Way
-A UDP server that receives a bank's bulk archives over a shared line, and yields when delay rises.
+A UDP server that receives a bank's bulk archives over the line that also carries its payments, and
+a sender to go with it. The server reads rising delay as a queue, and shrinks the senders' allowance
+before the payments suffer. Operators see progress, time spent yielding, and which archives will
+miss their targets.
+
+## Running it
+`stet release` builds the server as out/main, and the sender as out/send. Then, in bash:
+
+    export ARCHIVE_KEY=$(head -c 24 /dev/urandom | base64)   # The server and its senders share this.
+    TOKEN=$(head -c 24 /dev/urandom | base64)
+
+    OPERATORS=olga:$TOKEN out/main --listen 127.0.0.1:7000 --status 127.0.0.1:7001 \
+        --data data --line-rate 12500000 &                   # Bytes a second, so 100 Mbit/s.
+
+    head -c 20000000 /dev/urandom > /tmp/ledger.tar
+    out/send /tmp/ledger.tar --to 127.0.0.1:7000 --within 6h
+
+    exec 3<>/dev/tcp/127.0.0.1/7001; echo "status $TOKEN" >&3; cat <&3
+
+The sender exits with 0 once the archive is safely in data/archives/. It waits out a restart of the
+server, and if it's interrupted itself, running it again goes on from where it was. Both programs
+have `--help`, and `--target` sets the queueing that the server tolerates, which is 25 ms by default.
+
+On a busy night, the report looks like this:
+
+    line: yielding to a queue
+    queueing: 31.5 ms, with a target of 25.0 ms
+    allowance: 500.0 kB/s of 12.5 MB/s
+    yielded: 3h00m since the server started
+    archives: 3 unfinished, 2 in trouble
+
+    ARCHIVE  OUTLOOK                SAVED      SIZE       SHARE   TO GO  TARGET                YIELDED
+    loans    WILL MISS                10%    4.0 GB  400.0 kB/s   2h46m  2027-01-08T05:00:00Z    2h00m
+    audit    WILL MISS (no sender)     0%  400.0 MB           -       -  2027-01-08T06:00:00Z       0s
+    cards    on time                  75%  400.0 MB  100.0 kB/s  18m31s  2027-01-08T06:00:00Z    1m15s
+    fx       stored on time          100%  400.0 MB           -       -  2027-01-08T02:00:00Z       0s
+
+`drop ARCHIVE TOKEN`, on the same port, clears away an unfinished archive that nobody will send.
+That port is plain text, so keep it on this machine or on a private network.
+
+## How it gives way
+- **Queueing** is how far a sender's delay is above its lowest of the last ten minutes, allowing for
+  clock drift. A delay that rises and then holds steady for 30 seconds, with no loss, is a new route.
+  The server goes by the sender with the highest reading. (src/gauge.stet)
+- **The total** is adjusted every 50 ms. It climbs to the line's rate in 13 seconds, and falls by an
+  eighth or more at each tick above the target, down to nothing. Lost pieces or a slow disk cut it
+  too. After a queue, it waits for that to drain. (src/allowance.stet)
+- **The shares** first cover what each archive needs for its target. A late archive gets more of
+  the total, and never a larger total. (src/shares.stet)
+
+src/receiver.stet ties those together without any I/O, src/intake.stet has the socket, and
+src/keeper.stet the disk. PROTOCOL.md describes the datagrams, and NOTES.md has the smaller rules.
+
+On a model of a 10 Mbit/s line, archives take 70 to 90% of what's spare, and payments wait about
+4 ms on average. A sudden surge of payments does meet a brief queue, of up to a round trip plus
+175 ms, since the senders have to hear of it. On loopback, one sender reached about 80 MB/s.
+
+## What's proved
+- The total never grows while any sender's measured queueing is above the target, whatever the
+  archives' targets are. It falls by at least an eighth at each such tick.
+- Adding any constant to a sender's times changes nothing that's measured from them: not the
+  queueing, and not the losses. Nothing else on the server uses those times. That the whole server
+  then decides the same is only tested.
+- The shares that the server grants add up to no more than the total, which is never above the
+  line's rate. That senders keep to their shares is only tested.
+- When the total is divided, each sender gets what it needs and can use, or else at least an equal
+  part. Working out what it needs and can use is only tested.
+- An archive is called on time exactly when its pace would bring the rest by its target. Measuring
+  that pace is only tested.
+
+## What's checked at run time
+- Every datagram's HMAC, and every archive's SHA-256, read back before it's moved to archives/.
+- No change to the catalog replaces or forgets a stored archive.
+
+## What's only tested
+- That the measured queueing is close to the real one, with drift of up to 200 parts in a million
+  and with changes of route, and that payments really do get the line (src/shared_line.tests, and
+  the built programs in test/shared_line.py).
+- That an archive which was reported as stored survives crashes, power cuts and a failing disk, and
+  that an interrupted one resumes (src/main.tests).
+- The protocol, the report, and the limits on senders and archives (test/limits.py).
