@@ -52,9 +52,10 @@ That port is plain text, so keep it on this machine or on a private network.
 src/receiver.stet ties those together without any I/O, src/intake.stet has the socket, and
 src/keeper.stet the disk. PROTOCOL.md describes the datagrams, and NOTES.md has the smaller rules.
 
-On a model of a 10 Mbit/s line, archives take 70 to 90% of what's spare, and payments wait about
-4 ms on average. A sudden surge of payments does meet a brief queue, of up to a round trip plus
-175 ms, since the senders have to hear of it. On loopback, one sender reached about 80 MB/s.
+On a model of a 10 Mbit/s line that's a tenth full of payments, the archives take about 85% of the
+rest, and a payment waits 4 ms on average. If the payments jump to nine tenths, they do meet a brief
+queue, of up to a round trip plus 175 ms, since the senders have to hear of it. They then wait about
+9 ms. On loopback, one sender reached about 80 MB/s.
 
 ## What's proved
 - The total never grows while any sender's measured queueing is above the target, whatever the
