@@ -353,7 +353,10 @@ fn expect_stored_despite(faults: fn()) {
 
     // A sender has to be run again only if it was killed, or couldn't read its own file.
     was_killed = sending.exit_code() is some(137 | 143)  // By SIGKILL or SIGTERM.
-    was_unreadable = sending.exit_code() == 1 and sending.stderr().starts_with(`error: "ledger": `)
+    errors = sending.stderr()
+    was_unreadable = sending.exit_code() == 1
+      and errors.lines().last() is some(reason)
+      and reason.starts_with(`error: "ledger": `)
     if was_killed or was_unreadable { sending = start_sending("branch", "ledger", bytes) }
     expect sending.wait_for_exit(2m) == 0
 
