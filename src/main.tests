@@ -16,20 +16,17 @@ with scenarios
 const operator_token = "an-operators-own-token"
 const secret = "the-key-of-both-sites"
 
-fn with_server(scene: fn()) {
-  scenarios.run(
-    main,
-    settings: [
-      "--listen=0.0.0.0:8091",
-      "--status=127.0.0.1:8090",
-      "--data=data",
-      "--line-rate=256000",
-      "OPERATORS=olga:{operator_token}",
-      "ARCHIVE_KEY={secret}",
-    ],
-    other_programs: _ => sender.main(),
-    scene,
-  )
+fn with_server(scene: fn(), options: [Str] = []) {
+  var settings: List<Str> = [
+    "--listen=0.0.0.0:8091",
+    "--status=127.0.0.1:8090",
+    "--data=data",
+    "--line-rate=256000",
+  ]
+  (operators, key) = ("OPERATORS=olga:{operator_token}", "ARCHIVE_KEY={secret}")
+  settings.extend([operators, key])
+  settings.extend(options)
+  scenarios.run(main, settings: settings, other_programs: _ => sender.main(), scene)
 }
 
 fn ask(line: Str) -> Text {
@@ -132,6 +129,47 @@ test "a sender that falls silent gives up its name" {
   })
 }
 
+// Sender 1, whose clock is ahead by `offset` microseconds.
+type Prober { offset: u64, sequence: wire.Sequence = 0 }
+
+// Sends probes whose stamps say that they met this queue, and returns the latest share granted.
+fn Prober.share_after(edit self, length: Duration, queue: Duration) -> Size {
+  end = checkpoint().at + length.ms()
+  var share: Size? = none
+  while checkpoint().at < end {
+    stamp = u64(1000 * (checkpoint().at - queue.ms())) +% @offset
+    if say(1, :probe(Mark { sequence: @sequence, stamp })) is some(:grant(grant)) {
+      share = grant.share
+    }
+
+    @sequence += 1
+  }
+
+  share else panic("no grant came")
+}
+
+test "the server yields above the operator's target and not below it, whatever a sender's clock" {
+  cases: List<(List<Str>, Duration)> = [
+    ([], 25ms),
+    (["--target=5ms"], 5ms),
+    (["--target=200ms"], 200ms),
+  ]
+  (options, target) = each(cases)
+  offset = each(u64(0), 1 << 63)
+  with_server(options: options, scene: () => {
+    _ = say(1, offer("ledger", "balances"))
+    var prober = Prober { offset }
+    expect prober.share_after(1s, queue: 0s) > 0
+    expect status().contains("with a target of {target.ms()}.0 ms")
+
+    expect prober.share_after(2s, queue: target - 2ms) > 0
+    expect status().starts_with("line: the line is clear\n") and status().contains("yielded: 0s")
+
+    expect prober.share_after(4s, queue: target + 2ms) == 0
+    expect status().starts_with("line: yielding to a queue\n")
+  })
+}
+
 // ## With the real sender
 
 // No two pieces are alike, so one that's written in the wrong place shows.
@@ -185,6 +223,25 @@ test "of two different archives that race for a name, one is stored and the othe
 
     expect codes == [0, 1] or codes == [1, 0]
     expect is_stored("ledger", contents(2000, if codes[0] == 0 { 0 } else { 1 }))
+  })
+}
+
+// With half of the line, it would take 58 seconds.
+test "an urgent archive gets the share that its target needs, even after it's interrupted" {
+  with_server(() => {
+    _ = start_sending("a", "relaxed", contents(6_000_000), "--within 10h")
+    var urgent = start_sending("b", "urgent", contents(6_000_000), "--within 52s")
+    if each(false, true) {
+      // The target that counts is the catalog's, and not the later offer's.
+      wait(1s)
+      urgent.signal(:kill)
+      kill()
+      start([])
+      urgent = start_sending("b", "urgent", contents(6_000_000), "--within 10h")
+    }
+
+    expect urgent.wait_for_exit(48s) == 0 and row_of("urgent").contains("stored on time")
+    expect row_of("relaxed").contains("on time") and not row_of("relaxed").contains("stored")
   })
 }
 
