@@ -25,6 +25,10 @@
 - A cut reaches a sender with its next grant. If grants are lost, it stops within a second.
 - A sender's probes take about 1 kB/s beyond its share, even when that's nothing.
 - Losing more than 2% of a tick's datagrams counts as congestion, whatever the cause.
+- A datagram that's overtaken counts as lost only if it's still missing a whole tick later, so after
+  50 to 100 ms. Its piece may be sent twice meanwhile. A datagram that arrives twice counts once.
+- A route that gets shorter during a queue hides as much of that queue, until the next cut. So just
+  once, the payments may wait about twice the target.
 - The total doesn't grow past about twice what the senders are using.
 - An archive with time in hand still gets a quarter of an equal part, if it can use it.
 - Time spent yielding is the time in which a queue or losses were cutting the total, or holding it

@@ -16,7 +16,8 @@ pub type Link {
   gauge: Gauge,
   pub readonly latest: Sequence,
   latest_at_tick: Sequence,
-  arrived: Int = 0,  // Since the last tick.
+  tallied: Sequence,                 // Everything up to this has been counted, as arrived or lost.
+  untallied: Set<Sequence> = Set(),  // What has arrived since that one.
 }
 
 pub fn Link.new(first: Mark, now: MonotonicTime) -> Link {
@@ -27,24 +28,29 @@ pub fn Link.new(first: Mark, now: MonotonicTime) -> Link {
     gauge,
     latest: first.sequence,
     latest_at_tick: first.sequence,
+    tallied: first.sequence,
   }
 }
 
 // Returns whether this is the newest datagram yet. Any other may be a copy, so its delay means
 // nothing.
 pub fn Link.hear(edit self, mark: Mark, now: MonotonicTime) -> Bool {
-  @arrived += 1
+  if mark.sequence > @tallied { @untallied.add(mark.sequence) }
   if mark.sequence <= @latest { return false }
   @latest = mark.sequence
   @gauge.add(@clock.delay(mark.stamp, now), now)
   true
 }
 
-// Takes a reading, and returns the tally since the last tick.
+// Takes a reading, and returns a tally that's one tick behind. So a datagram that was overtaken has
+// at least a whole tick in which to arrive, before it counts as lost.
 pub fn Link.tick(edit self) -> Tally {
-  tally = Tally { sent: @latest - @latest_at_tick, arrived: @arrived }
+  (last, heard) = (@latest_at_tick, @untallied.size)
+  @untallied.retain(sequence => sequence > last)
+  tally = Tally { sent: last - @tallied, arrived: heard - @untallied.size }
+  @tallied = last
   @latest_at_tick = @latest
-  @arrived = 0
+
   @gauge.tick()
   if tally.is_losing() { @gauge.note_loss() }
   tally

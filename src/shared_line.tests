@@ -24,13 +24,25 @@ data Sender {
   done_at: Duration? = none,
 }
 
-data Datagram { arrives: MonotonicTime, from: Int, mark: Mark, piece: Piece? }
+data Datagram { from: Int, mark: Mark, piece: Piece? }
+
+// What's on its way in one direction, with the time at which each is due.
+type Pipe<T> { items: List<(MonotonicTime, T)> = [] }
+
+fn Pipe.put(edit self, take item: T, due: MonotonicTime, may_overtake: Bool) {
+  place = if may_overtake { @items.partition_point(other => other.0 <= due) } else { @items.size }
+  @items.insert(place, (due, item))
+}
+
+fn Pipe.next(edit self, now: MonotonicTime) -> T? {
+  if @items.first() is some(first) and first.0 <= now { @items.remove(0).1 } else { none }
+}
 
 type Line {
   receiver: Receiver = Receiver(Policy { line_rate: 1000 * capacity, target: 25ms }, start),
   senders: List<Sender> = [],
-  outbound: Deque<Datagram> = Deque(),
-  inbound: Deque<(MonotonicTime, Granted)> = Deque(),
+  outbound: Pipe<Datagram> = Pipe {},
+  inbound: Pipe<Granted> = Pipe {},
   elapsed: Duration = 0s,
   queued: Int = 0,  // In bytes.
   rng: random.Rng = random.new(1),
@@ -39,6 +51,7 @@ type Line {
   // A test may change these as it goes.
   payments_percent: Int = 0,
   route: Duration = 10ms,
+  jitter: Duration = 0s,  // Each datagram takes up to this much longer. Without it, order is kept.
   buffer: Duration = 500ms,
   losses_per_thousand: Int = 0,
 }
@@ -111,18 +124,27 @@ fn Line.send(edit self, from: Int) {
 fn Line.carry(edit self, from: Int, mark: Mark, take piece: Piece?) {
   if not @enqueue(if piece is none { probe_cost } else { wire.piece_cost }) { return }
   if @rng.below(1000) < @losses_per_thousand { return }
-  @outbound.push_back(Datagram { arrives: @now() + @wait() + @route, from, mark, piece })
+  due = @now() + @wait() + @travel_time()
+  @outbound.put(Datagram { from, mark, piece }, due, may_overtake: @jitter > 0s)
+}
+
+fn Line.carry_back(edit self, take granted: Granted) {
+  if @rng.below(1000) < @losses_per_thousand { return }
+  due = @now() + @travel_time()
+  @inbound.put(granted, due, may_overtake: @jitter > 0s)
+}
+
+fn Line.travel_time(edit self) -> Duration {
+  if @jitter == 0s { @route } else { @route + 1us * @rng.below(@jitter.micros()) }
 }
 
 fn Line.deliver(edit self) {
   now = @now()
-  while @outbound.first() is some(first) and first.arrives <= now {
-    Datagram { from, mark, piece, .. } = @outbound.pop_front() else panic("it was there")
+  while take @outbound.next(now) is some(Datagram { from, mark, piece }) {
     @receiver.hear(TransferId(u64(from)), mark, piece, now)
   }
 
-  while @inbound.first() is some(first) and first.0 <= now {
-    (_, granted) = @inbound.pop_front() else panic("it was there")
+  while @inbound.next(now) is some(granted) {
     @senders[Int(u64(granted.transfer))].pacer.follow(granted.grant, now)
   }
 }
@@ -131,9 +153,7 @@ fn Line.tick(edit self) {
   now = @now()
   @receiver.tick(now)
   @totals.push(@receiver.allowance.total)
-  for granted in @receiver.grants {
-    if @rng.below(1000) >= @losses_per_thousand { @inbound.push_back((now + @route, granted)) }
-  }
+  for granted in @receiver.latest_grants() { @carry_back(granted) }
 
   for i, edit sender in @senders {
     batch = @receiver.take_batch(TransferId(u64(i)), now)
@@ -209,6 +229,34 @@ test "the archives get the line back within a minute of a change of route" {
   line.expect_harmony(1m)
 }
 
+// The route's fall hides as much of the queue, and nothing in the delays tells the two apart.
+test "a queue that a shorter route hides is built on just once" {
+  var line = Line { payments_percent: 10, route: 40ms, jitter: 1ms }
+  line.add_sender()
+  _ = line.run(30s)
+  hidden = each(10ms, 20ms, 28ms)
+  while line.wait() > 5ms { _ = line.run(1ms) }
+  while line.wait() < hidden { _ = line.run(1ms) }
+  line.route -= hidden
+  expect line.run(3s).worst_wait < hidden + 40ms
+  line.expect_harmony(1m)
+}
+
+test "datagrams that are only overtaken cost the archives little, and aren't yielded to" {
+  (jitter, least_percent) = each((5ms, 95), (20ms, 85))
+  [orderly, jittery] = [0s, jitter].map(extra => {
+    var line = Line { payments_percent: 10, jitter: extra }
+    line.add_sender()
+    _ = line.run(10s)
+    expect line.receiver.yielded == 0s  // The archive hasn't filled the line yet.
+    _ = line.run(10s)
+    (line.run(1m), line.receiver.yielded)
+  }) else panic("there are two runs")
+
+  expect 100 * jittery.0.archives_percent >= least_percent * orderly.0.archives_percent
+  expect jittery.0.worst_wait < 50ms and jittery.1 <= orderly.1 + 250ms
+}
+
 test "a sender that joins while there's a queue doesn't build on it" {
   var line = Line { payments_percent: 10 }
   line.add_sender(size: 20_000_000, within: 0s)
@@ -219,7 +267,7 @@ test "a sender that joins while there's a queue doesn't build on it" {
 }
 
 test "where the buffer is too short to reach the target, losses hold the archives back" {
-  var line = Line { payments_percent: 50, buffer: 10ms }
+  var line = Line { payments_percent: 50, buffer: 10ms, jitter: each(0s, 5ms) }
   line.add_sender()
   _ = line.run(1m)
   expect line.totals.all(total => total < 600 * capacity)
