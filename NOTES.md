@@ -7,8 +7,10 @@
   Pieces are signed but not encrypted, so either the line or the archives have to be. Someone who
   records datagrams and plays them again can delay an unfinished archive, but can't alter one.
 - Delay alone can't tell a queue that never empties from a longer route. One that lasts ten minutes,
-  or is dead steady for 30 seconds with no loss, or was there before any sender began, becomes the
-  minimum. The archives may then add up to one target's worth on top. Is that acceptable?
+  or is mostly at one level for 30 seconds with no loss, or was there before any sender began,
+  becomes the minimum. The archives may then add up to one target's worth on top. And a longer route
+  that loses datagrams, or has a queue half of the time, may stop the archives for those ten minutes.
+  Is that acceptable?
 - When the line can't meet every target, the archives that are short of time split it equally, so
   two may miss where one could have been saved. Should some archives outrank others?
 

@@ -41,8 +41,9 @@ That port is plain text, so keep it on this machine or on a private network.
 
 ## How it gives way
 - **Queueing** is how far a sender's delay is above its lowest of the last ten minutes, allowing for
-  clock drift. A delay that rises and then holds steady for 30 seconds, with no loss, is a new route.
-  The server goes by the sender with the highest reading. (src/gauge.stet)
+  clock drift. A delay that rises and then stays mostly at one level for 30 seconds, with no loss, is
+  a new route. Bursts of payments on top of it don't matter. The server goes by the sender with the
+  highest reading. (src/gauge.stet)
 - **The total** is adjusted every 50 ms. It climbs to the line's rate in 13 seconds, and falls by an
   eighth or more at each tick above the target, down to nothing. Lost pieces or a slow disk cut it
   too. After a queue, it waits for that to drain. (src/allowance.stet)

@@ -13,12 +13,16 @@ const min_slopes = 3
 
 type Drift = Int where -max_drift <= it <= max_drift
 
-// A longer route holds the delay this steady, for this many spans. A queue comes and goes.
+// A longer route keeps most delays this close to one level, for this many spans. A queue comes and
+// goes. The other delays can be anything, since payments come in bursts on any route.
 const steady_band = 5ms
 const steady_spans = 3
 
 data Sample { delay: Duration, at: MonotonicTime }
-data Span { began: MonotonicTime, lowest: Sample, highest: Duration, had_loss: Bool = false }
+
+// `delays` has the quickest of each tick.
+data Span { began: MonotonicTime, lowest: Sample, delays: List<Duration>, had_loss: Bool = false }
+
 data Reading { queueing: Duration, at: MonotonicTime }
 
 pub type Gauge {
@@ -58,14 +62,14 @@ pub fn Gauge.queueing(self, now: MonotonicTime) -> Duration? {
 fn Gauge.remember(edit self, sample: Sample) {
   if edit @spans.last() is some(span) and sample.at - span.began < span_length {
     if sample.delay < span.lowest.delay { span.lowest = sample }
-    span.highest = max(span.highest, sample.delay)
+    span.delays.push(sample.delay)
     return
   }
 
   if measure_drift(@spans) is some(drift) { @drift = drift }
   if @has_longer_route() { @spans = copy @spans.last_items(steady_spans) }
   if @spans.size >= max_spans { _ = @spans.remove(0) }
-  @spans.push(Span { began: sample.at, lowest: sample, highest: sample.delay })
+  @spans.push(Span { began: sample.at, lowest: sample, delays: [sample.delay] })
 }
 
 // A shorter route needs no such test, since it sets a new minimum at once.
@@ -74,11 +78,15 @@ fn Gauge.has_longer_route(self) -> Bool {
   level = @spans[@spans.size - 1].lowest
   is_steady = @spans.last_items(steady_spans).all(span => {
     not span.had_loss
-      and span.highest - span.lowest.delay <= steady_band
+      and span.is_mostly_level()
       and (span.lowest.delay_at(level.at, @drift) - level.delay).abs() <= steady_band
   })
 
   is_steady and level.delay - @base(level) > steady_band
+}
+
+fn Span.is_mostly_level(self) -> Bool {
+  @delays.count(delay => delay - @lowest.delay <= steady_band) > @delays.size / 2
 }
 
 // The delay that this sample would have had on an empty line.

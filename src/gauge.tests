@@ -88,6 +88,28 @@ test "a longer route counts as queueing at first, and is learned within 40 secon
   expect bench.run(5m, time => drifted(time, drift) + jitter(time) + step) < 2ms
 }
 
+// In each second, this many of the ten readings meet a burst.
+fn bursts(time: Duration, tenths: Int) -> Duration {
+  if time.ms() / 100 % 10 < tenths { 30ms } else { 0s }
+}
+
+test "a longer route is learned through bursts, which are still seen in full" {
+  tenths = each(1, 4)
+  var bench = Bench {}
+  _ = bench.run(2m, time => bursts(time, tenths))
+  expect bench.run(29s, time => 40ms + bursts(time, tenths)) == 70ms
+  _ = bench.run(11s, time => 40ms + bursts(time, tenths))
+  expect bench.run(1m, time => 40ms + bursts(time, tenths)) == 30ms
+}
+
+test "a queue that keeps touching one floor, but is mostly above it, isn't a longer route" {
+  tenths = each(5, 9)
+  var bench = Bench {}
+  _ = bench.run(2m, _ => 0s)
+  _ = bench.run(8m, time => 40ms + bursts(time, tenths))
+  expect bench.run(1s, time => 40ms + bursts(time, tenths)) == 70ms
+}
+
 test "a shorter route is learned at once, and a queue on it is seen in full" {
   var bench = Bench {}
   _ = bench.run(2m, _ => 80ms)

@@ -10,6 +10,7 @@ import ./send/pacer { Pacer }
 
 const capacity = 1250  // Bytes in each millisecond.
 const probe_cost = 105
+const burst_length = 30ms
 const start = MonotonicTime.distant_past()
 const endless: ByteCount = 1 << 40
 
@@ -50,6 +51,7 @@ type Line {
 
   // A test may change these as it goes.
   payments_percent: Int = 0,
+  burst_every: Duration? = none,  // The payments also come in bursts, at twice the line's rate.
   route: Duration = 10ms,
   jitter: Duration = 0s,  // Each datagram takes up to this much longer. Without it, order is kept.
   buffer: Duration = 500ms,
@@ -80,7 +82,7 @@ fn Line.run(edit self, length: Duration) -> Outcome {
   for _ in 0..length.ms() {
     @elapsed += 1ms
     @queued = max(@queued - capacity, 0)
-    _ = @enqueue(capacity * @payments_percent / 100)
+    _ = @enqueue(@payments())
     for from in 0..@senders.size { @send(from) }
     @deliver()
     if @elapsed.ms() % allowance.tick_length.ms() == 0 { @tick() }
@@ -94,6 +96,12 @@ fn Line.run(edit self, length: Duration) -> Outcome {
     worst_wait,
     archives_percent: 100 * carried / (capacity * length.ms()),
   }
+}
+
+// In bytes, for this millisecond.
+fn Line.payments(self) -> Int {
+  is_burst = @burst_every is some(period) and @elapsed.ms() % period.ms() < burst_length.ms()
+  if is_burst { 2 * capacity } else { capacity * @payments_percent / 100 }
 }
 
 fn Line.wait(self) -> Duration { 1ms * @queued / capacity }
@@ -227,6 +235,22 @@ test "the archives get the line back within a minute of a change of route" {
   line.route = each(2ms, 45ms, 70ms)
   expect line.run(1m).worst_wait < 50ms
   line.expect_harmony(1m)
+}
+
+// A probe goes every 100 ms, so it would either meet or miss every burst of a rounder period.
+test "a longer route is learned though the payments come in bursts, and datagrams jitter" {
+  var line = Line { payments_percent: 10, burst_every: each(5017ms, 730ms), jitter: each(0s, 5ms) }
+  line.add_sender(time: SenderTime { drift: each(-200, 200) })
+  _ = line.run(30s)
+  before = line.run(30s)
+
+  line.route += 40ms
+  _ = line.run(41s)
+  expect line.totals.last_items(20).any(total => total > 0)
+  _ = line.run(15s)
+  after = line.run(30s)
+  expect after.archives_percent >= max(before.archives_percent - 10, 40)
+  expect after.mean_wait < 10ms and after.worst_wait < 50ms + 2 * burst_length
 }
 
 // The route's fall hides as much of the queue, and nothing in the delays tells the two apart.
