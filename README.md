@@ -48,7 +48,8 @@ That port is plain text, so keep it on this machine or on a private network.
   eighth or more at each tick above the target, down to nothing. Lost pieces or a slow disk cut it
   too. After a queue, it waits for that to drain. (src/allowance.stet)
 - **The shares** first cover what each archive needs for its target. A late archive gets more of
-  the total, and never a larger total. (src/shares.stet)
+  the total, and never a larger total. A share changes hands only once the grants that gave it have
+  lapsed. (src/shares.stet, src/outstanding.stet)
 
 src/receiver.stet ties those together without any I/O, src/intake.stet has the socket, and
 src/keeper.stet the disk. PROTOCOL.md describes the datagrams, and NOTES.md has the smaller rules.

@@ -13,6 +13,10 @@ const min_key_size = 16
 pub const max_datagram_size = 1232
 pub const max_grant_gaps = 64
 
+// A grant is timed from when the datagram that it has seen was sent, so one that was held up on the
+// way isn't obeyed for any longer.
+pub const grant_lifetime = 1s
+
 // What a piece takes from a share: its datagram, and the headers of UDP and IPv6.
 pub const piece_cost = 33 + pieces.piece_size + tag_size + 48
 

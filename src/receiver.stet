@@ -8,6 +8,7 @@ import /share/wire { Grant, Mark, Piece, TransferId }
 import ./allowance { Allowance, Conditions, Policy }
 import ./forecast { Pace }
 import ./link { Tally }
+import ./outstanding { Outstanding }
 import ./shares { max_senders }
 import ./transfer { Batch, Transfer }
 
@@ -22,6 +23,7 @@ pub type Receiver {
   pub readonly seen: Conditions = Conditions { queueing: none },
   pub readonly yielded: Duration = 0s,
   transfers: Map<TransferId, Transfer> = Map(),
+  outstanding: Outstanding = Outstanding(),
   ticked_at: MonotonicTime,
   max_backlog: Size,
 }
@@ -147,7 +149,7 @@ pub fn Receiver.tick(edit self, now: MonotonicTime) {
     is_disk_behind: backlog >= @max_backlog,
   }
 
-  @grants = allot(edit @allowance, @seen, @transfers, now)
+  @grants = allot(edit @allowance, edit @outstanding, @seen, @transfers, now)
 }
 
 fn tick_each(
@@ -186,6 +188,7 @@ fn worst_queueing(transfers: Map<TransferId, Transfer>, now: MonotonicTime) -> D
 // A sender that isn't being heard gets no grant, and stops when its last one lapses.
 fn allot(
   edit allowance: Allowance,
+  edit outstanding: Outstanding,
   seen: Conditions,
   transfers: Map<TransferId, Transfer>,
   now: MonotonicTime,
@@ -201,13 +204,15 @@ fn allot(
   }
 
   allowance.adjust(seen, requests.sum(request => request.usable))
+  outstanding.begin_tick(allowance.total, now)
 
   var grants = List<Granted>()
   portions = shares.divide(allowance.total, requests)
-  for at, share in portions {
-    invariant grants.sum(granted => granted.grant.share) == portions[..at].sum()
+  for at, portion in portions {
+    invariant grants.sum(granted => granted.grant.share) <= portions[..at].sum()
 
     transfer = transfers.get(ids[at]) else panic("the id came from this map")
+    share = outstanding.grant(ids[at], portion)
     grants.push(Granted { transfer: ids[at], grant: transfer.grant(share) })
   }
 

@@ -69,6 +69,8 @@ test "a silent sender's share goes to the other, and the total fades when both a
   var bench = Bench()
   bench.run(10, [0s, 0s])
   bench.run(21, [0s])
+  expect bench.shares().size == 1
+  bench.run(20, [0s])  // Its last grant is held for a second.
   expect bench.shares() == [bench.receiver.allowance.total]
   bench.run(40, [])
   expect bench.shares().is_empty() and bench.receiver.allowance.total == 0

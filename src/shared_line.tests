@@ -23,6 +23,11 @@ data Sender {
   time: SenderTime,
   delivered: Int = 0,
   done_at: Duration? = none,
+  newest_grant: Size = 0,  // The tick that it came from, as a place in `totals`.
+
+  // A test may change these as it goes.
+  is_deaf: Bool = false,  // Its grants are lost.
+  is_mute: Bool = false,  // Its datagrams take up the line, and are then lost.
 }
 
 data Datagram { from: Int, mark: Mark, piece: Piece? }
@@ -43,7 +48,7 @@ type Line {
   receiver: Receiver = Receiver(Policy { line_rate: 1000 * capacity, target: 25ms }, start),
   senders: List<Sender> = [],
   outbound: Pipe<Datagram> = Pipe {},
-  inbound: Pipe<Granted> = Pipe {},
+  inbound: Pipe<(Size, Granted)> = Pipe {},
   elapsed: Duration = 0s,
   queued: Int = 0,  // In bytes.
   rng: random.Rng = random.new(1),
@@ -86,6 +91,7 @@ fn Line.run(edit self, length: Duration) -> Outcome {
     for from in 0..@senders.size { @send(from) }
     @deliver()
     if @elapsed.ms() % allowance.tick_length.ms() == 0 { @tick() }
+    if @senders.size > 1 { @expect_shares_within_total() }
     all_waits += @wait()
     worst_wait = max(worst_wait, @wait())
   }
@@ -96,6 +102,18 @@ fn Line.run(edit self, length: Duration) -> Outcome {
     worst_wait,
     archives_percent: 100 * carried / (capacity * length.ms()),
   }
+}
+
+// Adds up what the senders themselves are obeying. A cut can't bind a sender that hasn't heard of
+// it, so the limit is the highest total since the oldest of their grants, a second ago at most.
+fn Line.expect_shares_within_total(self) {
+  var obeyed = 0, oldest = @totals.size
+  for sender in @senders {
+    obeyed += sender.pacer.share()
+    if sender.pacer.share() > 0 { oldest = min(oldest, sender.newest_grant) }
+  }
+
+  expect obeyed <= (@totals[oldest..].last_items(21).max() else 0)
 }
 
 // In bytes, for this millisecond.
@@ -131,7 +149,7 @@ fn Line.send(edit self, from: Int) {
 
 fn Line.carry(edit self, from: Int, mark: Mark, take piece: Piece?) {
   if not @enqueue(if piece is none { probe_cost } else { wire.piece_cost }) { return }
-  if @rng.below(1000) < @losses_per_thousand { return }
+  if @rng.below(1000) < @losses_per_thousand or @senders[from].is_mute { return }
   due = @now() + @wait() + @travel_time()
   @outbound.put(Datagram { from, mark, piece }, due, may_overtake: @jitter > 0s)
 }
@@ -139,7 +157,7 @@ fn Line.carry(edit self, from: Int, mark: Mark, take piece: Piece?) {
 fn Line.carry_back(edit self, take granted: Granted) {
   if @rng.below(1000) < @losses_per_thousand { return }
   due = @now() + @travel_time()
-  @inbound.put(granted, due, may_overtake: @jitter > 0s)
+  @inbound.put((@totals.size - 1, granted), due, may_overtake: @jitter > 0s)
 }
 
 fn Line.travel_time(edit self) -> Duration {
@@ -152,8 +170,11 @@ fn Line.deliver(edit self) {
     @receiver.hear(TransferId(u64(from)), mark, piece, now)
   }
 
-  while @inbound.next(now) is some(granted) {
-    @senders[Int(u64(granted.transfer))].pacer.follow(granted.grant, now)
+  while @inbound.next(now) is some((tick, granted)) {
+    edit sender = @senders[Int(u64(granted.transfer))]
+    if sender.is_deaf { continue }
+    sender.pacer.follow(granted.grant, now)
+    sender.newest_grant = max(sender.newest_grant, tick)
   }
 }
 
@@ -164,10 +185,14 @@ fn Line.tick(edit self) {
   for granted in @receiver.latest_grants() { @carry_back(granted) }
 
   for i, edit sender in @senders {
+    if sender.done_at is not none { continue }
     batch = @receiver.take_batch(TransferId(u64(i)), now)
     sender.delivered += batch.pieces.size
-    if batch.unbroken == sender.archive.size and sender.done_at is none {
+
+    // The verdict is lost, so the sender goes on until its grant lapses.
+    if batch.unbroken == sender.archive.size {
       sender.done_at = @elapsed
+      @receiver.remove(TransferId(u64(i)))
     }
   }
 }
@@ -324,4 +349,60 @@ test "every piece gets through a line that loses one datagram in ten" {
   line.add_sender(size: 1000 * pieces.piece_size)
   _ = line.run(2m)
   expect line.senders[0].delivered == 1000 and line.senders[0].done_at is not none
+}
+
+// ## What several senders are obeying at once
+// `Line.run` adds that up at every millisecond, in these tests and in all the others.
+
+type Mishap = urgent_joins | small_joins | deaf | mute | cut_off | mended | surge | lull | lossy
+type Seat = Int where 0 <= it <= 3
+type Pause = Int where 0 <= it <= 30  // In ticks.
+type Mishaps = List<(Mishap, Seat, Pause)> where it.size <= 12
+
+fn Line.suffer(edit self, mishap: Mishap, seat: Seat) {
+  who = seat % @senders.size
+  match mishap {
+    :urgent_joins => @add_sender(within: 0s)
+    :small_joins => @add_sender(size: 20_000, within: 0s)
+    :deaf => @senders[who].is_deaf = true
+    :mute => @senders[who].is_mute = true
+    :cut_off => (@senders[who].is_deaf, @senders[who].is_mute) = (true, true)
+    :mended => (@senders[who].is_deaf, @senders[who].is_mute) = (false, false)
+    :surge => @payments_percent = 95
+    :lull => (@payments_percent, @losses_per_thousand) = (0, 0)
+    :lossy => @losses_per_thousand = 200
+  }
+}
+
+fn line_with_two_senders() -> Line {
+  var line = Line { jitter: 5ms }
+  for within in [0s, 1000h] { line.add_sender(within: within) }
+  _ = line.run(4s)
+  line
+}
+
+test "a share goes to another sender only once its holder can't be obeying it" {
+  var line = line_with_two_senders()
+  line.suffer(each(Mishap.all), each(0, 1))
+  _ = line.run(3s)
+}
+
+test "senders keep within the total, whatever befalls them" (mishaps: Mishaps) {
+  var line = line_with_two_senders()
+  for (mishap, seat, pause) in mishaps {
+    line.suffer(mishap, seat)
+    _ = line.run(1ms + allowance.tick_length * pause)
+  }
+
+  _ = line.run(1500ms)
+}
+
+test "the share of a sender that's cut off is soon put to use by another" {
+  var line = Line {}
+  for _ in 0..2 { line.add_sender() }
+  _ = line.run(10s)
+  line.suffer(:cut_off, 0)
+  _ = line.run(2200ms)
+  expect 100 * line.senders[1].pacer.share() >= 95 * line.receiver.allowance.total
+  expect line.receiver.allowance.total > 700 * capacity
 }

@@ -2,15 +2,11 @@
 must only panic explicitly
 
 import /share/pieces { Gap, PieceIndex }
-import /share/wire { Grant, Sequence, piece_cost }
+import /share/wire { Grant, Sequence, grant_lifetime, piece_cost }
 
 const offer_interval = 500ms
 const probe_interval = 100ms
 const refusal_pause = 2s
-
-// A grant is timed from when the datagram that it has seen was sent, so one that was held up on the
-// way isn't obeyed for any longer.
-const grant_lifetime = 1s
 
 // After a late wake, this much of the share may be sent at once.
 const max_burst = 4ms
@@ -83,7 +79,8 @@ pub fn Pacer.next(edit self, now: MonotonicTime) -> Action {
   :wait(min(@probe_at - now, @time_until_piece()))
 }
 
-fn Pacer.share(self) -> Size { @lease?.share else 0 }
+// The share that it's obeying, as of the last call of `next` or `follow`.
+pub fn Pacer.share(self) -> Size { @lease?.share else 0 }
 
 fn Pacer.earn_credit(edit self, now: MonotonicTime) {
   share = F64(@share())
