@@ -28,6 +28,7 @@ fn Period.room_for(self, id: TransferId) -> Int { @ceiling - @used + @highest_of
 
 fn Period.record(edit self, id: TransferId, share: Rate) {
   require share <= @room_for(id)
+  claim @highest_of(id) >= share and @keeps(old self)
 
   before = @highest_of(id)
   if share <= before { return }
@@ -35,22 +36,66 @@ fn Period.record(edit self, id: TransferId, share: Rate) {
   @used += share - before
 }
 
+// It's the same period, and has forgotten no grant.
+spec fn Period.keeps(self, earlier: Period) -> Bool {
+  @began == earlier.began and @ceiling == earlier.ceiling and @covers(earlier)
+}
+
+spec fn Period.covers(self, earlier: Period) -> Bool {
+  every id: TransferId { @highest_of(id) >= earlier.highest_of(id) }
+}
+
 // There's a period for each tick whose grants may not have lapsed. The oldest is first.
 pub type Outstanding { pub readonly periods: List<Period> = [] }
 
 pub fn Outstanding.new() -> Outstanding { Outstanding {} }
 
+// Every period allows for this grant.
+pub spec fn Outstanding.counts(self, id: TransferId, share: Int) -> Bool {
+  every period in @periods { share <= period.highest_of(id) }
+}
+
+// What a tick has to leave. It begins a period, and each that's still live goes on, with no grant
+// forgotten and no ceiling raised past the total.
+pub spec fn Outstanding.follows(
+  self,
+  earlier: Outstanding,
+  total: Int,
+  now: MonotonicTime,
+) -> Bool {
+  live = earlier.periods.filter(period => now - period.began < hold_time)
+  @periods.size == live.size + 1
+    and @periods[live.size].began == now
+    and @periods[live.size].ceiling == total
+    and every i, period in live {
+      @periods[i].began == period.began
+        and @periods[i].ceiling == max(period.ceiling, total)
+        and @periods[i].covers(period)
+    }
+}
+
 // Call this before a tick's grants.
 pub fn Outstanding.begin_tick(edit self, total: Rate, now: MonotonicTime) {
+  claim @follows(old self, total, now)
+
   @periods.retain(period => now - period.began < hold_time)
   for edit period in @periods { period.ceiling = max(period.ceiling, total) }
   @periods.push(Period { began: now, ceiling: total })
 }
 
+pub spec fn Outstanding.keeps(self, earlier: Outstanding) -> Bool {
+  @periods.size == earlier.periods.size
+    and every i, period in earlier.periods { @periods[i].keeps(period) }
+}
+
 // Returns as much of `portion` as is free, and records that it was granted.
 pub fn Outstanding.grant(edit self, id: TransferId, portion: Rate) -> Rate {
-  var share = portion
-  for period in @periods { share = min(share, period.room_for(id)) }
+  claim result <= portion and @counts(id, result) and @keeps(old self)
+
+  // Nothing is held back without need.
+  claim result == portion or any period in old @periods { result == period.room_for(id) }
+
+  share = min(portion, @periods.map(period => period.room_for(id)).min() else portion)
   for edit period in @periods { period.record(id, share) }
   share
 }

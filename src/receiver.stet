@@ -31,6 +31,14 @@ pub type Receiver {
   claim @grants.sum(granted => granted.grant.share) <= @allowance.total
   claim @transfers.size <= max_senders
 
+  // Nor does what senders may still be obeying, as Period says. Every grant is counted there, and
+  // none is forgotten early, even when its transfer is removed.
+  claim every granted in @grants { @outstanding.counts(granted.transfer, granted.grant.share) }
+  claim every method {
+    identical(@outstanding, old @outstanding)
+      or @outstanding.follows(old @outstanding, @allowance.total, @ticked_at)
+  }
+
   // **Yielding.** Nothing makes the total grow, unless queueing is measured and within the target.
   claim every method {
     if @allowance.total > old @allowance.total {
@@ -136,6 +144,8 @@ pub fn Receiver.tick(edit self, now: MonotonicTime) {
     }
   }
 
+  claim @outstanding.follows(old @outstanding, @allowance.total, now)
+
   elapsed = now - @ticked_at
   @ticked_at = now
   was_yielding = @allowance.mode.is_yielding
@@ -195,6 +205,8 @@ fn allot(
 ) -> List<Granted> {
   require transfers.size <= max_senders
   claim result.sum(granted => granted.grant.share) <= allowance.total
+  claim every granted in result { outstanding.counts(granted.transfer, granted.grant.share) }
+  claim outstanding.follows(old outstanding, allowance.total, now)
 
   var ids = List<TransferId>(), requests = List<shares.Request>()
   for id, transfer in transfers {
@@ -210,6 +222,8 @@ fn allot(
   portions = shares.divide(allowance.total, requests)
   for at, portion in portions {
     invariant grants.sum(granted => granted.grant.share) <= portions[..at].sum()
+    invariant every granted in grants { outstanding.counts(granted.transfer, granted.grant.share) }
+    invariant outstanding.follows(old outstanding, allowance.total, now)
 
     transfer = transfers.get(ids[at]) else panic("the id came from this map")
     share = outstanding.grant(ids[at], portion)
