@@ -28,12 +28,26 @@ pub type Pacer {
   offer_at: MonotonicTime,
   probe_at: MonotonicTime,
 }
+  claim every i, sent in @recent { sent.sequence == @next_sequence - @recent.size + i }
 
 pub fn Pacer.new(now: MonotonicTime) -> Pacer {
   Pacer { credited_at: now, offer_at: now, probe_at: now }
 }
 
 pub fn Pacer.follow(edit self, grant: Grant, now: MonotonicTime) {
+  // **Leases.** The receiver counts on this when it gives a share to another sender. A grant is
+  // obeyed for no more than its share, and until a second after the datagram that it has seen.
+  claim @lease == old @lease
+    or (@lease is some(lease)
+      and lease.seen == grant.seen
+      and lease.share <= grant.share
+      and ((old @lease is some(earlier)
+          and earlier.seen == lease.seen
+          and earlier.ends == lease.ends)
+        or any sent in old @recent {
+          sent.sequence == grant.seen and lease.ends == sent.at + grant_lifetime
+        }))
+
   @earn_credit(now)
   @lease = @lease_from(grant) else return
   @wanted = grant.gaps.reversed()
@@ -60,6 +74,13 @@ pub fn Pacer.offer_later(edit self, now: MonotonicTime) {
 
 // The caller has to do what this returns, and then ask again.
 pub fn Pacer.next(edit self, now: MonotonicTime) -> Action {
+  // No piece goes without a share that's still in force.
+  claim if result is :piece(_, _) {
+    @lease is some(lease) and lease.share > 0 and now < lease.ends
+  }
+
+  claim @lease is none or @lease == old @lease
+
   if @lease is some(lease) and now >= lease.ends { @lease = none }
   while @recent.first() is some(first) and now - first.at >= grant_lifetime { @forget_oldest() }
   @earn_credit(now)
