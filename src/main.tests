@@ -245,6 +245,31 @@ test "an urgent archive gets the share that its target needs, even after it's in
   })
 }
 
+// How many whole pieces have left the senders, whether or not they arrived.
+fn pieces_sent() -> Int {
+  Udp.write.calls.count(call => call.args.bytes.size > pieces.piece_size)
+}
+
+test "what real senders put on the line stays within the total, when one of them is cut off" {
+  with_server(() => {
+    for name in ["a", "b", "c"] { _ = start_sending(name, name, contents(2_000_000)) }
+    wait(14s)
+    expect status().contains("allowance: 256.0 kB/s")
+    partition([host("a")])
+
+    // Each sender may have saved up for one piece beforehand.
+    counts = List.filled_by(8, _ => {
+      before = pieces_sent()
+      wait(400ms)
+      pieces_sent() - before
+    })
+
+    allowed = 256_000 * 4 / 10 / wire.piece_cost
+    expect counts.all(count => count <= allowed + 3)
+    expect counts[0] >= allowed - 3 and counts[7] >= allowed - 3
+  })
+}
+
 test "a sender gives up on a silent receiver, and refuses a name that can't be stored" {
   with_server(() => {
     send_sigterm()
