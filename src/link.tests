@@ -1,14 +1,11 @@
 const start = MonotonicTime.distant_past()
 
-// The sender sends one datagram each millisecond.
-fn mark(sequence: Sequence) -> Mark { Mark { sequence, stamp: u64(sequence) *% 1000 } }
-
 test "a gap in the sequence is a loss, unless it's rare or the datagram was only overtaken" {
-  var link = Link(mark(0), start)
-  for sequence in [1, 3, 2] { _ = link.hear(mark(sequence), start) }
+  var link = Link(0, 0s, start)
+  for sequence in [1, 3, 2] { _ = link.hear(sequence, 0s, start) }
   expect not link.tick().is_losing()
 
-  _ = link.hear(mark(5), start)
+  _ = link.hear(5, 0s, start)
   expect link.tick() == Tally { sent: 3, arrived: 3 }
   expect link.tick() == Tally { sent: 2, arrived: 1 }
   expect Tally { sent: 2, arrived: 1 }.is_losing()
@@ -17,9 +14,9 @@ test "a gap in the sequence is a loss, unless it's rare or the datagram was only
 
 // Returns the sum of the tallies, once the last is in. Each list is what arrives in one tick.
 fn tally_of(ticks: [List<Sequence>]) -> Tally {
-  var link = Link(mark(0), start), all = Tally {}
+  var link = Link(0, 0s, start), all = Tally {}
   for arrivals in ticks + [[]] {
-    for sequence in arrivals { _ = link.hear(mark(sequence), start) }
+    for sequence in arrivals { _ = link.hear(sequence, 0s, start) }
     tally = link.tick()
     all = Tally { sent: all.sent + tally.sent, arrived: all.arrived + tally.arrived }
   }
@@ -48,11 +45,11 @@ test "a datagram has arrived if it's here by the tick after any later one" (tick
 }
 
 test "an old datagram that's played again isn't queueing" {
-  var link = Link(mark(0), start)
+  var link = Link(0, 0s, start)
   _ = link.tick()
-  expect link.hear(mark(1), start + 31ms)
+  expect link.hear(1, 30ms, start + 31ms)
   _ = link.tick()
-  expect not link.hear(mark(1), start + 900ms)
+  expect not link.hear(1, 899ms, start + 900ms)
   _ = link.tick()
   expect link.queueing(start + 900ms) == 30ms
 }

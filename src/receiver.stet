@@ -9,6 +9,7 @@ import ./allowance { Allowance, Conditions, Policy }
 import ./forecast { Pace }
 import ./link { Tally }
 import ./outstanding { Outstanding }
+import ./sender_clock { Offsets, SenderClocks, set_ahead }
 import ./shares { max_senders }
 import ./transfer { Batch, Transfer }
 
@@ -23,6 +24,7 @@ pub type Receiver {
   pub readonly seen: Conditions = Conditions { queueing: none },
   pub readonly yielded: Duration = 0s,
   transfers: Map<TransferId, Transfer> = Map(),
+  clocks: SenderClocks = SenderClocks(),  // No other field holds a sender's time.
   outstanding: Outstanding = Outstanding(),
   ticked_at: MonotonicTime,
   max_backlog: Size,
@@ -100,7 +102,7 @@ pub fn Receiver.hear(
   now: MonotonicTime,
 ) {
   edit transfer = @transfers.get(id) else return
-  transfer.hear(mark, now)
+  transfer.hear(mark.sequence, @clocks.delay(id, mark.stamp, now), now)
   if @seen.is_disk_behind { return }
   if take piece is some(arrived) { transfer.accept(arrived) }
 }
@@ -110,7 +112,10 @@ pub fn Receiver.take_batch(edit self, id: TransferId, now: MonotonicTime) -> Bat
   transfer.take_batch(now)
 }
 
-pub fn Receiver.remove(edit self, id: TransferId) { _ = @transfers.swap_remove(id) }
+pub fn Receiver.remove(edit self, id: TransferId) {
+  _ = @transfers.swap_remove(id)
+  @clocks.forget(id)
+}
 
 // ## For operators
 
@@ -231,4 +236,73 @@ fn allot(
   }
 
   grants
+}
+
+// ## The difference between the clocks
+
+// There's a case for each operation of `Line`.
+pub type Call =
+  | admit(TransferId, Archive, MonotonicTime)
+  | open(TransferId, Missing, MonotonicTime)
+  | hear(TransferId, Mark, Piece?, MonotonicTime)
+  | take_batch(TransferId, MonotonicTime)
+  | remove(TransferId)
+  | tick(MonotonicTime)
+  | latest_grants
+  | overview(MonotonicTime)
+
+// **Clocks.** Two receivers get the same calls at the same times, but for one of them each sender's
+// clock is off by any amount. However long that goes on, their every answer is the same.
+pub fn offsets_change_nothing(
+  offsets: Offsets,
+  policy: Policy,
+  start: MonotonicTime,
+  calls: [Call],
+) -> Bool {
+  claim result
+
+  var plain = Receiver(policy, start), ahead = Receiver(policy, start)
+  for call in calls {
+    invariant ahead.is_ahead_of(plain, offsets)
+
+    if not answer_alike(edit plain, edit ahead, offsets, call) { return false }
+  }
+
+  true
+}
+
+spec fn Receiver.is_ahead_of(self, plain: Receiver, offsets: Offsets) -> Bool {
+  @clocks.is_ahead_of(plain.clocks, offsets)
+    and identical(self, Receiver { ..plain, clocks: @clocks })
+}
+
+fn answer_alike(edit plain: Receiver, edit ahead: Receiver, offsets: Offsets, call: Call) -> Bool {
+  proved require ahead.is_ahead_of(plain, offsets)
+  claim result and ahead.is_ahead_of(plain, offsets)
+
+  match call {
+    :admit(id, archive, now) =>
+      return plain.admit(id, archive, now) == ahead.admit(id, archive, now)
+    :take_batch(id, now) => return plain.take_batch(id, now) == ahead.take_batch(id, now)
+    :latest_grants => return plain.latest_grants() == ahead.latest_grants()
+    :overview(now) => return plain.overview(now) == ahead.overview(now)
+    :open(id, missing, due) => {
+      plain.open(id, missing, due)
+      ahead.open(id, missing, due)
+    }
+    :hear(id, mark, piece, now) => {
+      plain.hear(id, mark, piece, now)
+      ahead.hear(id, Mark { ..mark, stamp: set_ahead(mark.stamp, id, offsets) }, piece, now)
+    }
+    :remove(id) => {
+      plain.remove(id)
+      ahead.remove(id)
+    }
+    :tick(now) => {
+      plain.tick(now)
+      ahead.tick(now)
+    }
+  }
+
+  true
 }

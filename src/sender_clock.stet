@@ -1,42 +1,57 @@
 // The one place where a sender's time is read. It's only ever compared with that sender's first
 // time, so a constant difference between the two machines' clocks cancels out here.
-must not panic
+must only panic explicitly
+
+import /share/wire { TransferId }
 
 // A stamp is a count of microseconds from any starting point, and may wrap around.
-pub type SenderClock { first_stamp: u64, first_arrival: MonotonicTime }
+data First { stamp: u64, arrival: MonotonicTime }
 
-pub fn SenderClock.new(first_stamp: u64, first_arrival: MonotonicTime) -> SenderClock {
-  SenderClock { first_stamp, first_arrival }
-}
+pub type SenderClocks { firsts: Map<TransferId, First> = Map() }
 
-// How much longer this piece took to arrive than the first one did. It can be negative.
-pub fn SenderClock.delay(self, stamp: u64, arrival: MonotonicTime) -> Duration {
-  (arrival - @first_arrival) - Int.wrap(stamp -% @first_stamp) * 1us
-}
+pub fn SenderClocks.new() -> SenderClocks { SenderClocks {} }
 
-// The same clock, had it been set ahead.
-pub spec fn SenderClock.shifted(self, offset: u64) -> SenderClock {
-  SenderClock { first_stamp: @first_stamp +% offset, first_arrival: @first_arrival }
-}
-
-// Setting a sender's clock ahead or behind, by any amount, changes no delay.
-pub proof fn offset_cancels(
-  offset: u64,
-  first_stamp: u64,
-  first_arrival: MonotonicTime,
+// How much longer this datagram took to arrive than its sender's first one did. It can be negative.
+pub fn SenderClocks.delay(
+  edit self,
+  id: TransferId,
   stamp: u64,
   arrival: MonotonicTime,
-) {
-  claim SenderClock(first_stamp +% offset, first_arrival).delay(stamp +% offset, arrival)
-    == SenderClock(first_stamp, first_arrival).delay(stamp, arrival)
+) -> Duration {
+  first = @firsts.get_or_insert(id, First { stamp, arrival })
+  (arrival - first.arrival) - Int.wrap(stamp -% first.stamp) * 1us
+}
+
+pub fn SenderClocks.forget(edit self, id: TransferId) { _ = @firsts.swap_remove(id) }
+
+// How far ahead each sender's clock is set. Since stamps wrap, that covers one that's behind.
+pub type Offsets = Map<TransferId, u64>
+
+pub fn set_ahead(stamp: u64, id: TransferId, offsets: Offsets) -> u64 {
+  stamp +% (offsets.get(id) else 0)
+}
+
+// These are the same clocks as `plain`, but for the offsets.
+pub spec fn SenderClocks.is_ahead_of(self, plain: SenderClocks, offsets: Offsets) -> Bool {
+  every id: TransferId {
+    match plain.firsts.get(id) {
+      some(first) => @firsts.get(id)
+        == First { ..first, stamp: set_ahead(first.stamp, id, offsets) }
+      none => not @firsts.has(id)
+    }
+  }
 }
 
 test "a delay is measured against the first piece's, even if the stamps wrap around" (first: u64) {
   start = Clock.monotonic()
-  for stamp in [first, u64.max_value() - 5] {
-    clock = SenderClock(stamp, start)
-    expect clock.delay(stamp +% 1_000_000, start + 1030ms) == 30ms
-    expect clock.delay(stamp +% 1_000_000, start + 990ms) == -10ms
-    expect clock.delay(stamp -% 1000, start + 1ms) == 2ms
+  var clocks = SenderClocks()
+  for i, stamp in [first, u64.max_value() - 5] {
+    id = TransferId(u64(i))
+    expect clocks.delay(id, stamp, start) == 0s
+    expect clocks.delay(id, stamp +% 1_000_000, start + 1030ms) == 30ms
+    expect clocks.delay(id, stamp +% 1_000_000, start + 990ms) == -10ms
+    expect clocks.delay(id, stamp -% 1000, start + 1ms) == 2ms
+    clocks.forget(id)
+    expect clocks.delay(id, stamp, start + 1h) == 0s
   }
 }

@@ -3,7 +3,7 @@ must only panic explicitly
 
 import /share/archive { Archive, ByteCount }
 import /share/pieces { Missing }
-import /share/wire { Grant, Mark, Piece }
+import /share/wire { Grant, Piece, Sequence }
 import ./allowance { Policy, Rate }
 import ./forecast { Pace }
 import ./link { Link, Tally }
@@ -46,11 +46,11 @@ pub fn Transfer.open(edit self, take missing: Missing, due: MonotonicTime) {
   @due = due
 }
 
-pub fn Transfer.hear(edit self, mark: Mark, now: MonotonicTime) {
+pub fn Transfer.hear(edit self, sequence: Sequence, delay: Duration, now: MonotonicTime) {
   if edit @link is some(link) {
-    if not link.hear(mark, now) { return }
+    if not link.hear(sequence, delay, now) { return }
   } else {
-    @link = Link(mark, now)
+    @link = Link(sequence, delay, now)
   }
 
   @heard_at = now

@@ -8,7 +8,7 @@ fn opened(time_left: Duration = 1h) -> Transfer {
   archive = Archive { name: "ledger", size: 99 * piece_size + 1, digest: [0; 32] }
   var transfer = Transfer(archive, start)
   transfer.open(Missing.everything(archive.size), start + time_left)
-  transfer.hear(Mark { sequence: 0, stamp: 0 }, start)
+  transfer.hear(0, 0s, start)
   transfer
 }
 
@@ -38,7 +38,7 @@ test "an archive needs more as its target nears, and the whole of itself once it
 
 test "a sender is given up on after five silent seconds, and copies don't keep it going" {
   var transfer = opened()
-  transfer.hear(Mark { sequence: 0, stamp: 0 }, start + 4s)
+  transfer.hear(0, 4s, start + 4s)
   expect not transfer.take_batch(start + 5s).is_abandoned
   expect transfer.take_batch(start + 5001ms).is_abandoned
 }
