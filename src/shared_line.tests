@@ -5,7 +5,7 @@ import /share/archive { Archive, ByteCount }
 import /share/pieces { Missing }
 import /share/wire { Mark, Piece, TransferId }
 import ./allowance { Policy }
-import ./receiver { Granted, Receiver }
+import ./receiver { Granted, Overview, Receiver }
 import ./send/pacer { Pacer }
 
 const capacity = 1250  // Bytes in each millisecond.
@@ -16,6 +16,17 @@ const endless: ByteCount = 1 << 40
 
 // `drift` is in millionths.
 data SenderTime { offset: u64 = 0, drift: Int = 0 }
+
+fn SenderTime.stamp(self, elapsed: Duration) -> u64 { @offset +% u64(@counted(elapsed).micros()) }
+
+// The time that its pacer goes by, which can't wrap around as a stamp can.
+fn SenderTime.now(self, elapsed: Duration) -> MonotonicTime {
+  start + 1us * Int(@offset >> 16) + @counted(elapsed)
+}
+
+fn SenderTime.counted(self, elapsed: Duration) -> Duration {
+  elapsed + elapsed * @drift / 1_000_000
+}
 
 data Sender {
   archive: Archive,
@@ -78,7 +89,7 @@ fn Line.add_sender(
   archive = Archive { name: "archive-{@senders.size}", size, digest: [0; 32] }
   expect @receiver.admit(id, archive, @now()) == :started
   @receiver.open(id, Missing.everything(size), @now() + within)
-  @senders.push(Sender { archive, pacer: Pacer(@now()), time })
+  @senders.push(Sender { archive, pacer: Pacer(time.now(@elapsed)), time })
 }
 
 fn Line.run(edit self, length: Duration) -> Outcome {
@@ -132,10 +143,9 @@ fn Line.enqueue(edit self, bytes: Int) -> Bool {
 }
 
 fn Line.send(edit self, from: Int) {
-  SenderTime { offset, drift } = @senders[from].time
-  stamp = offset +% u64((@elapsed + @elapsed * drift / 1_000_000).micros())
+  (now, stamp) = (@senders[from].time.now(@elapsed), @senders[from].time.stamp(@elapsed))
   loop {
-    match @senders[from].pacer.next(@now()) {
+    match @senders[from].pacer.next(now) {
       :wait(_) => return
       :offer => {}
       :probe(sequence) => @carry(from, Mark { sequence, stamp }, none)
@@ -173,7 +183,7 @@ fn Line.deliver(edit self) {
   while @inbound.next(now) is some((tick, granted)) {
     edit sender = @senders[Int(u64(granted.transfer))]
     if sender.is_deaf { continue }
-    sender.pacer.follow(granted.grant, now)
+    sender.pacer.follow(granted.grant, sender.time.now(@elapsed))
     sender.newest_grant = max(sender.newest_grant, tick)
   }
 }
@@ -336,6 +346,37 @@ test "the allowance is the same at every tick, however the clocks differ" (a: u6
   expect runs[0] == runs[1]
 }
 
+// Returns the total at every tick, and each second's grants and report. It lasts long enough to
+// learn the drift and two new routes, and to forget the first minimum.
+fn eventful_run(first: u64, second: u64) -> (List<Int>, List<(List<Granted>, Overview)>) {
+  var line = Line { payments_percent: 90, burst_every: 5017ms, jitter: 2ms }
+  line.add_sender(time: SenderTime { offset: first, drift: 200 })
+  var seen = List<(List<Granted>, Overview)>()
+  for seconds in 0..900 {
+    match seconds {
+      30 => line.add_sender(within: 0s, time: SenderTime { offset: second, drift: -200 })
+      90 => line.route += 40ms
+      180 => line.route -= 45ms
+      else => {}
+    }
+
+    _ = line.run(1s)
+    seen.push((line.receiver.latest_grants(), line.receiver.overview(line.now())))
+  }
+
+  // The longer route stopped the archives until it was learned, and the drift never did.
+  expect seen[115].1.allowance.total == 0 and seen[170].1.allowance.total > 0
+  expect seen.last_items(60).any(((_, overview)) => overview.queueing is some(it) and it < 5ms)
+  (line.totals, seen)
+}
+
+test "clock offsets change no decision, through drift and changes of route" {
+  // The stamps wrap around, or pass the highest signed number, as the longer route is learned.
+  (first, second) =
+    each((u64(0) -% 100_000_000, u64(1)), (u64(1) << 40, (u64(1) << 63) - 100_000_000))
+  expect eventful_run(first, second) == eventful_run(0, 0)
+}
+
 test "an urgent archive meets a target that an equal share would miss" {
   var line = Line { payments_percent: 10 }
   for _ in 0..3 { line.add_sender(size: 100_000_000, within: 10h) }
@@ -376,7 +417,10 @@ fn Line.suffer(edit self, mishap: Mishap, seat: Seat) {
 
 fn line_with_two_senders() -> Line {
   var line = Line { jitter: 5ms }
-  for within in [0s, 1000h] { line.add_sender(within: within) }
+  for within in [0s, 1000h] {
+    line.add_sender(within: within, time: SenderTime { drift: -200 })
+  }
+
   _ = line.run(4s)
   line
 }
