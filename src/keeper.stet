@@ -5,7 +5,7 @@ import server/rules
 import /share/archive { Archive, Name }
 import /share/pieces { Missing }
 import /share/wire { Offer, TransferId, Verdict }
-import ./catalog { database, Unfinished }
+import ./catalog { Catalog, database, Unfinished }
 import ./receiver { Line }
 import ./vault { Vault, write_pieces }
 
@@ -22,6 +22,17 @@ pub fn receive(vault: Vault, id: TransferId, offer: Offer) -> Verdict? {
 }
 
 fn settle(vault: Vault, id: TransferId, offer: Offer) -> Verdict? {
+  // **Storing.** An archive is recorded as stored only once it has been matched, in archives/.
+  claim before record_as_stored(recorded) {
+    recorded == offer.archive
+      and (Vault.publish(_, recorded, _) returned true or Vault.find(_, recorded) returned :same)
+  }
+
+  // Its sender is told so only once that's recorded, now or earlier.
+  claim if succeeds and result is some(:stored) {
+    record_as_stored returned _ or Catalog.stored_as returned some(offer.archive)
+  }
+
   archive = offer.archive
   if database.state().stored_as(archive.name) is some(stored) {
     return if stored == archive { :stored } else { :conflict }

@@ -5,6 +5,7 @@ import tasks
 import server/scenarios {
   HostProcess, heal_network, host, kill, partition, power_loss, read_file_bytes, checkpoint, close,
   read_file, remove_file, send_sigterm, set_disk_fault, start, udp_connect_to, wait, write_bytes,
+  udp_listen_at, write_file,
 }
 import /share/archive { Archive, Name }
 import /share/pieces { Gap }
@@ -55,9 +56,11 @@ test "a shutdown is prompt and clean" {
 
 // ## One datagram at a time
 
+fn key_of(text: Str) -> Key { Key.of(text) else panic("a short key") }
+
 // Sends a message as sender number `from`, which also names its transfer.
 fn say(from: u64, body: Body, signed_with: Str = secret) -> Body? {
-  key = Key.of(signed_with) else panic("a short key")
+  key = key_of(signed_with)
   udp_connect_to("sender-{from}", 8091)
   datagram = wire.encode(key, Message { transfer: TransferId(from), body })
   wire.decode(key, write_bytes("sender-{from}", datagram, 300ms).bytes())?.body
@@ -67,8 +70,7 @@ fn say(from: u64, body: Body, signed_with: Str = secret) -> Body? {
 fn verdict_on(from: u64, body: Body) -> wire.Verdict? {
   var reply = say(from, body)
   while reply is some(:grant(_)) {
-    key = Key.of(secret) else panic("a short key")
-    reply = wire.decode(key, write_bytes("sender-{from}", [], 300ms).bytes())?.body
+    reply = wire.decode(key_of(secret), write_bytes("sender-{from}", [], 300ms).bytes())?.body
   }
 
   if reply is some(:verdict(verdict)) { verdict } else { none }
@@ -117,6 +119,25 @@ test "an archive that doesn't match its digest is discarded, and can be sent aga
 
     _ = say(2, offer("ledger", "balances"))
     expect verdict_on(2, only_piece("balances")) == :stored
+  })
+}
+
+test "a stored archive keeps its name once its file is moved away" {
+  with_server(() => {
+    _ = say(1, offer("ledger", "balances"))
+    expect verdict_on(1, only_piece("balances")) == :stored
+    remove_file("data/archives/ledger")
+    expect verdict_on(2, offer("ledger", "balances")) == :stored
+    expect verdict_on(3, offer("ledger", "BALANCES")) == :conflict
+  })
+}
+
+test "a file in archives/ that the catalog doesn't know is adopted if it matches, and is kept" {
+  with_server(() => {
+    write_file("data/archives/ledger", "balances")
+    expect verdict_on(1, offer("ledger", "BALANCES")) == :conflict
+    expect verdict_on(2, offer("ledger", "balances")) == :stored
+    expect read_file("data/archives/ledger") == "balances" and row_of("ledger").contains("stored")
   })
 }
 
@@ -267,6 +288,28 @@ test "what real senders put on the line stays within the total, when one of them
     allowed = 256_000 * 4 / 10 / wire.piece_cost
     expect counts.all(count => count <= allowed + 3)
     expect counts[0] >= allowed - 3 and counts[7] >= allowed - 3
+  })
+}
+
+test "a sender believes no verdict that's forged, or that was meant for another transfer" {
+  with_server(() => {
+    udp_listen_at("impostor", 8092)
+    host("branch").write_file("ledger", "balances")
+    sending = host("branch")
+      .start_command("ARCHIVE_KEY={secret} ledger --to server:8092 --within 1h", program: "send")
+    id = wire.decode(key_of(secret), write_bytes("impostor", [], 1s).bytes())?.transfer
+      else panic("no offer came")
+
+    tries: List<(TransferId, Str, Int?)> = [
+      (id, "a-guess-at-the-key", none),
+      (TransferId(u64(id) +% 1), secret, none),
+      (id, secret, 0),
+    ]
+    for (transfer, signed_with, exit_code) in tries {
+      verdict = wire.encode(key_of(signed_with), Message { transfer, body: :verdict(:stored) })
+      _ = write_bytes("impostor", verdict, 1s)
+      expect sending.wait_for_exit(1s) == exit_code
+    }
   })
 }
 

@@ -65,6 +65,12 @@ pub type Finding = nothing | same | different
 // Looks in archives/, which is ahead of the catalog if a run ended just after `publish`. If it's
 // the same archive, it's durable when this returns.
 pub fn Vault.find(self, archive: Archive) -> Finding {
+  claim if succeeds and result is :same {
+    holds_archive(_, archive) returned true
+      and io.sync(@final_path(archive.name)) returned _
+      and io.sync_parent(@final_path(archive.name)) returned _
+  }
+
   path = @final_path(archive.name)
   file = io.open(path) catch io.Error { reason: :missing, .. } { return :nothing }
   if not holds_archive(file, archive) { return :different }
