@@ -53,3 +53,15 @@ test "an old datagram that's played again isn't queueing" {
   _ = link.tick()
   expect link.queueing(start + 900ms) == 30ms
 }
+
+test "a steady rise in the delay is a full queue if datagrams are lost, and otherwise a new route" {
+  (stride, queueing) = each((2, 200ms), (1, 0s))
+  var link = Link(0, 0s, start)
+  _ = link.tick()
+  for tenths in 1..=600 {
+    _ = link.hear(tenths * stride, 200ms, start + 100ms * tenths)
+    _ = link.tick()
+  }
+
+  expect link.queueing(start + 1m) == queueing
+}

@@ -141,6 +141,15 @@ test "a file in archives/ that the catalog doesn't know is adopted if it matches
   })
 }
 
+test "a sender whose address changes gets its replies there, once it repeats its offer" {
+  with_server(() => {
+    _ = say(1, offer("ledger", "balances"))
+    close("sender-1")
+    _ = say(1, offer("ledger", "balances"))
+    expect verdict_on(1, only_piece("balances")) == :stored
+  })
+}
+
 test "a sender that falls silent gives up its name" {
   with_server(() => {
     _ = say(1, offer("ledger", "balances"))
@@ -373,6 +382,10 @@ test "the server yields to pieces that are held up, and remembers for how long" 
     power_loss()
     start([])
     expect row_of("ledger").contains("WILL MISS (no sender)") and row_of("ledger").ends_with(" 11s")
+
+    // The next sender's time is added to that.
+    _ = say(2, offer("ledger", "balances"))
+    expect verdict_on(2, only_piece("balances")) == :stored and row_of("ledger").ends_with(" 11s")
   })
 }
 

@@ -86,3 +86,21 @@ test "while the disk is behind, pieces are dropped and the total shrinks" {
   bench.run(1, [0s])
   expect bench.receiver.allowance.mode == :clear
 }
+
+test "losses cut the total, whichever sender they befall" {
+  var bench = Bench()
+  bench.run(10, [0s, 0s])
+  skipping = Mark { sequence: 20, stamp: u64((bench.now() - start).micros()) }
+  bench.receiver.hear(TransferId(each(0, 1)), skipping, none, bench.now())
+  bench.run(2, [0s, 0s])
+  expect bench.receiver.allowance.mode == :losing and bench.receiver.allowance.total == 9625
+}
+
+test "nothing is left of a transfer a second after it's removed" {
+  var bench = Bench()
+  bench.run(10, [0s, 0s])
+  for id in [0, 1] { bench.receiver.remove(TransferId(u64(id))) }
+  bench.run(21, [0s, 0s])
+  expect bench.receiver.clocks == SenderClocks()
+  expect bench.receiver.outstanding.periods.all(period => period.highest.is_empty())
+}

@@ -53,3 +53,11 @@ test "the pace counts each piece once, and isn't given until the transfer has wa
 
   expect transfer.pace(start + 15s) == :bytes_a_second(piece_size)
 }
+
+test "an archive that has all arrived isn't yielding while it waits to be checked" {
+  var transfer = opened()
+  _ = transfer.tick(1s, true)
+  transfer.open(Missing.nothing(), start)
+  _ = transfer.tick(1s, true)
+  expect transfer.take_batch(start).yielded == 1s
+}
