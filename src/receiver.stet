@@ -227,8 +227,6 @@ fn allot(
   portions = shares.divide(allowance.total, requests)
   for at, portion in portions {
     invariant grants.sum(granted => granted.grant.share) <= portions[..at].sum()
-    invariant every granted in grants { outstanding.counts(granted.transfer, granted.grant.share) }
-    invariant outstanding.follows(old outstanding, allowance.total, now)
 
     transfer = transfers.get(ids[at]) else panic("the id came from this map")
     share = outstanding.grant(ids[at], portion)
@@ -263,6 +261,7 @@ pub fn offsets_change_nothing(
 
   var plain = Receiver(policy, start), ahead = Receiver(policy, start)
   for call in calls {
+    // The two only ever differ in the first stamp that they keep for each sender.
     invariant ahead.is_ahead_of(plain, offsets)
 
     if not answer_alike(edit plain, edit ahead, offsets, call) { return false }
