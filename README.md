@@ -57,18 +57,33 @@ src/keeper.stet the disk. PROTOCOL.md describes the datagrams, and NOTES.md has 
 On a model of a 10 Mbit/s line that's a tenth full of payments, the archives take about 85% of the
 rest, and a payment waits 4 ms on average. If the payments jump to nine tenths, they do meet a brief
 queue, of up to a round trip plus 175 ms, since the senders have to hear of it. They then wait about
-9 ms. On loopback, one sender reached about 80 MB/s.
+9 ms. If instead they have a 30 ms burst at twice the line's rate every five seconds, each burst cuts
+the total, and the archives get about half of the line. On loopback, one sender reached about
+80 MB/s.
 
 ## What's proved
+The first three are about the receiver in src/receiver.stet, which makes every decision about the
+line. That the running server gives it the right settings, times and datagrams, and sends its grants
+unchanged, is only tested.
+
 - The total never grows while any sender's measured queueing is above the target, whatever the
   archives' targets are. It falls by at least an eighth at each such tick.
-- Adding any constant to a sender's times changes nothing that's measured from them: not the
-  queueing, and not the losses. Nothing else on the server uses those times. That the whole server
-  then decides the same is only tested.
-- The shares that the server grants add up to no more than the total, which is never above the
-  line's rate. That senders keep to their shares is only tested.
-- When the total is divided, each sender gets what it needs and can use, or else at least an equal
-  part. Working out what it needs and can use is only tested.
+- Adding any constant to each sender's times changes none of the receiver's answers, however long it
+  runs: not a grant, a piece that's kept, or what it gives the report. That the sender itself acts
+  the same on any clock is only tested.
+- Each tick's shares add up to no more than the total, which is never above the line's rate. And if
+  each sender is obeying any one of its grants from the last second, those add up to no more than
+  the highest total since the oldest of them. That holds as senders join, finish or lose grants. It
+  stops at a restart of the server, which forgets its grants.
+- A sender takes no larger share from a grant than it was given, and sends no piece on it once a
+  second has passed since the datagram that the grant had seen. That it spaces its pieces at that
+  share is only tested.
+- When the total is divided, each sender's part is what it needs and can use, or else at least an
+  equal one. Working out what it needs and can use is only tested. So is its getting all of that
+  part, once no other sender can be obeying it.
+- A sender is told that its archive is stored only once the catalog says so, and a transfer records
+  that only after the file was read back, matched and put in archives/. This trusts the store's
+  library and the disk. That the bytes were synced first is only tested.
 - An archive is called on time exactly when its pace would bring the rest by its target. Measuring
   that pace is only tested.
 
@@ -77,9 +92,17 @@ queue, of up to a round trip plus 175 ms, since the senders have to hear of it. 
 - No change to the catalog replaces or forgets a stored archive.
 
 ## What's only tested
-- That the measured queueing is close to the real one, with drift of up to 200 parts in a million
-  and with changes of route, and that payments really do get the line (src/shared_line.tests, and
-  the built programs in test/shared_line.py).
+- That the measured queueing is close to the real one, and that payments really do get the line
+  and give it back. The model line has drift of up to 200 parts in a million, changes of route,
+  bursts of payments, losses and reordering (src/shared_line.tests). The built programs run on a
+  plainer one (test/shared_line.py).
+- That a datagram that's lost cuts the total, and one that's only overtaken doesn't.
+- That what the real pacers are obeying stays within that highest total at every millisecond, as
+  senders join, finish, fall silent and lose grants (src/shared_line.tests), and that real senders'
+  pieces do when one is cut off (src/main.tests).
+- That the running server yields at the operator's `--target`, and gives an urgent archive the share
+  that its target needs (src/main.tests).
 - That an archive which was reported as stored survives crashes, power cuts and a failing disk, and
   that an interrupted one resumes (src/main.tests).
+- That neither end acts on a forged datagram.
 - The protocol, the report, and the limits on senders and archives (test/limits.py).
