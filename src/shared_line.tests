@@ -257,6 +257,13 @@ test "on a line with almost nothing to spare, the queue doesn't creep up in an h
   expect line.run(1h).worst_wait < 50ms
 }
 
+// It sends a little too much, and its stamps gain just as fast as the queue does.
+test "a sender whose clock runs fast doesn't build a queue on a quiet line" {
+  var line = Line {}
+  line.add_sender(time: SenderTime { drift: 200 })
+  expect line.run(6m).worst_wait < 50ms
+}
+
 test "drifting clocks neither starve the archives nor hurt the payments" {
   var line = Line { payments_percent: 50 }
   for drift in [-200, 200] { line.add_sender(time: SenderTime { drift }) }
