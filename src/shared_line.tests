@@ -67,6 +67,7 @@ type Line {
 
   // A test may change these as it goes.
   payments_percent: Int = 0,
+  trickle: Int = 0,               // This many more bytes of payments come once a second.
   burst_every: Duration? = none,  // The payments also come in bursts, at twice the line's rate.
   route: Duration = 10ms,
   jitter: Duration = 0s,  // Each datagram takes up to this much longer. Without it, order is kept.
@@ -130,7 +131,8 @@ fn Line.expect_shares_within_total(self) {
 // In bytes, for this millisecond.
 fn Line.payments(self) -> Int {
   is_burst = @burst_every is some(period) and @elapsed.ms() % period.ms() < burst_length.ms()
-  if is_burst { 2 * capacity } else { capacity * @payments_percent / 100 }
+  if is_burst { return 2 * capacity }
+  capacity * @payments_percent / 100 + if @elapsed.ms() % 1000 == 0 { @trickle } else { 0 }
 }
 
 fn Line.wait(self) -> Duration { 1ms * @queued / capacity }
@@ -262,6 +264,23 @@ test "a sender whose clock runs fast doesn't build a queue on a quiet line" {
   var line = Line {}
   line.add_sender(time: SenderTime { drift: 200 })
   expect line.run(6m).worst_wait < 50ms
+}
+
+type CrystalDrift = Int where -200 <= it <= 200
+type PaymentsPercent = Int where 0 <= it <= 90
+type Trickle = Int where 0 <= it <= 1000
+
+// The operator's rate is just what the payments leave, so a queue can only grow very slowly.
+test "no queue creeps up on a line that's all but exactly full" (
+  payments_percent: PaymentsPercent,
+  trickle: Trickle,
+  drift: CrystalDrift,
+) {
+  policy = Policy { line_rate: 10 * capacity * (100 - payments_percent), target: 25ms }
+  var line = Line { receiver: Receiver(policy, start), payments_percent, trickle }
+  line.add_sender(time: SenderTime { drift })
+  _ = line.run(2m)
+  line.expect_harmony(30s)
 }
 
 test "drifting clocks neither starve the archives nor hurt the payments" {
