@@ -38,6 +38,8 @@
   50 to 100 ms. Its piece may be sent twice meanwhile. A datagram that arrives twice counts once.
 - A route that gets shorter during a queue hides as much of that queue, until the next cut. So just
   once, the payments may wait about twice the target.
+- After ten seconds at the line's rate, the total falls by an eighth and climbs again, so that any
+  queue drains. That costs under 2% of a quiet line, and doesn't count as yielding.
 - The total doesn't grow past about twice what the senders are using.
 - An archive with time in hand still gets a quarter of an equal part, if it can use it.
 - Time spent yielding is the time in which a queue or losses were cutting the total, or holding it

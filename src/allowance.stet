@@ -9,6 +9,10 @@ pub const tick_length = 50ms
 // A queue has drained once it has gone this many ticks without getting shorter.
 const settling_ticks = 10
 
+// Senders that exactly fill the line never let a queue drain, and one that grows slowly enough
+// passes for drift. So after this many ticks at the line's rate, the total falls anyway.
+const max_full_ticks = 200
+
 // Rates are in bytes a second, counting each datagram's headers.
 pub const max_rate = 100_000_000_000
 
@@ -42,6 +46,7 @@ pub type Allowance {
   pub readonly mode: Mode = :unmeasured,
   pub readonly total: Rate = 0,
   drain: Drain? = none,
+  full_ticks: Size = 0,  // How long it has been at the line's rate.
 }
   claim @total <= @policy.line_rate
 
@@ -70,10 +75,22 @@ pub fn Allowance.adjust(edit self, seen: Conditions, usable: Int) {
 
   claim @policy == old @policy
 
+  @ease_off_if_full()
   if seen.queueing is some(queueing) { @drain = follow_drain(@drain, queueing, @policy.target) }
   (mode, total) = decide(@policy, @total, seen, usable, is_draining: @drain is not none)
   @mode = mode
   @total = total
+}
+
+fn Allowance.ease_off_if_full(edit self) {
+  if @total < @policy.line_rate {
+    @full_ticks = 0
+  } else if @full_ticks < max_full_ticks {
+    @full_ticks += 1
+  } else {
+    @total = @total * 7 / 8
+    @drain = Drain { shortest: forever }
+  }
 }
 
 // Returns none if there's no queue to wait for.
