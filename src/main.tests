@@ -300,6 +300,24 @@ test "what real senders put on the line stays within the total, when one of them
   })
 }
 
+// At the line's rate, five pieces take 25 ms.
+test "real senders that start together don't all send at the same moment" {
+  with_server(() => {
+    for i in 0..32 {
+      _ = start_sending("branch-{i}", "ledger-{i}", contents(100_000))
+    }
+
+    wait(6s)
+    counts = List.filled_by(80, _ => {
+      before = pieces_sent()
+      wait(25ms)
+      pieces_sent() - before
+    })
+
+    expect counts.sum() > 200 and counts.all(count => count <= 10)
+  })
+}
+
 test "a sender believes no verdict that's forged, or that was meant for another transfer" {
   with_server(() => {
     udp_listen_at("impostor", 8092)
