@@ -342,6 +342,19 @@ test "datagrams that are only overtaken cost the archives little, and aren't yie
   expect jittery.0.worst_wait < 50ms and jittery.1 <= orderly.1 + 250ms
 }
 
+test "however many senders there are, and however they start, they share the line well" {
+  (senders, jitter) = each((2, 0s), (16, 20ms), (32, 0s), (100, 5ms), (256, 0s))
+  stagger = each(0s, 1ms, 50ms)
+  var line = Line { payments_percent: 10, jitter }
+  for _ in 0..senders {
+    line.add_sender()
+    if stagger > 0s { _ = line.run(stagger) }
+  }
+
+  expect line.run(40s).worst_wait < 50ms
+  line.expect_harmony(20s)
+}
+
 test "a sender that joins while there's a queue doesn't build on it" {
   var line = Line { payments_percent: 10 }
   line.add_sender(size: 20_000_000, within: 0s)
