@@ -29,7 +29,8 @@ A datagram that fails its check, or is malformed, gets no reply.
 2. It sends a probe whenever it has sent nothing for 100 ms, so delay is measured even at a share
    of nothing. Offers and probes don't count against the share.
 3. The receiver sends a grant every 50 ms. The sender paces the pieces in its gaps at that share,
-   leaving out any that it sent after the sequence that the grant has seen.
+   leaving out any that it sent after the sequence that the grant has seen. It starts at a random
+   point between two pieces, so that senders with equal shares don't send together.
 4. A grant lapses one second after the sender sent that sequence. The receiver counts on that, and
    gives the share to another sender a second after it last granted it.
 5. A verdict ends the transfer. If it's lost, the next offer finds out where things stand.

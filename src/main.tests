@@ -531,7 +531,7 @@ test "whatever fails, an archive is stored whole, and stays once its sender has 
 test "pieces that met a failed sync are cut off, and not just written again" {
   expect_stored_despite(
     () => simulate(
-      replay: "error(Disk.sync_yielding, 5, failed(other)), restart(after_failed_sync, 1)",
+      replay: "error(Disk.sync_yielding, 3, failed(other)), restart(after_failed_sync, 1)",
       () => wait(4s),
     )
   )

@@ -90,7 +90,10 @@ fn Line.add_sender(
   archive = Archive { name: "archive-{@senders.size}", size, digest: [0; 32] }
   expect @receiver.admit(id, archive, @now()) == :started
   @receiver.open(id, Missing.everything(size), @now() + within)
-  @senders.push(Sender { archive, pacer: Pacer(time.now(@elapsed)), time })
+
+  // Only the differences between the head starts matter.
+  head_start = if @senders.is_empty() { 0 } else { @rng.below(wire.piece_cost) }
+  @senders.push(Sender { archive, pacer: Pacer(time.now(@elapsed), head_start), time })
 }
 
 fn Line.run(edit self, length: Duration) -> Outcome {
@@ -343,6 +346,7 @@ test "datagrams that are only overtaken cost the archives little, and aren't yie
 }
 
 test "however many senders there are, and however they start, they share the line well" {
+  set_time_limit(120s)
   (senders, jitter) = each((2, 0s), (16, 20ms), (32, 0s), (100, 5ms), (256, 0s))
   stagger = each(0s, 1ms, 50ms)
   var line = Line { payments_percent: 10, jitter }

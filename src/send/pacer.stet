@@ -30,8 +30,12 @@ pub type Pacer {
 }
   claim every i, sent in @recent { sent.sequence == @next_sequence - @recent.size + i }
 
-pub fn Pacer.new(now: MonotonicTime) -> Pacer {
-  Pacer { credited_at: now, offer_at: now, probe_at: now }
+// `head_start` is in bytes, and should be random. Otherwise senders that start together, with equal
+// shares, would each send a piece at the same moment, and make a queue on an empty line.
+pub fn Pacer.new(now: MonotonicTime, head_start: Int) -> Pacer {
+  require 0 <= head_start < piece_cost
+
+  Pacer { credit: F64(head_start), credited_at: now, offer_at: now, probe_at: now }
 }
 
 pub fn Pacer.follow(edit self, grant: Grant, now: MonotonicTime) {

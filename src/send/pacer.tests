@@ -3,7 +3,7 @@ type Bench { pacer: Pacer, now: MonotonicTime }
 // The pacer has sent its offer, and a probe with sequence 0.
 fn Bench.new() -> Bench {
   now = MonotonicTime.distant_past()
-  var bench = Bench { pacer: Pacer(now), now }
+  var bench = Bench { pacer: Pacer(now, head_start: 0), now }
   expect bench.run(1ms) == [:offer, :probe(0)]
   bench
 }

@@ -50,7 +50,7 @@ pub fn Upload.new(
     file,
     archive,
     due,
-    pacer: Pacer(now),
+    pacer: Pacer(now, head_start: Random.below(wire.piece_cost)),
     heard_at: now,
   }
 }
