@@ -1,3 +1,5 @@
+import random
+
 type Bench { gauge: Gauge = Gauge(), elapsed: Duration = 0s }
 
 fn Bench.now(self) -> MonotonicTime { MonotonicTime.distant_past() + @elapsed }
@@ -69,6 +71,17 @@ test "drift isn't taken for queueing, and doesn't hide any" {
   _ = bench.run(5m, time => drifted(time, drift) + restless_queue(time))
   seen = bench.run(4s, time => drifted(time, drift) + restless_queue(time))
   expect (seen - 70ms).abs() < 3ms
+}
+
+// Up to `most`, and usually near half of that, so the lowest of each span differs from the next.
+fn noise(edit rng: random.Rng, most: Duration) -> Duration {
+  most * List.filled_by(4, _ => rng.below(1001)).sum() / 4000
+}
+
+test "drift on a noisy line isn't taken for a queue" {
+  var bench = Bench {}, rng = random.new(u64(each(0..8)))
+  _ = bench.run(10m, time => drifted(time, 200) + noise(edit rng, 20ms))
+  expect bench.run(10m, time => drifted(time, 200) + noise(edit rng, 20ms)) <= 25ms
 }
 
 test "a queue that builds by a millisecond a second isn't taken for drift" {

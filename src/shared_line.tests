@@ -292,6 +292,13 @@ test "drifting clocks neither starve the archives nor hurt the payments" {
   for _ in 0..5 { line.expect_harmony(3m) }
 }
 
+test "one sender's bad clock doesn't stop the archives for good" {
+  var line = Line { payments_percent: 50 }
+  for drift in [-300, 0] { line.add_sender(time: SenderTime { drift }) }
+  expect line.run(11m).worst_wait < 50ms
+  line.expect_harmony(2m)
+}
+
 test "the archives get the line back within a minute of a change of route" {
   var line = Line { payments_percent: 10, route: 30ms }
   line.add_sender()
