@@ -84,6 +84,28 @@ test "drift on a noisy line isn't taken for a queue" {
   expect bench.run(10m, time => drifted(time, 200) + noise(edit rng, 20ms)) <= 25ms
 }
 
+type CrystalDrift = Int where -200 <= it <= 200
+type AnyDrift = Int where -100_000 <= it <= 100_000  // A time daemon can slew a clock by a tenth.
+type NoiseMs = Int where 0 <= it <= 20
+
+// Once it has had time to learn, the gauge is right about an empty line, and then about a queue.
+fn expect_true_readings(drift: Int, most_noise: Duration, seed: u64, learning: Duration) {
+  var bench = Bench {}, rng = random.new(seed)
+  _ = bench.run(learning, time => drifted(time, drift) + noise(edit rng, most_noise))
+  for (length, queue) in [(12m, 0s), (20s, 60ms)] {
+    seen = bench.run(length, time => drifted(time, drift) + noise(edit rng, most_noise) + queue)
+    expect queue - 1ms <= seen <= queue + most_noise * 5 / 4 + 1ms
+  }
+}
+
+test "any two crystals are soon allowed for" (drift: CrystalDrift, noise_ms: NoiseMs, seed: u64) {
+  expect_true_readings(drift, 1ms * noise_ms, seed, learning: 3m)
+}
+
+test "any steady drift is allowed for in the end" (drift: AnyDrift, noise_ms: NoiseMs, seed: u64) {
+  expect_true_readings(drift, 1ms * noise_ms, seed, learning: 11m)
+}
+
 test "a queue that builds by a millisecond a second isn't taken for drift" {
   var bench = Bench {}
   _ = bench.run(20s, _ => 0s)
