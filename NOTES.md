@@ -36,6 +36,8 @@
 - Losing more than 2% of a tick's datagrams counts as congestion, whatever the cause.
 - A datagram that's overtaken counts as lost only if it's still missing a whole tick later, so after
   50 to 100 ms. Its piece may be sent twice meanwhile. A datagram that arrives twice counts once.
+- Drift of up to 250 millionths is allowed for after 40 seconds. Steeper drift, or a change in it,
+  takes up to ten minutes to learn, so a sender with a bad clock can stop the archives for that long.
 - A route that gets shorter during a queue hides as much of that queue, until the next cut. So just
   once, the payments may wait about twice the target.
 - After ten seconds at the line's rate, the total falls by an eighth and climbs again, so that any

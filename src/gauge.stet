@@ -7,11 +7,12 @@ const max_spans = 60
 
 const reading_lifetime = 1s
 
-// How fast the clocks move apart, in millionths. Two ordinary crystals stay within 200.
-const max_drift = 250
-const min_slopes = 3
+// How fast the clocks move apart, in millionths.
+type Drift = Int
 
-type Drift = Int where -max_drift <= it <= max_drift
+const max_crystal_drift = 250  // Two ordinary crystals stay within 200.
+const min_steps = 3
+const outlier_ratio = 8  // Noise alone is hardly ever this many times its median.
 
 // A longer route keeps most delays this close to one level, for this many spans. A queue comes and
 // goes. The other delays can be anything, since payments come in bursts on any route.
@@ -20,8 +21,14 @@ const steady_spans = 3
 
 data Sample { delay: Duration, at: MonotonicTime }
 
-// `delays` has the quickest of each tick.
-data Span { began: MonotonicTime, lowest: Sample, delays: List<Duration>, had_loss: Bool = false }
+// `delays` has the quickest of each tick. An old route's span only serves to measure the drift.
+data Span {
+  began: MonotonicTime,
+  lowest: Sample,
+  delays: List<Duration>,
+  had_loss: Bool = false,
+  is_old_route: Bool = false,
+}
 
 data Reading { queueing: Duration, at: MonotonicTime }
 
@@ -66,10 +73,19 @@ fn Gauge.remember(edit self, sample: Sample) {
     return
   }
 
-  if measure_drift(@spans) is some(drift) { @drift = drift }
-  if @has_longer_route() { @spans = copy @spans.last_items(steady_spans) }
+  if measure_drift(@spans) is some(drift) and @believes(drift) { @drift = drift }
+  if @has_longer_route() {
+    for edit span in @spans[..@spans.size - steady_spans] { span.is_old_route = true }
+  }
+
   if @spans.size >= max_spans { _ = @spans.remove(0) }
   @spans.push(Span { began: sample.at, lowest: sample, delays: [sample.delay] })
+}
+
+// A slope that's too steep for a crystal is taken for a queue at first. Once the spans go back as
+// far as they can, it's taken for a clock, or one bad clock would stop the archives for good.
+fn Gauge.believes(self, drift: Drift) -> Bool {
+  -max_crystal_drift <= drift <= max_crystal_drift or @spans.size >= max_spans
 }
 
 // A shorter route needs no such test, since it sets a new minimum at once.
@@ -94,7 +110,10 @@ fn Gauge.base(self, sample: Sample) -> Duration {
   claim result <= sample.delay
 
   var base = sample.delay
-  for span in @spans { base = min(base, span.lowest.delay_at(sample.at, @drift)) }
+  for span in @spans {
+    if not span.is_old_route { base = min(base, span.lowest.delay_at(sample.at, @drift)) }
+  }
+
   base
 }
 
@@ -103,20 +122,33 @@ fn Sample.delay_at(self, time: MonotonicTime, drift: Drift) -> Duration {
   @delay + (time - @at) * drift / 1_000_000
 }
 
-// The median slope from each span's minimum to the next. A queue or a new route makes a slope that
-// no clock could, and if half of them are like that, the spans say nothing about the drift.
+// From one span's minimum to the next.
+data Step { rise: Duration, length: Duration }
+
+fn Step.slope(self) -> Drift {
+  if @length <= 0s { panic("each span is later than the last") }
+  @rise * 1_000_000 / @length
+}
+
+fn Step.distance_from(self, drift: Drift) -> Duration {
+  (@rise - @length * drift / 1_000_000).abs()
+}
+
+// The slope of all the steps together, so that the noise in each minimum cancels out. A step that's
+// unusually far from the median slope is a queue or a new route, and is left out.
 fn measure_drift(spans: [Span]) -> Drift? {
-  var slopes = List<Drift>(), pairs = 0
+  var steps = List<Step>()
   for i in 1..spans.size {
     (earlier, later) = (spans[i - 1].lowest, spans[i].lowest)
-    gap = later.at - earlier.at
-    if gap < span_length / 2 { continue }  // Noise would swamp so short a slope.
-    pairs += 1
-    slope = (later.delay - earlier.delay) * 1_000_000 / gap
-    if Drift.of(slope) is some(drift) { slopes.push(drift) }
+    steps.push(Step { rise: later.delay - earlier.delay, length: later.at - earlier.at })
   }
 
-  if slopes.size < min_slopes or slopes.size <= pairs / 2 { return none }
-  slopes.sort()
-  slopes[slopes.size / 2]
+  rough = try median(steps.map(step => step.slope()))
+  noise = try median(steps.map(step => step.distance_from(rough)))
+  if noise > steady_band { return none }  // Most are queues, which say nothing about the drift.
+  usual = steps.filter(step => step.distance_from(rough) <= noise * outlier_ratio)
+  if usual.size < min_steps { return none }
+  Step { rise: usual.sum(step => step.rise), length: usual.sum(step => step.length) }.slope()
 }
+
+fn median<T: Ordered + Copy>(values: [T]) -> T? { values.sorted().get(values.size / 2) }

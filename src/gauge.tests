@@ -89,12 +89,14 @@ type AnyDrift = Int where -100_000 <= it <= 100_000  // A time daemon can slew a
 type NoiseMs = Int where 0 <= it <= 20
 
 // Once it has had time to learn, the gauge is right about an empty line, and then about a queue.
+// Past a crystal's drift, a span's lowest is just its first or last, so all its noise counts twice.
 fn expect_true_readings(drift: Int, most_noise: Duration, seed: u64, learning: Duration) {
   var bench = Bench {}, rng = random.new(seed)
+  error = if CrystalDrift.of(drift) is none { most_noise * 2 } else { most_noise * 5 / 4 }
   _ = bench.run(learning, time => drifted(time, drift) + noise(edit rng, most_noise))
   for (length, queue) in [(12m, 0s), (20s, 60ms)] {
     seen = bench.run(length, time => drifted(time, drift) + noise(edit rng, most_noise) + queue)
-    expect queue - 1ms <= seen <= queue + most_noise * 5 / 4 + 1ms
+    expect queue - 1ms <= seen <= queue + error + 1ms
   }
 }
 
