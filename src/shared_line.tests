@@ -324,6 +324,22 @@ test "a longer route is learned though the payments come in bursts, and datagram
   expect after.mean_wait < 10ms and after.worst_wait < 50ms + 2 * burst_length
 }
 
+test "a longer route is learned on a jittery line, and under a small target" {
+  (target, jitter, longer_by) = each((25ms, 20ms, 40ms), (3ms, 0s, 4ms))
+  expect_route_learned(target, jitter, longer_by)
+}
+
+fn expect_route_learned(target: Duration, jitter: Duration, longer_by: Duration) {
+  policy = Policy { line_rate: 1000 * capacity, target }
+  var line = Line { receiver: Receiver(policy, start), payments_percent: 10, jitter }
+  line.add_sender()
+  _ = line.run(1m)
+  line.route += longer_by
+  _ = line.run(90s)
+  outcome = line.run(1m)
+  expect outcome.archives_percent >= 45 and outcome.mean_wait < target
+}
+
 // The route's fall hides as much of the queue, and nothing in the delays tells the two apart.
 test "a queue that a shorter route hides is built on just once" {
   var line = Line { payments_percent: 10, route: 40ms, jitter: 1ms }
