@@ -329,15 +329,34 @@ test "a longer route is learned on a jittery line, and under a small target" {
   expect_route_learned(target, jitter, longer_by)
 }
 
+type TargetMs = Int where 3 <= it <= 100
+type JitterPercent = Int where 0 <= it <= 80  // Of the target. Much more would pass for a queue.
+type RouteMs = Int where 1 <= it <= 150
+
+test "any longer route is learned, on a line that's fit for the target" (
+  target_ms: TargetMs,
+  jitter_percent: JitterPercent,
+  route_ms: RouteMs,
+) {
+  // The model delivers once a millisecond, which is that much jitter already.
+  jitter = 1ms * (target_ms - 1) * jitter_percent / 100
+  expect_route_learned(1ms * target_ms, jitter, longer_by: 1ms * route_ms)
+}
+
+// The archives soon do about as well as if the route had been that long from the start.
 fn expect_route_learned(target: Duration, jitter: Duration, longer_by: Duration) {
   policy = Policy { line_rate: 1000 * capacity, target }
-  var line = Line { receiver: Receiver(policy, start), payments_percent: 10, jitter }
-  line.add_sender()
-  _ = line.run(1m)
-  line.route += longer_by
-  _ = line.run(90s)
-  outcome = line.run(1m)
-  expect outcome.archives_percent >= 45 and outcome.mean_wait < target
+  [changed, unchanged] = [10ms, 10ms + longer_by].map(route => {
+    var line = Line { receiver: Receiver(policy, start), payments_percent: 10, route, jitter }
+    line.add_sender()
+    _ = line.run(1m)
+    line.route = 10ms + longer_by
+    _ = line.run(90s)
+    line.run(1m)
+  }) else panic("there are two runs")
+
+  expect 4 * changed.archives_percent >= 3 * unchanged.archives_percent
+  expect changed.archives_percent >= 30 and changed.mean_wait < unchanged.mean_wait + target / 2
 }
 
 // The route's fall hides as much of the queue, and nothing in the delays tells the two apart.
