@@ -1,6 +1,8 @@
 // Estimates queueing from one sender's delays, as how far they are above their recent minimum.
 must only panic explicitly
 
+import ./allowance { Target }
+
 // The minimum is kept for each span of time, so that old ones can be forgotten.
 const span_length = 10s
 const max_spans = 60
@@ -14,8 +16,8 @@ const max_crystal_drift = 250  // Two ordinary crystals stay within 200.
 const min_steps = 3
 const outlier_ratio = 8  // Noise alone is hardly ever this many times its median.
 
-// A longer route keeps most delays this close to one level, for this many spans. A queue comes and
-// goes. The other delays can be anything, since payments come in bursts on any route.
+// A longer route keeps the minimum this close to one level, for this many spans. A queue comes and
+// goes.
 const steady_band = 5ms
 const steady_spans = 3
 
@@ -49,9 +51,9 @@ pub fn Gauge.add(edit self, delay: Duration, at: MonotonicTime) {
 }
 
 // Turns the delays since the last tick into a reading.
-pub fn Gauge.tick(edit self) {
+pub fn Gauge.tick(edit self, target: Target) {
   sample = @lowest_of_tick.take() else return
-  @remember(sample)
+  @remember(sample, target)
   @reading = Reading { queueing: sample.delay - @base(sample), at: sample.at }
 }
 
@@ -66,7 +68,7 @@ pub fn Gauge.queueing(self, now: MonotonicTime) -> Duration? {
   if now - reading.at <= reading_lifetime { reading.queueing } else { none }
 }
 
-fn Gauge.remember(edit self, sample: Sample) {
+fn Gauge.remember(edit self, sample: Sample, target: Target) {
   if edit @spans.last() is some(span) and sample.at - span.began < span_length {
     if sample.delay < span.lowest.delay { span.lowest = sample }
     span.delays.push(sample.delay)
@@ -74,7 +76,7 @@ fn Gauge.remember(edit self, sample: Sample) {
   }
 
   if measure_drift(@spans) is some(drift) and @believes(drift) { @drift = drift }
-  if @has_longer_route() {
+  if @has_longer_route(target) {
     for edit span in @spans[..@spans.size - steady_spans] { span.is_old_route = true }
   }
 
@@ -89,20 +91,22 @@ fn Gauge.believes(self, drift: Drift) -> Bool {
 }
 
 // A shorter route needs no such test, since it sets a new minimum at once.
-fn Gauge.has_longer_route(self) -> Bool {
+fn Gauge.has_longer_route(self, target: Target) -> Bool {
   if @spans.size <= steady_spans { return false }
   level = @spans[@spans.size - 1].lowest
   is_steady = @spans.last_items(steady_spans).all(span => {
     not span.had_loss
-      and span.is_mostly_level()
+      and span.is_mostly_level(target)
       and (span.lowest.delay_at(level.at, @drift) - level.delay).abs() <= steady_band
   })
 
-  is_steady and level.delay - @base(level) > steady_band
+  is_steady and level.delay - @base(level) > target / 5  // Less doesn't slow the archives.
 }
 
-fn Span.is_mostly_level(self) -> Bool {
-  @delays.count(delay => delay - @lowest.delay <= steady_band) > @delays.size / 2
+// This allows for as much jitter as the target does. The other delays can be anything, since
+// payments come in bursts on any route.
+fn Span.is_mostly_level(self, target: Target) -> Bool {
+  @delays.count(delay => delay - @lowest.delay <= target / 2) > @delays.size / 2
 }
 
 // The delay that this sample would have had on an empty line.

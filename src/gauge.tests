@@ -1,5 +1,7 @@
 import random
 
+const target = 25ms
+
 type Bench { gauge: Gauge = Gauge(), elapsed: Duration = 0s }
 
 fn Bench.now(self) -> MonotonicTime { MonotonicTime.distant_past() + @elapsed }
@@ -13,7 +15,7 @@ fn Bench.run(edit self, length: Duration, delay_at: fn(Duration) -> Duration) ->
   for _ in 0..length / 100ms {
     @elapsed += 100ms
     @gauge.add(delay_at(@elapsed), @now())
-    @gauge.tick()
+    @gauge.tick(target)
     highest = max(highest, @queueing())
   }
 
@@ -32,7 +34,7 @@ test "one slow piece among quick ones isn't queueing" {
   var bench = Bench {}
   _ = bench.run(1s, _ => 0s)
   for delay in [90ms, 2ms, 80ms] { bench.gauge.add(delay, bench.now()) }
-  bench.gauge.tick()
+  bench.gauge.tick(target)
   expect bench.queueing() == 2ms
 }
 

@@ -2,6 +2,7 @@
 must only panic explicitly
 
 import /share/wire { Sequence }
+import ./allowance { Target }
 import ./gauge { Gauge }
 
 // How many datagrams were sent, judging by their sequence, and how many arrived.
@@ -36,14 +37,14 @@ pub fn Link.hear(edit self, sequence: Sequence, delay: Duration, now: MonotonicT
 
 // Takes a reading, and returns a tally that's one tick behind. So a datagram that was overtaken has
 // at least a whole tick in which to arrive, before it counts as lost.
-pub fn Link.tick(edit self) -> Tally {
+pub fn Link.tick(edit self, target: Target) -> Tally {
   (last, heard) = (@latest_at_tick, @untallied.size)
   @untallied.retain(sequence => sequence > last)
   tally = Tally { sent: last - @tallied, arrived: heard - @untallied.size }
   @tallied = last
   @latest_at_tick = @latest
 
-  @gauge.tick()
+  @gauge.tick(target)
   if tally.is_losing() { @gauge.note_loss() }
   tally
 }

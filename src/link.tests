@@ -1,13 +1,14 @@
 const start = MonotonicTime.distant_past()
+const target = 25ms
 
 test "a gap in the sequence is a loss, unless it's rare or the datagram was only overtaken" {
   var link = Link(0, 0s, start)
   for sequence in [1, 3, 2] { _ = link.hear(sequence, 0s, start) }
-  expect not link.tick().is_losing()
+  expect not link.tick(target).is_losing()
 
   _ = link.hear(5, 0s, start)
-  expect link.tick() == Tally { sent: 3, arrived: 3 }
-  expect link.tick() == Tally { sent: 2, arrived: 1 }
+  expect link.tick(target) == Tally { sent: 3, arrived: 3 }
+  expect link.tick(target) == Tally { sent: 2, arrived: 1 }
   expect Tally { sent: 2, arrived: 1 }.is_losing()
   expect not Tally { sent: 100, arrived: 98 }.is_losing()
 }
@@ -17,7 +18,7 @@ fn tally_of(ticks: [List<Sequence>]) -> Tally {
   var link = Link(0, 0s, start), all = Tally {}
   for arrivals in ticks + [[]] {
     for sequence in arrivals { _ = link.hear(sequence, 0s, start) }
-    tally = link.tick()
+    tally = link.tick(target)
     all = Tally { sent: all.sent + tally.sent, arrived: all.arrived + tally.arrived }
   }
 
@@ -46,21 +47,21 @@ test "a datagram has arrived if it's here by the tick after any later one" (tick
 
 test "an old datagram that's played again isn't queueing" {
   var link = Link(0, 0s, start)
-  _ = link.tick()
+  _ = link.tick(target)
   expect link.hear(1, 30ms, start + 31ms)
-  _ = link.tick()
+  _ = link.tick(target)
   expect not link.hear(1, 899ms, start + 900ms)
-  _ = link.tick()
+  _ = link.tick(target)
   expect link.queueing(start + 900ms) == 30ms
 }
 
 test "a steady rise in the delay is a full queue if datagrams are lost, and otherwise a new route" {
   (stride, queueing) = each((2, 200ms), (1, 0s))
   var link = Link(0, 0s, start)
-  _ = link.tick()
+  _ = link.tick(target)
   for tenths in 1..=600 {
     _ = link.hear(tenths * stride, 200ms, start + 100ms * tenths)
-    _ = link.tick()
+    _ = link.tick(target)
   }
 
   expect link.queueing(start + 1m) == queueing

@@ -5,7 +5,7 @@ must only panic explicitly
 import /share/archive { Archive, Name }
 import /share/pieces { Missing }
 import /share/wire { Grant, Mark, Piece, TransferId }
-import ./allowance { Allowance, Conditions, Policy }
+import ./allowance { Allowance, Conditions, Policy, Target }
 import ./forecast { Pace }
 import ./link { Tally }
 import ./outstanding { Outstanding }
@@ -156,7 +156,7 @@ pub fn Receiver.tick(edit self, now: MonotonicTime) {
   was_yielding = @allowance.mode.is_yielding
   if was_yielding { @yielded += elapsed }
 
-  tally = tick_each(edit @transfers, elapsed, was_yielding)
+  tally = tick_each(edit @transfers, elapsed, was_yielding, @allowance.policy.target)
   backlog = @transfers.map((_, transfer) => i128(transfer.backlog())).sum()
   @seen = Conditions {
     queueing: worst_queueing(@transfers, now),
@@ -171,12 +171,13 @@ fn tick_each(
   edit transfers: Map<TransferId, Transfer>,
   elapsed: Duration,
   was_yielding: Bool,
+  target: Target,
 ) -> Tally {
   claim transfers.size == old transfers.size
 
   var all = Tally {}
   for _, edit transfer in transfers {
-    tally = transfer.tick(elapsed, was_yielding)
+    tally = transfer.tick(elapsed, was_yielding, target)
     all.sent += tally.sent
     all.arrived += tally.arrived
   }

@@ -4,7 +4,7 @@ must only panic explicitly
 import /share/archive { Archive, ByteCount }
 import /share/pieces { Missing }
 import /share/wire { Grant, Piece, Sequence }
-import ./allowance { Policy, Rate }
+import ./allowance { Policy, Rate, Target }
 import ./forecast { Pace }
 import ./link { Link, Tally }
 import ./meter { Meter }
@@ -80,11 +80,11 @@ pub fn Transfer.take_batch(edit self, now: MonotonicTime) -> Batch {
 pub fn Transfer.backlog(self) -> Int { @waiting.size + @being_written }
 
 // `was_yielding` is about the time that has elapsed since the last tick.
-pub fn Transfer.tick(edit self, elapsed: Duration, was_yielding: Bool) -> Tally {
+pub fn Transfer.tick(edit self, elapsed: Duration, was_yielding: Bool, target: Target) -> Tally {
   @arriving.tick(elapsed)
   @progress.tick(elapsed)
   if was_yielding and not @missing.is_empty() { @yielded += elapsed }
-  if edit @link is some(link) { link.tick() } else { Tally {} }
+  if edit @link is some(link) { link.tick(target) } else { Tally {} }
 }
 
 pub fn Transfer.queueing(self, now: MonotonicTime) -> Duration? { (try @link).queueing(now) }

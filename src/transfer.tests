@@ -48,7 +48,7 @@ test "the pace counts each piece once, and isn't given until the transfer has wa
   for index in 0..15 {
     expect transfer.pace(start + 1s * index) == :starting
     for _ in 0..2 { transfer.accept(piece(index)) }
-    _ = transfer.tick(1s, false)
+    _ = transfer.tick(1s, false, policy.target)
   }
 
   expect transfer.pace(start + 15s) == :bytes_a_second(piece_size)
@@ -56,8 +56,8 @@ test "the pace counts each piece once, and isn't given until the transfer has wa
 
 test "an archive that has all arrived isn't yielding while it waits to be checked" {
   var transfer = opened()
-  _ = transfer.tick(1s, true)
+  _ = transfer.tick(1s, true, policy.target)
   transfer.open(Missing.nothing(), start)
-  _ = transfer.tick(1s, true)
+  _ = transfer.tick(1s, true, policy.target)
   expect transfer.take_batch(start).yielded == 1s
 }
