@@ -1,4 +1,5 @@
 // These tests run the real programs on a simulated network, disk and clock.
+import net
 import random
 import sha256
 import tasks
@@ -17,7 +18,26 @@ with scenarios
 const operator_token = "an-operators-own-token"
 const secret = "the-key-of-both-sites"
 
-fn with_server(scene: fn(), options: [Str] = []) {
+// Work takes no time in a simulation, so this stands for a sender's slow disk or busy processor.
+type SlowWrites { time: Duration }
+
+SlowWrites is Udp {
+  forward listen, connect, connect_public, write_all, send, send_public, receive, receive_now
+  forward reply, reply_all, close
+
+  fn write(self, socket: net.Socket, bytes: [u8]) -> Udp.write {
+    outcome = Udp.write(socket, bytes)
+    _ = tasks.sleep(@time)
+    outcome
+  }
+}
+
+fn run_sender(time_per_datagram: Duration) -> u8 {
+  if time_per_datagram == 0s { return sender.main() }
+  with Udp = SlowWrites { time: time_per_datagram } { sender.main() }
+}
+
+fn with_server(scene: fn(), options: [Str] = [], time_per_datagram: Duration = 0s) {
   var settings: List<Str> = [
     "--listen=0.0.0.0:8091",
     "--status=127.0.0.1:8090",
@@ -27,7 +47,7 @@ fn with_server(scene: fn(), options: [Str] = []) {
   (operators, key) = ("OPERATORS=olga:{operator_token}", "ARCHIVE_KEY={secret}")
   settings.extend([operators, key])
   settings.extend(options)
-  scenarios.run(main, settings: settings, other_programs: _ => sender.main(), scene)
+  scenarios.run(main, settings: settings, other_programs: _ => run_sender(time_per_datagram), scene)
 }
 
 fn ask(line: Str) -> Text {
@@ -316,6 +336,26 @@ test "real senders that start together don't all send at the same moment" {
 
     expect counts.sum() > 200 and counts.all(count => count <= 10)
   })
+}
+
+// Another sender reports a long queue after this time, which cuts the total to almost nothing.
+fn expect_prompt_stop(time_per_datagram: Duration, cut_after: Duration) {
+  with_server(time_per_datagram: time_per_datagram, scene: () => {
+    _ = start_sending("branch", "ledger", contents(4_000_000))
+    _ = say(1, offer("witness", "balances"))
+    var prober = Prober { offset: 1 << 40 }
+    _ = prober.share_after(cut_after, queue: 0s)
+    _ = prober.share_after(1ms, queue: 5s)
+
+    // The cut has arrived, and one piece may have been under way.
+    before = pieces_sent()
+    wait(800ms)
+    expect before > 20 and pieces_sent() - before <= 1
+  })
+}
+
+test "a sender that's too slow for its share still stops as soon as it's cut" {
+  expect_prompt_stop(time_per_datagram: 10ms, cut_after: 12s)
 }
 
 test "a sender believes no verdict that's forged, or that was meant for another transfer" {
