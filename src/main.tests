@@ -358,6 +358,10 @@ test "a sender that's too slow for its share still stops as soon as it's cut" {
   expect_prompt_stop(time_per_datagram: 10ms, cut_after: 12s)
 }
 
+test "a sender of any speed stops as soon as it's cut, whenever that comes" {
+  expect_prompt_stop(each(0s, 1ms, 6ms, 30ms, 120ms), cut_after: 12s + 300ms * each(0..4))
+}
+
 test "a sender believes no verdict that's forged, or that was meant for another transfer" {
   with_server(() => {
     udp_listen_at("impostor", 8092)
