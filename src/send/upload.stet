@@ -8,7 +8,7 @@ import /share/wire { Body, Key, Mark, Message, Offer, Piece, Sequence, TransferI
 import ./pacer { Pacer }
 
 // Even a sender that can't keep up with its share has to stop and listen for a cut.
-const max_between_replies = 32
+const listen_interval = 1ms
 
 pub type Failure = silence | file_shrank | no_such_piece | socket_failed
 
@@ -58,29 +58,34 @@ pub fn Upload.new(
 // Returns the final verdict, and keeps trying after any other.
 pub fn Upload.run(edit self, patience: Duration) -> Verdict {
   loop {
-    pause = @send_what_is_due()
-    match @next_reply(pause) {
-      some(:grant(grant)) => @pacer.follow(grant, Clock.monotonic())
-      some(:verdict(verdict)) => {
-        if verdict.is_final { return verdict }
-        if @last_refusal != verdict { Log.line("send: waiting, since {verdict.description}") }
-        @last_refusal = verdict
-        @pacer.offer_later(Clock.monotonic())
+    // Every waiting reply is read, or a slow sender would fall further and further behind them.
+    var pause = @send_what_is_due()
+    while @next_reply(pause) is some(reply) {
+      pause = 0s
+      match reply {
+        :grant(grant) => @pacer.follow(grant, Clock.monotonic())
+        :verdict(verdict) => {
+          if verdict.is_final { return verdict }
+          if @last_refusal != verdict { Log.line("send: waiting, since {verdict.description}") }
+          @last_refusal = verdict
+          @pacer.offer_later(Clock.monotonic())
+        }
+        :offer(_) | :piece(_, _) | :probe(_) => break
       }
-      some(:offer(_) | :piece(_, _) | :probe(_)) | none => {
-        if Clock.monotonic() - @heard_at > patience { fail Failure.silence }
-        continue
-      }
+
+      @heard_at = Clock.monotonic()
     }
 
-    @heard_at = Clock.monotonic()
+    if Clock.monotonic() - @heard_at > patience { fail Failure.silence }
   }
 }
 
 // Returns how long it is until more is due.
 fn Upload.send_what_is_due(edit self) -> Duration {
-  for _ in 0..max_between_replies {
+  listen_at = Clock.monotonic() + listen_interval
+  loop {
     now = Clock.monotonic()
+    if now >= listen_at { return 0s }
     match @pacer.next(now) {
       :wait(pause) => return pause
       :offer => @send(:offer(Offer { archive: @archive, time_left: max(@due - now, 0s) }))
@@ -92,8 +97,6 @@ fn Upload.send_what_is_due(edit self) -> Duration {
       }
     }
   }
-
-  0s
 }
 
 fn mark(sequence: Sequence) -> Mark { Mark { sequence, stamp: u64(Clock.monotonic_micros()) } }
