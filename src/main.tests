@@ -362,6 +362,17 @@ test "a sender of any speed stops as soon as it's cut, whenever that comes" {
   expect_prompt_stop(each(0s, 1ms, 6ms, 30ms, 120ms), cut_after: 12s + 300ms * each(0..4))
 }
 
+test "a sender that's waiting its turn hardly uses the line" {
+  with_server(() => {
+    set_disk_fault(:full)
+    _ = start_sending("branch", "ledger", "balances")
+    wait(5s)
+    before = Udp.write.calls.size
+    wait(10s)
+    expect Udp.write.calls.size - before <= 10  // An offer and a probe, every two seconds.
+  })
+}
+
 test "a sender believes no verdict that's forged, or that was meant for another transfer" {
   with_server(() => {
     udp_listen_at("impostor", 8092)
