@@ -82,10 +82,11 @@ test "a sender that was held up doesn't make up for it in a burst" {
   expect indexes(bench.run(1us)).size == 5
 }
 
-test "after a refusal, the next offer waits two seconds" {
+test "after a refusal at any point, nothing is sent for two seconds" (share: u8, ms: u8) {
   var bench = Bench()
-  bench.grant(0, 100)
+  bench.grant(0, share)
+  _ = bench.run(10ms * ms)
   bench.pacer.offer_later(bench.now)
-  expect bench.run(2s).all(action => action is :probe(_))
-  expect bench.run(100ms).has(:offer)
+  expect bench.run(2s).is_empty()
+  expect bench.run(1ms)[..] is [:offer, :probe(_)]
 }
