@@ -33,7 +33,8 @@ A datagram that fails its check, or is malformed, gets no reply.
    point between two pieces, so that senders with equal shares don't send together.
 4. A grant lapses one second after the sender sent that sequence. The receiver counts on that, and
    gives the share to another sender a second after it last granted it.
-5. A verdict ends the transfer. If it's lost, the next offer finds out where things stand.
+5. A verdict ends the transfer. If it's lost, the next offer finds out where things stand. After
+   `busy` or `trouble`, the sender is silent for two seconds.
 
 | Code | Verdict | Meaning |
 |-|-|-|

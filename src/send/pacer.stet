@@ -74,6 +74,7 @@ fn Pacer.lease_from(self, grant: Grant) -> Lease? {
 pub fn Pacer.offer_later(edit self, now: MonotonicTime) {
   @lease = none
   @offer_at = now + refusal_pause
+  @probe_at = @offer_at
 }
 
 // The caller has to do what this returns, and then ask again.
