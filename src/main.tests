@@ -404,6 +404,14 @@ test "a sender gives up on a silent receiver, and refuses a name that can't be s
   })
 }
 
+test "a sender with little patience waits for a receiver that keeps answering" {
+  with_server(() => {
+    _ = say(1, offer("ledger", "balances"))
+    sending = start_sending("branch", "ledger", "balances", "--within 1h --patience 1s")
+    expect sending.wait_for_exit(1m) == 0
+  })
+}
+
 // ## What operators see
 
 fn row_of(name: Str) -> Text {
