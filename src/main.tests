@@ -412,6 +412,19 @@ test "a sender with little patience waits for a receiver that keeps answering" {
   })
 }
 
+test "a sender gives up only when the receiver has left it unanswered for its whole patience" {
+  patience = each(300ms, 2s, 5s)
+  with_server(() => {
+    if each(false, true) { set_disk_fault(:full) }
+    sending =
+      start_sending("branch", "ledger", contents(2_000_000), "--within 1h --patience {patience}")
+    expect sending.wait_for_exit(7s) is none
+    kill()
+    expect sending.wait_for_exit(patience - 100ms) is none
+    expect sending.wait_for_exit(2300ms) == 1 and sending.stderr().contains("doesn't answer")
+  })
+}
+
 // ## What operators see
 
 fn row_of(name: Str) -> Text {
