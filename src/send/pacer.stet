@@ -6,7 +6,7 @@ import /share/wire { Grant, Sequence, grant_lifetime, piece_cost }
 
 const offer_interval = 500ms
 const probe_interval = 100ms
-const refusal_pause = 2s
+pub const refusal_pause = 2s
 
 // After a late wake, this much of the share may be sent at once.
 const max_burst = 4ms

@@ -5,7 +5,7 @@ import tasks
 import /share/archive { Archive }
 import /share/pieces { PieceIndex, piece_size }
 import /share/wire { Body, Key, Mark, Message, Offer, Piece, Sequence, TransferId, Verdict }
-import ./pacer { Pacer }
+import ./pacer { Pacer, refusal_pause }
 
 // Even a sender that can't keep up with its share has to stop and listen for a cut.
 const listen_interval = 1ms
@@ -31,7 +31,7 @@ pub type Upload {
   archive: Archive,
   due: MonotonicTime,
   pacer: Pacer,
-  heard_at: MonotonicTime,
+  silence_began: MonotonicTime,  // The sender's own pause after a refusal doesn't count.
   last_refusal: Verdict? = none,
 }
 
@@ -51,7 +51,7 @@ pub fn Upload.new(
     archive,
     due,
     pacer: Pacer(now, head_start: Random.below(wire.piece_cost)),
-    heard_at: now,
+    silence_began: now,
   }
 }
 
@@ -73,10 +73,10 @@ pub fn Upload.run(edit self, patience: Duration) -> Verdict {
         :offer(_) | :piece(_, _) | :probe(_) => break
       }
 
-      @heard_at = Clock.monotonic()
+      @silence_began = Clock.monotonic() + if reply is :verdict(_) { refusal_pause } else { 0s }
     }
 
-    if Clock.monotonic() - @heard_at > patience { fail Failure.silence }
+    if Clock.monotonic() - @silence_began > patience { fail Failure.silence }
   }
 }
 
