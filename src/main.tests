@@ -220,6 +220,21 @@ test "the server yields above the operator's target and not below it, whatever a
   })
 }
 
+test "a restarted server grants nothing while its last run's grants may be obeyed" {
+  with_server(() => {
+    kill()
+    killed_at = checkpoint().at
+    start([])
+    _ = say(1, offer("ledger", "balances"))
+    var sequence: wire.Sequence = 0
+    while say(1, :probe(Mark { sequence, stamp: u64(1000 * checkpoint().at) })) is none {
+      sequence += 1
+    }
+
+    expect 1000 <= checkpoint().at - killed_at < 1500
+  })
+}
+
 // ## With the real sender
 
 // No two pieces are alike, so one that's written in the wrong place shows.
