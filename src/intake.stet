@@ -27,6 +27,9 @@ fn dismiss(id: TransferId) {
 
 // Runs until it's canceled.
 pub fn serve(socket: net.Socket, key: Key, vault: Vault) {
+  // **Shares.** Nothing is granted for the first second, while an earlier run's grants lapse.
+  claim before Line.tick(now) { any Clock.monotonic returned began { now - began >= 1s } }
+
   with Senders = Addresses {} {
     tasks.cancel_when(
       () => tasks.workers<Admitted>(
