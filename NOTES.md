@@ -14,8 +14,7 @@
 - SPEC.md says that shares "always" add up to no more than the total, but a cut can't bind a sender
   that hasn't heard of it. So it's exact for what the server grants. What senders are obeying adds
   up to no more than the highest total since the oldest of their grants, which lasts a second at
-  most. A restarted server doesn't know of its last run's grants, so for that second its own, which
-  start from nothing, come on top. Is that enough?
+  most. Is that enough?
 - When the line can't meet every target, the archives that are short of time split it equally, so
   two may miss where one could have been saved. Should some archives outrank others?
 
@@ -32,6 +31,7 @@
 - A cut reaches a sender with its next grant. If grants are lost, it stops within a second.
 - A share passes to another sender a second after it was last granted, even if its holder has
   finished. Until then it may go unused.
+- The server grants nothing in its first second, while any grants of its last run lapse.
 - A sender's probes take about 1 kB/s beyond its share, even when that's nothing.
 - Losing more than 2% of a tick's datagrams counts as congestion, whatever the cause.
 - A datagram that's overtaken counts as lost only if it's still missing a whole tick later, so after

@@ -73,8 +73,8 @@ unchanged, is only tested.
   the same on any clock is only tested.
 - Each tick's shares add up to no more than the total, which is never above the line's rate. And if
   each sender is obeying any one of its grants from the last second, those add up to no more than
-  the highest total since the oldest of them. That holds as senders join, finish or lose grants. It
-  stops at a restart of the server, which forgets its grants.
+  the highest total since the oldest of them. That holds as senders join, finish or lose grants. A
+  server that has just started grants nothing for a second, so its last run's grants can lapse.
 - A sender takes no larger share from a grant than it was given, and sends no piece on it once a
   second has passed since the datagram that the grant had seen. That it spaces its pieces at that
   share is only tested.

@@ -5,6 +5,7 @@ import tasks
 import /share/wire { Body, Key, Message, Offer, TransferId }
 import ./allowance
 import ./keeper
+import ./outstanding { hold_time }
 import ./receiver { Line }
 import ./vault { Vault }
 
@@ -28,7 +29,9 @@ fn dismiss(id: TransferId) {
 // Runs until it's canceled.
 pub fn serve(socket: net.Socket, key: Key, vault: Vault) {
   // **Shares.** Nothing is granted for the first second, while an earlier run's grants lapse.
-  claim before Line.tick(now) { any Clock.monotonic returned began { now - began >= 1s } }
+  claim before Line.tick(now) {
+    any Clock.monotonic returned began { now - began >= 1s }
+  }
 
   with Senders = Addresses {} {
     tasks.cancel_when(
@@ -79,8 +82,11 @@ fn next_transfer(socket: net.Socket, key: Key) -> tasks.Next<Admitted> {
 }
 
 fn send_grants(socket: net.Socket, key: Key) {
+  began = Clock.monotonic()
   while tasks.sleep(allowance.tick_length) is :woke {
-    Line.tick(Clock.monotonic())
+    now = Clock.monotonic()
+    if now - began < hold_time { continue }
+    Line.tick(now)
     for granted in Line.latest_grants() {
       tell(socket, key, granted.transfer, :grant(granted.grant))
     }

@@ -47,7 +47,15 @@ fn with_server(scene: fn(), options: [Str] = [], time_per_datagram: Duration = 0
   (operators, key) = ("OPERATORS=olga:{operator_token}", "ARCHIVE_KEY={secret}")
   settings.extend([operators, key])
   settings.extend(options)
-  scenarios.run(main, settings: settings, other_programs: _ => run_sender(time_per_datagram), scene)
+  scenarios.run(
+    main,
+    settings: settings,
+    other_programs: _ => run_sender(time_per_datagram),
+    () => {
+      wait(1s)  // The server grants nothing before then.
+      scene()
+    },
+  )
 }
 
 fn ask(line: Str) -> Text {
@@ -545,7 +553,7 @@ test "after a power failure, an archive goes on from its last checkpoint" {
     start([])
 
     // To start from nothing would take over 20 seconds again.
-    expect sending.wait_for_exit(14s) == 0 and is_stored("ledger", bytes)
+    expect sending.wait_for_exit(15s) == 0 and is_stored("ledger", bytes)
   })
 }
 
@@ -590,7 +598,7 @@ test "a transfer outlasts a cut in the line, and a disk that's full or failing" 
   })
 }
 
-// `faults` lets the first four seconds of a transfer pass.
+// `faults` lets the first few seconds of a transfer pass.
 fn expect_stored_despite(faults: fn()) {
   with_server(() => {
     bytes = contents(30_000)
@@ -623,7 +631,7 @@ test "pieces that met a failed sync are cut off, and not just written again" {
   expect_stored_despite(
     () => simulate(
       replay: "error(Disk.sync_yielding, 3, failed(other)), restart(after_failed_sync, 1)",
-      () => wait(4s),
+      () => wait(3s),  // The restart has to come before the sender tries again.
     )
   )
 }
