@@ -69,6 +69,8 @@ pub fn Catalog.discard_pieces(edit self, name: Name) -> Unfinished {
 pub fn Catalog.abandon(edit self, name: Name) { @unfinished.remove(name) }
 
 pub fn Catalog.finish(edit self, name: Name, now: Moment) {
+  claim if succeeds { @stored_as(name) == (old self).unfinished.get(name)?.archive }
+
   row = copy (@unfinished.get(name) else panic("an archive has begun before it's finished"))
   @unfinished.remove(name)
   @stored.insert(name, Stored {

@@ -98,6 +98,8 @@ fn discard_pieces(archive: Archive) -> Unfinished {
 }
 
 fn record_as_stored(archive: Archive) -> Verdict {
+  claim if succeeds { Catalog.finish(_, archive.name, _) returned _ }
+
   database.change(rules.no_caller(), (catalog, tx) => catalog.finish(archive.name, tx.now))
   Log.line("{archive.name} is stored")
   :stored

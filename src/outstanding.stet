@@ -10,6 +10,9 @@ import ./allowance { Rate }
 // This allows for a sender's clock that runs slow.
 pub const hold_time = wire.grant_lifetime + 10ms
 
+// The claims about shares are in terms of these two, so they'd hold whatever these were.
+claim wire.grant_lifetime == 1s and hold_time > 1s
+
 // The ticks from one that `began` it until now. `ceiling` is the highest total in that time, and
 // `highest` has each sender's highest share.
 pub type Period {

@@ -80,5 +80,9 @@ pub fn Vault.find(self, archive: Archive) -> Finding {
 }
 
 fn holds_archive(file: io.File, archive: Archive) -> Bool {
+  claim if succeeds and result {
+    io.File.size returned archive.size and digest.of_file returned archive.digest
+  }
+
   file.size() == archive.size and digest.of_file(file) == archive.digest
 }

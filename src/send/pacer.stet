@@ -86,6 +86,11 @@ pub fn Pacer.next(edit self, now: MonotonicTime) -> Action {
 
   claim @lease is none or @lease == old @lease
 
+  // A lease is timed from what's recorded here, so that has to be when the datagram was sent.
+  claim if result is :piece(sequence, _) | :probe(sequence) {
+    @recent.last() is some(sent) and sent.sequence == sequence and sent.at == now
+  }
+
   if @lease is some(lease) and now >= lease.ends { @lease = none }
   while @recent.first() is some(first) and now - first.at >= grant_lifetime { @forget_oldest() }
   @earn_credit(now)
