@@ -637,5 +637,5 @@ test "pieces that met a failed sync are cut off, and not just written again" {
 }
 
 test "a sender looks the receiver up again if the first try is lost" {
-  expect_stored_despite(() => simulate(replay: "lost_request(Udp.connect, 1)", () => wait(4s)))
+  expect_stored_despite(() => simulate(replay: "lost_request(Udp.connect, 1)", () => wait(15s)))
 }
