@@ -1,22 +1,37 @@
 # Notes
 
 ## Open questions
-- SPEC.md gives no target for queueing. It's 25 ms unless the operator sets another. What can the
-  payments really bear?
+- Probes never yield, so too many senders on a slow line break rule 4. Each takes 1 kB/s, and its
+  grants 2.4 kB/s on the way back. On a 10 Mbit/s line that's nine tenths full of payments, 64
+  senders do no harm, but 128 keep its buffer full. Should a slow line admit fewer than 256? An
+  archive that's waiting for its first turn isn't in the report, and gets no priority if it's urgent.
+- Delay alone can't tell a queue that never empties from a longer route or a bad clock. A queue
+  becomes the minimum if it lasts ten minutes, grows evenly for five, is mostly within half the
+  target of one level for 30 seconds with no loss, or was there before every current sender began.
+  The archives may add a target's worth on top each time. So with payments at 97% of the line, a
+  stream of archives that each take a few seconds made them wait over 150 ms. Is that acceptable?
+  Keeping the minimum from one archive to the next would take a change to the protocol.
+- A longer route that loses datagrams looks like a full queue, so it may stop the archives for ten
+  minutes, as it does with 1% loss. So may one that has a queue half of the time. Resuming sooner
+  would risk the payments. Is that the right way round?
 - SPEC.md doesn't say who may send or look. Senders share one key, and each operator has a token.
-  Pieces are signed but not encrypted, so either the line or the archives have to be. Someone who
-  records datagrams and plays them again can delay an unfinished archive, but can't alter one.
-- Delay alone can't tell a queue that never empties from a longer route. One that lasts ten minutes,
-  or is mostly at one level for 30 seconds with no loss, or was there before any sender began,
-  becomes the minimum. The archives may then add up to one target's worth on top. And a longer route
-  that loses datagrams, or has a queue half of the time, may stop the archives for those ten minutes.
-  Is that acceptable?
+  Pieces are signed but not encrypted, so either the line or the archives have to be. Nothing shows
+  that a datagram is fresh. So until a name is stored, someone who recorded a transfer of it can play
+  that again, to stop every archive with a false queue, or to store those contents in place of newer
+  ones. Can anyone record the line? If so, the protocol needs a challenge from the server.
+- SPEC.md gives no target for queueing. It's 25 ms unless the operator sets another. What can the
+  payments really bear? At 25 ms, a 30 ms burst every five seconds costs the archives half the line.
 - SPEC.md says that shares "always" add up to no more than the total, but a cut can't bind a sender
   that hasn't heard of it. So it's exact for what the server grants. What senders are obeying adds
   up to no more than the highest total since the oldest of their grants, which lasts a second at
   most. Is that enough?
 - When the line can't meet every target, the archives that are short of time split it equally, so
-  two may miss where one could have been saved. Should some archives outrank others?
+  one that has already missed its target can make another miss too. Should some outrank others?
+- A sender is told "stored" on the catalog's word, even if the file has since been moved or damaged,
+  so sending it again can't repair it. Should the server look again?
+- A target counts as met once the archive has been read back and checked, but the forecast only
+  covers its arrival. The check takes about a second a gigabyte, so a large archive can be "on time"
+  and then be stored late. Should a target mean arrived, or checked?
 
 ## Rules that must always hold
 1. The total allowance never grows while measured queueing is above the target, even for a late
@@ -29,10 +44,12 @@
 
 ## Other rules
 - A cut reaches a sender with its next grant. If grants are lost, it stops within a second.
+- Since a grant lasts a second, nothing is sent over a round trip that's longer than that.
 - A share passes to another sender a second after it was last granted, even if its holder has
   finished. Until then it may go unused.
 - The server grants nothing in its first second, while any grants of its last run lapse.
 - A sender's probes take about 1 kB/s beyond its share, even when that's nothing.
+- A pause in the server itself, such as a write that blocks, counts as queueing.
 - Losing more than 2% of a tick's datagrams counts as congestion, whatever the cause.
 - A datagram that's overtaken counts as lost only if it's still missing a whole tick later, so after
   50 to 100 ms. Its piece may be sent twice meanwhile. A datagram that arrives twice counts once.

@@ -46,7 +46,8 @@ That port is plain text, so keep it on this machine or on a private network.
   highest reading. (src/gauge.stet)
 - **The total** is adjusted every 50 ms. It climbs to the line's rate in 13 seconds, and falls by an
   eighth or more at each tick above the target, down to nothing. Lost pieces or a slow disk cut it
-  too. After a queue, it waits for that to drain. (src/allowance.stet)
+  too. After a queue, it waits for that to drain. It also eases off after ten seconds at the line's
+  rate, so that no queue can creep up. (src/allowance.stet)
 - **The shares** first cover what each archive needs for its target. A late archive gets more of
   the total, and never a larger total. A share changes hands only once the grants that gave it have
   lapsed. (src/shares.stet, src/outstanding.stet)
@@ -58,7 +59,7 @@ On a model of a 10 Mbit/s line that's a tenth full of payments, the archives tak
 rest, and a payment waits 4 ms on average. If the payments jump to nine tenths, they do meet a brief
 queue, of up to a round trip plus 175 ms, since the senders have to hear of it. They then wait about
 9 ms. If instead they have a 30 ms burst at twice the line's rate every five seconds, each burst cuts
-the total, and the archives get about half of the line. On loopback, one sender reached about
+the total, and the archives get 40 to 50% of the line. On loopback, one sender reached about
 80 MB/s.
 
 ## What's proved
@@ -75,17 +76,18 @@ unchanged, is only tested.
   each sender is obeying any one of its grants from the last second, those add up to no more than
   the highest total since the oldest of them. That holds as senders join, finish or lose grants. A
   server that has just started grants nothing for a second, so its last run's grants can lapse.
-- A sender takes no larger share from a grant than it was given, and sends no piece on it once a
+- A sender takes no larger share from a grant than it was given, and begins no piece on it once a
   second has passed since the datagram that the grant had seen. That it spaces its pieces at that
-  share is only tested.
+  share, and takes up a newer grant at once, is only tested.
 - When the total is divided, each sender's part is what it needs and can use, or else at least an
   equal one. Working out what it needs and can use is only tested. So is its getting all of that
   part, once no other sender can be obeying it.
 - A sender is told that its archive is stored only once the catalog says so, and a transfer records
   that only after the file was read back, matched and put in archives/. This trusts the store's
-  library and the disk. That the bytes were synced first is only tested.
+  library and the disk. That the digest covers the whole file, and that the bytes were synced
+  first, is only tested.
 - An archive is called on time exactly when its pace would bring the rest by its target. Measuring
-  that pace is only tested.
+  that pace, and what's left of the archive and of its time, is only tested.
 
 ## What's checked at run time
 - Every datagram's HMAC, and every archive's SHA-256, read back before it's moved to archives/.
@@ -93,9 +95,11 @@ unchanged, is only tested.
 
 ## What's only tested
 - That the measured queueing is close to the real one, and that payments really do get the line
-  and give it back. The model line has drift of up to 200 parts in a million, changes of route,
-  bursts of payments, losses and reordering (src/shared_line.tests). The built programs run on a
-  plainer one (test/shared_line.py).
+  and give it back. The model line has up to 256 senders, clock drift, changes of route, bursts of
+  payments, losses and reordering (src/shared_line.tests). The built programs run on a plainer one
+  (test/shared_line.py).
+- That even a slow sender stops when it's cut, that senders which start together don't send
+  together, and that one that's waiting its turn hardly uses the line (src/main.tests).
 - That a datagram that's lost cuts the total, and one that's only overtaken doesn't.
 - That what the real pacers are obeying stays within that highest total at every millisecond, as
   senders join, finish, fall silent and lose grants (src/shared_line.tests), and that real senders'

@@ -1,5 +1,5 @@
 // The senders' port. One task reads datagrams, one sends grants, and each transfer has a task that
-// waits for the disk, so that a slow disk never holds up a measurement.
+// waits for the disk, so that a slow sync never holds up a measurement.
 import net
 import tasks
 import /share/wire { Body, Key, Message, Offer, TransferId }
