@@ -228,6 +228,20 @@ test "the server yields above the operator's target and not below it, whatever a
   })
 }
 
+test "the server goes on answering a sender whose stamps go backward" {
+  with_server(() => {
+    _ = say(1, offer("ledger", "balances"))
+    for sequence, stamp in [u64(200_000_000), 200_000_000 - 123_456_789] {
+      expect say(1, :probe(Mark { sequence, stamp })) is some(:grant(_))
+    }
+
+    expect verdict_on(
+      1,
+      :piece(Mark { sequence: 2, stamp: 0 }, Piece { index: 0, bytes: "balances".bytes }),
+    ) == :stored
+  })
+}
+
 test "a restarted server grants nothing while its last run's grants may be obeyed" {
   with_server(() => {
     kill()

@@ -101,6 +101,9 @@ pub fn Receiver.hear(
   take piece: Piece?,
   now: MonotonicTime,
 ) {
+  // **Stamps.** No sender's stamp, sequence or piece can crash the server as it's heard.
+  claim never panics
+
   edit transfer = @transfers.get(id) else return
   transfer.hear(mark.sequence, @clocks.delay(id, mark.stamp, now), now)
   if @seen.is_disk_behind { return }

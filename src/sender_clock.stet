@@ -1,6 +1,6 @@
 // The one place where a sender's time is read. It's only ever compared with that sender's first
 // time, so a constant difference between the two machines' clocks cancels out here.
-must only panic explicitly
+must not panic
 
 import /share/wire { TransferId }
 
