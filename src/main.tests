@@ -555,6 +555,55 @@ test "a drop that races a sender doesn't spoil the archive" {
   })
 }
 
+// ## Damaged copies
+
+fn exit_code_of_sending(name: Str, bytes: [u8], options: Str = "--within 1h") -> Int? {
+  start_sending("branch", name, bytes, options).wait_for_exit(1m)
+}
+
+fn expect_told_of_damage(name: Str, bytes: [u8]) {
+  sending = start_sending("branch", name, bytes)
+  expect sending.wait_for_exit(1m) == 1
+  expect sending.stderr().contains("the stored copy is missing or damaged")
+}
+
+test "a damaged copy is left alone, and is in trouble until it's found whole" {
+  with_server(() => {
+    expect exit_code_of_sending("fx", "exchange rates") == 0
+    write_file("data/archives/fx", "??????ge rates")
+    expect_told_of_damage("fx", "exchange rates")
+    expect is_stored("fx", "??????ge rates")
+    expect row_of("fx").contains("DAMAGED") and status().contains("0 unfinished, 1 in trouble")
+
+    power_loss()
+    start([])
+    for i in 0..25 { expect exit_code_of_sending("later-{i}", "balances") == 0 }
+    expect row_of("fx").contains("DAMAGED") and status().contains("0 unfinished, 1 in trouble")
+
+    write_file("data/archives/fx", "exchange rates")
+    expect exit_code_of_sending("fx", "exchange rates") == 0
+    expect status().contains("0 in trouble") and not status().contains("fx")
+  })
+}
+
+test "a missing copy keeps its name, and is reported as it was once it's back" {
+  with_server(() => {
+    bytes = contents(5000)
+    expect exit_code_of_sending("cards", bytes) == 0
+    (first_row, first_pieces) = (row_of("cards"), pieces_sent())
+
+    remove_file("data/archives/cards")
+    expect_told_of_damage("cards", bytes)
+    expect row_of("cards").contains("DAMAGED") and read_file_bytes("data/archives/cards") is none
+    expect verdict_on(1, offer("cards", "forgeries")) == :conflict
+
+    write_file("data/archives/cards", bytes)
+    expect exit_code_of_sending("cards", bytes, "--within 0s") == 0
+    expect pieces_sent() == first_pieces
+    expect row_of("cards") == first_row and first_row.contains("stored on time")
+  })
+}
+
 // ## Failures
 
 test "after a power failure, an archive goes on from its last checkpoint" {
