@@ -33,6 +33,12 @@ fn settle(vault: Vault, id: TransferId, offer: Offer) -> Verdict? {
     record_as_stored returned _ or Catalog.stored_as returned some(offer.archive)
   }
 
+  // And only if the file has been read back and matched since this offer, whatever the catalog
+  // says.
+  claim if succeeds and result is some(:stored) {
+    Vault.publish(_, offer.archive, _) returned true or Vault.find(_, offer.archive) returned :same
+  }
+
   archive = offer.archive
   if database.state().stored_as(archive.name) is some(stored) {
     return if stored == archive { :stored } else { :conflict }

@@ -23,6 +23,8 @@ Options is cli.Cli { file as "FILE" }
 
 // The exit code is 0 once the archive is stored, 2 for a bad setting, and 1 for any other failure.
 fn main() -> u8 {
+  claim if succeeds and result == 0 { Upload.run returned :stored }
+
   options = cli.read<Options>("send")
   key = Key.from_env()
   due = Clock.monotonic() + options.within
