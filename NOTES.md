@@ -27,8 +27,6 @@
   most. Is that enough?
 - When the line can't meet every target, the archives that are short of time split it equally, so
   one that has already missed its target can make another miss too. Should some outrank others?
-- A sender is told "stored" on the catalog's word, even if the file has since been moved or damaged,
-  so sending it again can't repair it. Should the server look again?
 - A target counts as met once the archive has been read back and checked, but the forecast only
   covers its arrival. The check takes about a second a gigabyte, so a large archive can be "on time"
   and then be stored late. Should a target mean arrived, or checked?
@@ -41,6 +39,7 @@
 4. When payments need the line, the archives give it up, and they take it back afterward.
 5. An archive that's reported as stored is on disk, whole and byte for byte, and is never replaced.
 6. A piece that's damaged or forged changes nothing.
+7. A sender exits with 0 only if the server read back a matching copy during that sender's run.
 
 ## Other rules
 - A cut reaches a sender with its next grant. If grants are lost, it stops within a second.
@@ -65,11 +64,12 @@
   at nothing. An archive's survives a restart, and the server's own doesn't.
 - A forecast goes by the last 20 seconds or so. For the first 15, an archive is "starting", unless
   even the whole line would be too slow for it.
-- The report lists every unfinished archive, and the latest 20 to be stored.
+- The report lists every unfinished or damaged archive, and the latest 20 to be stored.
 - Progress is saved every two seconds, up to the first missing piece. A restart resends the rest.
 - An archive that's sent again keeps its first target. Other contents under an unfinished archive's
   name start it afresh, once its sender has been silent for five seconds.
-- A stored archive's name stays taken, and it's still reported as stored, if its file is moved away.
+- A stored file is only read back when the same contents are offered again, so damage goes unreported
+  until then. One that can't be read counts as a failing disk, and not as damage.
 - A name has up to 200 letters, digits, dots, dashes and underscores, and doesn't start with a dot.
 - An archive may have 16 TiB, and a target up to 3,650 days away. There may be 256 senders at once,
   and 10,000 unfinished archives. Further senders wait their turn.

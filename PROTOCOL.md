@@ -38,8 +38,9 @@ A datagram that fails its check, or is malformed, gets no reply.
 
 | Code | Verdict | Meaning |
 |-|-|-|
-| 0 | stored | The archive is on disk, and its SHA-256 matches |
+| 0 | stored | The archive has just been read back from the disk, and its SHA-256 matches |
 | 1 | conflict | A different archive is stored under that name |
 | 2 | corrupt | Every piece arrived, but the SHA-256 didn't match, so they were discarded |
 | 3 | busy | Someone else is sending that name, or the receiver is full. Offer again later |
 | 4 | trouble | The receiver's disk failed or is full. Offer again later |
+| 5 | damaged | The same archive was stored earlier, but its file is now missing or different |

@@ -36,6 +36,11 @@ On a busy night, the report looks like this:
     cards    on time                  75%  400.0 MB  100.0 kB/s  18m31s  2027-01-08T06:00:00Z    1m15s
     fx       stored on time          100%  400.0 MB           -       -  2027-01-08T02:00:00Z       0s
 
+If a stored archive is sent again, the server reads its file back. If that's missing or different,
+the sender exits with 1, and the report lists the archive as `DAMAGED` and in trouble. The file is
+left alone and the name stays taken. To mend it, copy the right bytes into data/archives/, and send
+it once more.
+
 `drop ARCHIVE TOKEN`, on the same port, clears away an unfinished archive that nobody will send.
 That port is plain text, so keep it on this machine or on a private network.
 
@@ -82,10 +87,13 @@ unchanged, is only tested.
 - When the total is divided, each sender's part is what it needs and can use, or else at least an
   equal one. Working out what it needs and can use is only tested. So is its getting all of that
   part, once no other sender can be obeying it.
-- A sender is told that its archive is stored only once the catalog says so, and a transfer records
-  that only after the file was read back, matched and put in archives/. This trusts the store's
-  library and the disk. That the digest covers the whole file, and that the bytes were synced
-  first, is only tested.
+- A transfer's verdict is "stored" only if the catalog says so, and the file was read back and
+  matched during that transfer. An archive is recorded only once it's in archives/, and a sender that
+  gets any other verdict doesn't exit with 0. This trusts the store's library and the disk. That the
+  digest covers the whole file, that the bytes were synced first, and that a sender takes only its
+  own transfer's verdict, is only tested.
+- No stamp, sequence or piece makes the receiver panic as it hears it. That the ticks afterward
+  survive any stamps is only tested.
 - An archive is called on time exactly when its pace would bring the rest by its target. Measuring
   that pace, and what's left of the archive and of its time, is only tested.
 
@@ -108,5 +116,7 @@ unchanged, is only tested.
   that its target needs (src/main.tests).
 - That an archive which was reported as stored survives crashes, power cuts and a failing disk, and
   that an interrupted one resumes (src/main.tests).
+- That a damaged copy stays in the report until it's found whole, and that checking one holds up no
+  other transfer (src/main.tests).
 - That neither end acts on a forged datagram.
 - The protocol, the report, and the limits on senders and archives (test/limits.py).

@@ -42,6 +42,7 @@ pub table Verdict | code: u8 | is_final: Bool | description: Str {
   corrupt         | 2        | true           | "what arrived didn't match the archive's SHA-256"
   busy            | 3        | false          | "the receiver is full, or someone else is sending that name"
   trouble         | 4        | false          | "the receiver's disk is failing or full"
+  damaged         | 5        | true           | "the stored copy is missing or damaged"
 }
 
 pub type Body = offer(Offer) | piece(Mark, Piece) | probe(Mark) | grant(Grant) | verdict(Verdict)

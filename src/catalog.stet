@@ -10,6 +10,8 @@ pub const max_unfinished = 10_000
 pub data Unfinished { archive: Archive, due: Moment, saved: ByteCount = 0, yielded: Duration = 0s }
 pub data Stored { archive: Archive, due: Moment, stored_at: Moment, yielded: Duration }
 
+data Damage {}
+
 data StoredIndexes { time: store.Index<Moment> }
 
 StoredIndexes is store.Indexes<Name, Stored> {
@@ -19,6 +21,9 @@ StoredIndexes is store.Indexes<Name, Stored> {
 pub type Catalog {
   pub readonly unfinished: store.Table<Name, Unfinished> = store.Table(max_rows: max_unfinished),
   stored: store.Table<Name, Stored, store.InMemory, StoredIndexes> = store.Table(),
+
+  // The stored archives whose files were missing or different when they were last read back.
+  damaged: store.Table<Name, Damage> = store.Table(),
 }
 
 pub fn Catalog.new() -> Catalog { Catalog {} }
@@ -39,6 +44,18 @@ pub fn Catalog.stored_as(self, name: Name) -> Archive? { @stored.get(name)?.arch
 // The newest is first.
 pub fn Catalog.latest_stored(self, count: Size) -> List<Stored> {
   @stored.all_by(it => it.time).reversed().limit(count).values()
+}
+
+pub fn Catalog.is_damaged(self, name: Name) -> Bool { @damaged.has(name) }
+
+pub fn Catalog.all_damaged(self) -> List<Stored> {
+  @damaged.all()
+    .keys()
+    .map(name => @stored.get(name) else panic("only a stored archive is damaged"))
+}
+
+pub fn Catalog.set_damaged(edit self, name: Name, is_damaged: Bool) {
+  if is_damaged { @damaged.put(name, Damage {}) } else { @damaged.remove(name) }
 }
 
 // Returns the archive's row, or none if the catalog is full. An archive that's offered again keeps

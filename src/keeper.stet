@@ -1,4 +1,5 @@
 // Sees each transfer onto the disk, from its offer to its verdict, and clears abandoned ones away.
+import cores
 import io
 import tasks
 import server/rules
@@ -41,7 +42,7 @@ fn settle(vault: Vault, id: TransferId, offer: Offer) -> Verdict? {
 
   archive = offer.archive
   if database.state().stored_as(archive.name) is some(stored) {
-    return if stored == archive { :stored } else { :conflict }
+    return if stored == archive { check_again(vault, archive) } else { :conflict }
   }
 
   found = vault.find(archive)
@@ -66,6 +67,22 @@ fn settle(vault: Vault, id: TransferId, offer: Offer) -> Verdict? {
   _ = discard_pieces(archive)
   Log.line("{archive.name} didn't match its SHA-256, and was discarded")
   :corrupt
+}
+
+// Reads a stored archive's file back, and records what was found.
+fn check_again(vault: Vault, archive: Archive) -> Verdict {
+  // An old file may be on a slow disk, which mustn't hold up the other transfers.
+  is_damaged = cores.without_blocking(() => vault.find(archive)) is not :same
+  if is_damaged != database.state().is_damaged(archive.name) {
+    database.change(
+      rules.no_caller(),
+      (catalog, _) => catalog.set_damaged(archive.name, is_damaged),
+    )
+  }
+
+  if not is_damaged { return :stored }
+  Log.line("the stored copy of {archive.name} is missing or damaged")
+  :damaged
 }
 
 // Writes pieces as they arrive, and returns whether they all did.

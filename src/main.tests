@@ -155,7 +155,7 @@ test "a stored archive keeps its name once its file is moved away" {
     _ = say(1, offer("ledger", "balances"))
     expect verdict_on(1, only_piece("balances")) == :stored
     remove_file("data/archives/ledger")
-    expect verdict_on(2, offer("ledger", "balances")) == :stored
+    expect verdict_on(2, offer("ledger", "balances")) == :damaged
     expect verdict_on(3, offer("ledger", "BALANCES")) == :conflict
   })
 }
@@ -601,6 +601,29 @@ test "a missing copy keeps its name, and is reported as it was once it's back" {
     expect exit_code_of_sending("cards", bytes, "--within 0s") == 0
     expect pieces_sent() == first_pieces
     expect row_of("cards") == first_row and first_row.contains("stored on time")
+  })
+}
+
+test "any change to a stored file is damage, and is listed once" {
+  with_server(() => {
+    expect exit_code_of_sending("fx", "rates") == 0
+    write_file("data/archives/fx", each("", "rate", "rates ", "ratez"))
+    for _ in 0..2 { expect_told_of_damage("fx", "rates") }
+    expect status().count("fx ") == 1 and status().contains("1 in trouble")
+  })
+}
+
+test "a check that's stuck on the disk holds up no other transfer" {
+  with_server(() => {
+    expect exit_code_of_sending("fx", "rates") == 0
+    set_disk_fault(:stalled("data/archives/fx"))
+    checking = start_sending("other", "fx", "rates", "--within 1h --patience 2s")
+    wait(10s)
+    expect exit_code_of_sending("ledger", contents(300_000)) == 0
+    expect status().contains("yielded: 0s") and checking.exit_code() is none
+
+    set_disk_fault(:ok)
+    expect checking.wait_for_exit(1s) == 0
   })
 }
 

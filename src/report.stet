@@ -28,11 +28,17 @@ data Entry { row: Unfinished, share: Size?, forecast: Forecast }
 pub fn of(catalog: Catalog, line: Overview, now: Moment) -> Text {
   var entries = catalog.unfinished.all().values().map(row => entry_for(row, line, now))
   entries.sort_by(entry => (not entry.forecast.outlook.is_miss, entry.row.due))
-  in_trouble = entries.count(entry => entry.forecast.outlook.is_miss)
+  damaged = catalog.all_damaged()
+  in_trouble = damaged.size + entries.count(entry => entry.forecast.outlook.is_miss)
 
   var rows: List<List<Text>> = [headings]
+  for row in damaged { rows.push(stored_cells(row, "DAMAGED")) }
   for entry in entries { rows.push(unfinished_cells(entry)) }
-  for row in catalog.latest_stored(stored_rows) { rows.push(stored_cells(row)) }
+  for row in catalog.latest_stored(stored_rows) {
+    if catalog.is_damaged(row.archive.name) { continue }
+    outcome = if row.stored_at <= row.due { "stored on time" } else { "stored late" }
+    rows.push(stored_cells(row, outcome))
+  }
 
   policy = line.allowance.policy
   queueing = line.queueing.map(time => milliseconds(time)) else "unknown"
@@ -75,8 +81,7 @@ fn unfinished_cells(entry: Entry) -> List<Text> {
   ]
 }
 
-fn stored_cells(row: Stored) -> List<Text> {
-  outcome = if row.stored_at <= row.due { "stored on time" } else { "stored late" }
+fn stored_cells(row: Stored, outcome: Str) -> List<Text> {
   [
     row.archive.name,
     outcome,
