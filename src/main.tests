@@ -18,26 +18,29 @@ with scenarios
 const operator_token = "an-operators-own-token"
 const secret = "the-key-of-both-sites"
 
-// Work takes no time in a simulation, so this stands for a sender's slow disk or busy processor.
-type SlowWrites { time: Duration }
+// Work takes no time in a simulation, so `time` stands for a sender's slow disk or busy processor.
+// A datagram of `lost_size` gets a zero in front, so the server ignores it, but it's still
+// recorded.
+type Writes { time: Duration = 0s, lost_size: Size? = none }
 
-SlowWrites is Udp {
+Writes is Udp {
   forward listen, connect, connect_public, write_all, send, send_public, receive, receive_now
   forward reply, reply_all, close
 
   fn write(self, socket: net.Socket, bytes: [u8]) -> Udp.write {
+    if bytes.size == @lost_size { return Udp.write(socket, concat([[u8(0)], bytes])) }
     outcome = Udp.write(socket, bytes)
     _ = tasks.sleep(@time)
     outcome
   }
 }
 
-fn run_sender(time_per_datagram: Duration) -> u8 {
-  if time_per_datagram == 0s { return sender.main() }
-  with Udp = SlowWrites { time: time_per_datagram } { sender.main() }
+fn run_sender(writes: Writes) -> u8 {
+  if writes == (Writes {}) { return sender.main() }
+  with Udp = writes { sender.main() }
 }
 
-fn with_server(scene: fn(), options: [Str] = [], time_per_datagram: Duration = 0s) {
+fn with_server(scene: fn(), options: [Str] = [], writes: Writes = Writes {}) {
   var settings: List<Str> = [
     "--listen=0.0.0.0:8091",
     "--status=127.0.0.1:8090",
@@ -47,15 +50,10 @@ fn with_server(scene: fn(), options: [Str] = [], time_per_datagram: Duration = 0
   (operators, key) = ("OPERATORS=olga:{operator_token}", "ARCHIVE_KEY={secret}")
   settings.extend([operators, key])
   settings.extend(options)
-  scenarios.run(
-    main,
-    settings: settings,
-    other_programs: _ => run_sender(time_per_datagram),
-    () => {
-      wait(1s)  // The server grants nothing before then.
-      scene()
-    },
-  )
+  scenarios.run(main, settings: settings, other_programs: _ => run_sender(writes), () => {
+    wait(1s)  // The server grants nothing before then.
+    scene()
+  })
 }
 
 fn ask(line: Str) -> Text {
@@ -377,7 +375,7 @@ test "real senders that start together don't all send at the same moment" {
 
 // Another sender reports a long queue after this time, which cuts the total to almost nothing.
 fn expect_prompt_stop(time_per_datagram: Duration, cut_after: Duration) {
-  with_server(time_per_datagram: time_per_datagram, scene: () => {
+  with_server(writes: Writes { time: time_per_datagram }, scene: () => {
     _ = start_sending("branch", "ledger", contents(4_000_000))
     _ = say(1, offer("witness", "balances"))
     var prober = Prober { offset: 1 << 40 }
@@ -624,6 +622,63 @@ test "a check that's stuck on the disk holds up no other transfer" {
 
     set_disk_fault(:ok)
     expect checking.wait_for_exit(1s) == 0
+  })
+}
+
+// ## Recordings
+
+// Every datagram that the real senders have sent, whether or not it arrived.
+fn recording() -> List<List<u8>> {
+  Udp.write.calls.map(call => copy (call.args.bytes.strip_prefix([u8(0)]) else call.args.bytes))
+}
+
+fn play(datagrams: [List<u8>], spacing: Duration = 1ms) {
+  udp_connect_to("player", 8091)
+  for datagram in datagrams { _ = write_bytes("player", datagram, spacing) }
+}
+
+test "a recording doesn't store old contents in place of new" {
+  last_size = wire.piece_cost - 48 - pieces.piece_size + 200_000 % pieces.piece_size
+  with_server(writes: Writes { lost_size: last_size }, scene: () => {
+    older = start_sending("old", "ledger", contents(200_000))
+    wait(10s)
+    older.signal(:kill)
+    recorded = recording()
+    expect recorded.any(datagram => datagram.size == last_size)
+    wait(6s)
+
+    bytes = contents(10_000_000, seed: 2)
+    newer = start_sending("branch", "ledger", bytes, "--within 2h")
+    wait(5s)
+    newer.signal(:kill)
+    wait(6s)
+    if each(false, true) { start([]) }
+
+    row = row_of("ledger")
+    play(recorded)
+    expect read_file_bytes("data/archives/ledger") is none and row_of("ledger") == row
+
+    before = pieces_sent()
+    expect exit_code_of_sending("ledger", bytes) == 0 and is_stored("ledger", bytes)
+    expect pieces_sent() - before < pieces.count(bytes.size)
+  })
+}
+
+test "a recording doesn't make a live archive yield, or bring a dropped one back" {
+  with_server(() => {
+    abandoned = start_sending("old", "audit", contents(1_000_000))
+    wait(3s)
+    abandoned.signal(:kill)
+    recorded = recording()
+    _ = start_sending("branch", "ledger", contents(10_000_000))
+    wait(15s)
+
+    play(recorded, spacing: 6s / recorded.size)
+    expect status().contains("yielded: 0s") and not row_of("ledger").contains("stored")
+
+    expect ask("drop audit {operator_token}") == "dropped\n"
+    play(recorded)
+    expect not status().contains("audit")
   })
 }
 
