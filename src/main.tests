@@ -1,4 +1,5 @@
 // These tests run the real programs on a simulated network, disk and clock.
+import io
 import net
 import random
 import sha256
@@ -679,6 +680,61 @@ test "a recording doesn't make a live archive yield, or bring a dropped one back
     expect ask("drop audit {operator_token}") == "dropped\n"
     play(recorded)
     expect not status().contains("audit")
+  })
+}
+
+// The rows of the report, with their shares, and the archive's files.
+fn traces_of(name: Str) -> (Text, List<u8>?, List<u8>?) {
+  rows: Text = status().cut_text("archives:").1 else panic("there's no report")
+  (rows, read_file_bytes("data/partial/{name}"), read_file_bytes("data/archives/{name}"))
+}
+
+fn expect_playing_changes_nothing(name: Str) {
+  (before, recorded) = (traces_of(name), recording())
+  for datagrams in [recorded, recorded.reversed()] {
+    play(datagrams)
+    wait(200ms)
+    expect traces_of(name) == before
+  }
+}
+
+test "wherever a transfer is cut off, its recording changes nothing after silence or a restart" {
+  with_server(() => {
+    sending = start_sending("branch", "ledger", contents(20_000))
+    wait(each(0ms, 1ms, 2ms, 3ms, 5ms, 100ms, 700ms, 1200ms))
+    host("branch").block_traffic_to(scenarios.main_host())
+    wait(600ms)
+    sending.signal(:kill)
+    if each(false, true) { start([]) } else { wait(5s) }
+    expect_playing_changes_nothing("ledger")
+  })
+}
+
+// What led to the verdict is undone first, so that the same offer would now get a different one.
+test "whatever a transfer's verdict, its recording changes nothing straight afterward" {
+  with_server(() => {
+    verdict: wire.Verdict = each(:stored, :conflict, :corrupt, :busy, :trouble, :damaged)
+    path = "data/archives/ledger"
+    if verdict is :busy | :damaged { _ = say(1, offer("ledger", "balances")) }
+    if verdict is :damaged { expect verdict_on(1, only_piece("balances")) == :stored }
+    if verdict is :conflict | :damaged { write_file(path, "forgeries") }
+    if verdict is :trouble { write_file("data/partial/ledger/in-the-way", "") }
+
+    sending = start_sending("branch", "ledger", "balances")
+    wait(10ms)
+    if verdict is :corrupt {
+      host("branch").run_function(() => io.open_to_write("ledger").write_at(0, "B"))
+    }
+
+    wait(1s)
+    sending.signal(:kill)
+    expect (sending.stdout() + sending.stderr()).contains(verdict.description)
+
+    if verdict is :busy { expect verdict_on(1, only_piece("BALANCES")) == :corrupt }
+    if verdict is :trouble { io.remove_tree("data/partial/ledger") }
+    if verdict is :damaged { write_file(path, "balances") } else { remove_file(path) }
+    _ = ask("drop ledger {operator_token}")
+    expect_playing_changes_nothing("ledger")
   })
 }
 
