@@ -15,10 +15,7 @@
   minutes, as it does with 1% loss. So may one that has a queue half of the time. Resuming sooner
   would risk the payments. Is that the right way round?
 - SPEC.md doesn't say who may send or look. Senders share one key, and each operator has a token.
-  Pieces are signed but not encrypted, so either the line or the archives have to be. Nothing shows
-  that a datagram is fresh. So until a name is stored, someone who recorded a transfer of it can play
-  that again, to stop every archive with a false queue, or to store those contents in place of newer
-  ones. Can anyone record the line? If so, the protocol needs a challenge from the server.
+  Pieces are signed but not encrypted, so either the line or the archives have to be.
 - SPEC.md gives no target for queueing. It's 25 ms unless the operator sets another. What can the
   payments really bear? At 25 ms, a 30 ms burst every five seconds costs the archives half the line.
 - SPEC.md says that shares "always" add up to no more than the total, but a cut can't bind a sender
@@ -40,6 +37,7 @@
 5. An archive that's reported as stored is on disk, whole and byte for byte, and is never replaced.
 6. A piece that's damaged or forged changes nothing.
 7. A sender exits with 0 only if the server read back a matching copy during that sender's run.
+8. Playing a finished or abandoned transfer's datagrams again changes nothing.
 
 ## Other rules
 - A cut reaches a sender with its next grant. If grants are lost, it stops within a second.
@@ -70,6 +68,8 @@
   name start it afresh, once its sender has been silent for five seconds.
 - A stored file is only read back when the same contents are offered again, so damage goes unreported
   until then. One that can't be read counts as a failing disk, and not as damage.
+- A datagram that's held back for under five seconds, while its transfer hasn't ended, is just late.
+  A copy of a live transfer's offer moves its replies to that address, until its sender offers again.
 - A name has up to 200 letters, digits, dots, dashes and underscores, and doesn't start with a dot.
 - An archive may have 16 TiB, and a target up to 3,650 days away. There may be 256 senders at once,
   and 10,000 unfinished archives. Further senders wait their turn.

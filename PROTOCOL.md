@@ -4,7 +4,7 @@ Each message is one UDP datagram of at most 1,232 bytes. Numbers are unsigned an
 | Bytes | Field |
 |-|-|
 | 1 | The kind of message |
-| 8 | The transfer: a random number that the sender picks for one run |
+| 8 | The transfer: a random number that the sender picks, and picks anew after each verdict |
 | any | The fields of that kind |
 | 32 | HMAC-SHA-256 of everything before it, under the shared key |
 
@@ -12,12 +12,14 @@ A datagram that fails its check, or is malformed, gets no reply.
 
 | Kind | From | Fields, with their sizes |
 |-|-|-|
-| 1, offer | sender | size (8), milliseconds until the target (8), SHA-256 (32), name (the rest) |
+| 1, offer | sender | challenge (16), size (8), milliseconds until the target (8), SHA-256 (32), name (the rest) |
 | 2, piece | sender | sequence (8), stamp (8), index (8), the piece's bytes (the rest) |
 | 3, probe | sender | sequence (8), stamp (8) |
 | 4, grant | receiver | latest sequence seen (8), share (8), up to 64 gaps of start (8) and end (8) |
-| 5, verdict | receiver | code (1) |
+| 5, verdict | receiver | code (1), challenge (16) |
 
+- **The challenge** is the receiver's random number for its run (8), and the milliseconds since that
+  run began (8). A sender repeats the one in its last verdict, or sends zeros if it has had none.
 - **Pieces** hold 1,152 bytes, except for the last, and their indexes count from 0.
 - **The sequence** goes up by one with every piece or probe, even a piece that's sent again.
 - **The stamp** is the sender's steady clock in microseconds, from any starting point.
@@ -25,7 +27,10 @@ A datagram that fails its check, or is malformed, gets no reply.
 - **The gaps** are the first runs of missing pieces. A gap doesn't include its end.
 
 ## A transfer
-1. The sender repeats its offer twice a second whenever it has no grant.
+1. The sender repeats its offer twice a second whenever it has no grant. An offer starts a transfer
+   only if its challenge is from this run, is under five seconds old, and hasn't been used with that
+   transfer's number. Otherwise, unless that transfer is still live, the verdict is `stale`, as it
+   always is for a sender's first offer. Pieces and probes of no live transfer are ignored.
 2. It sends a probe whenever it has sent nothing for 100 ms, so delay is measured even at a share
    of nothing. Offers and probes don't count against the share.
 3. The receiver sends a grant every 50 ms. The sender paces the pieces in its gaps at that share,
@@ -33,8 +38,9 @@ A datagram that fails its check, or is malformed, gets no reply.
    point between two pieces, so that senders with equal shares don't send together.
 4. A grant lapses one second after the sender sent that sequence. The receiver counts on that, and
    gives the share to another sender a second after it last granted it.
-5. A verdict ends the transfer. If it's lost, the next offer finds out where things stand. After
-   `busy` or `trouble`, the sender is silent for two seconds.
+5. A verdict ends the transfer, and so do a restart and five seconds with no new piece or probe. If
+   the sender hasn't heard, its next offer is `stale`, and it starts a new transfer at once. After
+   `busy` or `trouble`, it's silent for two seconds first.
 
 | Code | Verdict | Meaning |
 |-|-|-|
@@ -44,3 +50,4 @@ A datagram that fails its check, or is malformed, gets no reply.
 | 3 | busy | Someone else is sending that name, or the receiver is full. Offer again later |
 | 4 | trouble | The receiver's disk failed or is full. Offer again later |
 | 5 | damaged | The same archive was stored earlier, but its file is now missing or different |
+| 6 | stale | The offer changed nothing. Offer again now, with this challenge |

@@ -92,6 +92,9 @@ unchanged, is only tested.
   gets any other verdict doesn't exit with 0. This trusts the store's library and the disk. That the
   digest covers the whole file, that the bytes were synced first, and that a sender takes only its
   own transfer's verdict, is only tested.
+- An offer is only admitted if its challenge is from this run, and under five seconds old. One that
+  has been used or refused never passes again. That each run and each transfer has a number of its
+  own, and that an ended transfer's pieces and probes are ignored, is only tested.
 - No stamp, sequence or piece makes the receiver panic as it hears it. That the ticks afterward
   survive any stamps is only tested.
 - An archive is called on time exactly when its pace would bring the rest by its target. Measuring
@@ -118,5 +121,6 @@ unchanged, is only tested.
   that an interrupted one resumes (src/main.tests).
 - That a damaged copy stays in the report until it's found whole, and that checking one holds up no
   other transfer (src/main.tests).
-- That neither end acts on a forged datagram.
+- That neither end acts on a forged datagram, and that a recording changes no file, row or share,
+  however its transfer ended (src/main.tests).
 - The protocol, the report, and the limits on senders and archives (test/limits.py).

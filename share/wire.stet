@@ -17,21 +17,28 @@ pub const max_grant_gaps = 64
 // way isn't obeyed for any longer.
 pub const grant_lifetime = 1s
 
+// A transfer ends once its sender has been silent for longer than this.
+pub const silence_limit = 5s
+
 // What a piece takes from a share: its datagram, and the headers of UDP and IPv6.
 pub const piece_cost = 33 + pieces.piece_size + tag_size + 48
 
 pub type TransferId = distinct u64
 
-pub fn TransferId.random() -> TransferId {
-  TransferId(Random.bytes(8).be64(0) else panic("there are eight bytes"))
-}
+pub fn TransferId.random() -> TransferId { TransferId(random_u64()) }
+
+pub fn random_u64() -> u64 { Random.bytes(8).be64(0) else panic("there are eight bytes") }
 
 pub type Sequence = Int where 0 <= it <= 1 << 62
 
 // A target is sent as the time that's left, so the two machines needn't agree on the date.
 pub type TimeLeft = Duration where 0s <= it <= 24h * 3650
 
-pub data Offer { archive: Archive, time_left: TimeLeft }
+// The receiver gives these out, and an offer repeats one to show that it's fresh. A sender that has
+// none yet sends zeros.
+pub data Challenge { run: u64 = 0, issued_ms: Size = 0 }
+
+pub data Offer { archive: Archive, time_left: TimeLeft, challenge: Challenge }
 pub data Mark { sequence: Sequence, stamp: u64 }
 pub data Piece { index: PieceIndex, bytes: List<u8> }
 pub data Grant { seen: Sequence, share: Size, gaps: List<Gap> }
@@ -43,9 +50,15 @@ pub table Verdict | code: u8 | is_final: Bool | description: Str {
   busy            | 3        | false          | "the receiver is full, or someone else is sending that name"
   trouble         | 4        | false          | "the receiver's disk is failing or full"
   damaged         | 5        | true           | "the stored copy is missing or damaged"
+  stale           | 6        | false          | "the offer needs a fresh challenge"
 }
 
-pub type Body = offer(Offer) | piece(Mark, Piece) | probe(Mark) | grant(Grant) | verdict(Verdict)
+pub type Body =
+  | offer(Offer)
+  | piece(Mark, Piece)
+  | probe(Mark)
+  | grant(Grant)
+  | verdict(Verdict, Challenge)
 
 pub data Message { transfer: TransferId, body: Body }
 
@@ -75,6 +88,7 @@ pub fn encode(key: Key, message: Message) -> List<u8> {
   out.put_be64(u64(message.transfer))
   match message.body {
     :offer(offer) => {
+      put_challenge(edit out, offer.challenge)
       out.put_be64(u64(offer.archive.size))
       out.put_be64(u64(offer.time_left.ms()))
       out.extend(offer.archive.digest)
@@ -94,7 +108,10 @@ pub fn encode(key: Key, message: Message) -> List<u8> {
         out.put_be64(u64(gap.end))
       }
     }
-    :verdict(verdict) => out.push(verdict.code)
+    :verdict(verdict, challenge) => {
+      out.push(verdict.code)
+      put_challenge(edit out, challenge)
+    }
   }
 
   out.extend(key.tag(out).to_send())
@@ -102,11 +119,16 @@ pub fn encode(key: Key, message: Message) -> List<u8> {
 }
 
 table kind_of(body: Body) -> u8 {
-  :offer(_)    => 1
-  :piece(_, _) => 2
-  :probe(_)    => 3
-  :grant(_)    => 4
-  :verdict(_)  => 5
+  :offer(_)      => 1
+  :piece(_, _)   => 2
+  :probe(_)      => 3
+  :grant(_)      => 4
+  :verdict(_, _) => 5
+}
+
+fn put_challenge(edit out: List<u8>, challenge: Challenge) {
+  out.put_be64(challenge.run)
+  out.put_be64(u64(challenge.issued_ms))
 }
 
 fn put_mark(edit out: List<u8>, mark: Mark) {
@@ -141,7 +163,8 @@ fn read_message(edit input: Cursor) -> Message {
     4 => :grant(read_grant(edit input))
     5 => {
       code = input.u8()
-      :verdict(Verdict.all.first_where(verdict => verdict.code == code) else fail Malformed {})
+      verdict = Verdict.all.first_where(known => known.code == code) else fail Malformed {}
+      :verdict(verdict, read_challenge(edit input))
     }
     else => fail Malformed {}
   }
@@ -150,13 +173,18 @@ fn read_message(edit input: Cursor) -> Message {
 }
 
 fn read_offer(edit input: Cursor) -> Offer {
+  challenge = read_challenge(edit input)
   size = ByteCount.of(read_int(edit input)) else fail Malformed {}
   time_left = TimeLeft.of(Duration.from_ms(read_int(edit input))) else fail Malformed {}
   var digest = [u8(0); 32]
   for edit byte in digest { byte = input.u8() }
   text = input.bytes(input.remaining()).utf8() else fail Malformed {}
   name = Name.of(text) else fail Malformed {}
-  Offer { archive: Archive { name, size, digest }, time_left }
+  Offer { archive: Archive { name, size, digest }, time_left, challenge }
+}
+
+fn read_challenge(edit input: Cursor) -> Challenge {
+  Challenge { run: input.be64(), issued_ms: Size.of(read_int(edit input)) else fail Malformed {} }
 }
 
 fn read_grant(edit input: Cursor) -> Grant {

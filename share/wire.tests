@@ -5,10 +5,12 @@ fn signed(bytes: [u8]) -> List<u8> { concat([bytes, key().tag(bytes).to_send()])
 // The largest message of each kind.
 fn examples() -> List<Message> {
   mark = Mark { sequence: 1 << 62, stamp: u64.max_value() }
+  challenge = Challenge { run: u64.max_value(), issued_ms: 1 << 56 }
   bodies: List<Body> = [
     :offer(Offer {
       archive: Archive { name: "n".repeat(200), size: archive.max_size, digest: [7; 32] },
       time_left: 24h * 3650,
+      challenge,
     }),
     :piece(mark, Piece { index: 5, bytes: List.filled(pieces.piece_size, u8(9)) }),
     :probe(mark),
@@ -17,7 +19,7 @@ fn examples() -> List<Message> {
       share: 1000,
       gaps: List.filled_by(max_grant_gaps, i => Gap { start: 2 * i, end: 2 * i + 1 }),
     }),
-    :verdict(:trouble),
+    :verdict(:trouble, challenge),
   ]
 
   bodies.map(body => Message { transfer: TransferId(77), body })
@@ -46,7 +48,7 @@ test "a datagram that's damaged, cut short or signed with another key is refused
 }
 
 test "an offer can't name a path" {
-  start = concat([[u8(1)], List.filled(56, u8(0))])
+  start = concat([[u8(1)], List.filled(72, u8(0))])
   expect decode(key(), signed(concat([start, "ledger"]))) is not none
   expect decode(key(), signed(concat([start, each("", "../ledger", "/etc/passwd")]))) is none
 }

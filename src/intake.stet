@@ -2,13 +2,15 @@
 // waits for the disk, so that a slow sync never holds up a measurement.
 import net
 import tasks
-import /share/wire { Body, Key, Message, Offer, TransferId }
+import /share/wire { Body, Key, Message, Offer, TransferId, Verdict }
 import ./allowance
+import ./challenges { Challenges }
 import ./keeper
 import ./outstanding { hold_time }
-import ./receiver { Line }
+import ./receiver { Admission, Line }
 import ./vault { Vault }
 
+shared port Freshness = Challenges { issue, redeem }
 shared port Senders = Addresses { set, get, remove }
 
 // Where each transfer's latest offer came from.
@@ -33,14 +35,14 @@ pub fn serve(socket: net.Socket, key: Key, vault: Vault) {
     any Clock.monotonic returned began { now - began >= 1s }
   }
 
-  with Senders = Addresses {} {
+  with Senders = Addresses {}, Freshness = Challenges(wire.random_u64(), Clock.monotonic()) {
     tasks.cancel_when(
       () => tasks.workers<Admitted>(
         max_tasks: tasks.unlimited,  // The Receiver limits them, and reading must never stop.
         () => next_transfer(socket, key),
         admitted => {
           verdict = keeper.receive(vault, admitted.id, admitted.offer) else return
-          tell(socket, key, admitted.id, :verdict(verdict))
+          tell(socket, key, admitted.id, with_challenge(verdict))
         },
       ),
       () => send_grants(socket, key),
@@ -50,6 +52,9 @@ pub fn serve(socket: net.Socket, key: Key, vault: Vault) {
 
 // Handles datagrams until one of them starts a transfer.
 fn next_transfer(socket: net.Socket, key: Key) -> tasks.Next<Admitted> {
+  // **Recordings.** No offer reaches the receiver unless it has just been found fresh.
+  claim before Line.admit(admitted, _, at) { last Freshness.redeem(admitted, _, at) returned true }
+
   var datagram = List<u8>()
   loop {
     datagram.clear()
@@ -68,17 +73,28 @@ fn next_transfer(socket: net.Socket, key: Key) -> tasks.Next<Admitted> {
     match take body {
       :piece(mark, piece) => Line.hear(id, mark, piece, now)
       :probe(mark) => Line.hear(id, mark, none, now)
-      :offer(offer) => match Line.admit(id, offer.archive, now) {
+      :offer(offer) => match admit(id, offer, now) {
         :started => {
           Senders.set(id, peer)
           return :ok(Admitted { id, offer })
         }
         :repeated => Senders.set(id, peer)
-        :busy => reply(socket, key, peer, Message { transfer: id, body: :verdict(:busy) })
+        :busy => reply(socket, key, peer, Message { transfer: id, body: with_challenge(:busy) })
+        :stale => reply(socket, key, peer, Message { transfer: id, body: with_challenge(:stale) })
       }
-      :grant(_) | :verdict(_) => {}  // These are a receiver's own, so two can't talk forever.
+      :grant(_) | :verdict(_, _) => {}  // These are a receiver's own, so two can't talk forever.
     }
   }
+}
+
+fn admit(id: TransferId, offer: Offer, now: MonotonicTime) -> Admission {
+  if Freshness.redeem(id, offer.challenge, now) { return Line.admit(id, offer.archive, now) }
+  if Line.is_live(id, now) { :repeated } else { :stale }
+}
+
+// The challenge is for the sender's next transfer, if it tries again.
+fn with_challenge(verdict: Verdict) -> Body {
+  :verdict(verdict, Freshness.issue(Clock.monotonic()))
 }
 
 fn send_grants(socket: net.Socket, key: Key) {

@@ -11,7 +11,7 @@ import server/scenarios {
 }
 import /share/archive { Archive, Name }
 import /share/pieces { Gap }
-import /share/wire { Body, Mark, Message, Offer, Piece, TransferId }
+import /share/wire { Body, Challenge, Mark, Message, Offer, Piece, TransferId }
 import ./send/main as sender
 
 with scenarios
@@ -86,7 +86,17 @@ test "a shutdown is prompt and clean" {
 fn key_of(text: Str) -> Key { Key.of(text) else panic("a short key") }
 
 // Sends a message as sender number `from`, which also names its transfer.
+// An offer is made again if the server has a challenge for it.
 fn say(from: u64, body: Body, signed_with: Str = secret) -> Body? {
+  reply = say_once(from, body, signed_with)
+  if body is :offer(first) and reply is some(:verdict(:stale, challenge)) {
+    return say_once(from, :offer(Offer { ..first, challenge }), signed_with)
+  }
+
+  reply
+}
+
+fn say_once(from: u64, body: Body, signed_with: Str) -> Body? {
   key = key_of(signed_with)
   udp_connect_to("sender-{from}", 8091)
   datagram = wire.encode(key, Message { transfer: TransferId(from), body })
@@ -100,12 +110,12 @@ fn verdict_on(from: u64, body: Body) -> wire.Verdict? {
     reply = wire.decode(key_of(secret), write_bytes("sender-{from}", [], 300ms).bytes())?.body
   }
 
-  if reply is some(:verdict(verdict)) { verdict } else { none }
+  if reply is some(:verdict(verdict, _)) { verdict } else { none }
 }
 
 fn offer(name: Name, contents: Str) -> Body {
   archive = Archive { name, size: contents.size, digest: sha256.sha256(contents) }
-  :offer(Offer { archive, time_left: 1h })
+  :offer(Offer { archive, time_left: 1h, challenge: Challenge {} })
 }
 
 fn only_piece(contents: Str) -> Body {
@@ -424,7 +434,11 @@ test "a sender believes no verdict that's forged, or that was meant for another 
       (id, secret, 0),
     ]
     for (transfer, signed_with, exit_code) in tries {
-      verdict = wire.encode(key_of(signed_with), Message { transfer, body: :verdict(:stored) })
+      verdict = wire.encode(key_of(signed_with), Message {
+        transfer,
+        body: :verdict(:stored, Challenge {}),
+      })
+
       _ = write_bytes("impostor", verdict, 1s)
       expect sending.wait_for_exit(1s) == exit_code
     }

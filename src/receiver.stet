@@ -59,6 +59,7 @@ pub fn Receiver.new(
 // The server's tasks share one Receiver through this.
 pub shared port Line = Receiver {
   admit,
+  is_live,
   open,
   hear,
   take_batch,
@@ -72,7 +73,7 @@ pub fn Receiver.latest_grants(self) -> List<Granted> { @grants }
 
 // ## A transfer's life
 
-pub type Admission = started | repeated | busy
+pub type Admission = started | repeated | busy | stale
 
 // Only one transfer at a time may have a name, since it has the use of that name's files.
 pub fn Receiver.admit(
@@ -86,6 +87,11 @@ pub fn Receiver.admit(
   if @transfers.any((_, other) => other.archive.name == archive.name) { return :busy }
   @transfers[id] = Transfer(archive, now)
   :started
+}
+
+// Silence ends a transfer at once, though it keeps its name until the disk has finished with it.
+pub fn Receiver.is_live(self, id: TransferId, now: MonotonicTime) -> Bool {
+  @transfers.get(id) is some(transfer) and not transfer.is_abandoned(now)
 }
 
 pub fn Receiver.open(edit self, id: TransferId, take missing: Missing, due: MonotonicTime) {
@@ -105,6 +111,7 @@ pub fn Receiver.hear(
   claim never panics
 
   edit transfer = @transfers.get(id) else return
+  if transfer.is_abandoned(now) { return }
   transfer.hear(mark.sequence, @clocks.delay(id, mark.stamp, now), now)
   if @seen.is_disk_behind { return }
   if take piece is some(arrived) { transfer.accept(arrived) }
@@ -245,6 +252,7 @@ fn allot(
 // There's a case for each operation of `Line`.
 pub type Call =
   | admit(TransferId, Archive, MonotonicTime)
+  | is_live(TransferId, MonotonicTime)
   | open(TransferId, Missing, MonotonicTime)
   | hear(TransferId, Mark, Piece?, MonotonicTime)
   | take_batch(TransferId, MonotonicTime)
@@ -286,6 +294,7 @@ fn answer_alike(edit plain: Receiver, edit ahead: Receiver, offsets: Offsets, ca
   match call {
     :admit(id, archive, now) =>
       return plain.admit(id, archive, now) == ahead.admit(id, archive, now)
+    :is_live(id, now) => return plain.is_live(id, now) == ahead.is_live(id, now)
     :take_batch(id, now) => return plain.take_batch(id, now) == ahead.take_batch(id, now)
     :latest_grants => return plain.latest_grants() == ahead.latest_grants()
     :overview(now) => return plain.overview(now) == ahead.overview(now)

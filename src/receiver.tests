@@ -105,16 +105,26 @@ test "nothing is left of a transfer a second after it's removed" {
   expect bench.receiver.outstanding.periods.all(period => period.highest.is_empty())
 }
 
-// Each stamp begins a new span of the gauge, so the drift and the route are worked out from them.
+// Each stamp lasts for a span of the gauge, so the drift and the route are worked out from them.
 test "a sender goes on being answered, whatever its stamps are" (stamps: List<u64>) {
   extremes: List<u64> = [0, (1 << 63) - 1, 1 << 63, u64(0) -% 123_456_789]
   choices = if each(false, true) { stamps + extremes } else { extremes + stamps }
   var bench = Bench()
-  for i in 0..70 {
-    bench.ticks += 200
-    mark = Mark { sequence: i, stamp: choices[i % choices.size] }
+  for i in 0..280 {
+    bench.ticks += 50
+    mark = Mark { sequence: i, stamp: choices[i / 4 % choices.size] }
     bench.receiver.hear(TransferId(0), mark, none, bench.now())
     bench.run(1, [])
     expect bench.shares().size == 1
   }
+}
+
+test "a transfer that has fallen silent is over, even before it's removed" {
+  var bench = Bench()
+  bench.run(10, [0s, 0s])
+  bench.run(101, [0s])
+  bench.run(10, [0s, 5s])
+  expect not bench.receiver.is_live(TransferId(1), bench.now())
+  expect bench.shares().size == 1 and bench.receiver.yielded == 0s
+  expect bench.receiver.take_batch(TransferId(1), bench.now()).pieces.size == 10
 }

@@ -10,8 +10,6 @@ import ./link { Link, Tally }
 import ./meter { Meter }
 import ./shares { Request }
 
-const silence_limit = 5s
-
 // The allowance takes about this long to climb, so a pace means little before then.
 const warm_up = 15s
 
@@ -56,6 +54,10 @@ pub fn Transfer.hear(edit self, sequence: Sequence, delay: Duration, now: Monoto
   @heard_at = now
 }
 
+pub fn Transfer.is_abandoned(self, now: MonotonicTime) -> Bool {
+  now - @heard_at > wire.silence_limit
+}
+
 // Keeps a piece only if it's missing and has the right size.
 pub fn Transfer.accept(edit self, take piece: Piece) {
   @arriving.add(wire.piece_cost)
@@ -72,7 +74,7 @@ pub fn Transfer.take_batch(edit self, now: MonotonicTime) -> Batch {
     pieces: replace(edit @waiting, []),
     unbroken: @missing.unbroken_bytes(@archive.size),
     yielded: @yielded,
-    is_abandoned: now - @heard_at > silence_limit,
+    is_abandoned: @is_abandoned(now),
   }
 }
 

@@ -1,13 +1,13 @@
 #!/usr/bin/env python3
 """Takes the built server to its limits: the most senders, the fullest catalog, the largest offer."""
-import filecmp, hmac, os, socket, struct, sys, time
+import filecmp, hmac, itertools, os, socket, struct, sys, time
 
 sys.dont_write_bytecode = True
 sys.path.insert(0, os.path.join(os.path.dirname(os.path.abspath(__file__)), "support"))
 from programs import KEY, PORT, start_sender, start_server, status, stop_server
 
 GRANT, VERDICT = 4, 5
-CORRUPT, BUSY = 2, 3
+CORRUPT, BUSY, STALE = 2, 3, 6
 
 
 # This is written from PROTOCOL.md, and shares nothing with the programs.
@@ -15,8 +15,9 @@ def signed(message):
     return message + hmac.digest(KEY.encode(), message, "sha256")
 
 
-def offer(transfer, name, size):
-    return signed(struct.pack(">BQQQ", 1, transfer, size, 3_600_000) + bytes(32) + name.encode())
+def offer(transfer, challenge, name, size):
+    fields = struct.pack(">BQ16sQQ", 1, transfer, challenge, size, 3_600_000)
+    return signed(fields + bytes(32) + name.encode())
 
 
 def ask(transfer, *datagrams):
@@ -35,6 +36,14 @@ def ask(transfer, *datagrams):
     raise AssertionError("no reply")
 
 
+def fresh_challenge():
+    transfer = next(transfers)
+    kind, fields = ask(transfer, offer(transfer, bytes(16), "any", 0))
+    assert (kind, fields[0]) == (VERDICT, STALE)
+    return fields[1:]
+
+
+transfers = itertools.count(2)
 server = start_server(125_000_000)
 client = socket.socket(type=socket.SOCK_DGRAM)
 client.connect(("127.0.0.1", PORT))
@@ -50,31 +59,34 @@ for name, sender in zip(sizes, senders):
     assert filecmp.cmp(name, f"data/archives/{name}", shallow=False)
 
 # The largest archive is asked for in full.
-largest, fields = 1 << 44, b""
+largest, fields, challenge = 1 << 44, b"", fresh_challenge()
 for sequence in range(100):
     probe = signed(struct.pack(">BQQQ", 3, 1, sequence, time.monotonic_ns() // 1000))
-    kind, fields = ask(1, offer(1, "largest", largest), probe)
+    kind, fields = ask(1, offer(1, challenge, "largest", largest), probe)
     assert kind == GRANT
     if fields[16:]:
         break
 assert fields[16:] == struct.pack(">QQ", 0, -(-largest // 1152))
 
 # An empty archive with a wrong digest stays unfinished, so these fill the catalog.
-for first in range(2, 10_001, 50):
-    batch = {i: offer(i, f"{i:0200}", 0) for i in range(first, min(first + 50, 10_001))}
-    for datagram in batch.values():
-        client.send(datagram)
+names = {f"{i:0200}" for i in range(9_999)}
+while names:
+    challenge = fresh_challenge()
+    batch = {next(transfers): name for name in itertools.islice(names, 50)}
+    for transfer, name in batch.items():
+        client.send(offer(transfer, challenge, name, 0))
     while batch:
         try:
             reply = client.recv(2000)
         except socket.timeout:
-            for datagram in batch.values():
-                client.send(datagram)
-            continue
-        if reply[0] == VERDICT and reply[9] != BUSY:
-            assert reply[9] == CORRUPT
-            batch.pop(int.from_bytes(reply[1:9], "big"), None)
-assert ask(20_000, offer(20_000, "one-too-many", 0)) == (VERDICT, bytes([BUSY]))
+            break
+        name = batch.pop(int.from_bytes(reply[1:9], "big"), None)
+        if name and reply[9] != BUSY:
+            assert (reply[0], reply[9]) == (VERDICT, CORRUPT)
+            names.remove(name)
+transfer = next(transfers)
+kind, fields = ask(transfer, offer(transfer, fresh_challenge(), "one-too-many", 0))
+assert (kind, fields[0]) == (VERDICT, BUSY)
 
 report = status()
 assert "10000 unfinished" in report and len(report.splitlines()) == 7 + 10_000 + 20, report[:500]

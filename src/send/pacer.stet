@@ -6,7 +6,6 @@ import /share/wire { Grant, Sequence, grant_lifetime, piece_cost }
 
 const offer_interval = 500ms
 const probe_interval = 100ms
-pub const refusal_pause = 2s
 
 // After a late wake, this much of the share may be sent at once.
 const max_burst = 4ms
@@ -71,10 +70,10 @@ fn Pacer.lease_from(self, grant: Grant) -> Lease? {
 }
 
 // The receiver has ended the transfer, but may take it again.
-pub fn Pacer.offer_later(edit self, now: MonotonicTime) {
+pub fn Pacer.offer_again(edit self, at: MonotonicTime) {
   @lease = none
-  @offer_at = now + refusal_pause
-  @probe_at = @offer_at
+  @offer_at = at
+  @probe_at = at
 }
 
 // The caller has to do what this returns, and then ask again.

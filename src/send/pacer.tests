@@ -86,7 +86,7 @@ test "after a refusal at any point, nothing is sent for two seconds" (share: u8,
   var bench = Bench()
   bench.grant(0, share)
   _ = bench.run(10ms * ms)
-  bench.pacer.offer_later(bench.now)
+  bench.pacer.offer_again(bench.now + 2s)
   expect bench.run(2s).is_empty()
   expect bench.run(1ms)[..] is [:offer, :probe(_)]
 }

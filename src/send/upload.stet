@@ -4,11 +4,15 @@ import net
 import tasks
 import /share/archive { Archive }
 import /share/pieces { PieceIndex, piece_size }
-import /share/wire { Body, Key, Mark, Message, Offer, Piece, Sequence, TransferId, Verdict }
-import ./pacer { Pacer, refusal_pause }
+import /share/wire {
+  Body, Challenge, Key, Mark, Message, Offer, Piece, Sequence, TransferId, Verdict,
+}
+import ./pacer { Pacer }
 
 // Even a sender that can't keep up with its share has to stop and listen for a cut.
 const listen_interval = 1ms
+
+const refusal_pause = 2s
 
 pub type Failure = silence | file_shrank | no_such_piece | socket_failed
 
@@ -27,6 +31,7 @@ pub type Upload {
   socket: net.Socket,
   key: Key,
   id: TransferId,
+  challenge: Challenge = Challenge {},
   file: io.File,
   archive: Archive,
   due: MonotonicTime,
@@ -63,21 +68,34 @@ pub fn Upload.run(edit self, patience: Duration) -> Verdict {
     while @next_reply(pause) is some(reply) {
       pause = 0s
       match reply {
-        :grant(grant) => @pacer.follow(grant, Clock.monotonic())
-        :verdict(verdict) => {
+        :grant(grant) => {
+          @pacer.follow(grant, Clock.monotonic())
+          @silence_began = Clock.monotonic()
+        }
+        :verdict(verdict, challenge) => {
           if verdict.is_final { return verdict }
-          if @last_refusal != verdict { Log.line("send: waiting, since {verdict.description}") }
-          @last_refusal = verdict
-          @pacer.offer_later(Clock.monotonic())
+          @try_again(verdict, challenge)
         }
         :offer(_) | :piece(_, _) | :probe(_) => break
       }
-
-      @silence_began = Clock.monotonic() + if reply is :verdict(_) { refusal_pause } else { 0s }
     }
 
     if Clock.monotonic() - @silence_began > patience { fail Failure.silence }
   }
+}
+
+// The next transfer has an id of its own, so no recording of the last one can pass for part of it.
+fn Upload.try_again(edit self, refusal: Verdict, challenge: Challenge) {
+  @id = TransferId.random()
+  @challenge = challenge
+  @silence_began = Clock.monotonic()
+  if refusal is not :stale {
+    if @last_refusal != refusal { Log.line("send: waiting, since {refusal.description}") }
+    @last_refusal = refusal
+    @silence_began += refusal_pause
+  }
+
+  @pacer.offer_again(@silence_began)
 }
 
 // Returns how long it is until more is due.
@@ -88,7 +106,10 @@ fn Upload.send_what_is_due(edit self) -> Duration {
     if now >= listen_at { return 0s }
     match @pacer.next(now) {
       :wait(pause) => return pause
-      :offer => @send(:offer(Offer { archive: @archive, time_left: max(@due - now, 0s) }))
+      :offer => {
+        time_left = max(@due - now, 0s)
+        @send(:offer(Offer { archive: @archive, time_left, challenge: @challenge }))
+      }
       :probe(sequence) => @send(:probe(mark(sequence)))
       :piece(sequence, index) => {
         // This comes first, so that a slow read isn't taken for a queue.
