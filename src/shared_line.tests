@@ -10,6 +10,7 @@ import ./send/pacer { Pacer }
 
 const capacity = 1250  // Bytes in each millisecond.
 const probe_cost = 105
+const largest_offer_cost = 353
 const burst_length = 30ms
 const start = MonotonicTime.distant_past()
 const endless: ByteCount = 1 << 40
@@ -64,6 +65,7 @@ type Line {
   queued: Int = 0,  // In bytes.
   rng: random.Rng = random.new(1),
   totals: List<Int> = [],  // The allowance after each tick.
+  reply_bytes: Int = 0,
 
   // A test may change these as it goes.
   payments_percent: Int = 0,
@@ -73,10 +75,17 @@ type Line {
   jitter: Duration = 0s,  // Each datagram takes up to this much longer. Without it, order is kept.
   buffer: Duration = 500ms,
   losses_per_thousand: Int = 0,
+  offer_cost: Int = 0,
 }
 
 // How a stretch of time went. The waits are those of a payment in the line's queue.
-data Outcome { mean_wait: Duration, worst_wait: Duration, archives_percent: Int }
+data Outcome {
+  mean_wait: Duration,
+  median_wait: Duration,
+  worst_wait: Duration,
+  archives_percent: Int,
+  reply_rate: Int,  // In bytes a second.
+}
 
 fn Line.now(self) -> MonotonicTime { start + @elapsed }
 
@@ -98,7 +107,8 @@ fn Line.add_sender(
 
 fn Line.run(edit self, length: Duration) -> Outcome {
   before = @senders.sum(sender => sender.delivered)
-  var all_waits = 0s, worst_wait = 0s
+  @reply_bytes = 0
+  var waits = List<Duration>()
   for _ in 0..length.ms() {
     @elapsed += 1ms
     @queued = max(@queued - capacity, 0)
@@ -107,15 +117,17 @@ fn Line.run(edit self, length: Duration) -> Outcome {
     @deliver()
     if @elapsed.ms() % allowance.tick_length.ms() == 0 { @tick() }
     if @senders.size > 1 { @expect_shares_within_total() }
-    all_waits += @wait()
-    worst_wait = max(worst_wait, @wait())
+    waits.push(@wait())
   }
 
+  waits.sort_by_int(wait => wait.micros())
   carried = (@senders.sum(sender => sender.delivered) - before) * wire.piece_cost
   Outcome {
-    mean_wait: all_waits / length.ms(),
-    worst_wait,
+    mean_wait: waits.sum(wait => wait) / waits.size,
+    median_wait: waits[waits.size / 2],
+    worst_wait: waits[waits.size - 1],
     archives_percent: 100 * carried / (capacity * length.ms()),
+    reply_rate: 1000 * @reply_bytes / length.ms(),
   }
 }
 
@@ -152,7 +164,7 @@ fn Line.send(edit self, from: Int) {
   loop {
     match @senders[from].pacer.next(now) {
       :wait(_) => return
-      :offer => {}
+      :offer => _ = @enqueue(@offer_cost)
       :probe(sequence) => @carry(from, Mark { sequence, stamp }, none)
       :piece(sequence, index) => {
         size = pieces.size_of(index, @senders[from].archive.size) else panic("no such piece")
@@ -170,6 +182,7 @@ fn Line.carry(edit self, from: Int, mark: Mark, take piece: Piece?) {
 }
 
 fn Line.carry_back(edit self, take granted: Granted) {
+  @reply_bytes += probe_cost + 16 * granted.grant.gaps.size
   if @rng.below(1000) < @losses_per_thousand { return }
   due = @now() + @travel_time()
   @inbound.put((@totals.size - 1, granted), due, may_overtake: @jitter > 0s)
@@ -402,6 +415,36 @@ test "however many senders there are, and however they start, they share the lin
 
   expect line.run(40s).worst_wait < 50ms
   line.expect_harmony(20s)
+}
+
+fn crowd_of(senders: Int) -> Line {
+  var line = Line { payments_percent: 10, buffer: 250ms, offer_cost: largest_offer_cost }
+  for _ in 0..senders { line.add_sender(size: 2_000_000, within: 6h) }
+  line
+}
+
+test "a crowd gives the line up when payments surge, and takes it back afterward" {
+  set_time_limit(120s)
+  senders = each(128, 256)
+  var line = crowd_of(senders)
+  _ = line.run(30s)
+  line.payments_percent = 90
+  _ = line.run(15s)
+  during = line.run(30s)
+  expect during.median_wait < 25ms and during.reply_rate <= 125_000
+  expect line.receiver.overview(line.now()).sending.size == senders
+
+  line.payments_percent = 10
+  _ = line.run(30s)
+  expect 100 * line.run(30s).archives_percent >= 70 * 90
+}
+
+test "an urgent archive that joins a crowd meets its target" {
+  var line = crowd_of(255)
+  _ = line.run(30s)
+  line.add_sender(size: 5_000_000, within: 2m)
+  _ = line.run(115s)
+  expect line.senders[255].done_at is not none
 }
 
 test "a sender that joins while there's a queue doesn't build on it" {
