@@ -419,6 +419,38 @@ test "a sender that's waiting its turn hardly uses the line" {
   })
 }
 
+// What has been put on the line in each direction, with its headers.
+fn bytes_sent() -> [Int; 2] {
+  [
+    Udp.write.calls.sum(call => call.args.bytes.size + 48),
+    Udp.reply.calls.sum(call => call.args.bytes.size + 48),
+  ]
+}
+
+// On this line, 52 senders are what 256 are on 10 Mbit/s.
+test "a crowd that can't send takes under a tenth of the line each way, whatever stops it" {
+  set_time_limit(120s)
+  with_server(() => {
+    for i in 0..52 {
+      _ = start_sending("branch", i.zero_pad(200), contents(20_000))
+    }
+
+    _ = say(1, offer("witness", "balances"))
+    var prober = Prober { offset: 1 << 40 }
+    _ = prober.share_after(1s, queue: 0s)
+
+    obstacle = each("queue", "full disk", "outage")
+    if obstacle == "full disk" { set_disk_fault(:full) }
+    if obstacle == "outage" { kill() }
+    [before, after] = [6s, 10s].map(length => {
+      if obstacle == "queue" { _ = prober.share_after(length, queue: 5s) } else { wait(length) }
+      bytes_sent()
+    }) else panic("there are two counts")
+
+    for way in 0..2 { expect after[way] - before[way] <= 256_000 }
+  })
+}
+
 test "a sender believes no verdict that's forged, or that was meant for another transfer" {
   with_server(() => {
     udp_listen_at("impostor", 8092)

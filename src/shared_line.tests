@@ -439,6 +439,19 @@ test "a crowd gives the line up when payments surge, and takes it back afterward
   expect 100 * line.run(30s).archives_percent >= 70 * 90
 }
 
+test "a crowd of any size leaves a busy line to the payments, from its start and through an outage" {
+  set_time_limit(120s)
+  (senders, route) = each((1, 10ms), (17, 2ms), (18, 50ms), (40, 10ms), (90, 100ms), (256, 30ms))
+  var line = crowd_of(senders)
+  (line.payments_percent, line.route) = (each(90, 95), route)
+  for mishap in [Mishap.mended, :cut_off] {
+    for who in 0..senders { line.suffer(mishap, who) }
+    _ = line.run(15s)
+    outcome = line.run(15s)
+    expect outcome.median_wait < 25ms and outcome.reply_rate <= 125_000
+  }
+}
+
 test "an urgent archive that joins a crowd meets its target" {
   var line = crowd_of(255)
   _ = line.run(30s)
@@ -531,7 +544,7 @@ type Seat = Int where 0 <= it <= 3
 type Pause = Int where 0 <= it <= 30  // In ticks.
 type Mishaps = List<(Mishap, Seat, Pause)> where it.size <= 12
 
-fn Line.suffer(edit self, mishap: Mishap, seat: Seat) {
+fn Line.suffer(edit self, mishap: Mishap, seat: Int) {
   who = seat % @senders.size
   match mishap {
     :urgent_joins => @add_sender(within: 0s)
