@@ -27,12 +27,13 @@ A datagram that fails its check, or is malformed, gets no reply.
 - **The gaps** are the first runs of missing pieces. A gap doesn't include its end.
 
 ## A transfer
-1. The sender repeats its offer twice a second whenever it has no grant. An offer starts a transfer
+1. The sender repeats its offer whenever grants have stopped for a second. An offer starts a transfer
    only if its challenge is from this run, is under five seconds old, and hasn't been used with that
    transfer's number. Otherwise, unless that transfer is still live, the verdict is `stale`, as it
    always is for a sender's first offer. Pieces and probes of no live transfer are ignored.
 2. It sends a probe whenever it has sent nothing for 100 ms, so delay is measured even at a share
-   of nothing. Offers and probes don't count against the share.
+   of nothing. Offers and probes don't count against the share. While they go unanswered, the time
+   between them doubles, from half a second for offers, up to two seconds.
 3. The receiver sends a grant every 50 ms. The sender paces the pieces in its gaps at that share,
    leaving out any that it sent after the sequence that the grant has seen. It starts at a random
    point between two pieces, so that senders with equal shares don't send together.

@@ -6,6 +6,7 @@ import /share/wire { Grant, Sequence, grant_lifetime, piece_cost }
 
 const offer_interval = 500ms
 const probe_interval = 100ms
+const max_retry_interval = 2s
 
 // After a late wake, this much of the share may be sent at once.
 const max_burst = 4ms
@@ -26,6 +27,8 @@ pub type Pacer {
   credited_at: MonotonicTime,
   offer_at: MonotonicTime,
   probe_at: MonotonicTime,
+  sent_at: MonotonicTime,     // Of the latest piece or probe.
+  overdue_at: MonotonicTime,  // From then on, the receiver isn't answering.
 }
   claim every i, sent in @recent { sent.sequence == @next_sequence - @recent.size + i }
 
@@ -34,7 +37,14 @@ pub type Pacer {
 pub fn Pacer.new(now: MonotonicTime, head_start: Int) -> Pacer {
   require 0 <= head_start < piece_cost
 
-  Pacer { credit: F64(head_start), credited_at: now, offer_at: now, probe_at: now }
+  Pacer {
+    credit: F64(head_start),
+    credited_at: now,
+    offer_at: now,
+    probe_at: now,
+    sent_at: now,
+    overdue_at: now,
+  }
 }
 
 pub fn Pacer.follow(edit self, grant: Grant, now: MonotonicTime) {
@@ -50,6 +60,11 @@ pub fn Pacer.follow(edit self, grant: Grant, now: MonotonicTime) {
         or any sent in old @recent {
           sent.sequence == grant.seen and lease.ends == sent.at + grant_lifetime
         }))
+
+  // Even a grant that's too late to obey shows that the receiver still has the transfer.
+  @overdue_at = now + grant_lifetime
+  @offer_at = @overdue_at
+  @probe_at = @sent_at + probe_interval
 
   @earn_credit(now)
   @lease = @lease_from(grant) else return
@@ -74,6 +89,7 @@ pub fn Pacer.offer_again(edit self, at: MonotonicTime) {
   @lease = none
   @offer_at = at
   @probe_at = at
+  @overdue_at = at
 }
 
 // The caller has to do what this returns, and then ask again.
@@ -94,8 +110,8 @@ pub fn Pacer.next(edit self, now: MonotonicTime) -> Action {
   while @recent.first() is some(first) and now - first.at >= grant_lifetime { @forget_oldest() }
   @earn_credit(now)
 
-  if @lease is none and now >= @offer_at {
-    @offer_at = now + offer_interval
+  if now >= @offer_at {
+    @offer_at = now + max(@quiet_time(now), offer_interval)
     return :offer
   }
 
@@ -106,11 +122,16 @@ pub fn Pacer.next(edit self, now: MonotonicTime) -> Action {
   }
 
   if now >= @probe_at { return :probe(@record(none, now)) }
-  :wait(min(@probe_at - now, @time_until_piece()))
+  :wait(min(min(@probe_at, @offer_at) - now, @time_until_piece()))
 }
 
 // The share that it's obeying, as of the last call of `next` or `follow`.
 pub fn Pacer.share(self) -> Size { @lease?.share else 0 }
+
+// This doubles while there's no answer, since any number of other senders may be trying too.
+fn Pacer.quiet_time(self, now: MonotonicTime) -> Duration {
+  min(max(probe_interval, now - @overdue_at), max_retry_interval)
+}
 
 fn Pacer.earn_credit(edit self, now: MonotonicTime) {
   share = F64(@share())
@@ -137,7 +158,8 @@ fn Pacer.record(edit self, piece: PieceIndex?, now: MonotonicTime) -> Sequence {
   sequence = @next_sequence
   @next_sequence = Sequence.of(sequence + 1) else panic("no run sends 2^62 datagrams")
   @recent.push_back(Sent { sequence, at: now, piece })
-  @probe_at = now + probe_interval
+  @sent_at = now
+  @probe_at = now + @quiet_time(now)
   sequence
 }
 

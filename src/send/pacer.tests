@@ -33,11 +33,16 @@ fn indexes(actions: [Action]) -> List<PieceIndex> {
   actions.filter_map(action => if action is :piece(_, index) { index } else { none })
 }
 
-test "without a grant there are only offers and probes" {
+test "without a grant there are only offers and probes, which slow to one of each in two seconds" {
   var bench = Bench()
   sent = bench.run(1s)
   expect sent.count(action => action is :offer) == 2
-  expect sent.count(action => action is :probe(_)) == 10 and sent.size == 12
+  expect sent.count(action => action is :probe(_)) == 4 and sent.size == 6
+
+  _ = bench.run(3s)
+  later = bench.run(20s)
+  expect later.count(action => action is :offer) == 10
+  expect later.count(action => action is :probe(_)) == 10 and later.size == 20
 }
 
 test "pieces are spread out at the share, and stop when the grant lapses" {

@@ -64,7 +64,7 @@ pub fn Upload.new(
 pub fn Upload.run(edit self, patience: Duration) -> Verdict {
   loop {
     // Every waiting reply is read, or a slow sender would fall further and further behind them.
-    var pause = @send_what_is_due()
+    var pause = min(@send_what_is_due(), patience - @silence())
     while @next_reply(pause) is some(reply) {
       pause = 0s
       match reply {
@@ -80,9 +80,11 @@ pub fn Upload.run(edit self, patience: Duration) -> Verdict {
       }
     }
 
-    if Clock.monotonic() - @silence_began > patience { fail Failure.silence }
+    if @silence() >= patience { fail Failure.silence }
   }
 }
+
+fn Upload.silence(self) -> Duration { Clock.monotonic() - @silence_began }
 
 // The next transfer has an id of its own, so no recording of the last one can pass for part of it.
 fn Upload.try_again(edit self, refusal: Verdict, challenge: Challenge) {
