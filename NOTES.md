@@ -33,7 +33,8 @@
    archive.
 2. A constant difference between clocks never changes a decision.
 3. Senders' shares always add up to no more than the total.
-4. When payments need the line, the archives give it up, and they take it back afterward.
+4. When payments need the line, the archives give it up, and they take it back afterward, with one
+   sender or 256.
 5. An archive that's reported as stored is on disk, whole and byte for byte, and is never replaced.
 6. A piece that's damaged or forged changes nothing.
 7. A sender exits with 0 only if the server read back a matching copy during that sender's run.
@@ -45,7 +46,9 @@
 - A share passes to another sender a second after it was last granted, even if its holder has
   finished. Until then it may go unused.
 - The server grants nothing in its first second, while any grants of its last run lapse.
-- A sender's probes take about 1 kB/s beyond its share, even when that's nothing.
+- A sender's probes take up to 1 kB/s beyond its share, even when that's nothing.
+- In a crowd, a reading above the target cuts the total for one tick, and then only holds it, until
+  that sender's next. With fewer senders, it goes on cutting.
 - A pause in the server itself, such as a write that blocks, counts as queueing.
 - Losing more than 2% of a tick's datagrams counts as congestion, whatever the cause.
 - A datagram that's overtaken counts as lost only if it's still missing a whole tick later, so after
@@ -74,4 +77,4 @@
 - An archive may have 16 TiB, and a target up to 3,650 days away. There may be 256 senders at once,
   and 10,000 unfinished archives. Further senders wait their turn.
 - A sender keeps trying while the server is busy or its disk is full. It gives up after ten minutes
-  of silence, or its `--patience`.
+  of silence, or its `--patience`. It may take two seconds to find that the server is back.

@@ -56,9 +56,12 @@ That port is plain text, so keep it on this machine or on a private network.
 - **The shares** first cover what each archive needs for its target. A late archive gets more of
   the total, and never a larger total. A share changes hands only once the grants that gave it have
   lapsed. (src/shares.stet, src/outstanding.stet)
+- **Probes and grants** thin out in a crowd, which on 10 Mbit/s is 20 senders or more. When the total
+  is nothing, all the probes together take a sixtieth of the line. (src/cadence.stet)
 
 src/receiver.stet ties those together without any I/O, src/intake.stet has the socket, and
-src/keeper.stet the disk. PROTOCOL.md describes the datagrams, and NOTES.md has the smaller rules.
+src/keeper.stet the disk. src/challenges.stet tells a fresh offer from a recorded one. PROTOCOL.md
+describes the datagrams, and NOTES.md has the smaller rules.
 
 On a model of a 10 Mbit/s line that's a tenth full of payments, the archives take about 85% of the
 rest, and a payment waits 4 ms on average. If the payments jump to nine tenths, they do meet a brief
@@ -67,13 +70,20 @@ queue, of up to a round trip plus 175 ms, since the senders have to hear of it. 
 the total, and the archives get 40 to 50% of the line. On loopback, one sender reached about
 80 MB/s.
 
+With 256 senders and payments at nine tenths, a payment waits 7 ms on average, and the replies take
+4% of the way back. Afterward the archives take about 90% of what's spare.
+
 ## What's proved
-The first three are about the receiver in src/receiver.stet, which makes every decision about the
+The first four are about the receiver in src/receiver.stet, which makes every decision about the
 line. That the running server gives it the right settings, times and datagrams, and sends its grants
 unchanged, is only tested.
 
 - The total never grows while any sender's measured queueing is above the target, whatever the
-  archives' targets are. It falls by at least an eighth at each such tick.
+  archives' targets are. It falls by at least an eighth at each such tick, though in a crowd only
+  for a reading from the last 50 ms.
+- On a line with 4,200 bytes a second for each sender, the probe interval that's worked out keeps
+  all their probes within the total, or a sixtieth of the line if that's more. That senders are told
+  it and obey it, and what offers and replies take, is only tested.
 - Adding any constant to each sender's times changes none of the receiver's answers, however long it
   runs: not a grant, a piece that's kept, or what it gives the report. That the sender itself acts
   the same on any clock is only tested.
@@ -108,7 +118,7 @@ unchanged, is only tested.
 - That the measured queueing is close to the real one, and that payments really do get the line
   and give it back. The model line has up to 256 senders, clock drift, changes of route, bursts of
   payments, losses and reordering (src/shared_line.tests). The built programs run on a plainer one
-  (test/shared_line.py).
+  (test/shared_line.py), and by hand with 256 senders (slow/crowd.py).
 - That even a slow sender stops when it's cut, that senders which start together don't send
   together, and that one that's waiting its turn hardly uses the line (src/main.tests).
 - That a datagram that's lost cuts the total, and one that's only overtaken doesn't.

@@ -22,6 +22,14 @@ pub const silence_limit = 5s
 
 // What a piece takes from a share: its datagram, and the headers of UDP and IPv6.
 pub const piece_cost = 33 + pieces.piece_size + tag_size + 48
+pub const probe_cost = 25 + tag_size + 48
+
+// How long a sender may go without a piece before it probes. Even at the longest, two probes in a
+// row can be lost without ending its transfer.
+pub const min_probe_interval = 100ms
+pub const max_probe_interval = 1500ms
+
+pub type ProbeInterval = Duration where min_probe_interval <= it <= max_probe_interval
 
 pub type TransferId = distinct u64
 
@@ -41,7 +49,7 @@ pub data Challenge { run: u64 = 0, issued_ms: Size = 0 }
 pub data Offer { archive: Archive, time_left: TimeLeft, challenge: Challenge }
 pub data Mark { sequence: Sequence, stamp: u64 }
 pub data Piece { index: PieceIndex, bytes: List<u8> }
-pub data Grant { seen: Sequence, share: Size, gaps: List<Gap> }
+pub data Grant { seen: Sequence, share: Size, probe_interval: ProbeInterval, gaps: List<Gap> }
 
 pub table Verdict | code: u8 | is_final: Bool | description: Str {
   stored          | 0        | true           | "stored"
@@ -103,6 +111,7 @@ pub fn encode(key: Key, message: Message) -> List<u8> {
     :grant(grant) => {
       out.put_be64(u64(grant.seen))
       out.put_be64(u64(grant.share))
+      out.put_be16(u16(grant.probe_interval.ms()))
       for gap in grant.gaps {
         out.put_be64(u64(gap.start))
         out.put_be64(u64(gap.end))
@@ -190,6 +199,7 @@ fn read_challenge(edit input: Cursor) -> Challenge {
 fn read_grant(edit input: Cursor) -> Grant {
   seen = read_sequence(edit input)
   share = Size.of(read_int(edit input)) else fail Malformed {}
+  probe_interval = ProbeInterval.of(1ms * input.be16()) else fail Malformed {}
   var gaps = List<Gap>()
   while not input.is_at_end() {
     (start, end) = (read_index(edit input), read_index(edit input))
@@ -197,7 +207,7 @@ fn read_grant(edit input: Cursor) -> Grant {
     gaps.push(Gap { start, end })
   }
 
-  Grant { seen, share, gaps }
+  Grant { seen, share, probe_interval, gaps }
 }
 
 fn read_mark(edit input: Cursor) -> Mark {

@@ -17,6 +17,7 @@ fn examples() -> List<Message> {
     :grant(Grant {
       seen: 3,
       share: 1000,
+      probe_interval: max_probe_interval,
       gaps: List.filled_by(max_grant_gaps, i => Gap { start: 2 * i, end: 2 * i + 1 }),
     }),
     :verdict(:trouble, challenge),
@@ -31,6 +32,7 @@ test "every kind of message fits a datagram, and reads back" {
     expect datagram.size <= max_datagram_size
     expect decode(key(), datagram) == message
     if message.body is :piece(_, _) { expect datagram.size + 48 == piece_cost }
+    if message.body is :probe(_) { expect datagram.size + 48 == probe_cost }
   }
 }
 

@@ -27,7 +27,13 @@ pub data Policy { line_rate: LineRate, target: Target }
 pub fn Policy.step(self) -> Rate { @line_rate / 256 }
 
 // What was seen since the last tick. `queueing` is none if nothing could be measured.
-pub data Conditions { queueing: Duration?, is_losing: Bool = false, is_disk_behind: Bool = false }
+// `may_be_queueing` says that some sender's latest reading, however old, is above the target.
+pub data Conditions {
+  queueing: Duration?,
+  may_be_queueing: Bool = false,
+  is_losing: Bool = false,
+  is_disk_behind: Bool = false,
+}
 
 // Why the total did what it did at the last tick.
 pub table Mode | is_yielding: Bool | description: Str {
@@ -60,12 +66,16 @@ pub fn Allowance.adjust(edit self, seen: Conditions, usable: Int) {
   }
 
   // Nor does it grow on no evidence, or on bad news of another kind. It never grows in a leap.
-  claim if seen.queueing is none or seen.is_losing or seen.is_disk_behind { @total <= old @total }
+  claim if seen.queueing is none or seen.may_be_queueing or seen.is_losing or seen.is_disk_behind {
+    @total <= old @total
+  }
+
   claim @total <= old @total + @policy.line_rate / 256
 
   // The archives do get a line that's clear, once any queue has drained.
   claim if seen.queueing is some(queueing)
       and queueing <= @policy.target
+      and not seen.may_be_queueing
       and not seen.is_losing
       and not seen.is_disk_behind
       and old @drain is none
@@ -112,7 +122,7 @@ fn decide(
   if queueing > policy.target { return (:queueing, shrunk(policy, total, queueing)) }
   if seen.is_losing { return (:losing, total * 7 / 8) }
   if seen.is_disk_behind { return (:disk_behind, total * 7 / 8) }
-  if is_draining { return (:draining, total) }
+  if is_draining or seen.may_be_queueing { return (:draining, total) }
 
   // A line hasn't been shown to bear an allowance that nobody is using.
   (:clear, if total < usable { grown(policy, total, queueing) } else { total })

@@ -7,8 +7,6 @@ import ./allowance { Target }
 const span_length = 10s
 const max_spans = 60
 
-const reading_lifetime = 1s
-
 // How fast the clocks move apart, in millionths.
 type Drift = Int
 
@@ -62,10 +60,10 @@ pub fn Gauge.note_loss(edit self) {
   if edit @spans.last() is some(span) { span.had_loss = true }
 }
 
-// Returns none if the sender hasn't been heard lately.
-pub fn Gauge.queueing(self, now: MonotonicTime) -> Duration? {
+// Returns none if the sender hasn't been heard within `max_age`.
+pub fn Gauge.queueing(self, now: MonotonicTime, max_age: Duration) -> Duration? {
   reading = try @reading
-  if now - reading.at <= reading_lifetime { reading.queueing } else { none }
+  if now - reading.at <= max_age { reading.queueing } else { none }
 }
 
 fn Gauge.remember(edit self, sample: Sample, target: Target) {

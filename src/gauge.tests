@@ -6,7 +6,7 @@ type Bench { gauge: Gauge = Gauge(), elapsed: Duration = 0s }
 
 fn Bench.now(self) -> MonotonicTime { MonotonicTime.distant_past() + @elapsed }
 
-fn Bench.queueing(self) -> Duration { @gauge.queueing(@now()) else panic("there's no reading") }
+fn Bench.queueing(self) -> Duration { @gauge.queueing(@now(), 1s) else panic("there's no reading") }
 
 // Gives the gauge a delay every 100 ms, and returns its highest reading. `delay_at` is given the
 // time since the bench was made.
@@ -40,10 +40,10 @@ test "one slow piece among quick ones isn't queueing" {
 
 test "a silent sender has no reading" {
   var bench = Bench {}
-  expect bench.gauge.queueing(bench.now()) is none
+  expect bench.gauge.queueing(bench.now(), 1s) is none
   _ = bench.run(1s, _ => 0s)
-  expect bench.gauge.queueing(bench.now() + 1s) == 0s
-  expect bench.gauge.queueing(bench.now() + 1001ms) is none
+  expect bench.gauge.queueing(bench.now() + 1s, 1s) == 0s
+  expect bench.gauge.queueing(bench.now() + 1001ms, 1s) is none
 }
 
 // A queue that never empties, and swings between 40 and 70 ms.

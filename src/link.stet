@@ -49,4 +49,6 @@ pub fn Link.tick(edit self, target: Target) -> Tally {
   tally
 }
 
-pub fn Link.queueing(self, now: MonotonicTime) -> Duration? { @gauge.queueing(now) }
+pub fn Link.queueing(self, now: MonotonicTime, max_age: Duration) -> Duration? {
+  @gauge.queueing(now, max_age)
+}

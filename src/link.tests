@@ -52,7 +52,7 @@ test "an old datagram that's played again isn't queueing" {
   _ = link.tick(target)
   expect not link.hear(1, 899ms, start + 900ms)
   _ = link.tick(target)
-  expect link.queueing(start + 900ms) == 30ms
+  expect link.queueing(start + 900ms, 1s) == 30ms
 }
 
 test "a steady rise in the delay is a full queue if datagrams are lost, and otherwise a new route" {
@@ -64,5 +64,5 @@ test "a steady rise in the delay is a full queue if datagrams are lost, and othe
     _ = link.tick(target)
   }
 
-  expect link.queueing(start + 1m) == queueing
+  expect link.queueing(start + 1m, 1s) == queueing
 }

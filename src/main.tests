@@ -419,10 +419,10 @@ test "a sender that's waiting its turn hardly uses the line" {
   })
 }
 
-// What has been put on the line in each direction, with its headers.
+// What has been put on the line in each direction, apart from pieces, which the total limits.
 fn bytes_sent() -> [Int; 2] {
   [
-    Udp.write.calls.sum(call => call.args.bytes.size + 48),
+    Udp.write.calls.sum(call => call.args.bytes.size + 48) - pieces_sent() * wire.piece_cost,
     Udp.reply.calls.sum(call => call.args.bytes.size + 48),
   ]
 }
@@ -504,6 +504,20 @@ test "a sender gives up only when the receiver has left it unanswered for its wh
     kill()
     expect sending.wait_for_exit(patience - 100ms) is none
     expect sending.wait_for_exit(2300ms) == 1 and sending.stderr().contains("doesn't answer")
+  })
+}
+
+test "a sender with little patience doesn't give up because it's in a crowd" {
+  with_server(() => {
+    _ = say(1, offer("witness", "balances"))
+    senders = List.filled_by(
+      52,
+      i => start_sending("branch", "{i}", contents(20_000), "--within 1h --patience 300ms"),
+    )
+    var prober = Prober { offset: 1 << 40 }
+    _ = prober.share_after(1s, queue: 0s)
+    _ = prober.share_after(6s, queue: 5s)
+    for sending in senders { expect sending.wait_for_exit(1m) == 0 }
   })
 }
 

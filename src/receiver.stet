@@ -6,6 +6,7 @@ import /share/archive { Archive, Name }
 import /share/pieces { Missing }
 import /share/wire { Grant, Mark, Piece, TransferId }
 import ./allowance { Allowance, Conditions, Policy, Target }
+import ./cadence { Cadence }
 import ./forecast { Pace }
 import ./link { Tally }
 import ./outstanding { Outstanding }
@@ -23,6 +24,7 @@ pub type Receiver {
   pub readonly grants: List<Granted> = [],  // From the latest tick.
   pub readonly seen: Conditions = Conditions { queueing: none },
   pub readonly yielded: Duration = 0s,
+  recipients: Set<TransferId> = Set(),  // Whose `grants` are to be sent.
   transfers: Map<TransferId, Transfer> = Map(),
   clocks: SenderClocks = SenderClocks(),  // No other field holds a sender's time.
   outstanding: Outstanding = Outstanding(),
@@ -69,7 +71,13 @@ pub shared port Line = Receiver {
   overview,
 }
 
-pub fn Receiver.latest_grants(self) -> List<Granted> { @grants }
+pub fn Receiver.latest_grants(self) -> List<Granted> {
+  @grants.filter(granted => @recipients.has(granted.transfer))
+}
+
+fn Receiver.cadence(self) -> Cadence {
+  Cadence(@transfers.size, @allowance.policy.line_rate, @allowance.total)
+}
 
 // ## A transfer's life
 
@@ -154,7 +162,15 @@ pub fn Receiver.overview(self, now: MonotonicTime) -> Overview {
 pub fn Receiver.tick(edit self, now: MonotonicTime) {
   // Queueing on any one sender's link is enough, whatever the archives' targets are.
   claim every _, transfer in @transfers {
-    if transfer.queueing(now) is some(queueing) and queueing > @allowance.policy.target {
+    if transfer.queueing(now, @cadence().heard_for()) is some(queueing)
+        and queueing > @allowance.policy.target {
+      @allowance.total <= old @allowance.total
+    }
+  }
+
+  claim every _, transfer in @transfers {
+    if transfer.queueing(now, @cadence().fresh_for()) is some(queueing)
+        and queueing > @allowance.policy.target {
       8 * @allowance.total <= 7 * old @allowance.total
     }
   }
@@ -168,13 +184,34 @@ pub fn Receiver.tick(edit self, now: MonotonicTime) {
 
   tally = tick_each(edit @transfers, elapsed, was_yielding, @allowance.policy.target)
   backlog = @transfers.map((_, transfer) => i128(transfer.backlog())).sum()
+  cadence = @cadence()
+  worst = worst_queueing(@transfers, now, cadence.heard_for())
   @seen = Conditions {
-    queueing: worst_queueing(@transfers, now),
+    queueing: worst_queueing(@transfers, now, cadence.fresh_for()) else worst,
+    may_be_queueing: worst is some(queueing) and queueing > @allowance.policy.target,
     is_losing: tally.is_losing(),
     is_disk_behind: backlog >= @max_backlog,
   }
 
-  @grants = allot(edit @allowance, edit @outstanding, @seen, @transfers, now)
+  @grants = allot(edit @allowance, edit @outstanding, @seen, @transfers, cadence, now)
+  @recipients = tell_each(edit @transfers, @grants, cadence, now)
+}
+
+fn tell_each(
+  edit transfers: Map<TransferId, Transfer>,
+  grants: [Granted],
+  cadence: Cadence,
+  now: MonotonicTime,
+) -> Set<TransferId> {
+  claim transfers.size == old transfers.size
+
+  var recipients = Set<TransferId>()
+  for granted in grants {
+    edit transfer = transfers.get(granted.transfer) else panic("the grant is from this tick")
+    if transfer.tell(granted.grant, cadence, now) { recipients.add(granted.transfer) }
+  }
+
+  recipients
 }
 
 fn tick_each(
@@ -197,14 +234,20 @@ fn tick_each(
 
 // The senders share one line, and one that began during a queue can't see it. So the highest
 // reading is the one to believe.
-fn worst_queueing(transfers: Map<TransferId, Transfer>, now: MonotonicTime) -> Duration? {
+fn worst_queueing(
+  transfers: Map<TransferId, Transfer>,
+  now: MonotonicTime,
+  max_age: Duration,
+) -> Duration? {
   claim every _, transfer in transfers {
-    if transfer.queueing(now) is some(queueing) { result is some(worst) and queueing <= worst }
+    if transfer.queueing(now, max_age) is some(queueing) {
+      result is some(worst) and queueing <= worst
+    }
   }
 
   var worst: Duration? = none
   for _, transfer in transfers {
-    queueing = transfer.queueing(now) else continue
+    queueing = transfer.queueing(now, max_age) else continue
     worst = max(worst else queueing, queueing)
   }
 
@@ -217,6 +260,7 @@ fn allot(
   edit outstanding: Outstanding,
   seen: Conditions,
   transfers: Map<TransferId, Transfer>,
+  cadence: Cadence,
   now: MonotonicTime,
 ) -> List<Granted> {
   require transfers.size <= max_senders
@@ -226,7 +270,7 @@ fn allot(
 
   var ids = List<TransferId>(), requests = List<shares.Request>()
   for id, transfer in transfers {
-    if transfer.queueing(now) is none { continue }
+    if transfer.queueing(now, cadence.heard_for()) is none { continue }
     ids.push(id)
     requests.push(transfer.request(allowance.policy, now))
   }
@@ -241,7 +285,7 @@ fn allot(
 
     transfer = transfers.get(ids[at]) else panic("the id came from this map")
     share = outstanding.grant(ids[at], portion)
-    grants.push(Granted { transfer: ids[at], grant: transfer.grant(share) })
+    grants.push(Granted { transfer: ids[at], grant: transfer.grant(share, cadence) })
   }
 
   grants

@@ -128,3 +128,17 @@ test "a transfer that has fallen silent is over, even before it's removed" {
   expect bench.shares().size == 1 and bench.receiver.yielded == 0s
   expect bench.receiver.take_batch(TransferId(1), bench.now()).pieces.size == 10
 }
+
+test "in a crowd, one sender's high reading cuts the total once, and then holds it until the next" {
+  var bench = Bench(max_backlog: 100_000)
+  for i in 2..60 {
+    _ = bench.receiver.admit(TransferId(u64(i)), archive_named("{i}"), start)
+  }
+
+  others = List.filled(59, 0s)
+  bench.run(40, others + [0s])
+  bench.run(1, others + [50ms])
+  expect bench.receiver.allowance.total == 20_000
+  bench.run(25, others)
+  expect bench.receiver.allowance.total == 20_000 and bench.shares().size == 60
+}

@@ -8,8 +8,8 @@ import ./allowance { Policy }
 import ./receiver { Granted, Overview, Receiver }
 import ./send/pacer { Pacer }
 
-const capacity = 1250  // Bytes in each millisecond.
-const probe_cost = 105
+const capacity = 1250   // Bytes in each millisecond.
+const grant_cost = 107  // Without its gaps.
 const largest_offer_cost = 353
 const burst_length = 30ms
 const start = MonotonicTime.distant_past()
@@ -175,14 +175,14 @@ fn Line.send(edit self, from: Int) {
 }
 
 fn Line.carry(edit self, from: Int, mark: Mark, take piece: Piece?) {
-  if not @enqueue(if piece is none { probe_cost } else { wire.piece_cost }) { return }
+  if not @enqueue(if piece is none { wire.probe_cost } else { wire.piece_cost }) { return }
   if @rng.below(1000) < @losses_per_thousand or @senders[from].is_mute { return }
   due = @now() + @wait() + @travel_time()
   @outbound.put(Datagram { from, mark, piece }, due, may_overtake: @jitter > 0s)
 }
 
 fn Line.carry_back(edit self, take granted: Granted) {
-  @reply_bytes += probe_cost + 16 * granted.grant.gaps.size
+  @reply_bytes += grant_cost + 16 * granted.grant.gaps.size
   if @rng.below(1000) < @losses_per_thousand { return }
   due = @now() + @travel_time()
   @inbound.put((@totals.size - 1, granted), due, may_overtake: @jitter > 0s)

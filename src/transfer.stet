@@ -5,6 +5,7 @@ import /share/archive { Archive, ByteCount }
 import /share/pieces { Missing }
 import /share/wire { Grant, Piece, Sequence }
 import ./allowance { Policy, Rate, Target }
+import ./cadence { Cadence, Told }
 import ./forecast { Pace }
 import ./link { Link, Tally }
 import ./meter { Meter }
@@ -32,6 +33,7 @@ pub type Transfer {
   arriving: Meter = Meter(400ms),
   progress: Meter = Meter(20s),
   yielded: Duration = 0s,
+  told: Told? = none,
 }
 
 pub fn Transfer.new(take archive: Archive, now: MonotonicTime) -> Transfer {
@@ -89,7 +91,9 @@ pub fn Transfer.tick(edit self, elapsed: Duration, was_yielding: Bool, target: T
   if edit @link is some(link) { link.tick(target) } else { Tally {} }
 }
 
-pub fn Transfer.queueing(self, now: MonotonicTime) -> Duration? { (try @link).queueing(now) }
+pub fn Transfer.queueing(self, now: MonotonicTime, max_age: Duration) -> Duration? {
+  (try @link).queueing(now, max_age)
+}
 
 pub fn Transfer.pace(self, now: MonotonicTime) -> Pace {
   if now - @began < warm_up { :starting } else { :bytes_a_second(@progress.rate()) }
@@ -106,9 +110,21 @@ pub fn Transfer.request(self, policy: Policy, now: MonotonicTime) -> Request {
 }
 
 // Only a sender that has been heard can be granted anything.
-pub fn Transfer.grant(self, share: Rate) -> Grant {
+pub fn Transfer.grant(self, share: Rate, cadence: Cadence) -> Grant {
   claim result.share == share
 
   link = @link else panic("the sender has been heard")
-  Grant { seen: link.latest, share, gaps: @missing.gaps.first_items(wire.max_grant_gaps) }
+  Grant {
+    seen: link.latest,
+    share,
+    probe_interval: cadence.probe_interval,
+    gaps: @missing.gaps.first_items(wire.max_grant_gaps),
+  }
+}
+
+// Returns whether this grant is to be sent.
+pub fn Transfer.tell(edit self, grant: Grant, cadence: Cadence, now: MonotonicTime) -> Bool {
+  if @told is some(last) and not cadence.is_worth_sending(grant, last, now) { return false }
+  @told = Told { grant, at: now }
+  true
 }

@@ -24,7 +24,8 @@ test "a piece is kept once, and only if it belongs to the archive" {
 
   for right in [piece(1), piece(1), piece(99, size: 1)] { transfer.accept(right) }
 
-  expect transfer.grant(0).gaps == [Gap { start: 0, end: 1 }, Gap { start: 2, end: 99 }]
+  expect transfer.grant(0, Cadence(1, policy.line_rate, 0)).gaps
+    == [Gap { start: 0, end: 1 }, Gap { start: 2, end: 99 }]
   expect transfer.take_batch(start).pieces.map(kept => kept.index) == [1, 99]
   expect transfer.backlog() == 2
   expect transfer.take_batch(start).pieces.is_empty()

@@ -1,16 +1,19 @@
 // Decides what a sender sends next, and when. It does no sending itself.
 must only panic explicitly
 
+import random
 import /share/pieces { Gap, PieceIndex }
-import /share/wire { Grant, Sequence, grant_lifetime, piece_cost }
+import /share/wire {
+  Grant, ProbeInterval, Sequence, grant_lifetime, min_probe_interval, piece_cost,
+}
 
 const offer_interval = 500ms
-const probe_interval = 100ms
 const max_retry_interval = 2s
 
 // After a late wake, this much of the share may be sent at once.
 const max_burst = 4ms
 
+pub type HeadStart = Int where 0 <= it < piece_cost
 pub type Action = offer | piece(Sequence, PieceIndex) | probe(Sequence) | wait(Duration)
 
 // A probe has no piece.
@@ -25,6 +28,9 @@ pub type Pacer {
   lease: Lease? = none,
   credit: F64 = 0.0,  // In bytes.
   credited_at: MonotonicTime,
+  head_start: HeadStart,
+  rng: random.Rng,
+  probe_interval: Duration = min_probe_interval,
   offer_at: MonotonicTime,
   probe_at: MonotonicTime,
   sent_at: MonotonicTime,     // Of the latest piece or probe.
@@ -34,12 +40,12 @@ pub type Pacer {
 
 // `head_start` is in bytes, and should be random. Otherwise senders that start together, with equal
 // shares, would each send a piece at the same moment, and make a queue on an empty line.
-pub fn Pacer.new(now: MonotonicTime, head_start: Int) -> Pacer {
-  require 0 <= head_start < piece_cost
-
+pub fn Pacer.new(now: MonotonicTime, head_start: HeadStart) -> Pacer {
   Pacer {
     credit: F64(head_start),
     credited_at: now,
+    head_start,
+    rng: random.new(u64(head_start)),
     offer_at: now,
     probe_at: now,
     sent_at: now,
@@ -62,9 +68,10 @@ pub fn Pacer.follow(edit self, grant: Grant, now: MonotonicTime) {
         }))
 
   // Even a grant that's too late to obey shows that the receiver still has the transfer.
-  @overdue_at = now + grant_lifetime
+  @probe_interval = spread(grant.probe_interval, @head_start)
+  @overdue_at = now + grant_lifetime + @crowd_delay()
   @offer_at = @overdue_at
-  @probe_at = @sent_at + probe_interval
+  @probe_at = @sent_at + @probe_interval
 
   @earn_credit(now)
   @lease = @lease_from(grant) else return
@@ -117,6 +124,7 @@ pub fn Pacer.next(edit self, now: MonotonicTime) -> Action {
 
   if @share() > 0 and @credit >= F64(piece_cost) and @take_wanted() is some(index) {
     @credit -= F64(piece_cost)
+    if @is_crawling_in_crowd() { @redraw_head_start() }
     @in_flight.add(index)
     return :piece(@record(index, now), index)
   }
@@ -128,9 +136,30 @@ pub fn Pacer.next(edit self, now: MonotonicTime) -> Action {
 // The share that it's obeying, as of the last call of `next` or `follow`.
 pub fn Pacer.share(self) -> Size { @lease?.share else 0 }
 
+// How much longer than usual it's been told to wait between probes, and so for its grants.
+pub fn Pacer.crowd_delay(self) -> Duration { @probe_interval - min_probe_interval }
+
 // This doubles while there's no answer, since any number of other senders may be trying too.
 fn Pacer.quiet_time(self, now: MonotonicTime) -> Duration {
-  min(max(probe_interval, now - @overdue_at), max_retry_interval)
+  min(max(@probe_interval, now - @overdue_at), max_retry_interval)
+}
+
+// Each sender in a crowd waits up to a tenth longer, so that their probes don't stay in step.
+fn spread(interval: ProbeInterval, head_start: HeadStart) -> Duration {
+  interval + (interval - min_probe_interval) * head_start / piece_cost / 10
+}
+
+// Its pieces are so far apart that it probes between them.
+fn Pacer.is_crawling_in_crowd(self) -> Bool {
+  @crowd_delay() > 0s and @probe_interval * @share() < 1s * piece_cost
+}
+
+// A crawling crowd's grants sometimes lapse, and senders that stop and start together fall into
+// step. So the next piece goes at a new random point of the time in which it's paid for.
+fn Pacer.redraw_head_start(edit self) {
+  head_start = @rng.below(piece_cost)
+  @credit += F64(head_start - @head_start)
+  @head_start = head_start
 }
 
 fn Pacer.earn_credit(edit self, now: MonotonicTime) {

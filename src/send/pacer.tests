@@ -26,7 +26,10 @@ fn Bench.grant(
   pieces_a_second: Int,
   gaps: List<Gap> = [Gap { start: 0, end: 9999 }],
 ) {
-  @pacer.follow(Grant { seen, share: pieces_a_second * piece_cost, gaps }, @now)
+  @pacer.follow(
+    Grant { seen, share: pieces_a_second * piece_cost, probe_interval: 100ms, gaps },
+    @now,
+  )
 }
 
 fn indexes(actions: [Action]) -> List<PieceIndex> {
@@ -94,4 +97,19 @@ test "after a refusal at any point, nothing is sent for two seconds" (share: u8,
   bench.pacer.offer_again(bench.now + 2s)
   expect bench.run(2s).is_empty()
   expect bench.run(1ms)[..] is [:offer, :probe(_)]
+}
+
+test "in a crowd, a sender probes as it's told, doesn't offer, and keeps to its share" (
+  share: u16,
+) {
+  var bench = Bench(), sent = List<Action>()
+  for _ in 0..300 {
+    gaps: List<Gap> = [Gap { start: indexes(sent).size, end: 9999 }]
+    seen = bench.pacer.next_sequence - 1
+    bench.pacer.follow(Grant { seen, share: share / 8, probe_interval: 500ms, gaps }, bench.now)
+    sent.append(bench.run(200ms))
+  }
+
+  expect not sent.has(:offer) and sent.count(action => action is :probe(_)) <= 120
+  expect (indexes(sent).size - 60 * Int(share / 8) / piece_cost).abs() <= 1
 }

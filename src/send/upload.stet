@@ -36,7 +36,7 @@ pub type Upload {
   archive: Archive,
   due: MonotonicTime,
   pacer: Pacer,
-  silence_began: MonotonicTime,  // The sender's own pause after a refusal doesn't count.
+  silence_began: MonotonicTime,  // Its own pauses, after a refusal or in a crowd, don't count.
   last_refusal: Verdict? = none,
 }
 
@@ -70,7 +70,7 @@ pub fn Upload.run(edit self, patience: Duration) -> Verdict {
       match reply {
         :grant(grant) => {
           @pacer.follow(grant, Clock.monotonic())
-          @silence_began = Clock.monotonic()
+          @silence_began = Clock.monotonic() + @pacer.crowd_delay()
         }
         :verdict(verdict, challenge) => {
           if verdict.is_final { return verdict }

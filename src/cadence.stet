@@ -1,0 +1,59 @@
+// How often senders probe, and are answered. Those datagrams are outside the total, so in a crowd
+// they have to be fewer, or they alone would keep the payments waiting.
+must only panic explicitly
+
+import /share/wire { Grant, ProbeInterval, max_probe_interval, min_probe_interval }
+import ./allowance { LineRate, Rate, tick_length }
+import ./shares { max_senders }
+
+// A sender that's heard this often gets each grant before the last has lapsed. Senders that stop
+// and start fall into step, and then make a queue on an empty line.
+const renewal_interval = 500ms
+
+// A smaller cut saves the line little more than its grant would cost.
+const urgent_cut = 2 * wire.probe_cost
+
+// `slowest` is the probe interval when the total is nothing.
+pub type Cadence { pub readonly probe_interval: ProbeInterval, slowest: ProbeInterval }
+
+pub fn Cadence.new(senders: Size, line_rate: LineRate, total: Rate) -> Cadence {
+  require senders <= max_senders
+
+  // **Crowds.** Probes yield with the total, down to a sixtieth of a line that can bear the
+  // senders.
+  claim if line_rate >= 4200 * senders {
+    60 * senders * 105 * 1000 <= max(line_rate, 60 * total) * result.probe_interval.ms()
+  }
+
+  slowest = time_for(60 * senders, line_rate)
+  affordable = if total == 0 { slowest } else { time_for(senders, total) }
+  Cadence { probe_interval: min(slowest, max(affordable, renewal_interval)), slowest }
+}
+
+// How long this many probes take at that rate, or the nearest interval that the protocol allows.
+fn time_for(probes: Size, rate: Rate) -> ProbeInterval {
+  require probes <= 60 * max_senders and rate > 0
+
+  time = 1ms * (probes * wire.probe_cost * 1000).ceil_div(rate)
+  min(max(time, min_probe_interval), max_probe_interval)
+}
+
+fn Cadence.is_crowded(self) -> Bool { @slowest > min_probe_interval }
+
+// A sender is being heard for this long after its latest reading.
+pub fn Cadence.heard_for(self) -> Duration { 1s + @slowest - min_probe_interval }
+
+// A reading goes on cutting the total for this long. In a crowd that's for just one tick, since its
+// sender's next reading may come long after the queue has gone.
+pub fn Cadence.fresh_for(self) -> Duration {
+  if @is_crowded() { tick_length - 1us } else { @heard_for() }
+}
+
+// The latest grant that a sender was sent.
+pub data Told { grant: Grant, at: MonotonicTime }
+
+pub fn Cadence.is_worth_sending(self, grant: Grant, last: Told, now: MonotonicTime) -> Bool {
+  not @is_crowded()
+    or last.grant.share - grant.share >= urgent_cut
+    or (grant.seen > last.grant.seen and now - last.at >= @slowest / 4)
+}
