@@ -1,32 +1,7 @@
 # Notes
 
 ## Open questions
-- Probes never yield, so too many senders on a slow line break rule 4. Each takes 1 kB/s, and its
-  grants 2.4 kB/s on the way back. On a 10 Mbit/s line that's nine tenths full of payments, 64
-  senders do no harm, but 128 keep its buffer full. Should a slow line admit fewer than 256? An
-  archive that's waiting for its first turn isn't in the report, and gets no priority if it's urgent.
-- Delay alone can't tell a queue that never empties from a longer route or a bad clock. A queue
-  becomes the minimum if it lasts ten minutes, grows evenly for five, is mostly within half the
-  target of one level for 30 seconds with no loss, or was there before every current sender began.
-  The archives may add a target's worth on top each time. So with payments at 97% of the line, a
-  stream of archives that each take a few seconds made them wait over 150 ms. Is that acceptable?
-  Keeping the minimum from one archive to the next would take a change to the protocol.
-- A longer route that loses datagrams looks like a full queue, so it may stop the archives for ten
-  minutes, as it does with 1% loss. So may one that has a queue half of the time. Resuming sooner
-  would risk the payments. Is that the right way round?
-- SPEC.md doesn't say who may send or look. Senders share one key, and each operator has a token.
-  Pieces are signed but not encrypted, so either the line or the archives have to be.
-- SPEC.md gives no target for queueing. It's 25 ms unless the operator sets another. What can the
-  payments really bear? At 25 ms, a 30 ms burst every five seconds costs the archives half the line.
-- SPEC.md says that shares "always" add up to no more than the total, but a cut can't bind a sender
-  that hasn't heard of it. So it's exact for what the server grants. What senders are obeying adds
-  up to no more than the highest total since the oldest of their grants, which lasts a second at
-  most. Is that enough?
-- When the line can't meet every target, the archives that are short of time split it equally, so
-  one that has already missed its target can make another miss too. Should some outrank others?
-- A target counts as met once the archive has been read back and checked, but the forecast only
-  covers its arrival. The check takes about a second a gigabyte, so a large archive can be "on time"
-  and then be stored late. Should a target mean arrived, or checked?
+None.
 
 ## Rules that must always hold
 1. The total allowance never grows while measured queueing is above the target, even for a late

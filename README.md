@@ -73,6 +73,25 @@ the total, and the archives get 40 to 50% of the line. On loopback, one sender r
 With 256 senders and payments at nine tenths, a payment waits 7 ms on average, and the replies take
 4% of the way back. Afterward the archives take about 90% of what's spare.
 
+## Limits
+- A line bears one sender for each 4,200 bytes a second: all 256 from 8.7 Mbit/s, 119 on 4 Mbit/s,
+  and 29 on 1 Mbit/s. The server doesn't enforce that. More senders still take 70 bytes a second
+  each, which never yields. On 1 Mbit/s, use 16 at most, or the archives get only a fifth of the line.
+- Even on a line that bears them, a crowd's probes need 2% of it. And a crowd is slowed by random
+  losses: with one datagram in 200 lost, 256 senders get a fifth of the line, and one gets a third.
+- A 257th sender is refused until there's room, however urgent it is, and isn't yet in the report.
+- A queue that never empties can pass for the minimum, as under a stream of short archives on a
+  nearly full line. With payments at 97%, those made them wait over 150 ms.
+- A longer route with losses may stop the archives for ten minutes. The payments come first.
+- There's one shared key, a token for each operator, and no encryption.
+- The default target is 25 ms, at which a 30 ms burst of payments every five seconds costs the
+  archives half the line.
+- Shares are exact as granted, and a cut may take a second to bind.
+- A target means stored and checked, and the forecast leaves out the check, which takes about a
+  second a gigabyte. So a large archive can be "on time", and then be stored late.
+- Archives that are short of time split the line equally, so one that has missed its target can make
+  another miss too.
+
 ## What's proved
 The first four are about the receiver in src/receiver.stet, which makes every decision about the
 line. That the running server gives it the right settings, times and datagrams, and sends its grants
