@@ -64,9 +64,9 @@ for sequence in range(100):
     probe = signed(struct.pack(">BQQQ", 3, 1, sequence, time.monotonic_ns() // 1000))
     kind, fields = ask(1, offer(1, challenge, "largest", largest), probe)
     assert kind == GRANT
-    if fields[16:]:
+    if fields[18:]:
         break
-assert fields[16:] == struct.pack(">QQ", 0, -(-largest // 1152))
+assert fields[16:] == struct.pack(">HQQ", 100, 0, -(-largest // 1152))
 
 # An empty archive with a wrong digest stays unfinished, so these fill the catalog.
 names = {f"{i:0200}" for i in range(9_999)}
