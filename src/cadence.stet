@@ -15,6 +15,7 @@ const urgent_cut = 2 * wire.probe_cost
 
 // `slowest` is the probe interval when the total is nothing.
 pub type Cadence { pub readonly probe_interval: ProbeInterval, slowest: ProbeInterval }
+  claim min(@slowest, renewal_interval) <= @probe_interval <= @slowest
 
 pub fn Cadence.new(senders: Size, line_rate: LineRate, total: Rate) -> Cadence {
   require senders <= max_senders
@@ -41,11 +42,20 @@ fn time_for(probes: Size, rate: Rate) -> ProbeInterval {
 fn Cadence.is_crowded(self) -> Bool { @slowest > min_probe_interval }
 
 // A sender is being heard for this long after its latest reading.
-pub fn Cadence.heard_for(self) -> Duration { 1s + @slowest - min_probe_interval }
+pub fn Cadence.heard_for(self) -> Duration {
+  // The claims about yielding are in terms of this and `fresh_for`, so they'd hold if those were
+  // 0s.
+  claim result >= 1s and result > @probe_interval
+
+  1s + @slowest - min_probe_interval
+}
 
 // A reading goes on cutting the total for this long. In a crowd that's for just one tick, since its
 // sender's next reading may come long after the queue has gone.
 pub fn Cadence.fresh_for(self) -> Duration {
+  claim result + 1us >= 50ms
+  claim if @probe_interval == 100ms { result >= 1s }
+
   if @is_crowded() { tick_length - 1us } else { @heard_for() }
 }
 

@@ -81,6 +81,7 @@ fn Receiver.cadence(self) -> Cadence {
 
 // ## A transfer's life
 
+// A `stale` offer is turned away before it gets here.
 pub type Admission = started | repeated | busy | stale
 
 // Only one transfer at a time may have a name, since it has the use of that name's files.
