@@ -14,6 +14,10 @@ None.
 6. A piece that's damaged or forged changes nothing.
 7. A sender exits with 0 only if the server read back a matching copy during that sender's run.
 8. Playing a finished or abandoned transfer's datagrams again changes nothing.
+9. When the total is divided, no archive gets more than its quarter of an equal part while one ahead
+   of it has less than it needs and can use.
+10. From `done` until it's resumed or dropped, a paused archive is granted nothing, whatever restarts.
+11. No command makes the total grow while queueing is above the target, or the shares exceed it.
 
 ## Other rules
 - A cut reaches a sender with its next grant. If grants are lost, it stops within a second.
@@ -23,7 +27,8 @@ None.
 - The server grants nothing in its first second, while any grants of its last run lapse.
 - A sender's probes take up to 1 kB/s beyond its share, even when that's nothing.
 - In a crowd, a reading above the target cuts the total for one tick, and then only holds it, until
-  that sender's next. With fewer senders, it goes on cutting.
+  that sender's next. With no more than one sender for each 63,000 bytes a second of line, it cuts at
+  every tick for a second, unless a newer one replaces it. On a slower line, even one is a crowd.
 - A pause in the server itself, such as a write that blocks, counts as queueing.
 - Losing more than 2% of a tick's datagrams counts as congestion, whatever the cause.
 - A datagram that's overtaken counts as lost only if it's still missing a whole tick later, so after
@@ -35,15 +40,24 @@ None.
 - After ten seconds at the line's rate, the total falls by an eighth and climbs again, so that any
   queue drains. That costs under 2% of a quiet line, and doesn't count as yielding.
 - The total doesn't grow past about twice what the senders are using.
-- An archive with time in hand still gets a quarter of an equal part, if it can use it.
+- Each unpaused archive that's being heard gets a quarter of an equal part. Then each in turn is
+  raised to its need, and what's spare is split equally. None gets more than it can use.
+- Turns go by rank, and then by the fewest bytes left per second left. Those at or past their targets
+  go last in their rank, earliest target first. Ties go by name.
+- Rank and pause last until an archive is stored or dropped, even through other contents.
+- A paused archive's sender keeps its place, and its readings count. Pieces already on their way are
+  kept, even if they complete it. An empty archive needs no share, so it's stored even if paused.
+- A command that's answered "the disk failed" may still have been saved. If so, the report shows it,
+  and it counts within two seconds.
 - Time spent yielding is the time in which a queue or losses were cutting the total, or holding it
-  at nothing. An archive's survives a restart, and the server's own doesn't.
-- A forecast goes by the last 20 seconds or so. For the first 15, an archive is "starting", unless
-  even the whole line would be too slow for it.
+  at nothing. An archive's survives a restart, and the server's own doesn't. It leaves out pauses.
+- A forecast goes by the last 20 unpaused seconds or so. For the first 15, and for 15 after a pause,
+  an archive is "starting", unless even the whole line would be too slow for it.
 - The report lists every unfinished or damaged archive, and the latest 20 to be stored.
 - Progress is saved every two seconds, up to the first missing piece. A restart resends the rest.
-- An archive that's sent again keeps its first target. Other contents under an unfinished archive's
-  name start it afresh, once its sender has been silent for five seconds.
+- An archive that's sent again keeps its first target, or the operator's. Other contents under an
+  unfinished archive's name start it afresh, with their own target, once its sender has been silent
+  for five seconds.
 - A stored file is only read back when the same contents are offered again, so damage goes unreported
   until then. One that can't be read counts as a failing disk, and not as damage.
 - A datagram that's held back for under five seconds, while its transfer hasn't ended, is just late.
