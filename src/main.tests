@@ -623,7 +623,7 @@ fn exit_code_of_sending(name: Str, bytes: [u8], options: Str = "--within 1h") ->
 fn expect_told_of_damage(name: Str, bytes: [u8]) {
   sending = start_sending("branch", name, bytes)
   expect sending.wait_for_exit(1m) == 1
-  expect sending.stderr().contains("the stored copy is missing or damaged")
+  expect sending.stderr() == "send: {name}: the stored copy is missing or damaged\n"
 }
 
 test "a damaged copy is left alone, and is in trouble until it's found whole" {
@@ -849,7 +849,9 @@ test "a transfer outlasts a cut in the line, and a disk that's full or failing" 
 
     set_disk_fault(each(:full, :error))
     wait(20s)
-    expect sending.exit_code() is none and sending.stderr().contains("disk is failing or full")
+    expect sending.exit_code() is none
+    expect sending.stderr()
+      .contains("send: waiting, since the receiver's disk is failing or full\n")
     set_disk_fault(:ok)
     expect sending.wait_for_exit(1m) == 0 and is_stored("ledger", contents(500_000))
   })

@@ -3,6 +3,7 @@ import cli
 import io
 import net
 import settings
+import system { unquoted_line }
 import tasks
 import /share/archive { Archive, ByteCount, Name }
 import /share/digest
@@ -42,7 +43,7 @@ fn main() -> u8 {
   socket = connect(options.to, options.patience)
     else return io.report(1, "send: there's no way to reach {options.to.host}")
   verdict = Upload(socket, key, file, archive, due).run(options.patience)
-  if verdict is not :stored { return io.report(1, "send: {name}: {verdict.description}") }
+  if verdict is not :stored { return io.report(1, "send: {name}: {unquoted_line(verdict.description)}") }
 
   Console.print("{name} is stored")
   0

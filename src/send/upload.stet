@@ -1,6 +1,7 @@
 // Does what the pacer says, and passes it the receiver's replies.
 import io
 import net
+import system { unquoted_line }
 import tasks
 import /share/archive { Archive }
 import /share/pieces { PieceIndex, piece_size }
@@ -92,7 +93,7 @@ fn Upload.try_again(edit self, refusal: Verdict, challenge: Challenge) {
   @challenge = challenge
   @silence_began = Clock.monotonic()
   if refusal is not :stale {
-    if @last_refusal != refusal { Log.line("send: waiting, since {refusal.description}") }
+    if @last_refusal != refusal { Log.line("send: waiting, since {unquoted_line(refusal.description)}") }
     @last_refusal = refusal
     @silence_began += refusal_pause
   }
