@@ -26,6 +26,9 @@ pub fn Cadence.new(senders: Size, line_rate: LineRate, total: Rate) -> Cadence {
     60 * senders * 105 * 1000 <= max(line_rate, 60 * total) * result.probe_interval.ms()
   }
 
+  // Fewer senders are never taken for a crowd. On 10 Mbit/s, that's up to 19.
+  claim if 63_000 * senders <= line_rate { result.fresh_for() == 1s }
+
   slowest = time_for(60 * senders, line_rate)
   affordable = if total == 0 { slowest } else { time_for(senders, total) }
   Cadence { probe_interval: min(slowest, max(affordable, renewal_interval)), slowest }

@@ -176,6 +176,16 @@ pub fn Receiver.tick(edit self, now: MonotonicTime) {
     }
   }
 
+  // Short of a crowd, a reading goes on cutting for a second. The limit is PROTOCOL.md's, and owes
+  // nothing to Cadence: ten probes a second from each sender fit in a sixtieth of the line.
+  claim if 60 * 10 * 105 * @transfers.size <= @allowance.policy.line_rate {
+    every _, transfer in @transfers {
+      if transfer.queueing(now, 1s) is some(queueing) and queueing > @allowance.policy.target {
+        8 * @allowance.total <= 7 * old @allowance.total
+      }
+    }
+  }
+
   claim @outstanding.follows(old @outstanding, @allowance.total, now)
 
   elapsed = now - @ticked_at

@@ -8,8 +8,8 @@ fn archive_named(name: Name) -> Archive { Archive { name, size: 1 << 30, digest:
 // Two senders, 0 and 1. The first one's archive is already late.
 type Bench { receiver: Receiver, ticks: wire.Sequence = 0 }
 
-fn Bench.new(max_backlog: Size = 1000) -> Bench {
-  var receiver = Receiver(policy, start, max_backlog)
+fn Bench.new(max_backlog: Size = 1000, line_rate: allowance.LineRate = 256_000) -> Bench {
+  var receiver = Receiver(Policy { ..policy, line_rate }, start, max_backlog)
   for i, time_left in [-1h, 1000h] {
     id = TransferId(u64(i))
     expect receiver.admit(id, archive_named("archive-{i}"), start) == :started
@@ -141,4 +141,20 @@ test "in a crowd, one sender's high reading cuts the total once, and then holds 
   expect bench.receiver.allowance.total == 20_000
   bench.run(25, others)
   expect bench.receiver.allowance.total == 20_000 and bench.shares().size == 60
+}
+
+test "on 10 Mbit/s, a high reading cuts at every tick for a second, until there are 20 senders" {
+  (senders, cuts) = each((2, 21), (19, 21), (20, 1))
+  var bench = Bench(max_backlog: 100_000, line_rate: 1_250_000)
+  for i in 2..senders {
+    _ = bench.receiver.admit(TransferId(u64(i)), archive_named("{i}"), start)
+  }
+
+  others = List.filled(senders - 1, 0s)
+  bench.run(40, others + [0s])
+  for tick in 0..25 {
+    before = bench.receiver.allowance.total
+    bench.run(1, if tick == 0 { others + [26ms] } else { others })
+    expect (bench.receiver.allowance.total < before) == (tick < cuts)
+  }
 }
