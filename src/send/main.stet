@@ -43,7 +43,9 @@ fn main() -> u8 {
   socket = connect(options.to, options.patience)
     else return io.report(1, "send: there's no way to reach {options.to.host}")
   verdict = Upload(socket, key, file, archive, due).run(options.patience)
-  if verdict is not :stored { return io.report(1, "send: {name}: {unquoted_line(verdict.description)}") }
+  if verdict is not :stored {
+    return io.report(1, "send: {name}: {unquoted_line(verdict.description)}")
+  }
 
   Console.print("{name} is stored")
   0

@@ -93,7 +93,10 @@ fn Upload.try_again(edit self, refusal: Verdict, challenge: Challenge) {
   @challenge = challenge
   @silence_began = Clock.monotonic()
   if refusal is not :stale {
-    if @last_refusal != refusal { Log.line("send: waiting, since {unquoted_line(refusal.description)}") }
+    if @last_refusal != refusal {
+      Log.line("send: waiting, since {unquoted_line(refusal.description)}")
+    }
+
     @last_refusal = refusal
     @silence_began += refusal_pause
   }
