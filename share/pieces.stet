@@ -42,6 +42,11 @@ pub fn Missing.is_empty(self) -> Bool { @gaps.is_empty() }
 
 pub fn Missing.count(self) -> Int { @gaps.sum(gap => gap.end - gap.start) }
 
+// The last piece may be short.
+pub fn Missing.bytes(self, size: ByteCount) -> Int {
+  @gaps.sum(gap => min(gap.end * piece_size, size) - gap.start * piece_size)
+}
+
 // How many bytes there are before the first gap.
 pub fn Missing.unbroken_bytes(self, size: ByteCount) -> ByteCount {
   if @gaps.first() is some(gap) { min(gap.start * piece_size, size) } else { size }

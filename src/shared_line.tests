@@ -417,9 +417,9 @@ test "however many senders there are, and however they start, they share the lin
   line.expect_harmony(20s)
 }
 
-fn crowd_of(senders: Int) -> Line {
+fn crowd_of(senders: Int, within: Duration = 6h) -> Line {
   var line = Line { payments_percent: 10, buffer: 250ms, offer_cost: largest_offer_cost }
-  for _ in 0..senders { line.add_sender(size: 2_000_000, within: 6h) }
+  for _ in 0..senders { line.add_sender(size: 2_000_000, within: within) }
   line
 }
 
@@ -534,6 +534,49 @@ test "every piece gets through a line that loses one datagram in ten" {
   line.add_sender(size: 1000 * pieces.piece_size)
   _ = line.run(2m)
   expect line.senders[0].delivered == 1000 and line.senders[0].done_at is not none
+}
+
+// ## When the line is too short for them all
+
+fn Line.is_done_by(self, sender: Int, time: Duration) -> Bool {
+  @senders[sender].done_at is some(at) and at < time
+}
+
+test "an archive that has already missed doesn't sink one that fits, and isn't starved" {
+  var line = crowd_of(0)
+  line.add_sender(size: 100_000_000, within: 1s)
+  line.add_sender(size: 36_000_000, within: 65s)
+  for _ in 0..13 {
+    before = line.senders[0].delivered
+    _ = line.run(5s)
+    expect line.senders[0].delivered > before
+  }
+
+  expect line.is_done_by(1, 64s)
+}
+
+test "of two archives that can't both fit, the smaller is saved" {
+  var line = crowd_of(0)
+  for size in [38_000_000, 34_000_000] { line.add_sender(size: size, within: 65s) }
+  _ = line.run(2m)
+  expect line.is_done_by(1, 64s)
+  expect line.is_done_by(0, 2m) and not line.is_done_by(0, 65s)
+}
+
+test "an archive is saved from a crowd of late ones, which still gives way to the payments" {
+  set_time_limit(120s)
+  var line = crowd_of(255, within: 1s)
+  line.route = each(1ms, 10ms, 50ms)
+  _ = line.run(30s)
+  line.add_sender(size: 15_000_000, within: 60s)
+  while not line.is_done_by(255, 89s) {
+    expect line.elapsed < 89s
+    _ = line.run(1s)
+  }
+
+  line.payments_percent = 90
+  _ = line.run(15s)
+  expect line.run(30s).median_wait < 25ms
 }
 
 // ## What several senders are obeying at once

@@ -3,30 +3,47 @@
 must only panic explicitly
 
 import ./allowance { Rate }
+import ./standing { Standing }
 
 pub const max_senders = 256
 
 // `needed` is the rate that would meet the archive's target, and `usable` the most that its sender
 // could make use of.
-pub data Request { needed: Rate, usable: Rate }
+pub data Request { needed: Rate, usable: Rate, standing: Standing }
 
-// Needs are met first, counting each as at least a quarter of an equal part. What's spare is then
-// split equally. The shares are in the order of the requests.
+// Each gets a quarter of an equal part, and then each in turn is raised to its need. What's spare
+// is split equally. The shares are in the order of the requests.
 pub fn divide(total: Rate, requests: [Request]) -> List<Rate> {
   require requests.size <= max_senders
 
   // **Shares.** They add up to no more than the total.
   claim result.size == requests.size and result.sum() <= total
 
-  // However late the others are, a sender gets what it needs, or else at least an equal part.
+  // However far back an archive is, it isn't starved.
   claim every i, request in requests {
-    min(min(request.needed, request.usable), total / requests.size) <= result[i] <= request.usable
+    min(total / requests.size / 4, request.usable) <= result[i] <= request.usable
   }
 
-  // An archive with time in hand gets ahead while it can, since the line may be busier later.
-  least: Rate = if requests.is_empty() { 0 } else { total / requests.size / 4 }
-  needs =
-    split_fairly(total, requests.map(request => min(max(request.needed, least), request.usable)))
+  // **Turns.** None gets more than that while one ahead of it has less than it needs and can use.
+  claim every i, first in requests {
+    every j, second in requests {
+      if first.standing.is_ahead_of(second.standing)
+          and result[i] < min(first.needed, first.usable) {
+        result[j] <= total / requests.size / 4
+      }
+    }
+  }
+
+  // One goes short only if the whole total has gone on quarters and needs.
+  claim every i, request in requests {
+    if result[i] < min(request.needed, request.usable) {
+      result.sum() == total
+        and every j, other in requests { result[j] <= max(other.needed, total / requests.size / 4) }
+    }
+  }
+
+  if requests.is_empty() { return [] }
+  needs = meet_needs(total, requests, least: total / requests.size / 4)
   room: List<Rate> = List.filled_by(requests.size, i => requests[i].usable - needs[i])
   extras = split_fairly(total - needs.sum(), room)
 
@@ -36,6 +53,20 @@ pub fn divide(total: Rate, requests: [Request]) -> List<Rate> {
     invariant every j in 0..i { shares[j] == needs[j] + extras[j] }
 
     shares.push(needs[i] + extras[i])
+  }
+
+  shares
+}
+
+fn meet_needs(total: Rate, requests: [Request], least: Rate) -> List<Rate> {
+  var shares = capped(requests.map(request => request.usable), least)
+  var left: Rate = total - shares.sum()
+  for i in standing.turns(requests.map(request => request.standing)) {
+    wanted = min(requests[i].needed, requests[i].usable)
+    if shares[i] >= wanted { continue }
+    raise = min(wanted - shares[i], left)
+    shares[i] += raise
+    left -= raise
   }
 
   shares

@@ -1,12 +1,19 @@
-fn needing(needed: Rate, usable: Rate = 1_000_000) -> Request { Request { needed, usable } }
+// These all have the same target, so the one that needs least goes first.
+fn needing(needed: Rate, usable: Rate = 1_000_000) -> Request {
+  Request {
+    needed,
+    usable,
+    standing: Standing { bytes_left: 60 * needed, time_left: 1m, name: "a" },
+  }
+}
 
 test "needs come first, and what's spare is split equally" {
   expect divide(1000, [needing(600), needing(200)]) == [700, 300]
   expect divide(1000, [needing(0), needing(0), needing(0)]) == [333, 333, 333]
 }
 
-test "late archives share what's left by the others, and can't starve them" {
-  expect divide(1000, [needing(900_000), needing(100), needing(50_000)]) == [450, 100, 450]
+test "when the total is short, needs are met in turn, and the last keeps its quarter" {
+  expect divide(1000, [needing(900_000), needing(100), needing(50_000)]) == [83, 100, 817]
 }
 
 test "what a slow sender can't use goes to the others" {

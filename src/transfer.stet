@@ -10,6 +10,7 @@ import ./forecast { Pace }
 import ./link { Link, Tally }
 import ./meter { Meter }
 import ./shares { Request }
+import ./standing { Standing }
 
 // The allowance takes about this long to climb, so a pace means little before then.
 const warm_up = 15s
@@ -102,11 +103,17 @@ pub fn Transfer.pace(self, now: MonotonicTime) -> Pace {
 // A sender may have twice what it has lately used, and a little more to get started on. It needs a
 // quarter more than would just meet its target, since the line will sometimes be busy.
 pub fn Transfer.request(self, policy: Policy, now: MonotonicTime) -> Request {
-  if @missing.is_empty() { return Request { needed: 0, usable: 0 } }
+  standing = @standing(now)
+  if @missing.is_empty() { return Request { needed: 0, usable: 0, standing } }
   seconds_left = max((@due - now - target_margin).seconds(), 1)
   needed = (@missing.count() * wire.piece_cost * 5 / 4).ceil_div(seconds_left)
   usable = 2 * @arriving.rate() + 4 * policy.step()
-  Request { needed: min(needed, policy.line_rate), usable: min(usable, policy.line_rate) }
+  Request { needed: min(needed, policy.line_rate), usable: min(usable, policy.line_rate), standing }
+}
+
+fn Transfer.standing(self, now: MonotonicTime) -> Standing {
+  bytes_left = ByteCount.of(@missing.bytes(@archive.size)) else panic("the gaps are in the archive")
+  Standing { bytes_left, time_left: @due - now, name: @archive.name }
 }
 
 // Only a sender that has been heard can be granted anything.

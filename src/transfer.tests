@@ -37,6 +37,13 @@ test "an archive needs more as its target nears, and the whole of itself once it
   expect opened(time_left: each(5s, 0s, -1h)).request(policy, start).needed == 158_125
 }
 
+test "an archive's turn goes by the bytes that it still lacks, and the time to its target" {
+  var transfer = opened(time_left: 5s)
+  transfer.accept(piece(7))
+  expect transfer.request(policy, start + 1s).standing
+    == Standing { bytes_left: 98 * piece_size + 1, time_left: 4s, name: "ledger" }
+}
+
 test "a sender is given up on after five silent seconds, and copies don't keep it going" {
   var transfer = opened()
   transfer.hear(0, 4s, start + 4s)
