@@ -11,6 +11,8 @@ pub const max_senders = 256
 // could make use of.
 pub data Request { needed: Rate, usable: Rate, standing: Standing }
 
+fn Request.wanted(self) -> Rate { min(@needed, @usable) }
+
 // Each gets a quarter of an equal part, and then each in turn is raised to its need. What's spare
 // is split equally. The shares are in the order of the requests.
 pub fn divide(total: Rate, requests: [Request]) -> List<Rate> {
@@ -25,14 +27,7 @@ pub fn divide(total: Rate, requests: [Request]) -> List<Rate> {
   }
 
   // **Turns.** None gets more than that while one ahead of it has less than it needs and can use.
-  claim every i, first in requests {
-    every j, second in requests {
-      if first.standing.is_ahead_of(second.standing)
-          and result[i] < min(first.needed, first.usable) {
-        result[j] <= total / requests.size / 4
-      }
-    }
-  }
+  claim requests.is_empty() or are_in_turn(result, requests, total / requests.size / 4)
 
   // One goes short only if the whole total has gone on quarters and needs.
   claim every i, request in requests {
@@ -59,17 +54,42 @@ pub fn divide(total: Rate, requests: [Request]) -> List<Rate> {
 }
 
 fn meet_needs(total: Rate, requests: [Request], least: Rate) -> List<Rate> {
+  require requests.size <= max_senders and requests.size * least <= total
+  claim result.size == requests.size and result.sum() <= total
+  claim are_in_range(result, requests, least) and are_in_turn(result, requests, least)
+  claim every i, request in requests { result[i] >= request.wanted() or result.sum() == total }
+
   var shares = capped(requests.map(request => request.usable), least)
   var left: Rate = total - shares.sum()
-  for i in standing.turns(requests.map(request => request.standing)) {
-    wanted = min(requests[i].needed, requests[i].usable)
-    if shares[i] >= wanted { continue }
-    raise = min(wanted - shares[i], left)
+  turns = standing.turns(requests.map(request => request.standing))
+  for at, i in turns {
+    invariant shares.size == requests.size and shares.sum() + left == total
+    invariant are_in_range(shares, requests, least) and are_in_turn(shares, requests, least)
+    invariant every k in 0..at { shares[turns[k]] >= requests[turns[k]].wanted() or left == 0 }
+
+    raise = min(requests[i].wanted() - shares[i], left)
+    if raise <= 0 { continue }
     shares[i] += raise
     left -= raise
   }
 
   shares
+}
+
+spec fn are_in_range(shares: [Rate], requests: [Request], least: Int) -> Bool {
+  shares.size == requests.size and every i, request in requests {
+    min(least, request.usable) <= shares[i] <= min(max(least, request.needed), request.usable)
+  }
+}
+
+spec fn are_in_turn(shares: [Rate], requests: [Request], least: Int) -> Bool {
+  shares.size == requests.size and every i, first in requests {
+    every j, second in requests {
+      if first.standing.is_ahead_of(second.standing) and shares[j] > least {
+        shares[i] >= min(first.needed, first.usable)
+      }
+    }
+  }
 }
 
 // Gives everyone the same, as much as the budget allows, except that nobody gets over their limit.

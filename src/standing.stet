@@ -25,6 +25,14 @@ pub fn Standing.is_ahead_of(self, other: Standing) -> Bool {
 
 // Returns their positions, starting with the one that goes first.
 pub fn turns(standings: [Standing]) -> List<Int> {
+  claim every i in result { 0 <= i < standings.size }
+  claim every i in 0..standings.size { result.has(i) }
+  claim every later in 0..result.size {
+    every earlier in 0..later {
+      not standings[result[later]].is_ahead_of(standings[result[earlier]])
+    }
+  }
+
   var order = List.filled_by(standings.size, i => i)
   order.sort_with((a, b) => standings[a].is_ahead_of(standings[b]))
   order
