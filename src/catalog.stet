@@ -2,12 +2,22 @@
 import server/saved_state
 import server/store
 import /share/archive { Archive, ByteCount, Name }
+import ./terms { Choice, Rank, Terms }
 
 pub const max_unfinished = 10_000
 
 // `due` is the archive's target, by the receiver's own clock. The first `saved` bytes of its
 // partial file are complete, and have been synced.
-pub data Unfinished { archive: Archive, due: Moment, saved: ByteCount = 0, yielded: Duration = 0s }
+pub data Unfinished {
+  archive: Archive,
+  due: Moment,
+  saved: ByteCount = 0,
+  yielded: Duration = 0s,
+  rank: Rank = :normal,
+}
+
+pub fn Unfinished.terms(self) -> Terms { Terms { rank: @rank } }
+
 pub data Stored { archive: Archive, due: Moment, stored_at: Moment, yielded: Duration }
 
 data Damage {}
@@ -59,16 +69,30 @@ pub fn Catalog.set_damaged(edit self, name: Name, is_damaged: Bool) {
 }
 
 // Returns the archive's row, or none if the catalog is full. An archive that's offered again keeps
-// its first target, or retries would hide how late it is. One with other contents starts afresh.
+// its first target, or retries would hide how late it is. One with other contents starts afresh,
+// apart from its rank.
 pub fn Catalog.begin(edit self, archive: Archive, due: Moment) -> Unfinished? {
+  var row = Unfinished { archive, due }
   match @unfinished.get(archive.name) {
-    some(row) => if row.archive == archive { return row }
+    some(earlier) => {
+      if earlier.archive == archive { return earlier }
+      row.rank = earlier.rank
+    }
     none => if @unfinished.size() >= max_unfinished { return none }
   }
 
-  row = Unfinished { archive, due }
   @unfinished.put(archive.name, row)
   row
+}
+
+// Returns false if no unfinished archive has that name.
+pub fn Catalog.choose(edit self, name: Name, choice: Choice) -> Bool {
+  edit row = @unfinished.get_to_edit(name) else return false
+  match choice {
+    :rank(rank) => row.rank = rank
+  }
+
+  true
 }
 
 pub fn Catalog.record_progress(edit self, name: Name, saved: ByteCount, yielded: Duration) {

@@ -8,9 +8,19 @@ import ./catalog { database }
 import ./keeper
 import ./receiver { Line }
 import ./report
+import ./terms { Choice, Rank }
 import ./vault { Vault }
 
 const max_line_size = 512
+
+const usage = """
+  usage: status TOKEN
+         rank ARCHIVE high|normal|low TOKEN
+         drop ARCHIVE TOKEN
+  """
+
+const not_unfinished = "no unfinished archive has that name"
+const disk_failed = "the disk failed, so try again"
 
 pub const options: listener.Options = listener.Options {
   idle_timeout: 10s,
@@ -18,13 +28,15 @@ pub const options: listener.Options = listener.Options {
   shutdown_timeout: 4s,
 }
 
-type Command = status | drop(Name)
+type Command = status | drop(Name) | choose(Name, Choice)
 
 // Returns the command, and its token.
 fn parse(line: Str) -> (Command, Text)? {
   match line.words().list()[..] {
     ["status", token] => (:status, token)
     ["drop", name, token] => (:drop(try Name.of(name)), token)
+    ["rank", name, rank, token] =>
+      (:choose(try Name.of(name), :rank(try Rank.from_name(rank))), token)
     else => none
   }
 }
@@ -35,8 +47,8 @@ pub fn handle_connection(
   vault: Vault,
 ) {
   connection.mark_idle()
-  (command, token) = parse(connection.read_line(max_line_size).utf8_lossy())
-    else return connection.send("usage: status TOKEN, or drop ARCHIVE TOKEN\n")
+  (command, token) =
+    parse(connection.read_line(max_line_size).utf8_lossy()) else return connection.send("{usage}\n")
 
   operator = match auth_throttle.verify_token_text(connection.socket, token, operators) {
     :valid(operator) => operator
@@ -47,17 +59,35 @@ pub fn handle_connection(
   match command {
     :status => connection.send(status())
     :drop(name) => connection.send("{drop_archive(vault, name, operator)}\n")
+    :choose(name, choice) => connection.send("{choose(name, choice, operator)}\n")
+  }
+}
+
+fn choose(name: Name, choice: Choice, operator: Str) -> Text {
+  is_unfinished = keeper.choose(name, choice) catch e {
+    Log.line("{name} can't be {described(choice)}: {e}")
+    return disk_failed
+  }
+
+  if not is_unfinished { return not_unfinished }
+  Log.line("{name} was {described(choice)} by {operator}")
+  "done"
+}
+
+fn described(choice: Choice) -> LogLine {
+  match choice {
+    :rank(rank) => "ranked {rank.name}"
   }
 }
 
 fn drop_archive(vault: Vault, name: Name, operator: Str) -> Text {
   outcome = keeper.drop_unfinished(vault, name) catch e {
     Log.line("{name} can't be dropped: {e}")
-    return "the disk failed, so try again"
+    return disk_failed
   }
 
   match outcome {
-    :not_unfinished => "no unfinished archive has that name"
+    :not_unfinished => not_unfinished
     :in_use => "it's being sent, or the server is full"
     :dropped => {
       Log.line("{name} was dropped by {operator}")

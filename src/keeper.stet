@@ -1,4 +1,5 @@
 // Sees each transfer onto the disk, from its offer to its verdict, and clears abandoned ones away.
+// It also saves the operators' choices, and passes them on to the transfers.
 import cores
 import io
 import tasks
@@ -8,6 +9,7 @@ import /share/pieces { Missing }
 import /share/wire { Offer, TransferId, Verdict }
 import ./catalog { Catalog, database, Unfinished }
 import ./receiver { Line }
+import ./terms { Choice }
 import ./vault { Vault, write_pieces }
 
 const write_interval = 100ms
@@ -51,6 +53,7 @@ fn settle(vault: Vault, id: TransferId, offer: Offer) -> Verdict? {
     rules.no_caller(),
     (catalog, tx) => catalog.begin(archive, tx.now + offer.time_left),
   ) else return :busy
+  pass_on_terms(archive.name)
   if found is :same { return record_as_stored(archive) }
 
   // A file that's too short isn't the one that the catalog's progress was made in.
@@ -108,6 +111,9 @@ fn fill(file: io.File, id: TransferId, row: Unfinished) -> Bool {
         ),
       )
       checkpoint_at = Clock.monotonic() + checkpoint_interval
+
+      // An operator's change that failed may have been saved all the same.
+      pass_on_terms(row.archive.name)
     }
 
     if is_over { return is_whole }
@@ -126,6 +132,22 @@ fn record_as_stored(archive: Archive) -> Verdict {
   database.change(rules.no_caller(), (catalog, tx) => catalog.finish(archive.name, tx.now))
   Log.line("{archive.name} is stored")
   :stored
+}
+
+// ## Operators' choices
+
+// Returns false if no unfinished archive has that name.
+pub fn choose(name: Name, choice: Choice) -> Bool {
+  is_unfinished = database.change(rules.no_caller(), (catalog, _) => catalog.choose(name, choice))
+  pass_on_terms(name)
+  is_unfinished
+}
+
+// This reads the catalog afresh and doesn't wait, so of two tasks that race, neither can leave the
+// transfer with older terms than those that are saved.
+fn pass_on_terms(name: Name) {
+  terms = database.state().unfinished.get(name)?.terms() else return
+  Line.follow(name, terms)
 }
 
 // ## Abandoned archives

@@ -19,6 +19,13 @@ with scenarios
 const operator_token = "an-operators-own-token"
 const secret = "the-key-of-both-sites"
 
+const usage = """
+  usage: status TOKEN
+         rank ARCHIVE high|normal|low TOKEN
+         drop ARCHIVE TOKEN
+
+  """
+
 // Work takes no time in a simulation, so `time` stands for a sender's slow disk or busy processor.
 // A datagram of `lost_size` gets a zero in front, so the server ignores it, but it's still
 // recorded.
@@ -69,7 +76,7 @@ test "only an operator sees the report" {
   with_server(() => {
     expect status().contains("0 unfinished")
     expect ask("status a-guess-at-the-token") == "wrong token\n"
-    expect ask("status") == "usage: status TOKEN, or drop ARCHIVE TOKEN\n"
+    expect ask("status") == usage
   })
 }
 
@@ -571,11 +578,13 @@ test "the server yields to pieces that are held up, and remembers for how long" 
     wait(10s)
     power_loss()
     start([])
-    expect row_of("ledger").contains("WILL MISS (no sender)") and row_of("ledger").ends_with(" 11s")
+    expect row_of("ledger").contains("WILL MISS (no sender)")
+    expect row_of("ledger").ends_with(" 11s  normal")
 
     // The next sender's time is added to that.
     _ = say(2, offer("ledger", "balances"))
-    expect verdict_on(2, only_piece("balances")) == :stored and row_of("ledger").ends_with(" 11s")
+    expect verdict_on(2, only_piece("balances")) == :stored
+      and row_of("ledger").ends_with(" 11s  -")
   })
 }
 
@@ -611,6 +620,34 @@ test "a drop that races a sender doesn't spoil the archive" {
     })
 
     expect is_stored("ledger", "balances") and row_of("ledger").contains("stored on time")
+  })
+}
+
+// ## What operators choose
+
+fn command(words: Str) -> Text { ask("{words} {operator_token}") }
+
+fn expect_done(words: Str) { expect command(words) == "done\n" }
+
+// The line has time for either, but not for both.
+test "a rank decides which archive is saved, and lasts through a restart" {
+  (words, saved, lost) = each(
+    ("rank loans normal", "cards", "loans"),
+    ("rank loans high", "loans", "cards"),
+    ("rank cards low", "loans", "cards"),
+  )
+  with_server(() => {
+    cards = start_sending("a", "cards", contents(3_000_000), "--within 28s")
+    loans = start_sending("b", "loans", contents(3_300_000), "--within 28s")
+    wait(1s)
+    expect_done(words)
+    if each(false, true) {
+      power_loss()
+      start([])
+    }
+
+    expect cards.wait_for_exit(1m) == 0 and loans.wait_for_exit(1m) == 0
+    expect row_of(saved).contains("stored on time") and row_of(lost).contains("stored late")
   })
 }
 

@@ -12,6 +12,7 @@ import ./link { Tally }
 import ./outstanding { Outstanding }
 import ./sender_clock { Offsets, SenderClocks, set_ahead }
 import ./shares { max_senders }
+import ./terms { Terms }
 import ./transfer { Batch, Transfer }
 
 // About 128 MiB of pieces may wait for the disk.
@@ -62,6 +63,7 @@ pub fn Receiver.new(
 pub shared port Line = Receiver {
   admit,
   is_live,
+  follow,
   open,
   hear,
   take_batch,
@@ -101,6 +103,13 @@ pub fn Receiver.admit(
 // Silence ends a transfer at once, though it keeps its name until the disk has finished with it.
 pub fn Receiver.is_live(self, id: TransferId, now: MonotonicTime) -> Bool {
   @transfers.get(id) is some(transfer) and not transfer.is_abandoned(now)
+}
+
+// An archive may have no transfer. Its next one is then given the terms before it's opened.
+pub fn Receiver.follow(edit self, name: Name, terms: Terms) {
+  for _, edit transfer in @transfers {
+    if transfer.archive.name == name { transfer.follow(terms) }
+  }
 }
 
 pub fn Receiver.open(edit self, id: TransferId, take missing: Missing, due: MonotonicTime) {
@@ -308,6 +317,7 @@ fn allot(
 pub type Call =
   | admit(TransferId, Archive, MonotonicTime)
   | is_live(TransferId, MonotonicTime)
+  | follow(Name, Terms)
   | open(TransferId, Missing, MonotonicTime)
   | hear(TransferId, Mark, Piece?, MonotonicTime)
   | take_batch(TransferId, MonotonicTime)
@@ -353,6 +363,10 @@ fn answer_alike(edit plain: Receiver, edit ahead: Receiver, offsets: Offsets, ca
     :take_batch(id, now) => return plain.take_batch(id, now) == ahead.take_batch(id, now)
     :latest_grants => return plain.latest_grants() == ahead.latest_grants()
     :overview(now) => return plain.overview(now) == ahead.overview(now)
+    :follow(name, terms) => {
+      plain.follow(name, terms)
+      ahead.follow(name, terms)
+    }
     :open(id, missing, due) => {
       plain.open(id, missing, due)
       ahead.open(id, missing, due)

@@ -8,7 +8,7 @@ import ./receiver { Overview }
 const stored_rows = 20
 
 const headings: List<Text> = [
-  "ARCHIVE", "OUTLOOK", "SAVED", "SIZE", "SHARE", "TO GO", "TARGET", "YIELDED",
+  "ARCHIVE", "OUTLOOK", "SAVED", "SIZE", "SHARE", "TO GO", "TARGET", "YIELDED", "RANK",
 ]
 
 const alignments: List<unicode.Align> = [
@@ -20,6 +20,7 @@ const alignments: List<unicode.Align> = [
   :right,
   :left,
   :right,
+  :left,
 ]
 
 data Entry { row: Unfinished, share: Size?, forecast: Forecast }
@@ -68,7 +69,7 @@ fn entry_for(row: Unfinished, line: Overview, now: Moment) -> Entry {
 }
 
 fn unfinished_cells(entry: Entry) -> List<Text> {
-  Unfinished { archive, due, saved, yielded } = entry.row
+  Unfinished { archive, due, saved, yielded, rank } = entry.row
   [
     archive.name,
     entry.forecast.outlook.label,
@@ -78,6 +79,7 @@ fn unfinished_cells(entry: Entry) -> List<Text> {
     entry.forecast.time_to_go.map(time => span(time)) else "-",
     date(due),
     span(yielded),
+    rank.name,
   ]
 }
 
@@ -91,6 +93,7 @@ fn stored_cells(row: Stored, outcome: Str) -> List<Text> {
     "-",
     date(row.due),
     span(row.yielded),
+    "-",
   ]
 }
 

@@ -17,6 +17,7 @@ test "the report shows progress, time spent yielding, and the archives in troubl
 
   catalog.record_progress("cards", 100_000_000, 75s)
   catalog.record_progress("loans", 390_000_000, 2h)
+  expect catalog.choose("loans", :rank(:high)) and catalog.choose("audit", :rank(:low))
   catalog.finish("fx", now)
 
   var allowance = Allowance(Policy { line_rate: 128_000_000, target: 25ms })
@@ -33,12 +34,12 @@ test "the report shows progress, time spent yielding, and the archives in troubl
     yielded: 3h00m since the server started
     archives: 4 unfinished, 3 in trouble
 
-    ARCHIVE  OUTLOOK                SAVED      SIZE       SHARE   TO GO  TARGET                YIELDED
-    mail     MISSED                    0%  400.0 MB           -       -  1970-01-01T11:59:59Z       0s
-    loans    WILL MISS                97%  400.0 MB  100.0 kB/s   2h46m  1970-01-01T14:00:00Z    2h00m
-    audit    WILL MISS (no sender)     0%  400.0 MB           -       -  1970-01-01T15:00:00Z       0s
-    cards    on time                  25%  400.0 MB  400.0 kB/s  16m40s  1970-01-01T13:00:00Z    1m15s
-    fx       stored on time          100%  400.0 MB           -       -  1970-01-01T12:00:00Z       0s
+    ARCHIVE  OUTLOOK                SAVED      SIZE       SHARE   TO GO  TARGET                YIELDED  RANK
+    mail     MISSED                    0%  400.0 MB           -       -  1970-01-01T11:59:59Z       0s  normal
+    loans    WILL MISS                97%  400.0 MB  100.0 kB/s   2h46m  1970-01-01T14:00:00Z    2h00m  high
+    audit    WILL MISS (no sender)     0%  400.0 MB           -       -  1970-01-01T15:00:00Z       0s  low
+    cards    on time                  25%  400.0 MB  400.0 kB/s  16m40s  1970-01-01T13:00:00Z    1m15s  normal
+    fx       stored on time          100%  400.0 MB           -       -  1970-01-01T12:00:00Z       0s  -
 
     """
 }

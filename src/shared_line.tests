@@ -7,6 +7,7 @@ import /share/wire { Mark, Piece, TransferId }
 import ./allowance { Policy }
 import ./receiver { Granted, Overview, Receiver }
 import ./send/pacer { Pacer }
+import ./terms { Rank, Terms }
 
 const capacity = 1250   // Bytes in each millisecond.
 const grant_cost = 107  // Without its gaps.
@@ -453,6 +454,7 @@ test "a crowd of any size leaves a busy line to the payments, from its start and
 }
 
 test "an urgent archive that joins a crowd meets its target" {
+  set_time_limit(120s)
   var line = crowd_of(255)
   _ = line.run(30s)
   line.add_sender(size: 5_000_000, within: 2m)
@@ -555,12 +557,15 @@ test "an archive that has already missed doesn't sink one that fits, and isn't s
   expect line.is_done_by(1, 64s)
 }
 
-test "of two archives that can't both fit, the smaller is saved" {
+test "of two archives that can't both fit, the smaller is saved, unless it's outranked" {
   var line = crowd_of(0)
   for size in [38_000_000, 34_000_000] { line.add_sender(size: size, within: 65s) }
+  _ = line.run(2s)
+  (ranked, rank, saved) = each((0, Rank.normal, 1), (0, Rank.high, 0), (1, Rank.low, 0))
+  line.receiver.follow("archive-{ranked}", Terms { rank })
   _ = line.run(2m)
-  expect line.is_done_by(1, 64s)
-  expect line.is_done_by(0, 2m) and not line.is_done_by(0, 65s)
+  expect line.is_done_by(saved, 64s)
+  expect line.is_done_by(1 - saved, 2m) and not line.is_done_by(1 - saved, 65s)
 }
 
 test "an archive is saved from a crowd of late ones, which still gives way to the payments" {

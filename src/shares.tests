@@ -1,9 +1,11 @@
+import ./terms { Rank }
+
 // These all have the same target, so the one that needs least goes first.
-fn needing(needed: Rate, usable: Rate = 1_000_000) -> Request {
+fn needing(needed: Rate, usable: Rate = 1_000_000, rank: Rank = :normal) -> Request {
   Request {
     needed,
     usable,
-    standing: Standing { bytes_left: 60 * needed, time_left: 1m, name: "a" },
+    standing: Standing { rank, bytes_left: 60 * needed, time_left: 1m, name: "a" },
   }
 }
 
@@ -33,4 +35,21 @@ test "only rounding goes to waste" (total: u16, wishes: List<(u16, u16)>) {
 
 test "an archive with time in hand doesn't crawl beside a late one" {
   expect divide(1000, [needing(900_000), needing(1)]) == [875, 125]
+}
+
+fn late(rank: Rank) -> Request {
+  request = needing(1_250_000, rank: rank)
+  Request { ..request, standing: Standing { ..request.standing, time_left: -1s } }
+}
+
+test "ranks go in turn, and a late archive goes last only in its own" {
+  (a, b) = (needing(100_000, rank: :high), needing(300_000))
+  (c, d) = (needing(600_000), needing(200_000, rank: :low))
+  expect divide(960_000, [a, b, c, d]) == [100_000, 300_000, 500_000, 60_000]
+  expect divide(960_000, [d, c, b, a]) == [60_000, 500_000, 300_000, 100_000]
+  expect divide(960_000, [a, b, d]) == [220_000, 420_000, 320_000]
+  expect divide(960_000, [a, b, Request { ..c, usable: 240_000 }, d])
+    == [140_000, 340_000, 240_000, 240_000]
+  expect divide(960_000, [a, late(:normal), c, d]) == [100_000, 200_000, 600_000, 60_000]
+  expect divide(960_000, [late(:high), b, c, d]) == [780_000, 60_000, 60_000, 60_000]
 }

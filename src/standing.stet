@@ -3,13 +3,19 @@
 must only panic explicitly
 
 import /share/archive { ByteCount, Name }
+import ./terms { Rank }
 
 // `time_left` is until the archive's target, and is negative once that has passed.
-pub data Standing { bytes_left: ByteCount, time_left: Duration, name: Name }
+pub data Standing { rank: Rank, bytes_left: ByteCount, time_left: Duration, name: Name }
 
 fn Standing.is_late(self) -> Bool { @time_left <= 0s }
 
 pub fn Standing.is_ahead_of(self, other: Standing) -> Bool {
+  // A higher rank goes first, however late. Within a rank, one that can still be on time does.
+  claim if (@rank, other.rank) is (:high, :normal) | (:high, :low) | (:normal, :low) { result }
+  claim if @rank == other.rank and other.time_left < 0s < @time_left { result }
+
+  if @rank != other.rank { return Int(@rank) < Int(other.rank) }
   if @is_late() != other.is_late() { return other.is_late() }
   if @is_late() {
     if @time_left != other.time_left { return @time_left < other.time_left }

@@ -1,9 +1,15 @@
-fn standing(name: Name, bytes_left: ByteCount, time_left: Duration) -> Standing {
-  Standing { bytes_left, time_left, name }
+fn standing(
+  name: Name,
+  bytes_left: ByteCount,
+  time_left: Duration,
+  rank: Rank = :normal,
+) -> Standing {
+  Standing { rank, bytes_left, time_left, name }
 }
 
-test "the easiest to save goes first, the late ones last, and ties go by name" {
+test "in each rank, the easiest to save goes first, the late ones last, and ties go by name" {
   in_turn = [
+    standing("high", archive.max_size, -1s, :high),
     standing("z", 0, 1us),
     standing("y", 1, 24h * 3650),
     standing("x", 2, 24h * 3650),
@@ -17,6 +23,7 @@ test "the easiest to save goes first, the late ones last, and ties go by name" {
     standing("late-1", 9, -1s),
     standing("late-2", 1, -1s),
     standing("a", 0, 0s),
+    standing("low", 1, 1h, :low),
   ]
   for i, first in in_turn {
     for j, second in in_turn { expect first.is_ahead_of(second) == (i < j) }

@@ -11,6 +11,7 @@ import ./link { Link, Tally }
 import ./meter { Meter }
 import ./shares { Request }
 import ./standing { Standing }
+import ./terms { Terms }
 
 // The allowance takes about this long to climb, so a pace means little before then.
 const warm_up = 15s
@@ -25,6 +26,7 @@ pub data Batch { pieces: List<Piece>, unbroken: ByteCount, yielded: Duration, is
 pub type Transfer {
   pub readonly archive: Archive,
   began: MonotonicTime,
+  terms: Terms? = none,  // None until the catalog has the archive.
   due: MonotonicTime,
   heard_at: MonotonicTime,
   link: Link? = none,                    // None until the first piece or probe.
@@ -40,6 +42,8 @@ pub type Transfer {
 pub fn Transfer.new(take archive: Archive, now: MonotonicTime) -> Transfer {
   Transfer { archive, began: now, due: now, heard_at: now }
 }
+
+pub fn Transfer.follow(edit self, terms: Terms) { @terms = terms }
 
 // Starts asking for pieces, once the disk is ready for them.
 pub fn Transfer.open(edit self, take missing: Missing, due: MonotonicTime) {
@@ -113,7 +117,12 @@ pub fn Transfer.request(self, policy: Policy, now: MonotonicTime) -> Request {
 
 fn Transfer.standing(self, now: MonotonicTime) -> Standing {
   bytes_left = ByteCount.of(@missing.bytes(@archive.size)) else panic("the gaps are in the archive")
-  Standing { bytes_left, time_left: @due - now, name: @archive.name }
+  Standing {
+    rank: @terms?.rank else :normal,
+    bytes_left,
+    time_left: @due - now,
+    name: @archive.name,
+  }
 }
 
 // Only a sender that has been heard can be granted anything.

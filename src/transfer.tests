@@ -41,7 +41,7 @@ test "an archive's turn goes by the bytes that it still lacks, and the time to i
   var transfer = opened(time_left: 5s)
   transfer.accept(piece(7))
   expect transfer.request(policy, start + 1s).standing
-    == Standing { bytes_left: 98 * piece_size + 1, time_left: 4s, name: "ledger" }
+    == Standing { rank: :normal, bytes_left: 98 * piece_size + 1, time_left: 4s, name: "ledger" }
 }
 
 test "a sender is given up on after five silent seconds, and copies don't keep it going" {
