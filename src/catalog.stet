@@ -16,7 +16,7 @@ pub data Unfinished {
   rank: Rank = :normal,
 }
 
-pub fn Unfinished.terms(self) -> Terms { Terms { rank: @rank } }
+pub fn Unfinished.terms(self) -> Terms { Terms { due: @due, rank: @rank } }
 
 pub data Stored { archive: Archive, due: Moment, stored_at: Moment, yielded: Duration }
 
@@ -69,7 +69,7 @@ pub fn Catalog.set_damaged(edit self, name: Name, is_damaged: Bool) {
 }
 
 // Returns the archive's row, or none if the catalog is full. An archive that's offered again keeps
-// its first target, or retries would hide how late it is. One with other contents starts afresh,
+// its target, or retries would hide how late it is. One with other contents starts afresh,
 // apart from its rank.
 pub fn Catalog.begin(edit self, archive: Archive, due: Moment) -> Unfinished? {
   var row = Unfinished { archive, due }
@@ -86,10 +86,11 @@ pub fn Catalog.begin(edit self, archive: Archive, due: Moment) -> Unfinished? {
 }
 
 // Returns false if no unfinished archive has that name.
-pub fn Catalog.choose(edit self, name: Name, choice: Choice) -> Bool {
+pub fn Catalog.choose(edit self, name: Name, choice: Choice, now: Moment) -> Bool {
   edit row = @unfinished.get_to_edit(name) else return false
   match choice {
     :rank(rank) => row.rank = rank
+    :retarget(time_left) => row.due = now + time_left
   }
 
   true

@@ -1,9 +1,11 @@
 // The operators' port. A client sends one line, which ends with its token, and gets one reply.
+import cli
 import net
 import server/auth_throttle
 import server/config
 import server/listener
 import /share/archive { Name }
+import /share/wire { TimeLeft }
 import ./catalog { database }
 import ./keeper
 import ./receiver { Line }
@@ -16,6 +18,7 @@ const max_line_size = 512
 const usage = """
   usage: status TOKEN
          rank ARCHIVE high|normal|low TOKEN
+         retarget ARCHIVE TIME TOKEN
          drop ARCHIVE TOKEN
   """
 
@@ -37,8 +40,17 @@ fn parse(line: Str) -> (Command, Text)? {
     ["drop", name, token] => (:drop(try Name.of(name)), token)
     ["rank", name, rank, token] =>
       (:choose(try Name.of(name), :rank(try Rank.from_name(rank))), token)
+    ["retarget", name, time, token] =>
+      (:choose(try Name.of(name), :retarget(try parse_time(time))), token)
     else => none
   }
+}
+
+data TimeOption is cli.Cli { within: TimeLeft }
+
+// This reads it as an option, so that it takes exactly what the sender's --within does.
+fn parse_time(text: Str) -> TimeLeft? {
+  cli.parse<TimeOption>("retarget", ["--within={text}"]).within catch _ { none }
 }
 
 pub fn handle_connection(
@@ -77,6 +89,7 @@ fn choose(name: Name, choice: Choice, operator: Str) -> Text {
 fn described(choice: Choice) -> LogLine {
   match choice {
     :rank(rank) => "ranked {rank.name}"
+    :retarget(time_left) => "retargeted to {time_left} from now"
   }
 }
 

@@ -91,7 +91,7 @@ fn check_again(vault: Vault, archive: Archive) -> Verdict {
 // Writes pieces as they arrive, and returns whether they all did.
 fn fill(file: io.File, id: TransferId, row: Unfinished) -> Bool {
   missing = Missing.after(row.saved, row.archive.size)
-  Line.open(id, missing, Clock.monotonic() + (row.due - Clock.now()))
+  Line.open(id, missing)
 
   var checkpoint_at = Clock.monotonic() + checkpoint_interval
   while tasks.sleep(write_interval) is :woke {
@@ -138,7 +138,8 @@ fn record_as_stored(archive: Archive) -> Verdict {
 
 // Returns false if no unfinished archive has that name.
 pub fn choose(name: Name, choice: Choice) -> Bool {
-  is_unfinished = database.change(rules.no_caller(), (catalog, _) => catalog.choose(name, choice))
+  is_unfinished =
+    database.change(rules.no_caller(), (catalog, tx) => catalog.choose(name, choice, tx.now))
   pass_on_terms(name)
   is_unfinished
 }
@@ -147,7 +148,7 @@ pub fn choose(name: Name, choice: Choice) -> Bool {
 // transfer with older terms than those that are saved.
 fn pass_on_terms(name: Name) {
   terms = database.state().unfinished.get(name)?.terms() else return
-  Line.follow(name, terms)
+  Line.follow(name, terms, Clock.now(), Clock.monotonic())
 }
 
 // ## Abandoned archives

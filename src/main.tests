@@ -22,6 +22,7 @@ const secret = "the-key-of-both-sites"
 const usage = """
   usage: status TOKEN
          rank ARCHIVE high|normal|low TOKEN
+         retarget ARCHIVE TIME TOKEN
          drop ARCHIVE TOKEN
 
   """
@@ -648,6 +649,17 @@ test "a rank decides which archive is saved, and lasts through a restart" {
 
     expect cards.wait_for_exit(1m) == 0 and loans.wait_for_exit(1m) == 0
     expect row_of(saved).contains("stored on time") and row_of(lost).contains("stored late")
+  })
+}
+
+test "a new target counts for the archive's need, its forecast and its outcome" {
+  with_server(() => {
+    _ = start_sending("a", "late", contents(8_000_000), "--within 0s")
+    ledger = start_sending("b", "ledger", contents(3_000_000), each("--within 10h", "--within 0s"))
+    wait(1s)
+    expect_done("retarget ledger 25s")
+    expect row_of("ledger").contains("starting") and row_of("ledger").contains("T09:00:27Z")
+    expect ledger.wait_for_exit(25s) == 0 and row_of("ledger").contains("stored on time")
   })
 }
 

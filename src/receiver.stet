@@ -106,15 +106,15 @@ pub fn Receiver.is_live(self, id: TransferId, now: MonotonicTime) -> Bool {
 }
 
 // An archive may have no transfer. Its next one is then given the terms before it's opened.
-pub fn Receiver.follow(edit self, name: Name, terms: Terms) {
+pub fn Receiver.follow(edit self, name: Name, terms: Terms, date: Moment, now: MonotonicTime) {
   for _, edit transfer in @transfers {
-    if transfer.archive.name == name { transfer.follow(terms) }
+    if transfer.archive.name == name { transfer.follow(terms, date, now) }
   }
 }
 
-pub fn Receiver.open(edit self, id: TransferId, take missing: Missing, due: MonotonicTime) {
+pub fn Receiver.open(edit self, id: TransferId, take missing: Missing) {
   edit transfer = @transfers.get(id) else panic("a transfer is opened before it's removed")
-  transfer.open(missing, due)
+  transfer.open(missing)
 }
 
 // A probe has no piece. While the disk is behind, pieces are dropped, and asked for again later.
@@ -317,8 +317,8 @@ fn allot(
 pub type Call =
   | admit(TransferId, Archive, MonotonicTime)
   | is_live(TransferId, MonotonicTime)
-  | follow(Name, Terms)
-  | open(TransferId, Missing, MonotonicTime)
+  | follow(Name, Terms, Moment, MonotonicTime)
+  | open(TransferId, Missing)
   | hear(TransferId, Mark, Piece?, MonotonicTime)
   | take_batch(TransferId, MonotonicTime)
   | remove(TransferId)
@@ -363,13 +363,13 @@ fn answer_alike(edit plain: Receiver, edit ahead: Receiver, offsets: Offsets, ca
     :take_batch(id, now) => return plain.take_batch(id, now) == ahead.take_batch(id, now)
     :latest_grants => return plain.latest_grants() == ahead.latest_grants()
     :overview(now) => return plain.overview(now) == ahead.overview(now)
-    :follow(name, terms) => {
-      plain.follow(name, terms)
-      ahead.follow(name, terms)
+    :follow(name, terms, date, now) => {
+      plain.follow(name, terms, date, now)
+      ahead.follow(name, terms, date, now)
     }
-    :open(id, missing, due) => {
-      plain.open(id, missing, due)
-      ahead.open(id, missing, due)
+    :open(id, missing) => {
+      plain.open(id, missing)
+      ahead.open(id, missing)
     }
     :hear(id, mark, piece, now) => {
       plain.hear(id, mark, piece, now)

@@ -1,6 +1,7 @@
 import /share/pieces { piece_size }
 
 const start = MonotonicTime.distant_past()
+const date = Moment.epoch()
 const policy = Policy { line_rate: 256_000, target: 25ms }
 
 fn archive_named(name: Name) -> Archive { Archive { name, size: 1 << 30, digest: [0; 32] } }
@@ -13,7 +14,8 @@ fn Bench.new(max_backlog: Size = 1000, line_rate: allowance.LineRate = 256_000) 
   for i, time_left in [-1h, 1000h] {
     id = TransferId(u64(i))
     expect receiver.admit(id, archive_named("archive-{i}"), start) == :started
-    receiver.open(id, Missing.everything(1 << 30), start + time_left)
+    receiver.follow("archive-{i}", Terms { due: date + time_left }, date, start)
+    receiver.open(id, Missing.everything(1 << 30))
   }
 
   Bench { receiver }

@@ -17,7 +17,7 @@ test "the report shows progress, time spent yielding, and the archives in troubl
 
   catalog.record_progress("cards", 100_000_000, 75s)
   catalog.record_progress("loans", 390_000_000, 2h)
-  expect catalog.choose("loans", :rank(:high)) and catalog.choose("audit", :rank(:low))
+  expect catalog.choose("loans", :rank(:high), now) and catalog.choose("audit", :rank(:low), now)
   catalog.finish("fx", now)
 
   var allowance = Allowance(Policy { line_rate: 128_000_000, target: 25ms })

@@ -32,6 +32,7 @@ fn SenderTime.counted(self, elapsed: Duration) -> Duration {
 
 data Sender {
   archive: Archive,
+  terms: Terms,
   pacer: Pacer,
   time: SenderTime,
   delivered: Int = 0,
@@ -89,6 +90,7 @@ data Outcome {
 }
 
 fn Line.now(self) -> MonotonicTime { start + @elapsed }
+fn Line.date(self) -> Moment { Moment.epoch() + @elapsed }
 
 fn Line.add_sender(
   edit self,
@@ -99,11 +101,18 @@ fn Line.add_sender(
   id = TransferId(u64(@senders.size))
   archive = Archive { name: "archive-{@senders.size}", size, digest: [0; 32] }
   expect @receiver.admit(id, archive, @now()) == :started
-  @receiver.open(id, Missing.everything(size), @now() + within)
+  terms = Terms { due: @date() + within }
+  @receiver.follow(archive.name, terms, @date(), @now())
+  @receiver.open(id, Missing.everything(size))
 
   // Only the differences between the head starts matter.
   head_start = if @senders.is_empty() { 0 } else { @rng.below(wire.piece_cost) }
-  @senders.push(Sender { archive, pacer: Pacer(time.now(@elapsed), head_start), time })
+  @senders.push(Sender { archive, terms, pacer: Pacer(time.now(@elapsed), head_start), time })
+}
+
+fn Line.change_terms(edit self, who: Int, change: fn(edit Terms)) {
+  change(edit @senders[who].terms)
+  @receiver.follow(@senders[who].archive.name, @senders[who].terms, @date(), @now())
 }
 
 fn Line.run(edit self, length: Duration) -> Outcome {
@@ -562,7 +571,7 @@ test "of two archives that can't both fit, the smaller is saved, unless it's out
   for size in [38_000_000, 34_000_000] { line.add_sender(size: size, within: 65s) }
   _ = line.run(2s)
   (ranked, rank, saved) = each((0, Rank.normal, 1), (0, Rank.high, 0), (1, Rank.low, 0))
-  line.receiver.follow("archive-{ranked}", Terms { rank })
+  line.change_terms(ranked, terms => terms.rank = rank)
   _ = line.run(2m)
   expect line.is_done_by(saved, 64s)
   expect line.is_done_by(1 - saved, 2m) and not line.is_done_by(1 - saved, 65s)

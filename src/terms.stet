@@ -1,9 +1,10 @@
 // What operators can choose about an unfinished archive.
+import /share/wire { TimeLeft }
 
 // The first goes first.
 pub type Rank = high | normal | low
 
-pub type Choice = rank(Rank)
+pub type Choice = rank(Rank) | retarget(TimeLeft)
 
 // What the catalog has saved for an archive, and its transfer has to follow.
-pub data Terms { rank: Rank }
+pub data Terms { due: Moment, rank: Rank = :normal }

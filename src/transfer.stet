@@ -43,13 +43,15 @@ pub fn Transfer.new(take archive: Archive, now: MonotonicTime) -> Transfer {
   Transfer { archive, began: now, due: now, heard_at: now }
 }
 
-pub fn Transfer.follow(edit self, terms: Terms) { @terms = terms }
+// `date` and `now` are the same instant. A target is timed by the steady clock from when it's first
+// seen here, so setting the server's date doesn't change what a running transfer needs.
+pub fn Transfer.follow(edit self, terms: Terms, date: Moment, now: MonotonicTime) {
+  if @terms?.due != terms.due { @due = now + (terms.due - date) }
+  @terms = terms
+}
 
 // Starts asking for pieces, once the disk is ready for them.
-pub fn Transfer.open(edit self, take missing: Missing, due: MonotonicTime) {
-  @missing = missing
-  @due = due
-}
+pub fn Transfer.open(edit self, take missing: Missing) { @missing = missing }
 
 pub fn Transfer.hear(edit self, sequence: Sequence, delay: Duration, now: MonotonicTime) {
   if edit @link is some(link) {

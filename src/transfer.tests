@@ -1,13 +1,15 @@
 import /share/pieces { Gap, piece_size }
 
 const start = MonotonicTime.distant_past()
+const date = Moment.epoch()
 const policy = Policy { line_rate: 256_000, target: 25ms }
 
 // The archive has 100 pieces, and the last is one byte.
 fn opened(time_left: Duration = 1h) -> Transfer {
   archive = Archive { name: "ledger", size: 99 * piece_size + 1, digest: [0; 32] }
   var transfer = Transfer(archive, start)
-  transfer.open(Missing.everything(archive.size), start + time_left)
+  transfer.follow(Terms { due: date + time_left }, date, start)
+  transfer.open(Missing.everything(archive.size))
   transfer.hear(0, 0s, start)
   transfer
 }
@@ -35,6 +37,14 @@ test "a piece is kept once, and only if it belongs to the archive" {
 test "an archive needs more as its target nears, and the whole of itself once it's late" {
   expect opened(time_left: 110s).request(policy, start).needed == 1582
   expect opened(time_left: each(5s, 0s, -1h)).request(policy, start).needed == 158_125
+}
+
+test "a new target changes the need, and a step in the server's date doesn't" {
+  var transfer = opened(time_left: -1h)
+  for today in [date, date + 24h] {
+    transfer.follow(Terms { due: date + 110s }, today, start + 1m)
+    expect transfer.request(policy, start + 1m).needed == 1582
+  }
 }
 
 test "an archive's turn goes by the bytes that it still lacks, and the time to its target" {
@@ -65,7 +75,7 @@ test "the pace counts each piece once, and isn't given until the transfer has wa
 test "an archive that has all arrived isn't yielding while it waits to be checked" {
   var transfer = opened()
   _ = transfer.tick(1s, true, policy.target)
-  transfer.open(Missing.nothing(), start)
+  transfer.open(Missing.nothing())
   _ = transfer.tick(1s, true, policy.target)
   expect transfer.take_batch(start).yielded == 1s
 }
