@@ -14,9 +14,10 @@ pub data Unfinished {
   saved: ByteCount = 0,
   yielded: Duration = 0s,
   rank: Rank = :normal,
+  is_paused: Bool = false,
 }
 
-pub fn Unfinished.terms(self) -> Terms { Terms { due: @due, rank: @rank } }
+pub fn Unfinished.terms(self) -> Terms { Terms { due: @due, rank: @rank, is_paused: @is_paused } }
 
 pub data Stored { archive: Archive, due: Moment, stored_at: Moment, yielded: Duration }
 
@@ -70,13 +71,14 @@ pub fn Catalog.set_damaged(edit self, name: Name, is_damaged: Bool) {
 
 // Returns the archive's row, or none if the catalog is full. An archive that's offered again keeps
 // its target, or retries would hide how late it is. One with other contents starts afresh,
-// apart from its rank.
+// apart from its rank and any pause.
 pub fn Catalog.begin(edit self, archive: Archive, due: Moment) -> Unfinished? {
   var row = Unfinished { archive, due }
   match @unfinished.get(archive.name) {
     some(earlier) => {
       if earlier.archive == archive { return earlier }
       row.rank = earlier.rank
+      row.is_paused = earlier.is_paused
     }
     none => if @unfinished.size() >= max_unfinished { return none }
   }
@@ -91,6 +93,8 @@ pub fn Catalog.choose(edit self, name: Name, choice: Choice, now: Moment) -> Boo
   match choice {
     :rank(rank) => row.rank = rank
     :retarget(time_left) => row.due = now + time_left
+    :pause => row.is_paused = true
+    :resume => row.is_paused = false
   }
 
   true

@@ -1,6 +1,7 @@
 // The operators' port. A client sends one line, which ends with its token, and gets one reply.
 import cli
 import net
+import time { format_duration }
 import server/auth_throttle
 import server/config
 import server/listener
@@ -19,6 +20,8 @@ const usage = """
   usage: status TOKEN
          rank ARCHIVE high|normal|low TOKEN
          retarget ARCHIVE TIME TOKEN
+         pause ARCHIVE TOKEN
+         resume ARCHIVE TOKEN
          drop ARCHIVE TOKEN
   """
 
@@ -40,8 +43,10 @@ fn parse(line: Str) -> (Command, Text)? {
     ["drop", name, token] => (:drop(try Name.of(name)), token)
     ["rank", name, rank, token] =>
       (:choose(try Name.of(name), :rank(try Rank.from_name(rank))), token)
-    ["retarget", name, time, token] =>
-      (:choose(try Name.of(name), :retarget(try parse_time(time))), token)
+    ["retarget", name, within, token] =>
+      (:choose(try Name.of(name), :retarget(try parse_time(within))), token)
+    ["pause", name, token] => (:choose(try Name.of(name), :pause), token)
+    ["resume", name, token] => (:choose(try Name.of(name), :resume), token)
     else => none
   }
 }
@@ -89,7 +94,9 @@ fn choose(name: Name, choice: Choice, operator: Str) -> Text {
 fn described(choice: Choice) -> LogLine {
   match choice {
     :rank(rank) => "ranked {rank.name}"
-    :retarget(time_left) => "retargeted to {time_left} from now"
+    :retarget(time_left) => "retargeted to {format_duration(time_left)} from now"
+    :pause => "paused"
+    :resume => "resumed"
   }
 }
 

@@ -7,12 +7,15 @@ import ./allowance { LineRate, Rate }
 // `bytes_a_second` counts only the archive's own bytes, and each just once.
 pub type Pace = no_sender | starting | bytes_a_second(Rate)
 
-pub table Outlook | is_miss: Bool | label: Str {
-  missed          | true          | "MISSED"
-  will_miss       | true          | "WILL MISS"
-  no_sender       | true          | "WILL MISS (no sender)"
-  starting        | false         | "starting"
-  on_time         | false         | "on time"
+pub table Outlook  | is_miss: Bool | label: Str {
+  missed           | true          | "MISSED"
+  will_miss        | true          | "WILL MISS"
+  no_sender        | true          | "WILL MISS (no sender)"
+  missed_paused    | true          | "MISSED (paused)"
+  will_miss_paused | true          | "WILL MISS (paused)"
+  paused           | false         | "paused"
+  starting         | false         | "starting"
+  on_time          | false         | "on time"
 }
 
 // `time_to_go` is none if there's no pace to go by.
@@ -48,6 +51,27 @@ pub fn of(remaining: ByteCount, time_left: Duration, pace: Pace, line_rate: Line
   }
 
   Forecast { outlook, time_to_go: seconds_to_go.map(seconds => Duration.from_seconds(seconds)) }
+}
+
+// A paused archive has no pace, so it's only in trouble if resuming it couldn't save it.
+pub fn while_paused(
+  remaining: ByteCount,
+  time_left: Duration,
+  has_sender: Bool,
+  line_rate: LineRate,
+) -> Forecast {
+  claim result.outlook.is_miss
+    == (time_left < 0s or not has_sender or remaining > line_rate * time_left.seconds())
+
+  outlook: Outlook = if time_left < 0s {
+    :missed_paused
+  } else if has_sender and fits(seconds_for(remaining, line_rate), time_left) {
+    :paused
+  } else {
+    :will_miss_paused
+  }
+
+  Forecast { outlook, time_to_go: none }
 }
 
 // Returns none for never.

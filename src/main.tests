@@ -23,6 +23,8 @@ const usage = """
   usage: status TOKEN
          rank ARCHIVE high|normal|low TOKEN
          retarget ARCHIVE TIME TOKEN
+         pause ARCHIVE TOKEN
+         resume ARCHIVE TOKEN
          drop ARCHIVE TOKEN
 
   """
@@ -660,6 +662,109 @@ test "a new target counts for the archive's need, its forecast and its outcome" 
     expect_done("retarget ledger 25s")
     expect row_of("ledger").contains("starting") and row_of("ledger").contains("T09:00:27Z")
     expect ledger.wait_for_exit(25s) == 0 and row_of("ledger").contains("stored on time")
+  })
+}
+
+type Column = archive | outlook | saved | size | share | to_go | target | yielded | rank
+
+fn cell(name: Str, column: Column) -> Text {
+  row = row_of(name)
+  row.split_text("  ").filter(text => not text.is_empty())[Int(column)].trim()
+}
+
+test "a paused archive waits through a queue, a new sender and a restart, and then goes on" {
+  with_server(() => {
+    (bytes, options) = (contents(8_000_000), "--within 1h --patience 10s")
+    var sending = start_sending("branch", "audit", bytes, options)
+    wait(15s)
+    expect_done("pause audit")
+    wait(1s)
+    sent = pieces_sent()
+    expect sending.wait_for_exit(30s) is none
+    expect cell("audit", :outlook) == "paused" and status().contains("0 in trouble")
+
+    row = row_of("audit").words().list().join(" ")
+    _ = say(1, offer("witness", "balances"))
+    var prober = Prober { offset: 1 << 40 }
+    _ = prober.share_after(1s, queue: 0s)
+    _ = prober.share_after(5s, queue: 250ms)
+    expect status().starts_with("line: yielding")
+    expect row_of("audit").words().list().join(" ") == row
+
+    sending.signal(:kill)
+    wait(10s)
+    expect cell("audit", :outlook) == "WILL MISS (paused)"
+    kill()
+    start([])
+    sending = start_sending("branch", "audit", bytes, options)
+    wait(15s)
+    expect cell("audit", :outlook) == "paused" and pieces_sent() == sent
+
+    expect_done("resume audit")
+    expect cell("audit", :outlook) == "starting"
+    wait(15s)
+    expect_done("resume audit")
+    expect cell("audit", :outlook) == "on time"
+    expect sending.wait_for_exit(1m) == 0 and is_stored("audit", bytes)
+    expect cell("audit", :outlook) == "stored on time"
+    expect pieces_sent() == bytes.size / pieces.piece_size  // None was sent twice.
+  })
+}
+
+test "a paused archive's outlook goes by the operator's target, which outlasts its sender's" {
+  with_server(() => {
+    bytes = contents(9_000_000)
+    first = start_sending("branch", "fx", bytes, "--within 1s")
+    wait(5s)
+    for (words, outlook, in_trouble) in [
+      ("pause fx", "MISSED (paused)", 1),
+      ("retarget fx 30s", "WILL MISS (paused)", 1),
+      ("retarget fx 1h", "paused", 0),
+    ] {
+      expect_done(words)
+      expect cell("fx", :outlook) == outlook and status().contains(", {in_trouble} in trouble")
+    }
+
+    target = cell("fx", :target)
+    expect_done("resume fx")
+    first.signal(:kill)
+    start([])
+    expect exit_code_of_sending("fx", bytes, "--within 1s") == 0
+    expect cell("fx", :outlook) == "stored on time"
+    expect cell("fx", :target) == target and cell("fx", :rank) == "-"
+  })
+}
+
+test "a rank and a pause need no sender, and last through other contents until a drop" {
+  with_server(() => {
+    first = start_sending("branch", "loans", contents(500_000))
+    wait(3s)
+    first.signal(:kill)
+    wait(10s)
+    since = checkpoint()
+    for words in ["rank loans low", "retarget loans 6h", "pause loans", "pause loans"] {
+      expect_done(words)
+    }
+
+    expect since.log_lines() == [
+      `"loans" was ranked low by olga`,
+      `"loans" was retargeted to 6h0m0s from now by olga`,
+      `"loans" was paused by olga`,
+      `"loans" was paused by olga`,
+    ]
+    expect cell("loans", :saved) != "0%" and cell("loans", :target).contains("T15:00:")
+
+    second = start_sending("branch", "loans", "other contents")
+    wait(3s)
+    expect cell("loans", :saved) == "0%" and cell("loans", :target).contains("T10:00:")
+    expect cell("loans", :outlook) == "paused" and cell("loans", :rank) == "low"
+
+    second.signal(:kill)
+    wait(10s)
+    expect command("drop loans") == "dropped\n"
+    third = start_sending("branch", "loans", contents(500_000))
+    wait(1s)
+    expect cell("loans", :rank) == "normal" and third.wait_for_exit(1m) == 0
   })
 }
 

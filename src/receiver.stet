@@ -107,8 +107,10 @@ pub fn Receiver.is_live(self, id: TransferId, now: MonotonicTime) -> Bool {
 
 // An archive may have no transfer. Its next one is then given the terms before it's opened.
 pub fn Receiver.follow(edit self, name: Name, terms: Terms, date: Moment, now: MonotonicTime) {
-  for _, edit transfer in @transfers {
-    if transfer.archive.name == name { transfer.follow(terms, date, now) }
+  for id, edit transfer in @transfers {
+    if transfer.archive.name != name { continue }
+    transfer.follow(terms, date, now)
+    if terms.is_paused { @grants.retain(granted => granted.transfer != id) }
   }
 }
 
@@ -274,7 +276,8 @@ fn worst_queueing(
   worst
 }
 
-// A sender that isn't being heard gets no grant, and stops when its last one lapses.
+// A sender that isn't being heard gets no grant, and stops when its last one lapses. A paused
+// archive's sender gets a share of nothing, which keeps it waiting and probing.
 fn allot(
   edit allowance: Allowance,
   edit outstanding: Outstanding,
@@ -288,9 +291,14 @@ fn allot(
   claim every granted in result { outstanding.counts(granted.transfer, granted.grant.share) }
   claim outstanding.follows(old outstanding, allowance.total, now)
 
-  var ids = List<TransferId>(), requests = List<shares.Request>()
+  var grants = List<Granted>(), ids = List<TransferId>(), requests = List<shares.Request>()
   for id, transfer in transfers {
     if transfer.queueing(now, cadence.heard_for()) is none { continue }
+    if transfer.is_paused() {
+      grants.push(Granted { transfer: id, grant: transfer.grant(0, cadence) })
+      continue
+    }
+
     ids.push(id)
     requests.push(transfer.request(allowance.policy, now))
   }
@@ -298,7 +306,6 @@ fn allot(
   allowance.adjust(seen, requests.sum(request => request.usable))
   outstanding.begin_tick(allowance.total, now)
 
-  var grants = List<Granted>()
   portions = shares.divide(allowance.total, requests)
   for at, portion in portions {
     invariant grants.sum(granted => granted.grant.share) <= portions[..at].sum()

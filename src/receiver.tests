@@ -160,3 +160,33 @@ test "on 10 Mbit/s, a high reading cuts at every tick for a second, until there 
     expect (bench.receiver.allowance.total < before) == (tick < cuts)
   }
 }
+
+fn Bench.pause(edit self, name: Name) {
+  @receiver.follow(name, Terms { due: date, is_paused: true }, date, @now())
+}
+
+fn Bench.share_of(self, name: Name) -> Int? { @receiver.overview(@now()).sending.get(name)?.share }
+
+test "a paused archive has no part of the total, but its pieces are kept and its readings count" {
+  var bench = Bench()
+  _ = bench.receiver.admit(TransferId(2), archive_named("paused"), start)
+  bench.receiver.open(TransferId(2), Missing.everything(1 << 30))
+  bench.run(10, [0s, 0s, 0s])
+  bench.pause("paused")
+  expect bench.share_of("paused") == 0
+
+  bench.run(30, [0s, 0s, 0s])
+  expect bench.shares() == [0, 35_000, 5_000] and bench.share_of("paused") == 0
+
+  bench.run(2, [0s, 0s, 50ms])
+  expect bench.receiver.allowance.total == 10_000
+  batch = bench.receiver.take_batch(TransferId(2), bench.now())
+  expect batch.pieces.size == 42 and batch.yielded == 0s
+}
+
+test "the total doesn't grow for paused archives" {
+  var bench = Bench()
+  for i in 0..2 { bench.pause("archive-{i}") }
+  bench.run(10, [0s, 0s])
+  expect bench.receiver.allowance.total == 0 and bench.shares() == [0, 0]
+}

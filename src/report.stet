@@ -56,20 +56,21 @@ pub fn of(catalog: Catalog, line: Overview, now: Moment) -> Text {
 
 fn entry_for(row: Unfinished, line: Overview, now: Moment) -> Entry {
   sending = line.sending.get(row.archive.name)
+  (remaining, time_left) = (row.archive.size - row.saved, row.due - now)
+  line_rate = line.allowance.policy.line_rate
   Entry {
     row,
     share: sending?.share,
-    forecast: forecast.of(
-      row.archive.size - row.saved,
-      row.due - now,
-      sending?.pace else :no_sender,
-      line.allowance.policy.line_rate,
-    ),
+    forecast: if row.is_paused {
+      forecast.while_paused(remaining, time_left, sending is not none, line_rate)
+    } else {
+      forecast.of(remaining, time_left, sending?.pace else :no_sender, line_rate)
+    },
   }
 }
 
 fn unfinished_cells(entry: Entry) -> List<Text> {
-  Unfinished { archive, due, saved, yielded, rank } = entry.row
+  Unfinished { archive, due, saved, yielded, rank, .. } = entry.row
   [
     archive.name,
     entry.forecast.outlook.label,

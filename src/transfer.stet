@@ -25,7 +25,7 @@ pub data Batch { pieces: List<Piece>, unbroken: ByteCount, yielded: Duration, is
 
 pub type Transfer {
   pub readonly archive: Archive,
-  began: MonotonicTime,
+  began: MonotonicTime,  // Or was last resumed.
   terms: Terms? = none,  // None until the catalog has the archive.
   due: MonotonicTime,
   heard_at: MonotonicTime,
@@ -47,8 +47,11 @@ pub fn Transfer.new(take archive: Archive, now: MonotonicTime) -> Transfer {
 // seen here, so setting the server's date doesn't change what a running transfer needs.
 pub fn Transfer.follow(edit self, terms: Terms, date: Moment, now: MonotonicTime) {
   if @terms?.due != terms.due { @due = now + (terms.due - date) }
+  if @is_paused() and not terms.is_paused { @began = now }
   @terms = terms
 }
+
+pub fn Transfer.is_paused(self) -> Bool { @terms is some(terms) and terms.is_paused }
 
 // Starts asking for pieces, once the disk is ready for them.
 pub fn Transfer.open(edit self, take missing: Missing) { @missing = missing }
@@ -93,8 +96,11 @@ pub fn Transfer.backlog(self) -> Int { @waiting.size + @being_written }
 // `was_yielding` is about the time that has elapsed since the last tick.
 pub fn Transfer.tick(edit self, elapsed: Duration, was_yielding: Bool, target: Target) -> Tally {
   @arriving.tick(elapsed)
-  @progress.tick(elapsed)
-  if was_yielding and not @missing.is_empty() { @yielded += elapsed }
+  if not @is_paused() {
+    @progress.tick(elapsed)
+    if was_yielding and not @missing.is_empty() { @yielded += elapsed }
+  }
+
   if edit @link is some(link) { link.tick(target) } else { Tally {} }
 }
 
@@ -103,7 +109,7 @@ pub fn Transfer.queueing(self, now: MonotonicTime, max_age: Duration) -> Duratio
 }
 
 pub fn Transfer.pace(self, now: MonotonicTime) -> Pace {
-  if now - @began < warm_up { :starting } else { :bytes_a_second(@progress.rate()) }
+  if @is_paused() or now - @began < warm_up { :starting } else { :bytes_a_second(@progress.rate()) }
 }
 
 // A sender may have twice what it has lately used, and a little more to get started on. It needs a

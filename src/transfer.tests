@@ -79,3 +79,17 @@ test "an archive that has all arrived isn't yielding while it waits to be checke
   _ = transfer.tick(1s, true, policy.target)
   expect transfer.take_batch(start).yielded == 1s
 }
+
+test "a pause isn't yielding, is left out of the pace, and is followed by a new warm-up" {
+  var transfer = opened()
+  for second in 0..135 {
+    (now, is_paused) = (start + 1s * second, 20 <= second < 120)
+    transfer.follow(Terms { due: date + 1h, is_paused }, date, now)
+    expect (transfer.pace(now) == :starting) == (second is not 15..=19)
+    if not is_paused { transfer.accept(piece(second % 100)) }
+    _ = transfer.tick(1s, true, policy.target)
+  }
+
+  expect transfer.pace(start + 135s) == :bytes_a_second(piece_size)
+  expect transfer.take_batch(start).yielded == 35s
+}
