@@ -138,6 +138,9 @@ fn record_as_stored(archive: Archive) -> Verdict {
 
 // Returns false if no unfinished archive has that name.
 pub fn choose(name: Name, choice: Choice) -> Bool {
+  // This has its own answer even while the disk is failing.
+  if not database.state().unfinished.has(name) { return false }
+
   is_unfinished =
     database.change(rules.no_caller(), (catalog, tx) => catalog.choose(name, choice, tx.now))
   pass_on_terms(name)

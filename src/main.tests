@@ -67,9 +67,9 @@ fn with_server(scene: fn(), options: [Str] = [], writes: Writes = Writes {}) {
   })
 }
 
-fn ask(line: Str) -> Text {
-  reply = write_bytes("operator", "{line}\n", 1s)
-  close("operator")
+fn ask(line: Str, connection: Str = "operator") -> Text {
+  reply = write_bytes(connection, "{line}\n", 1s)
+  close(connection)
   reply.bytes().utf8_lossy()
 }
 
@@ -765,6 +765,117 @@ test "a rank and a pause need no sender, and last through other contents until a
     third = start_sending("branch", "loans", contents(500_000))
     wait(1s)
     expect cell("loans", :rank) == "normal" and third.wait_for_exit(1m) == 0
+  })
+}
+
+const choices: List<Text> = ["rank a low", "retarget a 6h", "pause a", "resume a"]
+
+test "a command that's malformed, has a wrong token or names no unfinished archive does nothing" {
+  with_server(() => {
+    _ = say(1, offer("a", "balances"))
+    expect exit_code_of_sending("b", "balances") == 0
+    wait(6s)
+    before = traces_of("a")
+    for words in [
+      "rank a urgent", "rank a", "retarget a 5", "retarget a -1s", "retarget a 3651d",
+      "retarget a 1ns", "retarget a --help", "pause", "pause a b", "resume ../a",
+    ] {
+      expect command(words) == usage
+    }
+
+    for words in choices {
+      expect ask("{words} a-guess-at-the-token") == "wrong token\n"
+      for other in [" b", " c"] {
+        expect command(words.replace(" a", other)) == "no unfinished archive has that name\n"
+      }
+    }
+
+    expect traces_of("a") == before
+    expect_done("retarget a 0s")
+    expect cell("a", :outlook) == "MISSED"
+    expect_done("retarget a 3650d")
+    expect cell("a", :target).starts_with("2037-02-26")
+  })
+}
+
+test "a command isn't done while the disk fails, and can be given again" {
+  with_server(() => {
+    _ = say(1, offer("a", "balances"))
+    wait(6s)
+    set_disk_fault(each(:full, :error))
+    for _ in 0..2 {
+      expect command("pause a") == "the disk failed, so try again\n"
+    }
+
+    expect command("pause c") == command("drop c")
+    set_disk_fault(:ok)
+    wait(10s)
+    expect_done("pause a")
+    power_loss()
+    start([])
+    expect cell("a", :outlook) == "WILL MISS (paused)"
+  })
+}
+
+// Every share that the server has sent since its reply of that number.
+fn shares_granted(since: Size) -> List<Size> {
+  Udp.reply.calls[since..].filter_map(call => {
+    if wire.decode(key_of(secret), call.args.bytes)?.body is some(:grant(grant)) {
+      grant.share
+    } else {
+      none
+    }
+  })
+}
+
+test "a pause holds from its answer, even if it comes while a transfer is starting" {
+  with_server(() => {
+    _ = say(1, offer("a", "balances"))
+    wait(6s)
+    set_disk_fault(:slow(100ms))
+    _ = start_sending("branch", "a", contents(200_000))
+    wait(50ms * each(0..10))
+    expect_done("pause a")
+    since = Udp.reply.calls.size
+    wait(3s)
+    expect shares_granted(since).max() == 0
+  })
+}
+
+test "whatever fails, a pause that was done holds, and the line does what the report says" {
+  with_server(() => {
+    bytes = contents(1_000_000)
+    first = start_sending("branch", "a", bytes)
+    wait(1s)
+    (answer, answered) = simulate(() => {
+      outcome = (command("pause a"), Udp.reply.calls.size)
+      wait(1500ms)
+      outcome
+    })
+
+    if first.exit_code() is not none { _ = start_sending("branch", "a", bytes) }
+    wait(6s)
+    since = Udp.reply.calls.size
+    wait(1s)
+    is_paused = cell("a", :outlook).contains("paused")
+    if cell("a", :rank) != "-" {
+      expect is_paused == shares_granted(since).all(share => share == 0)
+    }
+
+    if answer == "done\n" { expect is_paused and shares_granted(answered).max() == 0 }
+  })
+}
+
+test "when operators race, no choice is lost, and the transfer follows what was saved last" {
+  with_server(() => {
+    _ = start_sending("branch", "a", contents(500_000))
+    wait(1s)
+    answers =
+      simulate(only: [], () => tasks.map(choices, words => ask("{words} {operator_token}", words)))
+    expect answers.all(answer => answer == "done\n")
+    expect cell("a", :rank) == "low" and cell("a", :target).contains("T15:00:")
+    wait(allowance.tick_length)  // A resumed archive has no share before the next tick.
+    expect (cell("a", :outlook) == "paused") == (cell("a", :share) == "0 B/s")
   })
 }
 

@@ -593,10 +593,43 @@ test "an archive is saved from a crowd of late ones, which still gives way to th
   expect line.run(30s).median_wait < 25ms
 }
 
+// The total stays high during the pause, since nothing is queueing.
+test "archives that are resumed onto a line that has filled up meanwhile give way to it" {
+  senders = each(1, 8, 64)
+  var line = Line { payments_percent: 10, buffer: 250ms }
+  for _ in 0..senders { line.add_sender() }
+  _ = line.run(20s)
+  for who in 0..senders { line.suffer(:paused, who) }
+  _ = line.run(1s)
+  line.payments_percent = 90
+  before = line.senders.map(sender => sender.delivered)
+  _ = line.run(20s)
+  expect line.senders.map(sender => sender.delivered) == before
+
+  for who in 0..senders { line.suffer(:resumed, who) }
+  expect line.run(5s).worst_wait < 25ms + 3 * allowance.tick_length + 2 * line.route
+  after = line.run(20s)
+  expect after.mean_wait < 15ms and after.archives_percent > 0
+}
+
 // ## What several senders are obeying at once
 // `Line.run` adds that up at every millisecond, in these tests and in all the others.
 
-type Mishap = urgent_joins | small_joins | deaf | mute | cut_off | mended | surge | lull | lossy
+type Mishap =
+  | urgent_joins
+  | small_joins
+  | deaf
+  | mute
+  | cut_off
+  | mended
+  | surge
+  | lull
+  | lossy
+  | paused
+  | resumed
+  | promoted
+  | retargeted
+
 type Seat = Int where 0 <= it <= 3
 type Pause = Int where 0 <= it <= 30  // In ticks.
 type Mishaps = List<(Mishap, Seat, Pause)> where it.size <= 12
@@ -613,6 +646,10 @@ fn Line.suffer(edit self, mishap: Mishap, seat: Int) {
     :surge => @payments_percent = 95
     :lull => (@payments_percent, @losses_per_thousand) = (0, 0)
     :lossy => @losses_per_thousand = 200
+    :paused => @change_terms(who, terms => terms.is_paused = true)
+    :resumed => @change_terms(who, terms => terms.is_paused = false)
+    :promoted => @change_terms(who, terms => terms.rank = :high)
+    :retargeted => @change_terms(who, terms => terms.due = Moment.epoch() + 1m)
   }
 }
 
