@@ -42,6 +42,9 @@ fn settle(vault: Vault, id: TransferId, offer: Offer) -> Verdict? {
     Vault.publish(_, offer.archive, _) returned true or Vault.find(_, offer.archive) returned :same
   }
 
+  // **Pauses.** No piece is asked for before the saved terms have been passed on.
+  claim before fill(_, _, _) { pass_on_terms(offer.archive.name) returned _ }
+
   archive = offer.archive
   if database.state().stored_as(archive.name) is some(stored) {
     return if stored == archive { check_again(vault, archive) } else { :conflict }
@@ -138,6 +141,11 @@ fn record_as_stored(archive: Archive) -> Verdict {
 
 // Returns false if no unfinished archive has that name.
 pub fn choose(name: Name, choice: Choice) -> Bool {
+  // A choice is done only once it has been saved and passed on.
+  claim if succeeds and result {
+    Catalog.choose(_, name, choice, _) returned true and pass_on_terms(name) returned _
+  }
+
   // This has its own answer even while the disk is failing.
   if not database.state().unfinished.has(name) { return false }
 

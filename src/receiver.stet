@@ -20,6 +20,10 @@ const default_max_backlog = 116_000
 
 pub data Granted { transfer: TransferId, grant: Grant }
 
+spec fn Granted.respects_pause(self, transfers: Map<TransferId, Transfer>) -> Bool {
+  @grant.share == 0 or transfers.get(@transfer)?.terms?.is_paused != true
+}
+
 pub type Receiver {
   pub readonly allowance: Allowance,
   pub readonly grants: List<Granted> = [],  // From the latest tick.
@@ -107,11 +111,35 @@ pub fn Receiver.is_live(self, id: TransferId, now: MonotonicTime) -> Bool {
 
 // An archive may have no transfer. Its next one is then given the terms before it's opened.
 pub fn Receiver.follow(edit self, name: Name, terms: Terms, date: Moment, now: MonotonicTime) {
-  for id, edit transfer in @transfers {
+  claim every _, transfer in @transfers {
+    if transfer.archive.name == name { transfer.terms == terms }
+  }
+
+  id = follow_named(edit @transfers, name, terms, date, now) else return
+  if terms.is_paused { @grants = @grants.filter(granted => granted.transfer != id) }
+}
+
+// Returns the transfer that has that name.
+fn follow_named(
+  edit transfers: Map<TransferId, Transfer>,
+  name: Name,
+  terms: Terms,
+  date: Moment,
+  now: MonotonicTime,
+) -> TransferId? {
+  claim transfers.size == old transfers.size
+  claim every _, transfer in transfers {
+    if transfer.archive.name == name { transfer.terms == terms }
+  }
+
+  var named: TransferId? = none
+  for id, edit transfer in transfers {
     if transfer.archive.name != name { continue }
     transfer.follow(terms, date, now)
-    if terms.is_paused { @grants.retain(granted => granted.transfer != id) }
+    named = id
   }
+
+  named
 }
 
 pub fn Receiver.open(edit self, id: TransferId, take missing: Missing) {
@@ -199,6 +227,9 @@ pub fn Receiver.tick(edit self, now: MonotonicTime) {
 
   claim @outstanding.follows(old @outstanding, @allowance.total, now)
 
+  // **Pauses.** A paused archive is granted nothing.
+  claim every granted in @grants { granted.respects_pause(@transfers) }
+
   elapsed = now - @ticked_at
   @ticked_at = now
   was_yielding = @allowance.mode.is_yielding
@@ -226,6 +257,7 @@ fn tell_each(
   now: MonotonicTime,
 ) -> Set<TransferId> {
   claim transfers.size == old transfers.size
+  claim every id: TransferId { transfers.get(id)?.terms == (old transfers).get(id)?.terms }
 
   var recipients = Set<TransferId>()
   for granted in grants {
@@ -290,9 +322,13 @@ fn allot(
   claim result.sum(granted => granted.grant.share) <= allowance.total
   claim every granted in result { outstanding.counts(granted.transfer, granted.grant.share) }
   claim outstanding.follows(old outstanding, allowance.total, now)
+  claim every granted in result { granted.respects_pause(transfers) }
 
   var grants = List<Granted>(), ids = List<TransferId>(), requests = List<shares.Request>()
   for id, transfer in transfers {
+    invariant every unpaused in ids { transfers.get(unpaused)?.terms?.is_paused != true }
+    invariant every granted in grants { granted.grant.share == 0 }
+
     if transfer.queueing(now, cadence.heard_for()) is none { continue }
     if transfer.is_paused() {
       grants.push(Granted { transfer: id, grant: transfer.grant(0, cadence) })
@@ -309,6 +345,7 @@ fn allot(
   portions = shares.divide(allowance.total, requests)
   for at, portion in portions {
     invariant grants.sum(granted => granted.grant.share) <= portions[..at].sum()
+    invariant every granted in grants { granted.respects_pause(transfers) }
 
     transfer = transfers.get(ids[at]) else panic("the id came from this map")
     share = outstanding.grant(ids[at], portion)

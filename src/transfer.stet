@@ -25,8 +25,8 @@ pub data Batch { pieces: List<Piece>, unbroken: ByteCount, yielded: Duration, is
 
 pub type Transfer {
   pub readonly archive: Archive,
-  began: MonotonicTime,  // Or was last resumed.
-  terms: Terms? = none,  // None until the catalog has the archive.
+  began: MonotonicTime,               // Or was last resumed.
+  pub readonly terms: Terms? = none,  // None until the catalog has the archive.
   due: MonotonicTime,
   heard_at: MonotonicTime,
   link: Link? = none,                    // None until the first piece or probe.
