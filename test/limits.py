@@ -4,7 +4,7 @@ import filecmp, hmac, itertools, os, socket, struct, sys, time
 
 sys.dont_write_bytecode = True
 sys.path.insert(0, os.path.join(os.path.dirname(os.path.abspath(__file__)), "support"))
-from programs import KEY, PORT, start_sender, start_server, status, stop_server
+from programs import KEY, PORT, command, start_sender, start_server, status, stop_server
 
 GRANT, VERDICT = 4, 5
 CORRUPT, BUSY, STALE = 2, 3, 6
@@ -88,6 +88,13 @@ transfer = next(transfers)
 kind, fields = ask(transfer, offer(transfer, fresh_challenge(), "one-too-many", 0))
 assert (kind, fields[0]) == (VERDICT, BUSY)
 
+# The commands work on a full catalog, for the largest archive and the longest name.
+for name in ["largest", f"{0:0200}"]:
+    for words in [f"rank {name} high", f"retarget {name} 3650d", f"pause {name}"]:
+        assert command(words) == "done\n"
+assert command("resume largest") == "done\n"
+
 report = status()
+assert report.count("  high\n") == 2 and report.count("(paused)") == 1
 assert "10000 unfinished" in report and len(report.splitlines()) == 7 + 10_000 + 20, report[:500]
 stop_server(server)

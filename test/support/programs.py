@@ -41,7 +41,11 @@ def start_sender(name, size, within, port=PORT):
     )
 
 
-def status():
+def command(words):
     with socket.create_connection(("127.0.0.1", PORT + 1), timeout=30) as connection:
-        connection.sendall(f"status {TOKEN}\n".encode())
+        connection.sendall(f"{words} {TOKEN}\n".encode())
         return connection.makefile().read()
+
+
+def status():
+    return command("status")
