@@ -2,7 +2,7 @@
 A UDP server that receives a bank's bulk archives over the line that also carries its payments, and
 a sender to go with it. The server reads rising delay as a queue, and shrinks the senders' allowance
 before the payments suffer. Operators see progress, time spent yielding, and which archives will
-miss their targets.
+miss their targets, and can rank, retarget or pause them.
 
 ## Running it
 `stet release` builds the server as out/main, and the sender as out/send. Then, in bash:
@@ -30,19 +30,40 @@ On a busy night, the report looks like this:
     yielded: 3h00m since the server started
     archives: 3 unfinished, 2 in trouble
 
-    ARCHIVE  OUTLOOK                SAVED      SIZE       SHARE   TO GO  TARGET                YIELDED
-    loans    WILL MISS                10%    4.0 GB  400.0 kB/s   2h46m  2027-01-08T05:00:00Z    2h00m
-    audit    WILL MISS (no sender)     0%  400.0 MB           -       -  2027-01-08T06:00:00Z       0s
-    cards    on time                  75%  400.0 MB  100.0 kB/s  18m31s  2027-01-08T06:00:00Z    1m15s
-    fx       stored on time          100%  400.0 MB           -       -  2027-01-08T02:00:00Z       0s
+    ARCHIVE  OUTLOOK                SAVED      SIZE       SHARE   TO GO  TARGET                YIELDED  RANK
+    loans    WILL MISS                10%    4.0 GB  400.0 kB/s   2h46m  2027-01-08T05:00:00Z    2h00m  high
+    audit    WILL MISS (no sender)     0%  400.0 MB           -       -  2027-01-08T06:00:00Z       0s  low
+    cards    on time                  75%  400.0 MB  100.0 kB/s  18m31s  2027-01-08T06:00:00Z    1m15s  high
+    fx       stored on time          100%  400.0 MB           -       -  2027-01-08T02:00:00Z       0s  -
 
 If a stored archive is sent again, the server reads its file back. If that's missing or different,
 the sender exits with 1, and the report lists the archive as `DAMAGED` and in trouble. The file is
 left alone and the name stays taken. To mend it, copy the right bytes into data/archives/, and send
 it once more.
 
-`drop ARCHIVE TOKEN`, on the same port, clears away an unfinished archive that nobody will send.
-That port is plain text, so keep it on this machine or on a private network.
+## Operators' commands
+These go to the same port as `status`. It's plain text, so keep it on this machine or on a private
+network.
+
+| Command | What it does |
+|-|-|
+| `rank ARCHIVE high\|normal\|low TOKEN` | Chooses whose needs are met first. An archive starts as `normal`. |
+| `retarget ARCHIVE TIME TOKEN` | Sets the target to TIME from now, written as for `--within`. |
+| `pause ARCHIVE TOKEN` | Gives its part to the others. Its sender keeps its place, and waits. |
+| `resume ARCHIVE TOKEN` | Ends a pause. |
+| `drop ARCHIVE TOKEN` | Clears away an unfinished archive that nobody is sending. |
+
+The first four work on any unfinished archive, with or without a sender. Each answers `done` once
+it's saved, counts from the next tick, and is logged with the operator's name. A rank or a pause
+lasts until the archive is stored or dropped, through restarts, new senders and other contents. A
+new target is kept if the same contents are sent again, but other contents bring their own.
+
+**A high archive that can't be saved still comes before every lower one,** and can make them miss
+too. To let them by, pause it or lower its rank.
+
+A paused archive is `MISSED (paused)` once its target has passed. Before that it's
+`WILL MISS (paused)` if it has no sender or even the whole line would be too slow, and otherwise
+`paused`. The first two count as in trouble.
 
 ## How it gives way
 - **Queueing** is how far a sender's delay is above its lowest of the last ten minutes, allowing for
@@ -53,9 +74,11 @@ That port is plain text, so keep it on this machine or on a private network.
   eighth or more at each tick above the target, down to nothing. Lost pieces or a slow disk cut it
   too. After a queue, it waits for that to drain. It also eases off after ten seconds at the line's
   rate, so that no queue can creep up. (src/allowance.stet)
-- **The shares** first cover what each archive needs for its target. A late archive gets more of
-  the total, and never a larger total. A share changes hands only once the grants that gave it have
-  lapsed. (src/shares.stet, src/outstanding.stet)
+- **The shares** start at a quarter of an equal part for each unpaused archive. Then each in turn is
+  raised to what its target needs, and what's spare is split equally. Turns go by rank, and then by
+  the fewest bytes left per second left, with those past their targets last in their rank. No target
+  or rank makes the total larger. A share changes hands only once the grants that gave it have
+  lapsed. (src/shares.stet, src/standing.stet, src/outstanding.stet)
 - **Probes and grants** thin out in a crowd, which on 10 Mbit/s is 20 senders or more. When the total
   is nothing, all the probes together take a sixtieth of the line. (src/cadence.stet)
 
@@ -80,6 +103,7 @@ With 256 senders and payments at nine tenths, a payment waits 7 ms on average, a
 - Even on a line that bears them, a crowd's probes need 2% of it. And a crowd is slowed by random
   losses: with one datagram in 200 lost, 256 senders get a fifth of the line, and one gets a third.
 - A 257th sender is refused until there's room, however urgent it is, and isn't yet in the report.
+  Paused archives' senders count toward the 256, and toward a crowd.
 - A queue that never empties can pass for the minimum, as under a stream of short archives on a
   nearly full line. With payments at 97%, those made them wait over 150 ms.
 - A longer route with losses may stop the archives for ten minutes. The payments come first.
@@ -89,8 +113,7 @@ With 256 senders and payments at nine tenths, a payment waits 7 ms on average, a
 - Shares are exact as granted, and a cut may take a second to bind.
 - A target means stored and checked, and the forecast leaves out the check, which takes about a
   second a gigabyte. So a large archive can be "on time", and then be stored late.
-- Archives that are short of time split the line equally, so one that has missed its target can make
-  another miss too.
+- Data from before there were ranks opens as it is, but going back to that build takes a backup.
 
 ## What's proved
 The first four are about the receiver in src/receiver.stet, which makes every decision about the
@@ -98,8 +121,9 @@ line. That the running server gives it the right settings, times and datagrams, 
 unchanged, is only tested.
 
 - The total never grows while any sender's measured queueing is above the target, whatever the
-  archives' targets are. It falls by at least an eighth at each such tick, though in a crowd only
-  for a reading from the last 50 ms.
+  archives' targets, ranks and pauses are. Such a reading cuts it by at least an eighth at every tick
+  for a second, unless a newer one replaces it. That's with up to one sender for each 63,000 bytes a
+  second of line, so 19 on 10 Mbit/s. In a crowd, only a reading from the last 50 ms has to cut it.
 - On a line with 4,200 bytes a second for each sender, the probe interval that's worked out keeps
   all their probes within the total, or a sixtieth of the line if that's more. That senders are told
   it and obey it, and what offers and replies take, is only tested.
@@ -113,9 +137,15 @@ unchanged, is only tested.
 - A sender takes no larger share from a grant than it was given, and begins no piece on it once a
   second has passed since the datagram that the grant had seen. That it spaces its pieces at that
   share, and takes up a newer grant at once, is only tested.
-- When the total is divided, each sender's part is what it needs and can use, or else at least an
-  equal one. Working out what it needs and can use is only tested. So is its getting all of that
-  part, once no other sender can be obeying it.
+- When the total is divided, each archive's part is at least a quarter of an equal one, if it can use
+  that, and never more than it can use. None gets more than that quarter while one ahead of it has
+  less than it needs and can use, and none goes short unless the whole total has been given out. A
+  higher rank is always ahead, and within a rank, so is one with time left of one that's past its
+  target. The rest of the order, the equal split of what's spare, and working out each archive's
+  need, use and place are only tested. So is its getting all of its part, once no other sender can
+  be obeying it.
+- No tick grants anything to a transfer that's marked as paused. That it's so marked from `done`
+  until it's resumed, through restarts and new senders, is only tested.
 - A transfer's verdict is "stored" only if the catalog says so, and the file was read back and
   matched during that transfer. An archive is recorded only once it's in archives/, and a sender that
   gets any other verdict doesn't exit with 0. This trusts the store's library and the disk. That the
@@ -126,8 +156,10 @@ unchanged, is only tested.
   own, and that an ended transfer's pieces and probes are ignored, is only tested.
 - No stamp, sequence or piece makes the receiver panic as it hears it. That the ticks afterward
   survive any stamps is only tested.
-- An archive is called on time exactly when its pace would bring the rest by its target. Measuring
-  that pace, and what's left of the archive and of its time, is only tested.
+- An unpaused archive is called on time exactly when its pace would bring the rest by its target. A
+  paused one is in trouble exactly when it's late, has no sender, or couldn't fit the whole line.
+  Which forecast the report asks for, and the pace, sender, bytes and time that it gives it, are
+  only tested.
 
 ## What's checked at run time
 - Every datagram's HMAC, and every archive's SHA-256, read back before it's moved to archives/.
@@ -146,6 +178,10 @@ unchanged, is only tested.
   pieces do when one is cut off (src/main.tests).
 - That the running server yields at the operator's `--target`, and gives an urgent archive the share
   that its target needs (src/main.tests).
+- That an archive which fits is saved from late ones, even 255 of them, and that a rank decides
+  between two that can't both fit (src/shared_line.tests, and by hand slow/choices.py).
+- That the operators' commands are answered, logged and kept as described, even if they race, the
+  disk fails or the server crashes (src/main.tests).
 - That an archive which was reported as stored survives crashes, power cuts and a failing disk, and
   that an interrupted one resumes (src/main.tests).
 - That a damaged copy stays in the report until it's found whole, and that checking one holds up no
