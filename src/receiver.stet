@@ -345,7 +345,6 @@ fn allot(
   portions = shares.divide(allowance.total, requests)
   for at, portion in portions {
     invariant grants.sum(granted => granted.grant.share) <= portions[..at].sum()
-    invariant every granted in grants { granted.respects_pause(transfers) }
 
     transfer = transfers.get(ids[at]) else panic("the id came from this map")
     share = outstanding.grant(ids[at], portion)

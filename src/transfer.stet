@@ -95,6 +95,9 @@ pub fn Transfer.backlog(self) -> Int { @waiting.size + @being_written }
 
 // `was_yielding` is about the time that has elapsed since the last tick.
 pub fn Transfer.tick(edit self, elapsed: Duration, was_yielding: Bool, target: Target) -> Tally {
+  // All the senders' tallies can be added up without overflow.
+  claim -(1 << 62) <= result.sent <= 1 << 62 and -(1 << 62) <= result.arrived <= 1 << 62
+
   @arriving.tick(elapsed)
   if not @is_paused() {
     @progress.tick(elapsed)
