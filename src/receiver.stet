@@ -278,6 +278,9 @@ fn tick_each(
 
   var all = Tally {}
   for _, edit transfer in transfers {
+    invariant max(all.sent, -all.sent) <= (transfers.size - _rest.size()) * (1 << 62)
+    invariant max(all.arrived, -all.arrived) <= (transfers.size - _rest.size()) * (1 << 62)
+
     tally = transfer.tick(elapsed, was_yielding, target)
     all.sent += tally.sent
     all.arrived += tally.arrived
