@@ -1,7 +1,8 @@
 # Notes
 
 ## Open questions
-None.
+- On a line of under 63,000 bytes a second, PROTOCOL.md makes even one sender a crowd, so its high
+  reading cuts the total only once. Should a lone sender be an exception there? For now it isn't.
 
 ## Rules that must always hold
 1. The total allowance never grows while measured queueing is above the target, even for a late

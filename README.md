@@ -140,7 +140,7 @@ unchanged, is only tested.
 - When the total is divided, each archive's part is at least a quarter of an equal one, if it can use
   that, and never more than it can use. None gets more than that quarter while one ahead of it has
   less than it needs and can use, and none goes short unless the whole total has been given out. A
-  higher rank is always ahead, and within a rank, so is one with time left of one that's past its
+  higher rank is always ahead. Within a rank, one with time left is ahead of one that's past its
   target. The rest of the order, the equal split of what's spare, and working out each archive's
   need, use and place are only tested. So is its getting all of its part, once no other sender can
   be obeying it.
