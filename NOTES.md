@@ -1,8 +1,9 @@
 # Notes
 
 ## Open questions
-- On a line of under 63,000 bytes a second, PROTOCOL.md makes even one sender a crowd, so its high
-  reading cuts the total only once. Should a lone sender be an exception there? For now it isn't.
+- Taking up a remembered total would break rule 1 if any sender's queueing is above the target at
+  that tick. Rule 1 wins, so the total isn't raised, then or later. The archive still counts as able
+  to use it for two seconds. Should the raise wait for the queue to go instead?
 
 ## Rules that must always hold
 1. The total allowance never grows while measured queueing is above the target, even for a late
@@ -19,6 +20,10 @@
    of it has less than it needs and can use.
 10. From `done` until it's resumed or dropped, a paused archive is granted nothing, whatever restarts.
 11. No command makes the total grow while queueing is above the target, or the shares exceed it.
+12. Taking up a remembered total never lowers the total, and never raises it above one that it had in
+    the last ten seconds.
+13. With nothing remembered, an archive starts as if no other had been stored: the total climbs a step
+    at a time, and the archive counts as able to use only what its own pieces show.
 
 ## Other rules
 - A cut reaches a sender with its next grant. If grants are lost, it stops within a second.
@@ -29,7 +34,7 @@
 - A sender's probes take up to 1 kB/s beyond its share, even when that's nothing.
 - In a crowd, a reading above the target cuts the total for one tick, and then only holds it, until
   that sender's next. With no more than one sender for each 63,000 bytes a second of line, it cuts at
-  every tick for a second, unless a newer one replaces it. On a slower line, even one is a crowd.
+  every tick for a second, unless a newer one replaces it.
 - A pause in the server itself, such as a write that blocks, counts as queueing.
 - Losing more than 2% of a tick's datagrams counts as congestion, whatever the cause.
 - A datagram that's overtaken counts as lost only if it's still missing a whole tick later, so after
@@ -40,7 +45,14 @@
   once, the payments may wait about twice the target.
 - After ten seconds at the line's rate, the total falls by an eighth and climbs again, so that any
   queue drains. That costs under 2% of a quiet line, and doesn't count as yielding.
-- The total doesn't grow past about twice what the senders are using.
+- The total doesn't grow past about twice what the senders are using, except that an archive which
+  takes up a remembered total counts as able to use that for two seconds, or until it has all arrived.
+- An archive's last piece is the one that completes it. Copies that come later don't count. If its
+  check takes over ten seconds, it still replaces the remembered total, and so leaves none.
+- A remembered total is taken up after the tick's own step or cut. Losses, a slow disk or a queue
+  that's draining within the target don't stop that, and they cut or hold it from the next tick.
+- If a sender is first heard before the disk is ready for its pieces, it takes up the total once the
+  disk is, provided that one is still remembered. Resuming a paused archive takes up nothing.
 - Each unpaused archive that's being heard gets a quarter of an equal part. Then each in turn is
   raised to its need, and what's spare is split equally. None gets more than it can use.
 - Turns go by rank, and then by the fewest bytes left per second left. Those at or past their targets

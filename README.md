@@ -100,6 +100,8 @@ With 256 senders and payments at nine tenths, a payment waits 7 ms on average, a
 - A line bears one sender for each 4,200 bytes a second: all 256 from 8.7 Mbit/s, 119 on 4 Mbit/s,
   and 29 on 1 Mbit/s. The server doesn't enforce that. More senders still take 70 bytes a second
   each, which never yields. On 1 Mbit/s, use 16 at most, or the archives get only a fifth of the line.
+- On a line of under 63,000 bytes a second, even a lone sender is a crowd. So its high reading cuts
+  the total once, and then only holds it until the next.
 - Even on a line that bears them, a crowd's probes need 2% of it. And a crowd is slowed by random
   losses: with one datagram in 200 lost, 256 senders get a fifth of the line, and one gets a third.
 - A 257th sender is refused until there's room, however urgent it is, and isn't yet in the report.
