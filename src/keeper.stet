@@ -17,11 +17,14 @@ const checkpoint_interval = 2s
 
 // Returns none if the sender fell silent, or the server is stopping.
 pub fn receive(vault: Vault, id: TransferId, offer: Offer) -> Verdict? {
-  settle(vault, id, offer) catch e {
+  verdict = settle(vault, id, offer) catch e {
     if tasks.is_canceled() { return none }
     Log.line("{offer.archive.name} can't be written: {e}")
-    :trouble
+    return :trouble
   }
+
+  if verdict is some(:stored) { Line.note_stored(id) }
+  verdict
 }
 
 fn settle(vault: Vault, id: TransferId, offer: Offer) -> Verdict? {

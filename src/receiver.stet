@@ -7,6 +7,7 @@ import /share/pieces { Missing }
 import /share/wire { Grant, Mark, Piece, TransferId }
 import ./allowance { Allowance, Conditions, Policy, Target }
 import ./cadence { Cadence }
+import ./carryover { Carryover, PastTotal }
 import ./forecast { Pace }
 import ./link { Tally }
 import ./outstanding { Outstanding }
@@ -33,6 +34,7 @@ pub type Receiver {
   transfers: Map<TransferId, Transfer> = Map(),
   clocks: SenderClocks = SenderClocks(),  // No other field holds a sender's time.
   outstanding: Outstanding = Outstanding(),
+  carryover: Carryover = Carryover(),
   ticked_at: MonotonicTime,
   max_backlog: Size,
 }
@@ -71,6 +73,7 @@ pub shared port Line = Receiver {
   open,
   hear,
   take_batch,
+  note_stored,
   remove,
   tick,
   latest_grants,
@@ -162,7 +165,11 @@ pub fn Receiver.hear(
   if transfer.is_abandoned(now) { return }
   transfer.hear(mark.sequence, @clocks.delay(id, mark.stamp, now), now)
   if @seen.is_disk_behind { return }
+  was_lacking = transfer.lacks_pieces()
   if take piece is some(arrived) { transfer.accept(arrived) }
+  if was_lacking and not transfer.lacks_pieces() {
+    @carryover.note_last_piece(id, PastTotal { total: @allowance.total, at: now })
+  }
 }
 
 pub fn Receiver.take_batch(edit self, id: TransferId, now: MonotonicTime) -> Batch {
@@ -170,9 +177,13 @@ pub fn Receiver.take_batch(edit self, id: TransferId, now: MonotonicTime) -> Bat
   transfer.take_batch(now)
 }
 
+// Call this before the transfer is removed.
+pub fn Receiver.note_stored(edit self, id: TransferId) { @carryover.note_stored(id) }
+
 pub fn Receiver.remove(edit self, id: TransferId) {
   _ = @transfers.swap_remove(id)
   @clocks.forget(id)
+  @carryover.forget(id)
 }
 
 // ## For operators
@@ -367,6 +378,7 @@ pub type Call =
   | open(TransferId, Missing)
   | hear(TransferId, Mark, Piece?, MonotonicTime)
   | take_batch(TransferId, MonotonicTime)
+  | note_stored(TransferId)
   | remove(TransferId)
   | tick(MonotonicTime)
   | latest_grants
@@ -420,6 +432,10 @@ fn answer_alike(edit plain: Receiver, edit ahead: Receiver, offsets: Offsets, ca
     :hear(id, mark, piece, now) => {
       plain.hear(id, mark, piece, now)
       ahead.hear(id, Mark { ..mark, stamp: set_ahead(mark.stamp, id, offsets) }, piece, now)
+    }
+    :note_stored(id) => {
+      plain.note_stored(id)
+      ahead.note_stored(id)
     }
     :remove(id) => {
       plain.remove(id)

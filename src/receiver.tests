@@ -7,7 +7,7 @@ const policy = Policy { line_rate: 256_000, target: 25ms }
 fn archive_named(name: Name) -> Archive { Archive { name, size: 1 << 30, digest: [0; 32] } }
 
 // Two senders, 0 and 1. The first one's archive is already late.
-type Bench { receiver: Receiver, ticks: wire.Sequence = 0 }
+type Bench { receiver: Receiver, ticks: wire.Sequence = 0, heard: Map<u64, Int> = Map() }
 
 fn Bench.new(max_backlog: Size = 1000, line_rate: allowance.LineRate = 256_000) -> Bench {
   var receiver = Receiver(Policy { ..policy, line_rate }, start, max_backlog)
@@ -189,4 +189,90 @@ test "the total doesn't grow for paused archives" {
   for i in 0..2 { bench.pause("archive-{i}") }
   bench.run(10, [0s, 0s])
   expect bench.receiver.allowance.total == 0 and bench.shares() == [0, 0]
+}
+
+// ## Going on from the last archive's total
+
+// Senders 0 and 1 keep the total climbing, by 1,000 at each tick in which they're heard.
+
+// These are for other senders, whose archives have two pieces.
+fn Bench.admit(edit self, id: u64) {
+  archive = Archive { name: "file-{id}", size: 2 * piece_size, digest: [0; 32] }
+  expect @receiver.admit(TransferId(id), archive, @now()) == :started
+}
+
+fn Bench.open(edit self, id: u64) {
+  @receiver.open(TransferId(id), Missing.everything(2 * piece_size))
+}
+
+fn Bench.hear(edit self, id: u64, index: pieces.PieceIndex? = none, size: Size = piece_size) {
+  @heard.increment(id)
+  sequence = @heard.get(id) else panic("it has just been counted")
+  mark = Mark { sequence, stamp: u64((@now() - start).micros()) }
+  piece = index.map(it => Piece { index: it, bytes: List.filled(size, u8(0)) })
+  @receiver.hear(TransferId(id), mark, piece, @now())
+}
+
+fn Bench.deliver(edit self, id: u64) {
+  @admit(id)
+  @open(id)
+  for index in 0..2 { @hear(id, index) }
+}
+
+fn Bench.store(edit self, id: u64) {
+  @receiver.note_stored(TransferId(id))
+  @receiver.remove(TransferId(id))
+}
+
+fn Bench.remembered(self) -> Int? { @receiver.carryover.total(@now()) }
+
+test "the total at a stored archive's last piece is remembered until ten seconds after that piece" {
+  var bench = Bench()
+  bench.admit(9)
+  bench.open(9)
+  bench.hear(9, 1)
+  bench.run(10, [0s, 0s])
+  bench.hear(9, 0, size: 1)  // This isn't a piece of it.
+  bench.run(10, [0s, 0s])
+  bench.hear(9, 0)
+  bench.run(10, [0s, 0s])
+  bench.hear(9, 1)  // This is a copy.
+  expect bench.remembered() is none
+
+  bench.store(9)
+  bench.run(189, [0s, 0s])
+  expect bench.remembered() == 20_000
+  bench.run(1, [0s, 0s])
+  expect bench.remembered() is none
+}
+
+test "the next archive to be stored replaces the total, even with one that's lower or too old" {
+  var bench = Bench()
+  bench.run(10, [0s, 0s])
+  bench.deliver(8)
+  bench.run(10, [0s, 0s])
+  bench.deliver(9)
+  bench.store(9)
+  (ticks, left) = each((0, some(10_000)), (190, none))
+  bench.run(ticks, [0s, 0s])
+  expect bench.remembered() == 20_000
+  bench.store(8)
+  expect bench.remembered() == left
+}
+
+test "a transfer that isn't stored, or brought no piece, neither leaves a total nor clears one" {
+  var bench = Bench()
+  bench.run(10, [0s, 0s])
+  bench.deliver(9)
+  bench.store(9)
+  bench.run(10, [0s, 0s])
+
+  bench.deliver(8)
+  bench.receiver.remove(TransferId(8))
+  expect bench.remembered() == 10_000
+
+  bench.admit(8)
+  bench.hear(8, 0)  // Nothing was asked for.
+  bench.store(8)
+  expect bench.remembered() == 10_000
 }

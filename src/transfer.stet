@@ -56,6 +56,8 @@ pub fn Transfer.is_paused(self) -> Bool { @terms is some(terms) and terms.is_pau
 // Starts asking for pieces, once the disk is ready for them.
 pub fn Transfer.open(edit self, take missing: Missing) { @missing = missing }
 
+pub fn Transfer.lacks_pieces(self) -> Bool { not @missing.is_empty() }
+
 pub fn Transfer.hear(edit self, sequence: Sequence, delay: Duration, now: MonotonicTime) {
   if edit @link is some(link) {
     if not link.hear(sequence, delay, now) { return }
