@@ -92,6 +92,15 @@ pub fn Allowance.adjust(edit self, seen: Conditions, usable: Int) {
   @total = total
 }
 
+// Goes back up to a remembered total, unless any sender's queueing is above the target.
+pub fn Allowance.take_up(edit self, remembered: Rate, seen: Conditions) {
+  require remembered <= @policy.line_rate
+
+  if seen.queueing is some(queueing) and queueing <= @policy.target and not seen.may_be_queueing {
+    @total = max(@total, remembered)
+  }
+}
+
 fn Allowance.ease_off_if_full(edit self) {
   if @total < @policy.line_rate {
     @full_ticks = 0

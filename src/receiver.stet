@@ -5,7 +5,7 @@ must only panic explicitly
 import /share/archive { Archive, Name }
 import /share/pieces { Missing }
 import /share/wire { Grant, Mark, Piece, TransferId }
-import ./allowance { Allowance, Conditions, Policy, Target }
+import ./allowance { Allowance, Conditions, Policy, Rate, Target }
 import ./cadence { Cadence }
 import ./carryover { Carryover, PastTotal }
 import ./forecast { Pace }
@@ -257,8 +257,49 @@ pub fn Receiver.tick(edit self, now: MonotonicTime) {
     is_disk_behind: backlog >= @max_backlog,
   }
 
-  @grants = allot(edit @allowance, edit @outstanding, @seen, @transfers, cadence, now)
+  // This comes first, so that no step is added to a total that has just been taken up.
+  @allowance.adjust(@seen, usable_by_all(@transfers, @allowance.policy, cadence, now))
+
+  remembered = @carryover.total(now)
+  if take_up_each(edit @transfers, remembered, cadence, now) and remembered is some(total) {
+    @allowance.take_up(total, @seen)
+  }
+
+  @grants = allot(@allowance, edit @outstanding, @transfers, cadence, now)
   @recipients = tell_each(edit @transfers, @grants, cadence, now)
+}
+
+fn usable_by_all(
+  transfers: Map<TransferId, Transfer>,
+  policy: Policy,
+  cadence: Cadence,
+  now: MonotonicTime,
+) -> Int {
+  require transfers.size <= max_senders
+
+  var usable = 0
+  for _, transfer in transfers {
+    if transfer.is_heard(cadence, now) { usable += transfer.usable(policy, now) }
+  }
+
+  usable
+}
+
+// Returns whether any transfer takes up the remembered total at this tick.
+fn take_up_each(
+  edit transfers: Map<TransferId, Transfer>,
+  remembered: Rate?,
+  cadence: Cadence,
+  now: MonotonicTime,
+) -> Bool {
+  claim transfers.size == old transfers.size
+
+  var is_taken_up = false
+  for _, edit transfer in transfers {
+    if transfer.is_heard(cadence, now) and transfer.take_up(remembered, now) { is_taken_up = true }
+  }
+
+  is_taken_up
 }
 
 fn tell_each(
@@ -325,9 +366,8 @@ fn worst_queueing(
 // A sender that isn't being heard gets no grant, and stops when its last one lapses. A paused
 // archive's sender gets a share of nothing, which keeps it waiting and probing.
 fn allot(
-  edit allowance: Allowance,
+  allowance: Allowance,
   edit outstanding: Outstanding,
-  seen: Conditions,
   transfers: Map<TransferId, Transfer>,
   cadence: Cadence,
   now: MonotonicTime,
@@ -343,7 +383,7 @@ fn allot(
     invariant every unpaused in ids { transfers.get(unpaused)?.terms?.is_paused != true }
     invariant every granted in grants { granted.grant.share == 0 }
 
-    if transfer.queueing(now, cadence.heard_for()) is none { continue }
+    if not transfer.is_heard(cadence, now) { continue }
     if transfer.is_paused() {
       grants.push(Granted { transfer: id, grant: transfer.grant(0, cadence) })
       continue
@@ -353,7 +393,6 @@ fn allot(
     requests.push(transfer.request(allowance.policy, now))
   }
 
-  allowance.adjust(seen, requests.sum(request => request.usable))
   outstanding.begin_tick(allowance.total, now)
 
   portions = shares.divide(allowance.total, requests)

@@ -276,3 +276,143 @@ test "a transfer that isn't stored, or brought no piece, neither leaves a total 
   bench.store(8)
   expect bench.remembered() == 10_000
 }
+
+fn Bench.total(self) -> Int { @receiver.allowance.total }
+
+// It remembers a total of 100,000 from four seconds ago, and has been idle since.
+fn bench_after_archive() -> Bench {
+  var bench = Bench()
+  bench.run(100, [0s, 0s])
+  bench.deliver(9)
+  bench.store(9)
+  bench.run(80, [])
+  expect bench.remembered() == 100_000 and bench.total() == 0
+  bench
+}
+
+// This sender probes in each tick, and so shows no use for its share.
+fn Bench.probe(edit self, id: u64, ticks: Int, delays: [Duration] = []) {
+  for _ in 0..ticks {
+    @hear(id)
+    @run(1, delays)
+  }
+}
+
+test "a sender takes up the total when it's first heard, and may use it for two seconds" {
+  var bench = bench_after_archive()
+  bench.admit(8)
+  bench.open(8)
+  bench.run(10, [])
+  expect bench.total() == 0
+
+  for _ in 0..40 {
+    bench.probe(8, 1)
+    expect bench.total() == 100_000 and bench.shares() == [100_000]
+  }
+
+  bench.probe(8, 1)
+  expect bench.total() == 100_000 and bench.shares() == [4000]
+}
+
+test "every new sender takes it up, together or in turn, and none is granted it twice" {
+  var bench = bench_after_archive()
+  for id in 6..9 {
+    bench.admit(u64(id))
+    bench.open(u64(id))
+  }
+
+  bench.hear(6)
+  bench.probe(7, 1)
+  expect bench.total() == 100_000 and bench.shares() == [50_000, 50_000]
+  bench.run(60, [])
+  expect bench.total() == 0
+
+  bench.probe(7, 1)  // It isn't new.
+  expect bench.total() == 1000
+  bench.probe(8, 1)
+  expect bench.total() == 100_000
+}
+
+test "a sender that's heard before the disk is ready takes up the total then, if it's still kept" {
+  var bench = bench_after_archive()
+  bench.admit(8)
+  (ticks, total) = each((1, 100_000), (118, 100_000), (119, 1000))
+  bench.probe(8, ticks)
+  expect bench.total() == 0
+  bench.open(8)
+  bench.probe(8, 1)
+  expect bench.total() == total
+}
+
+test "a sender that was heard before the archive was stored takes up nothing" {
+  var bench = Bench()
+  bench.run(100, [0s, 0s])
+  bench.deliver(9)
+  bench.run(100, [])
+  bench.admit(8)
+  bench.probe(8, 1)
+  bench.store(9)
+  bench.open(8)
+  bench.probe(8, 1)
+  expect bench.remembered() == 100_000 and bench.total() == 1000
+}
+
+test "an archive that's paused or lacks nothing takes up nothing, even once it's resumed" {
+  var bench = bench_after_archive()
+  for id in [7, 8] { bench.admit(u64(id)) }
+  bench.hear(7)
+  bench.probe(8, 1)
+  bench.receiver.open(TransferId(7), Missing.nothing())
+  bench.pause("file-8")
+  bench.open(8)
+  bench.probe(8, 1)
+  expect bench.total() == 0 and bench.shares() == [0, 0]
+
+  bench.receiver.follow("file-8", Terms { due: date }, date, bench.now())
+  bench.probe(8, 10)
+  expect bench.total() == 4000 and bench.remembered() == 100_000
+}
+
+test "taking up doesn't lower a total that has climbed higher" {
+  var bench = Bench()
+  bench.run(10, [0s, 0s])
+  bench.deliver(9)
+  bench.store(9)
+  bench.run(10, [0s, 0s])
+  bench.admit(8)
+  bench.open(8)
+  bench.probe(8, 1, [0s, 0s])
+  expect bench.total() == 21_000
+}
+
+// A new sender can't see a queue that was there before it.
+test "the total isn't raised while another sender's reading is above the target, or afterward" {
+  var bench = bench_after_archive()
+  if each(false, true) {
+    for id in 10..60 { bench.admit(u64(id)) }  // In a crowd, the reading only holds the total.
+  }
+
+  bench.run(10, [0s, 0s])
+  bench.run(1, [0s, 26ms])
+  bench.run(each(0, 5), [0s])
+  before = bench.total()
+  bench.admit(8)
+  bench.open(8)
+  bench.probe(8, 1, [0s])
+  expect bench.total() <= before
+
+  bench.probe(8, 30, [0s, 0s])
+  expect before < bench.total() <= before + 30_000
+}
+
+test "losses or a queue that's draining within the target don't stop the raise" {
+  var bench = bench_after_archive()
+  bench.run(10, [0s, 0s])
+  mode: allowance.Mode = each(:losing, :draining)
+  bench.run(1, if mode is :losing { [0s] } else { [0s, 26ms] })  // One datagram is lost or late.
+  bench.run(1, [0s, 0s])
+  bench.admit(8)
+  bench.open(8)
+  bench.probe(8, 1, [0s, 0s])
+  expect bench.receiver.allowance.mode == mode and bench.total() == 100_000
+}

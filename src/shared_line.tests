@@ -230,6 +230,7 @@ fn Line.tick(edit self) {
     // The verdict is lost, so the sender goes on until its grant lapses.
     if batch.unbroken == sender.archive.size {
       sender.done_at = @elapsed
+      @receiver.note_stored(TransferId(u64(i)))
       @receiver.remove(TransferId(u64(i)))
     }
   }

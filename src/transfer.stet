@@ -19,6 +19,11 @@ const warm_up = 15s
 // An archive aims to be done this long before its target, which leaves time to check it.
 const target_margin = 10s
 
+// An archive that takes up a remembered total counts as able to use it for this long.
+const trust_time = 2s
+
+type Start = undecided | afresh | took_up(total: Rate, at: MonotonicTime)
+
 // Once `pieces` and all the earlier batches are written, the first `unbroken` bytes of the archive
 // are complete. `yielded` is the time spent yielding since the transfer began.
 pub data Batch { pieces: List<Piece>, unbroken: ByteCount, yielded: Duration, is_abandoned: Bool }
@@ -31,6 +36,8 @@ pub type Transfer {
   heard_at: MonotonicTime,
   link: Link? = none,                    // None until the first piece or probe.
   missing: Missing = Missing.nothing(),  // Nothing is asked for until `open`.
+  is_open: Bool = false,
+  start: Start = :undecided,
   waiting: List<Piece> = [],
   being_written: Size = 0,
   arriving: Meter = Meter(400ms),
@@ -54,7 +61,10 @@ pub fn Transfer.follow(edit self, terms: Terms, date: Moment, now: MonotonicTime
 pub fn Transfer.is_paused(self) -> Bool { @terms is some(terms) and terms.is_paused }
 
 // Starts asking for pieces, once the disk is ready for them.
-pub fn Transfer.open(edit self, take missing: Missing) { @missing = missing }
+pub fn Transfer.open(edit self, take missing: Missing) {
+  @missing = missing
+  @is_open = true
+}
 
 pub fn Transfer.lacks_pieces(self) -> Bool { not @missing.is_empty() }
 
@@ -113,19 +123,44 @@ pub fn Transfer.queueing(self, now: MonotonicTime, max_age: Duration) -> Duratio
   (try @link).queueing(now, max_age)
 }
 
+pub fn Transfer.is_heard(self, cadence: Cadence, now: MonotonicTime) -> Bool {
+  @queueing(now, cadence.heard_for()) is not none
+}
+
 pub fn Transfer.pace(self, now: MonotonicTime) -> Pace {
   if @is_paused() or now - @began < warm_up { :starting } else { :bytes_a_second(@progress.rate()) }
 }
 
-// A sender may have twice what it has lately used, and a little more to get started on. It needs a
-// quarter more than would just meet its target, since the line will sometimes be busy.
+// Call this at each tick at which the sender is being heard. It returns true once at most.
+pub fn Transfer.take_up(edit self, remembered: Rate?, now: MonotonicTime) -> Bool {
+  if @start is not :undecided { return false }
+
+  // A sender's first probe often comes before it's known what the archive lacks, or if it's paused.
+  if remembered is not none and not @is_open { return false }
+
+  @start = if remembered is some(total) and @lacks_pieces() and not @is_paused() {
+    :took_up(total, now)
+  } else {
+    :afresh
+  }
+
+  @start is not :afresh
+}
+
+// A sender may have twice what it has lately used, and a little more to get started on.
+pub fn Transfer.usable(self, policy: Policy, now: MonotonicTime) -> Rate {
+  if @is_paused() or @missing.is_empty() { return 0 }
+  shown = min(2 * @arriving.rate() + 4 * policy.step(), policy.line_rate)
+  if @start is :took_up(total, at) and now - at < trust_time { max(shown, total) } else { shown }
+}
+
+// It needs a quarter more than would just meet its target, since the line will sometimes be busy.
 pub fn Transfer.request(self, policy: Policy, now: MonotonicTime) -> Request {
   standing = @standing(now)
   if @missing.is_empty() { return Request { needed: 0, usable: 0, standing } }
   seconds_left = max((@due - now - target_margin).seconds(), 1)
   needed = (@missing.count() * wire.piece_cost * 5 / 4).ceil_div(seconds_left)
-  usable = 2 * @arriving.rate() + 4 * policy.step()
-  Request { needed: min(needed, policy.line_rate), usable: min(usable, policy.line_rate), standing }
+  Request { needed: min(needed, policy.line_rate), usable: @usable(policy, now), standing }
 }
 
 fn Transfer.standing(self, now: MonotonicTime) -> Standing {

@@ -93,3 +93,11 @@ test "a pause isn't yielding, is left out of the pace, and is followed by a new 
   expect transfer.pace(start + 135s) == :bytes_a_second(piece_size)
   expect transfer.take_batch(start).yielded == 35s
 }
+
+test "an archive that took up a total can use no less than before, and nothing once it has arrived" {
+  (total, usable) = each((100_000, 100_000), (10, 4000))
+  var transfer = opened()
+  expect transfer.take_up(total, start) and transfer.request(policy, start).usable == usable
+  transfer.open(Missing.nothing())
+  expect transfer.request(policy, start).usable == 0
+}
