@@ -689,3 +689,133 @@ test "the share of a sender that's cut off is soon put to use by another" {
   expect 100 * line.senders[1].pacer.share() >= 95 * line.receiver.allowance.total
   expect line.receiver.allowance.total > 700 * capacity
 }
+
+// ## Batches
+
+fn Line.total(self) -> Int { @receiver.allowance.total }
+
+fn Line.newest_share(self) -> Int {
+  name = @senders[@senders.size - 1].archive.name
+  @receiver.overview(@now()).sending.get(name)?.share else panic("{name} isn't being sent")
+}
+
+// Returns how each tick went.
+fn Line.run_until_stored(edit self, who: Int) -> List<Outcome> {
+  var outcomes = List<Outcome>()
+  while @senders[who].done_at is none { outcomes.push(@run(allowance.tick_length)) }
+  outcomes
+}
+
+// The wait at the end stands for the verdict's way back, and the next sender's first offer.
+fn Line.send_file(edit self, size: ByteCount) -> List<Outcome> {
+  @add_sender(size: size)
+  @run_until_stored(@senders.size - 1) + List.filled_by(3, _ => @run(allowance.tick_length))
+}
+
+fn line_after_first() -> Line {
+  var line = crowd_of(0)
+  line.add_sender(size: 3_000_000)
+  _ = line.run_until_stored(0)
+  line
+}
+
+test "ten files of 1 MB, one after another, take under 35 seconds" {
+  var line = crowd_of(0)
+  for _ in 0..10 {
+    expect line.send_file(1_000_000).all(outcome => outcome.worst_wait < 50ms)
+  }
+
+  expect line.elapsed < 35s
+}
+
+test "an archive that starts three seconds after another is stored goes on from its total" {
+  var line = line_after_first()
+  _ = line.run(3s)
+  line.add_sender(size: 100_000_000)
+  for length in [500ms, 2s] {
+    _ = line.run(length)
+    expect line.total() >= 700_000 and line.newest_share() >= 700_000
+  }
+}
+
+test "an archive that starts twelve seconds after another is stored climbs as on a fresh server" {
+  var later = line_after_first(), fresh = crowd_of(0)
+  _ = later.run(12s)
+  later.add_sender(size: 100_000_000)
+  fresh.add_sender(size: 100_000_000)
+  _ = (later.run(500ms), fresh.run(500ms))
+  expect later.total() < 100_000
+
+  // The two pacers have different head starts, which show only once the line is full.
+  _ = (later.run(5s), fresh.run(5s))
+  expect later.totals.last_items(fresh.totals.size) == fresh.totals
+}
+
+test "an archive whose sender is killed leaves no total" {
+  var line = crowd_of(0)
+  line.add_sender(size: 100_000_000)
+  _ = line.run(8s)
+  line.suffer(:cut_off, 0)
+  _ = line.run(3s)
+  line.add_sender(size: 100_000_000)
+  _ = line.run(500ms)
+  expect line.total() < 100_000
+}
+
+test "a total that has climbed past the remembered one doesn't fall when a sender joins" {
+  var line = crowd_of(0)
+  for size in [1_000_000, 100_000_000] { line.add_sender(size: size) }
+  _ = line.run_until_stored(0)
+  _ = line.run(3s)
+  expect line.receiver.carryover.total(line.now()) is some(remembered) and line.total() > remembered
+
+  line.add_sender(size: 100_000_000)
+  _ = line.run(250ms)
+  expect line.newest_share() > 0 and line.totals.last_items(6).is_sorted()
+}
+
+test "a batch gives way to payments that surged between two files, with files of any size" {
+  var line = line_after_first()
+  line.payments_percent = each(90, 95)
+  size = each(10_000, 50_000, 80_000, 150_000, 1_000_000)
+  var outcomes = List<Outcome>()
+  while line.elapsed < 1m { outcomes.append(line.send_file(size)) }
+
+  expect outcomes.all(
+    outcome => outcome.worst_wait < 25ms + 3 * allowance.tick_length + 2 * line.route
+  )
+  expect outcomes.sum(outcome => outcome.mean_wait) / outcomes.size < 25ms
+}
+
+test "where the buffer is too short to reach the target, losses cut a total that was taken up" {
+  var line = line_after_first()
+  (line.payments_percent, line.buffer) = (90, 10ms)
+  _ = line.run(3s)
+  line.add_sender()
+  _ = line.run(2s)
+  expect line.totals.last_items(40).max() is some(peak) and peak >= 700_000
+  expect line.total() < 200_000
+}
+
+test "whatever befalls a batch, the total leaps only to a recent one, and never into a queue" (
+  mishaps: Mishaps,
+) {
+  var line = line_with_two_senders()
+  line.suffer(:small_joins, 0)
+  _ = line.run_until_stored(2)
+  for (mishap, seat, pause) in mishaps {
+    line.suffer(mishap, seat)
+    line.suffer(:small_joins, 0)
+    for _ in 0..=pause {
+      (before, recent) = (line.total(), copy line.totals.last_items(200))
+      _ = line.run(allowance.tick_length)
+      if line.total() > before + line.receiver.allowance.policy.step() {
+        expect recent.has(line.total())
+      }
+
+      if line.receiver.seen.queueing is some(queueing) and queueing > 25ms {
+        expect line.total() <= before
+      }
+    }
+  }
+}
