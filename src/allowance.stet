@@ -96,6 +96,20 @@ pub fn Allowance.adjust(edit self, seen: Conditions, usable: Int) {
 pub fn Allowance.take_up(edit self, remembered: Rate, seen: Conditions) {
   require remembered <= @policy.line_rate
 
+  // **Batches.** It never lowers the total, and raises it to nothing but the remembered one.
+  claim @total >= old @total and (@total == old @total or @total == remembered)
+
+  // Only a queue, or having no reading, stands in its way.
+  claim if seen.queueing is some(queueing)
+      and queueing <= @policy.target
+      and not seen.may_be_queueing {
+    @total >= remembered
+  } else {
+    @total == old @total
+  }
+
+  claim @policy == old @policy
+
   if seen.queueing is some(queueing) and queueing <= @policy.target and not seen.may_be_queueing {
     @total = max(@total, remembered)
   }

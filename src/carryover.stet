@@ -16,6 +16,10 @@ pub type Carryover {
 
 pub fn Carryover.new() -> Carryover { Carryover {} }
 
+pub spec fn Carryover.holds(self, past: PastTotal) -> Bool {
+  @remembered == past or any id: TransferId { @unchecked.get(id) == past }
+}
+
 pub fn Carryover.note_last_piece(edit self, id: TransferId, past: PastTotal) {
   @unchecked[id] = past
 }

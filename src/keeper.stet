@@ -17,6 +17,9 @@ const checkpoint_interval = 2s
 
 // Returns none if the sender fell silent, or the server is stopping.
 pub fn receive(vault: Vault, id: TransferId, offer: Offer) -> Verdict? {
+  // **Batches.** Only a transfer that ends as stored can leave a total.
+  claim before Line.note_stored(noted) { noted == id and settle returned some(:stored) }
+
   verdict = settle(vault, id, offer) catch e {
     if tasks.is_canceled() { return none }
     Log.line("{offer.archive.name} can't be written: {e}")

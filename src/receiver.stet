@@ -57,6 +57,19 @@ pub type Receiver {
     }
   }
 
+  // **Batches.** A total is only ever remembered from a time when it was the total.
+  claim every past: PastTotal {
+    if @carryover.holds(past) { past.total <= @allowance.policy.line_rate }
+  }
+
+  claim every method {
+    every past: PastTotal {
+      if @carryover.holds(past) and not (old @carryover).holds(past) {
+        past.total == @allowance.total
+      }
+    }
+  }
+
 pub fn Receiver.new(
   policy: Policy,
   now: MonotonicTime,
@@ -161,6 +174,11 @@ pub fn Receiver.hear(
   // **Stamps.** No sender's stamp, sequence or piece can crash the server as it's heard.
   claim never panics
 
+  // A total that may be remembered is dated by the piece's arrival.
+  claim every past: PastTotal {
+    if @carryover.holds(past) and not (old @carryover).holds(past) { past.at == now }
+  }
+
   edit transfer = @transfers.get(id) else return
   if transfer.is_abandoned(now) { return }
   transfer.hear(mark.sequence, @clocks.delay(id, mark.stamp, now), now)
@@ -235,6 +253,13 @@ pub fn Receiver.tick(edit self, now: MonotonicTime) {
       }
     }
   }
+
+  // **Batches.** The total grows by more than a step only to one that's remembered from the last
+  // ten seconds.
+  claim @allowance.total <= old @allowance.total + @allowance.policy.line_rate / 256
+    or (@carryover.remembered is some(past)
+      and @allowance.total == past.total
+      and now - past.at < 10s)
 
   claim @outstanding.follows(old @outstanding, @allowance.total, now)
 

@@ -133,6 +133,14 @@ pub fn Transfer.pace(self, now: MonotonicTime) -> Pace {
 
 // Call this at each tick at which the sender is being heard. It returns true once at most.
 pub fn Transfer.take_up(edit self, remembered: Rate?, now: MonotonicTime) -> Bool {
+  // **Batches.** With nothing remembered, a new transfer starts afresh, and stays so.
+  claim if old @start is :undecided and remembered is none { @start is :afresh }
+  claim if old @start is not :undecided { @start == old @start }
+  claim result == (old @start is :undecided and @start is :took_up(_, _))
+  claim if result {
+    remembered is not none and not @is_paused() and not @missing.is_empty()
+  }
+
   if @start is not :undecided { return false }
 
   // A sender's first probe often comes before it's known what the archive lacks, or if it's paused.
@@ -149,6 +157,8 @@ pub fn Transfer.take_up(edit self, remembered: Rate?, now: MonotonicTime) -> Boo
 
 // A sender may have twice what it has lately used, and a little more to get started on.
 pub fn Transfer.usable(self, policy: Policy, now: MonotonicTime) -> Rate {
+  claim if @start is not :took_up(_, _) { result <= 2 * @arriving.rate() + policy.line_rate / 64 }
+
   if @is_paused() or @missing.is_empty() { return 0 }
   shown = min(2 * @arriving.rate() + 4 * policy.step(), policy.line_rate)
   if @start is :took_up(total, at) and now - at < trust_time { max(shown, total) } else { shown }
