@@ -32,9 +32,15 @@ def stop_server(server):
     assert server.wait(20) == 0, open("server.log").read()
 
 
+def write_archive(name, size):
+    """A name that was sent before has the same contents again."""
+    if not os.path.exists(name):
+        with open(name, "wb") as file:
+            file.write(os.urandom(size))
+
+
 def start_sender(name, size, within, port=PORT):
-    with open(name, "wb") as file:
-        file.write(os.urandom(size))
+    write_archive(name, size)
     return start(
         os.path.join(os.environ["BIN"], "send"), name, f"--to=127.0.0.1:{port}",
         f"--within={within}", "--patience=1m", stdout=subprocess.DEVNULL,
