@@ -4,6 +4,10 @@
 - Taking up a remembered total would break rule 1 if any sender's queueing is above the target at
   that tick. Rule 1 wins, so the total isn't raised, then or later. The archive still counts as able
   to use it for two seconds. Should the raise wait for the queue to go instead?
+- With payments at 97%, a stream of short archives already strained rule 4, as README.md's limits
+  say. Going on from a remembered total widens that, from files of about 80 kB to 35 to 100 kB. A
+  new sender can't see the standing queue, so the server can't single those out. Should an archive
+  that arrives within a few ticks leave no total? For now it leaves one, as the ticket says.
 
 ## Rules that must always hold
 1. The total allowance never grows while measured queueing is above the target, even for a late
@@ -20,10 +24,10 @@
    of it has less than it needs and can use.
 10. From `done` until it's resumed or dropped, a paused archive is granted nothing, whatever restarts.
 11. No command makes the total grow while queueing is above the target, or the shares exceed it.
-12. Taking up a remembered total never lowers the total, and never raises it above one that it had in
-    the last ten seconds.
-13. With nothing remembered, an archive starts as if no other had been stored: the total climbs a step
-    at a time, and the archive counts as able to use only what its own pieces show.
+12. Taking up a remembered total never lowers the total, and never raises it above one that it had
+    in the last ten seconds.
+13. With nothing remembered, an archive starts as if no other had been stored: the total climbs a
+    step at a time, and the archive counts as able to use only what its own pieces show.
 
 ## Other rules
 - A cut reaches a sender with its next grant. If grants are lost, it stops within a second.
@@ -46,7 +50,8 @@
 - After ten seconds at the line's rate, the total falls by an eighth and climbs again, so that any
   queue drains. That costs under 2% of a quiet line, and doesn't count as yielding.
 - The total doesn't grow past about twice what the senders are using, except that an archive which
-  takes up a remembered total counts as able to use that for two seconds, or until it has all arrived.
+  takes up a remembered total counts as able to use that for two seconds, or until it has all
+  arrived.
 - An archive's last piece is the one that completes it. Copies that come later don't count. If its
   check takes over ten seconds, it still replaces the remembered total, and so leaves none.
 - A remembered total is taken up after the tick's own step or cut. Losses, a slow disk or a queue

@@ -96,6 +96,21 @@ the total, and the archives get 40 to 50% of the line. On loopback, one sender r
 With 256 senders and payments at nine tenths, a payment waits 7 ms on average, and the replies take
 4% of the way back. Afterward the archives take about 90% of what's spare.
 
+## How a batch goes on
+A script that sends one file after another doesn't have to climb from nothing for each, and needs no
+option. When an archive is stored, the server remembers the total as it was when the last piece
+arrived, until ten seconds after that piece. The next archive to be stored replaces it, even with a
+lower one, and a restart forgets it. A transfer that brought no piece, or that ends in any other
+way, neither leaves a total nor clears one. (src/carryover.stet)
+
+Each sender that's first heard meanwhile takes it up, unless its archive is paused or has nothing
+left to send. The total is raised to the remembered one, and for two seconds that archive counts as
+able to use it. From there the total moves and is divided as usual. **It isn't raised if any
+sender's queueing is above the target at that tick,** since the payments come first.
+
+Ten files of 1 MB take about 27 seconds on a quiet 10 Mbit/s line, where climbing for each takes 47.
+Each file still waits up to a second for the last one's grants to lapse.
+
 ## Limits
 - A line bears one sender for each 4,200 bytes a second: all 256 from 8.7 Mbit/s, 119 on 4 Mbit/s,
   and 29 on 1 Mbit/s. The server doesn't enforce that. More senders still take 70 bytes a second
@@ -107,7 +122,10 @@ With 256 senders and payments at nine tenths, a payment waits 7 ms on average, a
 - A 257th sender is refused until there's room, however urgent it is, and isn't yet in the report.
   Paused archives' senders count toward the 256, and toward a crowd.
 - A queue that never empties can pass for the minimum, as under a stream of short archives on a
-  nearly full line. With payments at 97%, those made them wait over 150 ms.
+  nearly full line. With payments at 97%, a batch of files of 35 to 100 kB made them wait about
+  200 ms. At 95%, they waited under 20 ms on average with each size that was tried.
+- If the payments surge between two files of a batch, the next file still starts at the remembered
+  total. They then meet the same brief queue as when they surge during a file.
 - A longer route with losses may stop the archives for ten minutes. The payments come first.
 - There's one shared key, a token for each operator, and no encryption.
 - The default target is 25 ms, at which a 30 ms burst of payments every five seconds costs the
@@ -118,7 +136,7 @@ With 256 senders and payments at nine tenths, a payment waits 7 ms on average, a
 - Data from before there were ranks opens as it is, but going back to that build takes a backup.
 
 ## What's proved
-The first four are about the receiver in src/receiver.stet, which makes every decision about the
+The first five are about the receiver in src/receiver.stet, which makes every decision about the
 line. That the running server gives it the right settings, times and datagrams, and sends its grants
 unchanged, is only tested.
 
@@ -126,6 +144,11 @@ unchanged, is only tested.
   archives' targets, ranks and pauses are. Such a reading cuts it by at least an eighth at every tick
   for a second, unless a newer one replaces it. That's with up to one sender for each 63,000 bytes a
   second of line, so 19 on 10 Mbit/s. In a crowd, only a reading from the last 50 ms has to cut it.
+- At a tick, the total grows by more than its step only to a remembered total, which it had when a
+  piece arrived under ten seconds before. Taking one up never lowers it. An archive that hasn't
+  taken one up counts as able to use no more than twice its recent rate and four steps. Which
+  piece's total is remembered, which senders take it up and when, and the two seconds, are only
+  tested.
 - On a line with 4,200 bytes a second for each sender, the probe interval that's worked out keeps
   all their probes within the total, or a sixtieth of the line if that's more. That senders are told
   it and obey it, and what offers and replies take, is only tested.
@@ -182,6 +205,8 @@ unchanged, is only tested.
   that its target needs (src/main.tests).
 - That an archive which fits is saved from late ones, even 255 of them, and that a rank decides
   between two that can't both fit (src/shared_line.tests, and by hand slow/choices.py).
+- That a batch goes on as described, through a restart, a pause or a slow disk, and gives way to
+  payments at 90 and 95% (src/main.tests, src/shared_line.tests, and by hand slow/batch.py).
 - That the operators' commands are answered, logged and kept as described, even if they race, the
   disk fails or the server crashes (src/main.tests).
 - That an archive which was reported as stored survives crashes, power cuts and a failing disk, and
