@@ -136,55 +136,59 @@ Each file still waits up to a second for the last one's grants to lapse.
 - Data from before there were ranks opens as it is, but going back to that build takes a backup.
 
 ## What's proved
-The first five are about the receiver in src/receiver.stet, which makes every decision about the
-line. That the running server gives it the right settings, times and datagrams, and sends its grants
-unchanged, is only tested.
+Each rule is proved of the code that makes the decision. That the running programs give that code
+the right settings, times and datagrams, and then send or show its answers unchanged, is only
+tested. A tick is one of the server's adjustments, which come every 50 ms.
 
-- The total never grows while any sender's measured queueing is above the target, whatever the
-  archives' targets, ranks and pauses are. Such a reading cuts it by at least an eighth at every tick
-  for a second, unless a newer one replaces it. That's with up to one sender for each 63,000 bytes a
-  second of line, so 19 on 10 Mbit/s. In a crowd, only a reading from the last 50 ms has to cut it.
-- At a tick, the total grows by more than its step only to a remembered total, which it had when a
-  piece arrived under ten seconds before. Taking one up never lowers it. An archive that hasn't
-  taken one up counts as able to use no more than twice its recent rate and four steps. Which
-  piece's total is remembered, which senders take it up and when, and the two seconds, are only
-  tested.
-- On a line with 4,200 bytes a second for each sender, the probe interval that's worked out keeps
-  all their probes within the total, or a sixtieth of the line if that's more. That senders are told
-  it and obey it, and what offers and replies take, is only tested.
-- Adding any constant to each sender's times changes none of the receiver's answers, however long it
-  runs: not a grant, a piece that's kept, or what it gives the report. That the sender itself acts
-  the same on any clock is only tested.
-- Each tick's shares add up to no more than the total, which is never above the line's rate. And if
-  each sender is obeying any one of its grants from the last second, those add up to no more than
-  the highest total since the oldest of them. That holds as senders join, finish or lose grants. A
-  server that has just started grants nothing for a second, so its last run's grants can lapse.
-- A sender takes no larger share from a grant than it was given, and begins no piece on it once a
-  second has passed since the datagram that the grant had seen. That it spaces its pieces at that
-  share, and takes up a newer grant at once, is only tested.
-- When the total is divided, each archive's part is at least a quarter of an equal one, if it can use
-  that, and never more than it can use. None gets more than that quarter while one ahead of it has
-  less than it needs and can use, and none goes short unless the whole total has been given out. A
-  higher rank is always ahead. Within a rank, one with time left is ahead of one that's past its
-  target. The rest of the order, the equal split of what's spare, and working out each archive's
-  need, use and place are only tested. So is its getting all of its part, once no other sender can
-  be obeying it.
-- No tick grants anything to a transfer that's marked as paused. That it's so marked from `done`
-  until it's resumed, through restarts and new senders, is only tested.
-- A transfer's verdict is "stored" only if the catalog says so, and the file was read back and
-  matched during that transfer. An archive is recorded only once it's in archives/, and a sender that
-  gets any other verdict doesn't exit with 0. This trusts the store's library and the disk. That the
-  digest covers the whole file, that the bytes were synced first, and that a sender takes only its
-  own transfer's verdict, is only tested.
-- An offer is only admitted if its challenge is from this run, and under five seconds old. One that
-  has been used or refused never passes again. That each run and each transfer has a number of its
-  own, and that an ended transfer's pieces and probes are ignored, is only tested.
-- No stamp, sequence or piece makes the receiver panic as it hears it. That the ticks afterward
-  survive any stamps is only tested.
-- An unpaused archive is called on time exactly when its pace would bring the rest by its target. A
-  paused one is in trouble exactly when it's late, has no sender, or couldn't fit the whole line.
-  Which forecast the report asks for, and the pace, sender, bytes and time that it gives it, are
-  only tested.
+- **Yielding.** The total never grows while any sender's measured queueing is above the target,
+  whatever the archives' targets, ranks and pauses are. Such a reading cuts the total by at least an
+  eighth at every tick for a second, unless a newer one replaces it. In a crowd, it only has to cut
+  within its first 50 ms. A crowd is more than one sender for each 63,000 bytes a second of line.
+- **Batches.** A tick raises the total by no more than a 256th of the line's rate, except to a
+  remembered total that's under ten seconds old. What's remembered is a total that the server really
+  had, and taking it up never lowers the total. An archive that hasn't taken one up counts as able
+  to use no more than twice its recent rate, plus a 64th of the line. Which moment's total is
+  remembered, which senders take it up and when, and their two seconds, are only tested.
+- **Probes.** At the interval that the server works out, all the senders' probes fit within the
+  total, or a sixtieth of the line if that's more. The line has to have 4,200 bytes a second for
+  each sender. That senders keep to the interval, and what offers and replies take, is only tested.
+- **Clocks.** Adding any constant to each sender's times changes none of the server's decisions
+  about the line, however long it runs: not a grant, a piece that's kept, or a figure for the
+  report. That the sender itself acts the same on any clock is only tested.
+- **Shares.** Each tick's shares add up to no more than the total, which is never above the line's
+  rate. A sender that has lost grants may still be obeying an older one, from the last second. Even
+  then, the shares being obeyed add up to no more than the highest total since the oldest was
+  granted. A server grants nothing in its first second, so its last run's grants can lapse.
+- **Senders.** A sender takes no larger share from a grant than it was given. It begins no piece on
+  that grant more than a second after it sent the datagram that the grant answers. That it spaces
+  its pieces at that share, and follows a newer grant at once, is only tested.
+- **Turns.** The total is divided among the unpaused archives that are being heard. Each one's part
+  is at least a quarter of an equal one, if it can use that, and never more than it can use. None
+  gets more than that quarter while one ahead of it has less than it needs and can use. None gets
+  less than it needs and can use unless the whole total has been given out. A higher rank is always
+  ahead, and within a rank, one with time left is ahead of one that's past its target. The rest is
+  only tested: which archives are counted, what each needs and can use, the rest of the order, the
+  equal split of what's spare, and that each is granted all of its part once others' grants have
+  lapsed.
+- **Pauses.** No tick grants anything to a transfer that's marked as paused. That it's so marked
+  from `done` until it's resumed, through restarts and new senders, is only tested.
+- **Storing.** The server decides that an archive is stored only if a file was read back and matched
+  during that transfer, and the catalog has recorded it. It's recorded only after a file has been
+  moved into archives/, or a matching one found there. This trusts the store's library and the disk.
+  **It isn't proved that the file which was checked is the one that's moved,** and one that replaces
+  it in partial/ during the check is stored unchecked. That the digest covers the whole file, that
+  the bytes were synced first, and that a sender exits with 0 only on the server's "stored" for its
+  own transfer, is only tested.
+- **Recordings.** An offer starts a transfer only if its challenge is from this run of the server,
+  and under five seconds old. An offer that has been used or refused never starts one afterward.
+  That each run and each transfer has a number of its own, and that an ended transfer's pieces and
+  probes are ignored, is only tested.
+- **Odd datagrams.** No time, sequence number or piece from a sender crashes the server as it's
+  measured and kept. That the ticks afterward survive any times is only tested.
+- **Forecasts.** Once an unpaused archive has a pace, it's called on time exactly when that pace
+  would bring the rest by its target. A paused one is in trouble exactly when it's late, has no
+  sender, or would miss even with the whole line. Measuring the pace, and which of these two
+  forecasts an archive gets, is only tested.
 
 ## What's checked at run time
 - Every datagram's HMAC, and every archive's SHA-256, read back before it's moved to archives/.
