@@ -83,3 +83,86 @@ Each of these follows the ticket, README.md or NOTES.md, and could still hurt. I
   says "0 in trouble".
 - **Over a round trip of 1.1 s nothing arrives, and the sender waits without a word.** The report
   says `WILL MISS`, but shows a clear line and a share of 19.5 kB/s.
+
+## 2027-01-08, at 897b35d
+The code is the same as in the review above, so its bugs stand, and I looked where it didn't. I ran
+the released programs on loopback or through the same kind of relay, and made the server's calls on
+the disk fail or stall with strace. The defaults are as above.
+
+These went right: no archive was lost or spoiled by a full disk, failing syncs or syncs of 7 s, and
+all went on afterward; 100 Mbit/s with a 200 ms round trip, a 10 ms buffer, losses or 20 ms of
+reordering; 60% of the replies lost; 100 senders over a 600 ms round trip; ten minutes or more of
+drift at 240 and 450 millionths, of a slewed clock, and of absurd stamps; a longer route with
+jitter; 60,000 stored and 9,990 unfinished archives, with the report read every second; stopping
+the server during a check; IPv6; a second server on the same port or folder; a file that's edited
+as it's sent; and odd times for `retarget` and `--patience`. I didn't try a power cut, a disk that's
+really full, or setting the server's date.
+
+### Bugs, worst first
+1. **Sending many stored archives again stops every other archive, on an empty line.**
+   - Input: `--line-rate 12500000`, on loopback, with 100 archives of 400 MB stored. Send all 100
+     again at once, as a script that looks for damage would. (I started them with the server down,
+     so that their own hashing was over.) Then send a new file of 30 MB with `--within 30s`.
+   - Right: stored on time, with no time yielded. Without the 100, it takes under 12 s. They send
+     nothing but probes, and README.md says that checking a copy "holds up no other transfer".
+     NOTES.md counts a pause in the server as queueing, but this lasts as long as the checks do.
+   - Seen, in both runs: the allowance was 0 B/s for over 50 s, and the report said "yielding to a
+     queue", of up to 2.2 s. The file was stored late, after about 65 s, with 52 and 53 s yielded.
+   - With 40 sent again it took over 20 s. An archive that was running at 12.5 MB/s when 40 checks
+     of 1 GB began fell to about 2 MB/s, for the minute that they took.
+
+2. **While the disk is failing, the report says "0 in trouble" half the time, and blames the sender
+   for the rest.**
+   - Input: send 30 MB with `--within 90s`. After 12 s, make the catalog's syncs fail, by
+     `strace -f -e inject=fdatasync:error=EIO -p SERVER`. Read the report 100 times in 30 s.
+   - Right: in trouble at every look. Nothing can be saved, and SPEC.md has operators see which
+     archives will miss. The archive is past its first 15 s, and its sender never stops trying.
+   - Seen: it stayed 13% saved. 51 looks said "the line is clear", `starting` and "0 in trouble".
+     The other 49 said `WILL MISS (no sender)`.
+   - With a full disk (`inject=pwrite64:error=ENOSPC`), 91 said "no sender" and 7 "0 in trouble".
+     None of the 200 had the disk on its first line or in the row, though the logs do name it.
+
+3. **An archive that's first heard after its target gets the wrong target, and the wrong turn.**
+   - Input: with the server down, send two files of 30 MB, `early` with `--within 5s` and `later`
+     with `--within 40s`. Start the server a minute later.
+   - Right: the report gives targets 55 and 20 s before the start, and `early` goes first. NOTES.md
+     has late archives go "earliest target first".
+   - Seen, in all ten runs: both were `MISSED`, but each TARGET was the moment at which the server
+     first heard it, so the report hides how late they are. In two of the runs, `later` got 1.1 MB/s
+     and `early` 156 kB/s.
+
+4. **A paused archive that even the whole line couldn't save isn't shown as in trouble.**
+   - Input: `--line-rate 1250000`, and a sender with 4.4 GB. Pause it at once, and `retarget` it
+     to `1h`.
+   - Right: `WILL MISS (paused)`, as README.md says when "even the whole line would be too slow".
+     Each 1,152 bytes take 1,265 of the line (PROTOCOL.md), so it needs 64 minutes.
+   - Seen: `paused`, and "0 in trouble". Resumed with the line to itself, it was `WILL MISS`, with
+     1h04m to go.
+
+### For the owner to decide
+Each of these follows README.md or NOTES.md, or isn't covered by them, and I saw each one.
+
+- **Customer traffic that keeps a steady queue is taken for a new route, and loses a third of the
+  line.** With a flow that keeps 100 kB in flight, as a TCP window does, the queue stood at 60 ms.
+  The archives yielded for half a minute, climbed to 31% of the line, and kept that for five
+  minutes. The flow waited 97 ms on average, while the report put the queueing under 25 ms.
+- **Someone without the key can end a transfer, with one recorded datagram.** I sent a copy of a
+  live offer 100 times a second from another port. Progress stopped, and once its `--patience` was
+  up, the sender exited with 1 and "the receiver doesn't answer". NOTES.md says only that the
+  replies move "until its sender offers again".
+- **A route that keeps changing stops the archives.** On a 2 Mbit/s line, they had at most 0.1% of it
+  for over three minutes, when one second in 30 went by a path 40 ms shorter. It was the same when
+  each datagram took either of two paths, 35 ms apart. README.md's limits mention neither.
+- **An urgent archive misses so that one with time to spare can keep its pace.** Beside 1.8 GB due in
+  an hour, 55 MB due in 90 s got a third of the allowance, and was half saved at its target. Going
+  first, it would have taken about a minute, and the other had over ten to spare. Should turns save
+  both when both can be saved? For now, an operator has to notice and rank it.
+- **A file that grows after its sender has started is stored short, with exit code 0.** I added 1 MB
+  to a 1 MB file half a second in, and only the first was stored. A stored name is never replaced.
+  Should the sender fail, or warn, if its file has changed?
+- **Finishing an archive by hand leaves its partial file behind.** I copied the whole file into
+  archives/, and sent it again. It was stored, but 3.8 MB stayed in partial/, and `drop` refused it.
+- **If archives/ is moved away while the server runs, a new archive waits at 100%.** Its sender is
+  told that the disk is failing or full, and the log says that the partial file is missing.
+- **An archive is "on time" with 0s to go throughout its check.** One of 4 GB, due 2 s after it had
+  all arrived, stayed so until it was `MISSED`. README.md's limits say that this can happen.
