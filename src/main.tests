@@ -2,6 +2,7 @@
 import io
 import net
 import random
+import semaphore
 import sha256
 import tasks
 import server/scenarios {
@@ -51,11 +52,34 @@ fn run_sender(writes: Writes) -> u8 {
   with Udp = writes { sender.main() }
 }
 
+locked port Spindle = semaphore.Semaphore
+
+// The server's disk does one read of an archive at a time, and each takes `time`.
+type Reads { time: Duration = 0s }
+
+Reads is Disk {
+  forward open, open_like, open_to_change, open_above, save_target, draft, draft_in_turn, draft_like
+  forward create_to_replace, publish, copy_range, read_at, write_at, sync, sync_yielding, resize
+  forward reserve, truncate_and_reopen, size, stat_file, lock, is_locked, sync_parent, unlink
+  forward keep_open, free_space, close, real_path
+
+  fn read_at_yielding(self, f: system.OpenFile, at: Int, edit into: [u8]) -> Disk.read_at_yielding {
+    _ = semaphore.with_permit(Spindle, () => tasks.sleep(@time)) catch _ { return :canceled }
+    Disk.read_at_yielding(f, at, edit into)
+  }
+}
+
+fn run_server(reads: Reads) -> u8 {
+  if reads == (Reads {}) { return main() }
+  with Spindle = semaphore.Semaphore.new(1), Disk = reads { main() }
+}
+
 fn with_server(
   scene: fn(),
   options: [Str] = [],
   writes: Writes = Writes {},
   line_rate: Int = 256_000,
+  reads: Reads = Reads {},
 ) {
   rate = "--line-rate={line_rate}"
   var settings: List<Str> = [
@@ -67,10 +91,15 @@ fn with_server(
   (operators, key) = ("OPERATORS=olga:{operator_token}", "ARCHIVE_KEY={secret}")
   settings.extend([operators, key])
   settings.extend(options)
-  scenarios.run(main, settings: settings, other_programs: _ => run_sender(writes), () => {
-    wait(1s)  // The server grants nothing before then.
-    scene()
-  })
+  scenarios.run(
+    () => run_server(reads),
+    settings: settings,
+    other_programs: _ => run_sender(writes),
+    () => {
+      wait(1s)  // The server grants nothing before then.
+      scene()
+    },
+  )
 }
 
 fn ask(line: Str, connection: Str = "operator") -> Text {
@@ -1091,6 +1120,28 @@ test "a check that's stuck on the disk holds up no other transfer" {
 
     set_disk_fault(:ok)
     expect checking.wait_for_exit(1s) == 0
+  })
+}
+
+// ## Files that are replaced while they're checked
+
+// As a restore might.
+fn rename_onto(path: Path, bytes: [u8]) {
+  write_file("data/restored", bytes)
+  scenarios.main_host().run_function(() => io.rename("data/restored", path))
+}
+
+test "a file that replaces a partial one during its check isn't stored, and sending again works" {
+  with_server(reads: Reads { time: 1s }, scene: () => {
+    bytes = contents(300_000)
+    sending = start_sending("branch", "big", bytes)
+    wait(3s)
+    scenarios.wait_for(1m, () => cell("big", :saved) == "100%")
+    rename_onto("data/partial/big", contents(each(4, bytes.size), seed: 2))
+
+    expect sending.wait_for_exit(1m) == 1 and read_file_bytes("data/archives/big") is none
+    expect status().contains("1 unfinished")
+    expect exit_code_of_sending("big", bytes) == 0 and is_stored("big", bytes)
   })
 }
 
