@@ -54,6 +54,14 @@ pub fn Vault.publish(self, archive: Archive, take partial: io.File) -> Bool {
   claim before io.rename_new(_, _, _) { holds_archive(_, archive) returned true }
   claim if succeeds and result { io.rename_new returned _ }
 
+  // **Storing.** What's there once it has been moved is the very file that was read, unchanged.
+  claim before digest.of_file(_) { io.File.stat returned _ }
+  claim if succeeds and result {
+    any io.File.stat(_) returned checked {
+      after io.rename_new(_, moved_to, _) returned _ { io.stat(moved_to) returned some(checked) }
+    }
+  }
+
   if not holds_archive(partial, archive) { return false }
   partial.close()
   io.rename_new(@partial_path(archive.name), @final_path(archive.name))
@@ -69,6 +77,12 @@ pub fn Vault.find(self, archive: Archive) -> Finding {
     holds_archive(_, archive) returned true
       and io.sync(@final_path(archive.name)) returned _
       and io.sync_parent(@final_path(archive.name)) returned _
+  }
+
+  // **Storing.** The name still leads to the very file that was read, unchanged.
+  claim if succeeds and result is :same {
+    last io.File.stat(_) returned checked
+      and last io.stat(@final_path(archive.name)) returned some(checked)
   }
 
   path = @final_path(archive.name)

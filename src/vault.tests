@@ -1,6 +1,7 @@
 import random
 import sha256
 import system { FakeDisk }
+import tasks
 
 with Fs, Disk, FileInfo, FileControl = FakeDisk.new()
 
@@ -50,4 +51,69 @@ test "a file that's already in archives/ isn't replaced" {
   io.save("data/archives/ledger", "last year's")
   expect publish_from(vault, all_pieces()) fails io.Error { reason: :exists, .. }
   expect io.read_text("data/archives/ledger") == "last year's"
+}
+
+// ## When something else writes in the data folder
+
+type Meddling = replaced | replaced_by_shorter | rewritten | extended | removed
+
+fn meddle(path: Path, meddling: Meddling) {
+  Fs.time += 1_000_000_000  // A write shows only once the disk's clock has moved on.
+  match meddling {
+    :replaced => io.save(path, contents().reversed(), durable: false)
+    :replaced_by_shorter => io.save(path, "four", durable: false)
+    :rewritten => io.open_to_write(path, durable: false).write_at(0, "four")
+    :extended => io.open_to_write(path, durable: false).write_at(contents().size, "four")
+    :removed => io.remove(path, durable: false)
+  }
+}
+
+// Runs `work`, with `other` at any point of it, or just afterward. Each of its waits takes 2 ms.
+fn interleave(work: fn(), other: concurrent fn()) {
+  delay = 1ms * each(0..24)
+  _ = tasks.all(work, () => {
+    _ = tasks.sleep(delay)
+    other()
+  })
+}
+
+fn stored_bytes() -> List<u8>? { Fs.files.get("data/archives/ledger") }
+
+test "whatever befalls a partial file, the archive is published whole or its name is left free" {
+  vault = Vault.open("data")
+  meddling = each(Meddling.all)
+  write_pieces(vault.open_partial("ledger"), all_pieces())
+  interleave(
+    () => {
+      is_published = vault.publish(ledger(), vault.open_partial("ledger")) catch _ { false }
+      expect stored_bytes() == if is_published { some(contents()) } else { none }
+    },
+    () => meddle("data/partial/ledger", meddling),
+  )
+
+  if stored_bytes() is none {
+    vault.open_partial("ledger").resize(0)
+    expect publish_from(vault, all_pieces()) and stored_bytes() == contents()
+  }
+}
+
+test "whatever befalls a stored copy, it's found the same only if it still is" {
+  vault = Vault.open("data")
+  meddling = each(Meddling.all)
+  expect publish_from(vault, all_pieces())
+  interleave(
+    () => {
+      expect (vault.find(ledger()) == :same) == (stored_bytes() == contents())
+    },
+    () => meddle("data/archives/ledger", meddling),
+  )
+}
+
+test "a stored copy that's replaced by a good one during its check isn't taken for damage" {
+  vault = Vault.open("data")
+  expect publish_from(vault, all_pieces())
+  interleave(
+    () => { expect vault.find(ledger()) == :same },
+    () => io.save("data/archives/ledger", contents(), durable: false),
+  )
 }
