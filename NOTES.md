@@ -28,6 +28,8 @@
     in the last ten seconds.
 13. With nothing remembered, an archive starts as if no other had been stored: the total climbs a
     step at a time, and the archive counts as able to use only what its own pieces show.
+14. An archive is reported as stored only if the very file that was put under its name was read back
+    and matched.
 
 ## Other rules
 - A cut reaches a sender with its next grant. If grants are lost, it stops within a second.
@@ -78,6 +80,8 @@
   for five seconds.
 - A stored file is only read back when the same contents are offered again, so damage goes unreported
   until then. One that can't be read counts as a failing disk, and not as damage.
+- A partial file that's replaced or written to during its check is discarded, and its sender is told
+  that it didn't match. A stored copy that changes during its check is read again.
 - A datagram that's held back for under five seconds, while its transfer hasn't ended, is just late.
   A copy of a live transfer's offer moves its replies to that address, until its sender offers again.
 - A name has up to 200 letters, digits, dots, dashes and underscores, and doesn't start with a dot.

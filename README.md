@@ -175,10 +175,8 @@ tested. A tick is one of the server's adjustments, which come every 50 ms.
 - **Storing.** The server decides that an archive is stored only if a file was read back and matched
   during that transfer, and the catalog has recorded it. It's recorded only after a file has been
   moved into archives/, or a matching one found there. This trusts the store's library and the disk.
-  **It isn't proved that the file which was checked is the one that's moved,** and one that replaces
-  it in partial/ during the check is stored unchecked. That the digest covers the whole file, that
-  the bytes were synced first, and that a sender exits with 0 only on the server's "stored" for its
-  own transfer, is only tested.
+  That the digest covers the whole file, that the bytes were synced first, and that a sender exits
+  with 0 only on the server's "stored" for its own transfer, is only tested.
 - **Recordings.** An offer starts a transfer only if its challenge is from this run of the server,
   and under five seconds old. An offer that has been used or refused never starts one afterward.
   That each run and each transfer has a number of its own, and that an ended transfer's pieces and
@@ -192,6 +190,9 @@ tested. A tick is one of the server's adjustments, which come every 50 ms.
 
 ## What's checked at run time
 - Every datagram's HMAC, and every archive's SHA-256, read back before it's moved to archives/.
+- That the file under an archive's name in archives/ is the very one that was read back: it has the
+  same identity, size and time of change as before the reading. It's proved that no archive is found
+  whole without that check. A write that leaves both the size and the time as they were isn't seen.
 - No change to the catalog replaces or forgets a stored archive.
 
 ## What's only tested

@@ -77,7 +77,7 @@ fn settle(vault: Vault, id: TransferId, offer: Offer) -> Verdict? {
   if vault.publish(archive, file) { return record_as_stored(archive) }
 
   _ = discard_pieces(archive)
-  Log.line("{archive.name} didn't match its SHA-256, and was discarded")
+  Log.line("{archive.name} didn't match its SHA-256 or changed during its check, and was discarded")
   :corrupt
 }
 

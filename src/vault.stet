@@ -48,7 +48,8 @@ fn write_run(file: io.File, at: Int, run: [u8]) {
   if not tasks.yield_now() { fail file.error(:canceled) }
 }
 
-// Returns false, and leaves the file where it is, if it isn't the archive.
+// Returns false, and leaves the file in partial/, if it isn't the archive, or if it was replaced or
+// written to during its check.
 pub fn Vault.publish(self, archive: Archive, take partial: io.File) -> Bool {
   // Nothing reaches archives/ unless it has been read back and matched.
   claim before io.rename_new(_, _, _) { holds_archive(_, archive) returned true }
@@ -62,10 +63,18 @@ pub fn Vault.publish(self, archive: Archive, take partial: io.File) -> Bool {
     }
   }
 
+  checked = partial.stat()
   if not holds_archive(partial, archive) { return false }
   partial.close()
-  io.rename_new(@partial_path(archive.name), @final_path(archive.name))
-  true
+
+  (from, to) = (@partial_path(archive.name), @final_path(archive.name))
+  if io.stat(from) != checked { return false }
+  io.rename_new(from, to)
+
+  // A move goes by name, so another file can still take this one's place at the last moment.
+  if io.stat(to) == checked { return true }
+  io.rename(to, from)
+  false
 }
 
 pub type Finding = nothing | same | different
@@ -86,11 +95,16 @@ pub fn Vault.find(self, archive: Archive) -> Finding {
   }
 
   path = @final_path(archive.name)
-  file = io.open(path) catch io.Error { reason: :missing, .. } { return :nothing }
-  if not holds_archive(file, archive) { return :different }
-  io.sync(path)
-  io.sync_parent(path)
-  :same
+  loop {
+    file = io.open(path) catch io.Error { reason: :missing, .. } { return :nothing }
+    checked = file.stat()
+    if not holds_archive(file, archive) { return :different }
+    io.sync(path)
+    io.sync_parent(path)
+
+    // If it was replaced or written to meanwhile, what's there now has yet to be read.
+    if io.stat(path) == checked { return :same }
+  }
 }
 
 fn holds_archive(file: io.File, archive: Archive) -> Bool {
