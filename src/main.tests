@@ -1123,6 +1123,41 @@ test "a check that's stuck on the disk holds up no other transfer" {
   })
 }
 
+// ## Who has a name
+
+test "a restart doesn't give a live archive's name to other contents that are waiting for it" {
+  with_server(() => {
+    bytes = contents(2_000_000)
+    first = start_sending("branch", "a", bytes)
+    wait(3s)
+    other = start_sending("other", "a", contents(30_000, seed: 2))
+    wait(6s + 500ms * each(0..4))
+    send_sigterm()
+    start([])
+
+    expect first.wait_for_exit(1m) == 0 and is_stored("a", bytes)
+    expect other.wait_for_exit(1m) == 1
+  })
+}
+
+test "if its sender died while the server was down, a name is free five seconds after the start" {
+  with_server(() => {
+    first = start_sending("branch", "a", contents(2_000_000))
+    wait(3s)
+    bytes = contents(30_000, seed: 2)
+    other = start_sending("other", "a", bytes)
+    wait(6s)
+    send_sigterm()
+    first.signal(:kill)
+    wait(each(0s, 1m))
+    start([])
+
+    wait(4700ms)
+    expect cell("a", :size) == "2.0 MB"
+    expect other.wait_for_exit(5s) == 0 and is_stored("a", bytes)
+  })
+}
+
 // ## Files that are replaced while they're checked
 
 // As a restore might.
