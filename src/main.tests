@@ -1158,6 +1158,75 @@ test "if its sender died while the server was down, a name is free five seconds 
   })
 }
 
+type Interruption = restart | power_cut | outage | freeze | full_disk | failing_disk | slow_disk
+
+fn interrupt(interruption: Interruption) {
+  match interruption {
+    :restart => start([])
+    :power_cut | :outage => {
+      power_loss()
+      if interruption is :outage { wait(20s) }
+      start([])
+    }
+    :freeze => scenarios.main_host().pause(8s)
+    :full_disk | :failing_disk | :slow_disk => {
+      set_disk_fault(match interruption {
+        :full_disk => :full
+        :failing_disk => :error
+        else => :slow(7s)
+      })
+
+      wait(8s)
+      set_disk_fault(:ok)
+    }
+  }
+}
+
+test "whatever befalls the server, an archive keeps its name while its sender keeps trying" {
+  set_time_limit(120s)
+  with_server(() => {
+    bytes = contents(600_000)
+    first = start_sending("branch", "a", bytes)
+    rivals = List.filled_by(4, i => {
+      wait(500ms)
+      start_sending("rival-{i}", "a", "other contents")
+    })
+
+    wait(700ms * each(0..3))
+    interrupt(each(Interruption.all))
+    expect first.wait_for_exit(2m) == 0 and is_stored("a", bytes)
+    for rival in rivals { expect rival.wait_for_exit(1m) == 1 }
+  })
+}
+
+test "however its transfer ended, an unfinished archive's name is free only after five seconds" {
+  with_server(() => {
+    _ = say(1, offer("ledger", "balances"))
+    wait(3s)
+    ending: wire.Verdict = each(:corrupt, :trouble)
+    if ending is :trouble { set_disk_fault(:full) }
+    heard_at = checkpoint().at
+    expect verdict_on(1, only_piece("BALANCES")) == ending
+    set_disk_fault(:ok)
+
+    wait(1ms * (heard_at + 4600 - checkpoint().at))
+    expect verdict_on(2, offer("ledger", "newer balances")) == :busy
+    wait(1ms * (heard_at + 5100 - checkpoint().at))
+    expect say(3, offer("ledger", "newer balances")) is none
+    expect verdict_on(3, only_piece("newer balances")) == :stored
+  })
+}
+
+test "a sender that's heard and told to wait keeps its archive's name" {
+  with_server(() => {
+    _ = say(1, offer("ledger", "balances"))
+    wait(4s)
+    expect verdict_on(2, offer("ledger", "balances")) == :busy
+    wait(2s)
+    expect verdict_on(3, offer("ledger", "newer balances")) == :busy
+  })
+}
+
 // ## Files that are replaced while they're checked
 
 // As a restore might.
