@@ -1,6 +1,9 @@
 # Notes
 
 ## Open questions
+- `drop` only asks whether a transfer is under way. So it works just after a restart, or while a
+  sender waits out a failing disk, and other contents can then have the name at once. Should rule 15
+  bind an operator too? For now it doesn't, since a dropped archive is no longer unfinished.
 - Taking up a remembered total would break rule 1 if any sender's queueing is above the target at
   that tick. Rule 1 wins, so the total isn't raised, then or later. The archive still counts as able
   to use it for two seconds. Should the raise wait for the queue to go instead?
@@ -30,6 +33,8 @@
     step at a time, and the archive counts as able to use only what its own pieces show.
 14. An archive is reported as stored only if the very file that was put under its name was read back
     and matched.
+15. An unfinished archive's name never passes to other contents within five seconds of its sender
+    being heard, or of the server starting.
 
 ## Other rules
 - A cut reaches a sender with its next grant. If grants are lost, it stops within a second.
@@ -77,7 +82,8 @@
 - Progress is saved every two seconds, up to the first missing piece. A restart resends the rest.
 - An archive that's sent again keeps its first target, or the operator's. Other contents under an
   unfinished archive's name start it afresh, with their own target, once its sender has been silent
-  for five seconds.
+  for five seconds. That's so however its transfer ended, and a fresh offer counts as being heard,
+  even if it's refused. The five seconds begin again after a pause of over a second in the server.
 - A stored file is only read back when the same contents are offered again, so damage goes unreported
   until then. One that can't be read counts as a failing disk, and not as damage.
 - A partial file that's replaced or written to during its check is discarded, and its sender is told

@@ -83,8 +83,9 @@ A paused archive is `MISSED (paused)` once its target has passed. Before that it
   is nothing, all the probes together take a sixtieth of the line. (src/cadence.stet)
 
 src/receiver.stet ties those together without any I/O, src/intake.stet has the socket, and
-src/keeper.stet the disk. src/challenges.stet tells a fresh offer from a recorded one. PROTOCOL.md
-describes the datagrams, and NOTES.md has the smaller rules.
+src/keeper.stet the disk. src/challenges.stet tells a fresh offer from a recorded one, and
+src/holds.stet keeps a name for its archive between transfers. PROTOCOL.md describes the datagrams,
+and NOTES.md has the smaller rules.
 
 On a model of a 10 Mbit/s line that's a tenth full of payments, the archives take about 85% of the
 rest, and a payment waits 4 ms on average. If the payments jump to nine tenths, they do meet a brief
@@ -177,6 +178,10 @@ tested. A tick is one of the server's adjustments, which come every 50 ms.
   moved into archives/, or a matching one found there. This trusts the store's library and the disk.
   That the digest covers the whole file, that the bytes were synced first, and that a sender exits
   with 0 only on the server's "stored" for its own transfer, is only tested.
+- **Names.** Other contents take an unfinished archive's name only if it has just been found free,
+  which it never is within five seconds of the server starting to listen, or of a time noted as when
+  its sender was heard. That each transfer's last datagram and each fresh offer is noted, that a
+  pause in the server doesn't count as silence, and that a name does come free, is only tested.
 - **Recordings.** An offer starts a transfer only if its challenge is from this run of the server,
   and under five seconds old. An offer that has been used or refused never starts one afterward.
   That each run and each transfer has a number of its own, and that an ended transfer's pieces and

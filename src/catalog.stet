@@ -69,14 +69,25 @@ pub fn Catalog.set_damaged(edit self, name: Name, is_damaged: Bool) {
   if is_damaged { @damaged.put(name, Damage {}) } else { @damaged.remove(name) }
 }
 
-// Returns the archive's row, or none if the catalog is full. An archive that's offered again keeps
-// its target, or retries would hide how late it is. One with other contents starts afresh,
-// apart from its rank and any pause.
-pub fn Catalog.begin(edit self, archive: Archive, due: Moment) -> Unfinished? {
+// Returns the archive's row, or none if the catalog is full or other contents have its name. An
+// archive that's offered again keeps its target, or retries would hide how late it is. One that
+// takes the name from `replacing` starts afresh, apart from its rank and any pause.
+pub fn Catalog.begin(
+  edit self,
+  archive: Archive,
+  due: Moment,
+  replacing: Archive? = none,
+) -> Unfinished? {
+  // **Names.** No other unfinished archive loses its name.
+  claim if succeeds and (old self).unfinished.get(archive.name) is some(earlier) {
+    earlier.archive == replacing or @unfinished.get(archive.name) == earlier
+  }
+
   var row = Unfinished { archive, due }
   match @unfinished.get(archive.name) {
     some(earlier) => {
       if earlier.archive == archive { return earlier }
+      if earlier.archive != replacing { return none }
       row.rank = earlier.rank
       row.is_paused = earlier.is_paused
     }

@@ -13,7 +13,11 @@ test "an archive that's offered again keeps its progress and its target, unless 
     == Unfinished { archive: archive_named("a"), due: noon, saved: 1152, yielded: 3s }
 
   changed = archive_named("a", version: 1)
-  expect catalog.begin(changed, noon + 1h)
+  for replacing in [none, some(archive_named("a", version: 2))] {
+    expect catalog.begin(changed, noon + 1h, replacing) is none
+  }
+
+  expect catalog.begin(changed, noon + 1h, replacing: archive_named("a"))
     == Unfinished { archive: changed, due: noon + 1h, saved: 0 }
 }
 

@@ -2,9 +2,11 @@
 // waits for the disk, so that a slow sync never holds up a measurement.
 import net
 import tasks
+import /share/archive { Archive }
 import /share/wire { Body, Key, Message, Offer, TransferId, Verdict }
 import ./allowance
 import ./challenges { Challenges }
+import ./holds { Holds, Silences }
 import ./keeper
 import ./outstanding { hold_time }
 import ./receiver { Admission, Line }
@@ -20,10 +22,11 @@ fn Addresses.set(edit self, id: TransferId, peer: net.Peer) { @peers[id] = peer 
 fn Addresses.get(self, id: TransferId) -> net.Peer? { @peers.get(id) }
 fn Addresses.remove(edit self, id: TransferId) { _ = @peers.swap_remove(id) }
 
-// A transfer gives up its place and its name however its task ends.
-unique type Admitted { id: TransferId, offer: Offer } cleanup dismiss(id)
+// A transfer gives up its place however its task ends, and its name is then held for its archive.
+unique type Admitted { id: TransferId, offer: Offer } cleanup dismiss(id, offer.archive)
 
-fn dismiss(id: TransferId) {
+fn dismiss(id: TransferId, archive: Archive) {
+  Holds.note_heard(archive, Line.heard_at(id))
   Line.remove(id)
   Senders.remove(id)
 }
@@ -35,7 +38,9 @@ pub fn serve(socket: net.Socket, key: Key, vault: Vault) {
     any Clock.monotonic returned began { now - began >= 1s }
   }
 
-  with Senders = Addresses {}, Freshness = Challenges(wire.random_u64(), Clock.monotonic()) {
+  with Senders = Addresses {},
+      Holds = Silences(Clock.monotonic()),
+      Freshness = Challenges(wire.random_u64(), Clock.monotonic()) {
     tasks.cancel_when(
       () => tasks.workers<Admitted>(
         max_tasks: tasks.unlimited,  // The Receiver limits them, and reading must never stop.
@@ -88,8 +93,12 @@ fn next_transfer(socket: net.Socket, key: Key) -> tasks.Next<Admitted> {
 }
 
 fn admit(id: TransferId, offer: Offer, now: MonotonicTime) -> Admission {
-  if Freshness.redeem(id, offer.challenge, now) { return Line.admit(id, offer.archive, now) }
-  if Line.is_live(id, now) { :repeated } else { :stale }
+  if not Freshness.redeem(id, offer.challenge, now) {
+    return if Line.is_live(id, now) { :repeated } else { :stale }
+  }
+
+  Holds.note_heard(offer.archive, now)  // Even if there's no room for it.
+  Line.admit(id, offer.archive, now)
 }
 
 // The challenge is for the sender's next transfer, if it tries again.
@@ -101,6 +110,7 @@ fn send_grants(socket: net.Socket, key: Key) {
   began = Clock.monotonic()
   while tasks.sleep(allowance.tick_length) is :woke {
     now = Clock.monotonic()
+    Holds.note_listening(now)
     if now - began < hold_time { continue }
     Line.tick(now)
     for granted in Line.latest_grants() {

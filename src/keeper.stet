@@ -8,6 +8,7 @@ import /share/archive { Archive, Name }
 import /share/pieces { Missing }
 import /share/wire { Offer, TransferId, Verdict }
 import ./catalog { Catalog, database, Unfinished }
+import ./holds { Holds }
 import ./receiver { Line }
 import ./terms { Choice }
 import ./vault { Vault, write_pieces }
@@ -58,10 +59,7 @@ fn settle(vault: Vault, id: TransferId, offer: Offer) -> Verdict? {
 
   found = vault.find(archive)
   if found is :different { return :conflict }
-  var row = database.change(
-    rules.no_caller(),
-    (catalog, tx) => catalog.begin(archive, tx.now + offer.time_left),
-  ) else return :busy
+  var row = begin(offer) else return :busy
   pass_on_terms(archive.name)
   if found is :same { return record_as_stored(archive) }
 
@@ -79,6 +77,26 @@ fn settle(vault: Vault, id: TransferId, offer: Offer) -> Verdict? {
   _ = discard_pieces(archive)
   Log.line("{archive.name} didn't match its SHA-256 or changed during its check, and was discarded")
   :corrupt
+}
+
+// Returns none if the catalog is full, or the name is being held for other contents.
+fn begin(offer: Offer) -> Unfinished? {
+  // **Names.** Other contents are replaced only if their name has just been found free.
+  claim before Catalog.begin(_, _, _, replaced) {
+    if replaced is some(other) { last Holds.is_free(other, _) returned true }
+  }
+
+  var replacing: Archive? = none
+  earlier = database.state().unfinished.get(offer.archive.name)?.archive
+  if earlier is some(other) and other != offer.archive {
+    if not Holds.is_free(other, Clock.monotonic()) { return none }
+    replacing = other
+  }
+
+  database.change(
+    rules.no_caller(),
+    (catalog, tx) => catalog.begin(offer.archive, tx.now + offer.time_left, replacing),
+  )
 }
 
 // Reads a stored archive's file back, and records what was found.

@@ -82,6 +82,7 @@ pub fn Receiver.new(
 pub shared port Line = Receiver {
   admit,
   is_live,
+  heard_at,
   follow,
   open,
   hear,
@@ -123,6 +124,10 @@ pub fn Receiver.admit(
 // Silence ends a transfer at once, though it keeps its name until the disk has finished with it.
 pub fn Receiver.is_live(self, id: TransferId, now: MonotonicTime) -> Bool {
   @transfers.get(id) is some(transfer) and not transfer.is_abandoned(now)
+}
+
+pub fn Receiver.heard_at(self, id: TransferId) -> MonotonicTime {
+  @transfers.get(id)?.heard_at else panic("a transfer is asked about before it's removed")
 }
 
 // An archive may have no transfer. Its next one is then given the terms before it's opened.
@@ -438,6 +443,7 @@ fn allot(
 pub type Call =
   | admit(TransferId, Archive, MonotonicTime)
   | is_live(TransferId, MonotonicTime)
+  | heard_at(TransferId)
   | follow(Name, Terms, Moment, MonotonicTime)
   | open(TransferId, Missing)
   | hear(TransferId, Mark, Piece?, MonotonicTime)
@@ -482,6 +488,7 @@ fn answer_alike(edit plain: Receiver, edit ahead: Receiver, offsets: Offsets, ca
     :admit(id, archive, now) =>
       return plain.admit(id, archive, now) == ahead.admit(id, archive, now)
     :is_live(id, now) => return plain.is_live(id, now) == ahead.is_live(id, now)
+    :heard_at(id) => return plain.heard_at(id) == ahead.heard_at(id)
     :take_batch(id, now) => return plain.take_batch(id, now) == ahead.take_batch(id, now)
     :latest_grants => return plain.latest_grants() == ahead.latest_grants()
     :overview(now) => return plain.overview(now) == ahead.overview(now)

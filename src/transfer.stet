@@ -33,7 +33,7 @@ pub type Transfer {
   began: MonotonicTime,               // Or was last resumed.
   pub readonly terms: Terms? = none,  // None until the catalog has the archive.
   due: MonotonicTime,
-  heard_at: MonotonicTime,
+  pub readonly heard_at: MonotonicTime,
   link: Link? = none,                    // None until the first piece or probe.
   missing: Missing = Missing.nothing(),  // Nothing is asked for until `open`.
   is_open: Bool = false,
