@@ -819,3 +819,17 @@ test "whatever befalls a batch, the total leaps only to a recent one, and never 
     }
   }
 }
+
+// Returns a payment's median wait in the last 30 seconds.
+fn Line.send_batch(edit self, size: ByteCount, length: Duration) -> Duration {
+  end = @elapsed + length
+  var outcomes = List<Outcome>()
+  while @elapsed < end { outcomes.append(@send_file(size)) }
+  waits = outcomes.last_items(600).map(outcome => outcome.median_wait).sorted()
+  waits[waits.size / 2]
+}
+
+test "a batch of 70 kB files doesn't keep payments at 97% waiting" {
+  var line = Line { payments_percent: 97, buffer: 250ms }
+  expect line.send_batch(70_000, 150s) < 25ms
+}
