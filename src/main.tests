@@ -1020,6 +1020,31 @@ test "an empty archive, one that's stored already, and one that's refused leave 
   })
 }
 
+test "an archive takes up the total only if it has a fifth of the line's rate to send" {
+  after_first(() => {
+    wait(3s)
+    size = each(249_999, 250_000)
+    _ = start_sending("other", "second", contents(size))
+    if size < 250_000 {
+      wait(500ms)
+      expect 0 < total() < 100_000
+    } else {
+      expect scenarios.becomes_true(500ms, () => total() >= 700_000)
+    }
+  })
+}
+
+test "a small archive leaves the remembered total alone" {
+  after_first(() => {
+    stored_at = checkpoint().at
+    expect exit_code_of_sending("small", contents(1000)) == 0
+    wait(1ms * (stored_at + 5s.ms() - checkpoint().at))
+    _ = start_second()
+    wait(500ms)
+    expect total() >= 700_000
+  })
+}
+
 test "a paused archive's sender takes up nothing, even if it's heard before the catalog answers" {
   with_server(line_rate: 1_250_000, scene: () => {
     earlier = start_second()

@@ -416,3 +416,26 @@ test "losses or a queue that's draining within the target don't stop the raise" 
   bench.probe(8, 1, [0s, 0s])
   expect bench.receiver.allowance.mode == mode and bench.total() == 100_000
 }
+
+// The line's rate is 256,000, and only the bytes that are left count.
+test "a transfer with under a fifth of the line's rate left neither takes up, leaves nor clears" {
+  (left, is_small) = each((1, true), (51_199, true), (51_200, false), (200_000, false))
+  saved = piece_size * each(0, 1000)
+  var bench = bench_after_archive()
+  archive = Archive { name: "file", size: saved + left, digest: [0; 32] }
+  expect bench.receiver.admit(TransferId(8), archive, bench.now()) == :started
+  bench.probe(8, each(0, 3))
+  bench.receiver.open(TransferId(8), Missing.after(saved, archive.size))
+  bench.hear(8, pieces.count(saved))  // Its first piece comes too late to make it small.
+  bench.probe(8, 1)
+  expect bench.total() == if is_small { 1000 } else { 100_000 }
+
+  for index in pieces.count(saved)..pieces.count(archive.size) {
+    bench.hear(8, index, pieces.size_of(index, archive.size) else panic("it's in the archive"))
+  }
+
+  bench.store(8)
+  expect bench.remembered() == 100_000
+  bench.run(120, [])
+  expect bench.remembered() == if is_small { none } else { some(100_000) }
+}

@@ -78,6 +78,7 @@ type Line {
   buffer: Duration = 500ms,
   losses_per_thousand: Int = 0,
   offer_cost: Int = 0,
+  remembers_totals: Bool = true,
 }
 
 // How a stretch of time went. The waits are those of a payment in the line's queue.
@@ -230,7 +231,7 @@ fn Line.tick(edit self) {
     // The verdict is lost, so the sender goes on until its grant lapses.
     if batch.unbroken == sender.archive.size {
       sender.done_at = @elapsed
-      @receiver.note_stored(TransferId(u64(i)))
+      if @remembers_totals { @receiver.note_stored(TransferId(u64(i))) }
       @receiver.remove(TransferId(u64(i)))
     }
   }
@@ -832,4 +833,22 @@ fn Line.send_batch(edit self, size: ByteCount, length: Duration) -> Duration {
 test "a batch of 70 kB files doesn't keep payments at 97% waiting" {
   var line = Line { payments_percent: 97, buffer: 250ms }
   expect line.send_batch(70_000, 150s) < 25ms
+}
+
+type SmallSize = Int where 1 <= it < 250_000
+type SmallSizes = List<SmallSize> where 1 <= it.size <= 5
+type BusyPercent = Int where 0 <= it <= 97
+
+test "small files cost the payments just what they would if no total were ever remembered" (
+  sizes: SmallSizes,
+  payments_percent: BusyPercent,
+) {
+  [remembering, forgetting] = [true, false].map(remembers_totals => {
+    var line = Line { remembers_totals }
+    _ = line.send_file(250_000)
+    line.payments_percent = payments_percent
+    sizes.flat_map(size => line.send_file(size))
+  }) else panic("there are two lines")
+
+  expect remembering == forgetting
 }
