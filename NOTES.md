@@ -4,13 +4,6 @@
 - `drop` only asks whether a transfer is under way. So it works just after a restart, or while a
   sender waits out a failing disk, and other contents can then have the name at once. Should rule 15
   bind an operator too? For now it doesn't, since a dropped archive is no longer unfinished.
-- Taking up a remembered total would break rule 1 if any sender's queueing is above the target at
-  that tick. Rule 1 wins, so the total isn't raised, then or later. The archive still counts as able
-  to use it for two seconds. Should the raise wait for the queue to go instead?
-- With payments at 97%, a stream of short archives already strained rule 4, as README.md's limits
-  say. Going on from a remembered total widens that, from files of about 80 kB to 35 to 100 kB. A
-  new sender can't see the standing queue, so the server can't single those out. Should an archive
-  that arrives within a few ticks leave no total? For now it leaves one, as the ticket says.
 
 ## Rules that must always hold
 1. The total allowance never grows while measured queueing is above the target, even for a late
@@ -63,6 +56,8 @@
   check takes over ten seconds, it still replaces the remembered total, and so leaves none.
 - A remembered total is taken up after the tick's own step or cut. Losses, a slow disk or a queue
   that's draining within the target don't stop that, and they cut or hold it from the next tick.
+- A raise that's stopped by queueing above the target doesn't wait for the queue to go. The archive
+  still counts as able to use the remembered total for two seconds.
 - If a sender is first heard before the disk is ready for its pieces, it takes up the total once the
   disk is, provided that one is still remembered. Resuming a paused archive takes up nothing.
 - Each unpaused archive that's being heard gets a quarter of an equal part. Then each in turn is

@@ -104,10 +104,14 @@ arrived, until ten seconds after that piece. The next archive to be stored repla
 lower one, and a restart forgets it. A transfer that brought no piece, or that ends in any other
 way, neither leaves a total nor clears one. (src/carryover.stet)
 
-Each sender that's first heard meanwhile takes it up, unless its archive is paused or has nothing
-left to send. The total is raised to the remembered one, and for two seconds that archive counts as
-able to use it. From there the total moves and is divided as usual. **It isn't raised if any
-sender's queueing is above the target at that tick,** since the payments come first.
+Each sender that's first heard meanwhile takes it up, unless its archive is paused. The total is
+raised to the remembered one, and for two seconds that archive counts as able to use it. From there
+the total moves and is divided as usual. **It isn't raised if any sender's queueing is above the
+target at that tick,** since the payments come first.
+
+**A small transfer doesn't take up a total, leave one or clear one.** It's small if, when its sender
+is first heard, it has fewer bytes left to send than a fifth of the line's rate. On 10 Mbit/s, that's
+under 250,000.
 
 Ten files of 1 MB take about 27 seconds on a quiet 10 Mbit/s line, where climbing for each takes 47.
 Each file still waits up to a second for the last one's grants to lapse.
@@ -123,8 +127,9 @@ Each file still waits up to a second for the last one's grants to lapse.
 - A 257th sender is refused until there's room, however urgent it is, and isn't yet in the report.
   Paused archives' senders count toward the 256, and toward a crowd.
 - A queue that never empties can pass for the minimum, as under a stream of short archives on a
-  nearly full line. With payments at 97%, a batch of files of 35 to 100 kB made them wait about
-  200 ms. At 95%, they waited under 20 ms on average with each size that was tried.
+  nearly full line. With payments at 97% of 10 Mbit/s, five minutes of files of 80 to 88 kB took
+  their median wait to between 40 and 120 ms. It stayed under 15 ms with the other sizes that were
+  tried, from 35 to 300 kB, and with each size at 95%.
 - If the payments surge between two files of a batch, the next file still starts at the remembered
   total. They then meet the same brief queue as when they surge during a file.
 - A longer route with losses may stop the archives for ten minutes. The payments come first.
@@ -148,8 +153,10 @@ tested. A tick is one of the server's adjustments, which come every 50 ms.
 - **Batches.** A tick raises the total by no more than a 256th of the line's rate, except to a
   remembered total that's under ten seconds old. What's remembered is a total that the server really
   had, and taking it up never lowers the total. An archive that hasn't taken one up counts as able
-  to use no more than twice its recent rate, plus a 64th of the line. Which moment's total is
-  remembered, which senders take it up and when, and their two seconds, are only tested.
+  to use no more than twice its recent rate, plus a 64th of the line. A transfer that's marked as
+  small takes up nothing, and its pieces note no total to be remembered. Which transfers are small,
+  which moment's total is remembered, which other senders take it up and when, and their two
+  seconds, are only tested.
 - **Probes.** At the interval that the server works out, all the senders' probes fit within the
   total, or a sixtieth of the line if that's more. The line has to have 4,200 bytes a second for
   each sender. That senders keep to the interval, and what offers and replies take, is only tested.

@@ -24,7 +24,7 @@ pub fn Carryover.note_last_piece(edit self, id: TransferId, past: PastTotal) {
   @unchecked[id] = past
 }
 
-// A transfer that brought no piece neither leaves a total nor clears one.
+// A transfer with no last piece noted neither leaves a total nor clears one.
 pub fn Carryover.note_stored(edit self, id: TransferId) {
   if @unchecked.get(id) is some(past) { @remembered = past }
 }

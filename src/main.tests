@@ -1067,7 +1067,8 @@ test "batches that run at the same time each get their files through" {
     simulate(only: [], () => {
       _ = tasks.map_index(3, batch => {
         for i in 0..3 {
-          (name, bytes) = ("file-{batch}-{i}", contents(10_000, u64(3 * batch + i)))
+          size = if i == 1 { 10_000 } else { 51_200 }  // Only the first of these is small.
+          (name, bytes) = ("file-{batch}-{i}", contents(size, u64(3 * batch + i)))
           expect start_sending("branch-{batch}", name, bytes).wait_for_exit(1m) == 0
           expect is_stored(name, bytes)
         }

@@ -165,7 +165,7 @@ fn follow_named(
 
 pub fn Receiver.open(edit self, id: TransferId, take missing: Missing) {
   edit transfer = @transfers.get(id) else panic("a transfer is opened before it's removed")
-  transfer.open(missing)
+  transfer.open(missing, @allowance.policy)
 }
 
 // A probe has no piece. While the disk is behind, pieces are dropped, and asked for again later.
@@ -184,13 +184,16 @@ pub fn Receiver.hear(
     if @carryover.holds(past) and not (old @carryover).holds(past) { past.at == now }
   }
 
+  // A small transfer has no total to leave.
+  claim if (old @transfers).get(id)?.is_small == true { identical(@carryover, old @carryover) }
+
   edit transfer = @transfers.get(id) else return
   if transfer.is_abandoned(now) { return }
   transfer.hear(mark.sequence, @clocks.delay(id, mark.stamp, now), now)
   if @seen.is_disk_behind { return }
   was_lacking = transfer.lacks_pieces()
   if take piece is some(arrived) { transfer.accept(arrived) }
-  if was_lacking and not transfer.lacks_pieces() {
+  if was_lacking and not transfer.lacks_pieces() and not transfer.is_small {
     @carryover.note_last_piece(id, PastTotal { total: @allowance.total, at: now })
   }
 }

@@ -195,14 +195,17 @@ test "the total doesn't grow for paused archives" {
 
 // Senders 0 and 1 keep the total climbing, by 1,000 at each tick in which they're heard.
 
-// These are for other senders, whose archives have two pieces.
+// These are for other senders, whose archives have just enough pieces not to be small.
+const file_pieces = 45
+
 fn Bench.admit(edit self, id: u64) {
-  archive = Archive { name: "file-{id}", size: 2 * piece_size, digest: [0; 32] }
+  archive = Archive { name: "file-{id}", size: file_pieces * piece_size, digest: [0; 32] }
   expect @receiver.admit(TransferId(id), archive, @now()) == :started
+  @receiver.follow(archive.name, Terms { due: date + 1h }, date, @now())
 }
 
 fn Bench.open(edit self, id: u64) {
-  @receiver.open(TransferId(id), Missing.everything(2 * piece_size))
+  @receiver.open(TransferId(id), Missing.everything(file_pieces * piece_size))
 }
 
 fn Bench.hear(edit self, id: u64, index: pieces.PieceIndex? = none, size: Size = piece_size) {
@@ -216,7 +219,7 @@ fn Bench.hear(edit self, id: u64, index: pieces.PieceIndex? = none, size: Size =
 fn Bench.deliver(edit self, id: u64) {
   @admit(id)
   @open(id)
-  for index in 0..2 { @hear(id, index) }
+  for index in 0..file_pieces { @hear(id, index) }
 }
 
 fn Bench.store(edit self, id: u64) {
@@ -230,7 +233,7 @@ test "the total at a stored archive's last piece is remembered until ten seconds
   var bench = Bench()
   bench.admit(9)
   bench.open(9)
-  bench.hear(9, 1)
+  for index in 1..file_pieces { bench.hear(9, index) }
   bench.run(10, [0s, 0s])
   bench.hear(9, 0, size: 1)  // This isn't a piece of it.
   bench.run(10, [0s, 0s])

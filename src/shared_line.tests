@@ -40,8 +40,9 @@ data Sender {
   newest_grant: Size = 0,  // The tick that it came from, as a place in `totals`.
 
   // A test may change these as it goes.
-  is_deaf: Bool = false,  // Its grants are lost.
-  is_mute: Bool = false,  // Its datagrams take up the line, and are then lost.
+  is_deaf: Bool = false,     // Its grants are lost.
+  is_mute: Bool = false,     // Its datagrams take up the line, and are then lost.
+  has_exited: Bool = false,  // Its probes no longer take up the line.
 }
 
 data Datagram { from: Int, mark: Mark, piece: Piece? }
@@ -186,6 +187,7 @@ fn Line.send(edit self, from: Int) {
 }
 
 fn Line.carry(edit self, from: Int, mark: Mark, take piece: Piece?) {
+  if @senders[from].has_exited { return }
   if not @enqueue(if piece is none { wire.probe_cost } else { wire.piece_cost }) { return }
   if @rng.below(1000) < @losses_per_thousand or @senders[from].is_mute { return }
   due = @now() + @wait() + @travel_time()
@@ -778,7 +780,7 @@ test "a total that has climbed past the remembered one doesn't fall when a sende
 test "a batch gives way to payments that surged between two files, with files of any size" {
   var line = line_after_first()
   line.payments_percent = each(90, 95)
-  size = each(10_000, 50_000, 80_000, 150_000, 1_000_000)
+  size = each(10_000, 50_000, 80_000, 150_000, 250_000, 1_000_000)
   var outcomes = List<Outcome>()
   while line.elapsed < 1m { outcomes.append(line.send_file(size)) }
 
@@ -802,11 +804,11 @@ test "whatever befalls a batch, the total leaps only to a recent one, and never 
   mishaps: Mishaps,
 ) {
   var line = line_with_two_senders()
-  line.suffer(:small_joins, 0)
+  line.add_sender(size: 250_000, within: 0s)
   _ = line.run_until_stored(2)
   for (mishap, seat, pause) in mishaps {
     line.suffer(mishap, seat)
-    line.suffer(:small_joins, 0)
+    line.add_sender(size: 250_000, within: 0s)
     for _ in 0..=pause {
       (before, recent) = (line.total(), copy line.totals.last_items(200))
       _ = line.run(allowance.tick_length)
@@ -825,7 +827,11 @@ test "whatever befalls a batch, the total leaps only to a recent one, and never 
 fn Line.send_batch(edit self, size: ByteCount, length: Duration) -> Duration {
   end = @elapsed + length
   var outcomes = List<Outcome>()
-  while @elapsed < end { outcomes.append(@send_file(size)) }
+  while @elapsed < end {
+    outcomes.append(@send_file(size))
+    @senders[@senders.size - 1].has_exited = true
+  }
+
   waits = outcomes.last_items(600).map(outcome => outcome.median_wait).sorted()
   waits[waits.size / 2]
 }

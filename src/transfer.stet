@@ -37,6 +37,7 @@ pub type Transfer {
   link: Link? = none,                    // None until the first piece or probe.
   missing: Missing = Missing.nothing(),  // Nothing is asked for until `open`.
   is_open: Bool = false,
+  pub readonly is_small: Bool = false,  // If so, it takes up no total and leaves none.
   start: Start = :undecided,
   waiting: List<Piece> = [],
   being_written: Size = 0,
@@ -61,7 +62,10 @@ pub fn Transfer.follow(edit self, terms: Terms, date: Moment, now: MonotonicTime
 pub fn Transfer.is_paused(self) -> Bool { @terms is some(terms) and terms.is_paused }
 
 // Starts asking for pieces, once the disk is ready for them.
-pub fn Transfer.open(edit self, take missing: Missing) {
+pub fn Transfer.open(edit self, take missing: Missing, policy: Policy) {
+  // So little can arrive before a cut does, and a batch of such files would never let a queue
+  // drain.
+  @is_small = 5 * missing.bytes(@archive.size) < policy.line_rate
   @missing = missing
   @is_open = true
 }
@@ -138,7 +142,7 @@ pub fn Transfer.take_up(edit self, remembered: Rate?, now: MonotonicTime) -> Boo
   claim if old @start is not :undecided { @start == old @start }
   claim result == (old @start is :undecided and @start is :took_up(_, _))
   claim if result {
-    remembered is not none and not @is_paused() and not @missing.is_empty()
+    remembered is not none and not @is_paused() and not @missing.is_empty() and not @is_small
   }
 
   if @start is not :undecided { return false }
@@ -146,7 +150,7 @@ pub fn Transfer.take_up(edit self, remembered: Rate?, now: MonotonicTime) -> Boo
   // A sender's first probe often comes before it's known what the archive lacks, or if it's paused.
   if remembered is not none and not @is_open { return false }
 
-  @start = if remembered is some(total) and @lacks_pieces() and not @is_paused() {
+  @start = if remembered is some(total) and @lacks_pieces() and not @is_paused() and not @is_small {
     :took_up(total, now)
   } else {
     :afresh

@@ -9,7 +9,7 @@ fn opened(time_left: Duration = 1h) -> Transfer {
   archive = Archive { name: "ledger", size: 99 * piece_size + 1, digest: [0; 32] }
   var transfer = Transfer(archive, start)
   transfer.follow(Terms { due: date + time_left }, date, start)
-  transfer.open(Missing.everything(archive.size))
+  transfer.open(Missing.everything(archive.size), policy)
   transfer.hear(0, 0s, start)
   transfer
 }
@@ -75,7 +75,7 @@ test "the pace counts each piece once, and isn't given until the transfer has wa
 test "an archive that has all arrived isn't yielding while it waits to be checked" {
   var transfer = opened()
   _ = transfer.tick(1s, true, policy.target)
-  transfer.open(Missing.nothing())
+  transfer.open(Missing.nothing(), policy)
   _ = transfer.tick(1s, true, policy.target)
   expect transfer.take_batch(start).yielded == 1s
 }
@@ -98,6 +98,6 @@ test "an archive that took up a total can use no less than before, and nothing o
   (total, usable) = each((100_000, 100_000), (10, 4000))
   var transfer = opened()
   expect transfer.take_up(total, start) and transfer.request(policy, start).usable == usable
-  transfer.open(Missing.nothing())
+  transfer.open(Missing.nothing(), policy)
   expect transfer.request(policy, start).usable == 0
 }
