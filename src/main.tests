@@ -1149,6 +1149,31 @@ test "a check that's stuck on the disk holds up no other transfer" {
   })
 }
 
+// ## A failing disk, in the report
+
+const disk_line = "line: the disk is failing or full\n"
+
+test "while the disk is failing or full, every look at the report says so" {
+  with_server(() => {
+    bytes = contents(3_000_000)
+    sending = start_sending("branch", "a", bytes)
+    wait(12s)
+    set_disk_fault(each(:error, :full))
+    wait(6s)
+    for _ in 0..100 {
+      report = status()
+      expect report.starts_with(disk_line) and report.contains("1 unfinished, 1 in trouble")
+      expect cell("a", :outlook) == "WILL MISS (disk)"
+      wait(100ms)
+    }
+
+    set_disk_fault(:ok)
+    wait(15s)
+    expect not status().contains("disk")
+    expect sending.wait_for_exit(1m) == 0 and is_stored("a", bytes)
+  })
+}
+
 // ## Who has a name
 
 test "a restart doesn't give a live archive's name to other contents that are waiting for it" {
