@@ -1174,6 +1174,73 @@ test "while the disk is failing or full, every look at the report says so" {
   })
 }
 
+// Each of these has the server tell sender 2 of trouble, at a different step of its transfer.
+type Obstacle = in_catalog | in_opening | in_writing | in_syncing | in_storing | in_checking
+
+// Returns the time just before it was told.
+fn meet_trouble(obstacle: Obstacle) -> Int {
+  (opening, piece) = (offer("a", "balances"), only_piece("balances"))
+  if obstacle is :in_writing | :in_syncing | :in_storing | :in_checking { _ = say(2, opening) }
+  if obstacle is :in_checking { expect verdict_on(2, piece) == :stored }
+  match obstacle {
+    :in_catalog | :in_writing => set_disk_fault(:full)
+    :in_opening | :in_syncing | :in_checking => set_disk_fault(:error)
+    :in_storing => write_file("data/archives/a", "in the way")
+  }
+
+  told_at = checkpoint().at
+  expect verdict_on(
+    2,
+    if obstacle is :in_catalog | :in_opening | :in_checking { opening } else { piece },
+  ) == :trouble
+  set_disk_fault(:ok)
+  told_at
+}
+
+test "wherever the disk fails a sender, the report says so for ten seconds" {
+  with_server(() => {
+    obstacle = each(Obstacle.all)
+    is_unfinished = obstacle is not :in_catalog | :in_checking
+    _ = say(1, offer("bystander", "balances"))
+    if obstacle is :in_opening { _ = say(3, offer("a", "balances")) }
+    wait(6s)
+    told_at = meet_trouble(obstacle)
+
+    for after in [500, 9500] {
+      wait(1ms * max(told_at + after - checkpoint().at, 0))
+      expect status().starts_with(disk_line)
+      expect status().count("(disk)") == if is_unfinished { 1 } else { 0 }
+      if is_unfinished { expect cell("a", :outlook) == "WILL MISS (disk)" }
+    }
+
+    wait(1ms * (told_at + 10_400 - checkpoint().at))
+    expect not status().contains("disk")
+  })
+}
+
+test "the disk comes before every other outlook, and a restart forgets it" {
+  with_server(() => {
+    _ = meet_trouble(:in_storing)
+    if each(false, true) { _ = say(3, offer("a", "balances")) }
+    if each(false, true) { expect_done("pause a") }
+    expect cell("a", :outlook) == "WILL MISS (disk)" and status().contains("1 in trouble")
+    expect_done("retarget a 0s")
+    expect cell("a", :outlook) == "MISSED (disk)" and status().contains("1 in trouble")
+
+    start([])
+    expect not status().contains("disk")
+  })
+}
+
+test "a failing disk isn't blamed for an archive that only has the name of the one it failed" {
+  with_server(() => {
+    _ = say(1, offer("a", "older balances"))
+    wait(6s)
+    _ = meet_trouble(:in_catalog)
+    expect status().starts_with(disk_line) and cell("a", :outlook) == "WILL MISS (no sender)"
+  })
+}
+
 // ## Who has a name
 
 test "a restart doesn't give a live archive's name to other contents that are waiting for it" {
