@@ -73,6 +73,8 @@
   at nothing. An archive's survives a restart, and the server's own doesn't. It leaves out pauses.
 - A forecast goes by the last 20 unpaused seconds or so. For the first 15, and for 15 after a pause,
   an archive is "starting", unless even the whole line would be too slow for it.
+- A failing disk marks the row of the very contents that it failed. If those couldn't be listed, or
+  are stored already, or another archive has their name, only the report's first line shows it.
 - The report lists every unfinished or damaged archive, and the latest 20 to be stored.
 - Progress is saved every two seconds, up to the first missing piece. A restart resends the rest.
 - An archive that's sent again keeps its first target, or the operator's. Other contents under an

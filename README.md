@@ -41,6 +41,11 @@ the sender exits with 1, and the report lists the archive as `DAMAGED` and in tr
 left alone and the name stays taken. To mend it, copy the right bytes into data/archives/, and send
 it once more.
 
+For ten seconds after the server tells any sender that the disk is failing or full, the report's
+first line is `line: the disk is failing or full`. For those ten seconds, that sender's archive is in
+trouble, as `WILL MISS (disk)`, or `MISSED (disk)` once past its target. That comes before every other
+outlook, even a pause. A restart forgets it. (src/troubles.stet)
+
 ## Operators' commands
 These go to the same port as `status`. It's plain text, so keep it on this machine or on a private
 network.
@@ -197,8 +202,9 @@ tested. A tick is one of the server's adjustments, which come every 50 ms.
   measured and kept. That the ticks afterward survive any times is only tested.
 - **Forecasts.** Once an unpaused archive has a pace, it's called on time exactly when that pace
   would bring the rest by its target. A paused one is in trouble exactly when it's late, has no
-  sender, or would miss even with the whole line. Measuring the pace, and which of these two
-  forecasts an archive gets, is only tested.
+  sender, or would miss even with the whole line. Whatever those say, one that's noted as failed by
+  the disk is in trouble, with the disk as the reason. Measuring the pace, which of the first two
+  forecasts an archive gets, and noting the disk's failures for ten seconds, is only tested.
 
 ## What's checked at run time
 - Every datagram's HMAC, and every archive's SHA-256, read back before it's moved to archives/.

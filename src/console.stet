@@ -12,6 +12,7 @@ import ./keeper
 import ./receiver { Line }
 import ./report
 import ./terms { Choice, Rank }
+import ./troubles { Troubles }
 import ./vault { Vault }
 
 const max_line_size = 512
@@ -117,7 +118,8 @@ fn drop_archive(vault: Vault, name: Name, operator: Str) -> Text {
 }
 
 fn status() -> Text {
-  report.of(database.state(), Line.overview(Clock.monotonic()), Clock.now())
+  now = Clock.monotonic()
+  report.of(database.state(), Line.overview(now), Troubles.recent(now), Clock.now())
 }
 
 pub fn send_goodbye(socket: net.Conn, reason: listener.EndReason) {

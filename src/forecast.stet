@@ -13,6 +13,8 @@ pub table Outlook  | is_miss: Bool | label: Str {
   no_sender        | true          | "WILL MISS (no sender)"
   missed_paused    | true          | "MISSED (paused)"
   will_miss_paused | true          | "WILL MISS (paused)"
+  missed_disk      | true          | "MISSED (disk)"
+  will_miss_disk   | true          | "WILL MISS (disk)"
   paused           | false         | "paused"
   starting         | false         | "starting"
   on_time          | false         | "on time"
@@ -72,6 +74,14 @@ pub fn while_paused(
   }
 
   Forecast { outlook, time_to_go: none }
+}
+
+// Nothing can be saved, whatever the archive's pace, sender or pause.
+pub fn while_disk_fails(time_left: Duration) -> Forecast {
+  Forecast {
+    outlook: if time_left < 0s { :missed_disk } else { :will_miss_disk },
+    time_to_go: none,
+  }
 }
 
 // Returns none for never.

@@ -10,6 +10,7 @@ import ./holds { Holds, Silences }
 import ./keeper
 import ./outstanding { hold_time }
 import ./receiver { Admission, Line }
+import ./troubles { Troubles }
 import ./vault { Vault }
 
 shared port Freshness = Challenges { issue, redeem }
@@ -47,6 +48,7 @@ pub fn serve(socket: net.Socket, key: Key, vault: Vault) {
         () => next_transfer(socket, key),
         admitted => {
           verdict = keeper.receive(vault, admitted.id, admitted.offer) else return
+          if verdict is :trouble { Troubles.note(admitted.offer.archive, Clock.monotonic()) }
           tell(socket, key, admitted.id, with_challenge(verdict))
         },
       ),

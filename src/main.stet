@@ -12,6 +12,7 @@ import ./catalog { database }
 import ./console
 import ./intake
 import ./receiver { Line, Receiver }
+import ./troubles { TroubleLog, Troubles }
 import ./vault { Vault }
 
 // Receives archives over a shared line, and gives way when the line begins to queue. ARCHIVE_KEY
@@ -35,7 +36,8 @@ fn main() {
   folder = options.data.path()
 
   with saved_state.Store = database.open_in("{folder}/catalog"),
-      Line = Receiver(policy, Clock.monotonic()) {
+      Line = Receiver(policy, Clock.monotonic()),
+      Troubles = TroubleLog() {
     vault = Vault.open(folder)
     socket = net.listen_udp(options.listen.host, options.listen.port)
     database.upkeep().run(() => {

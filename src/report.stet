@@ -1,6 +1,7 @@
 // What operators see: the state of the line, and a row for each archive.
 import printf
 import unicode
+import /share/archive { Archive }
 import ./catalog { Catalog, Stored, Unfinished }
 import ./forecast { Forecast }
 import ./receiver { Overview }
@@ -26,8 +27,9 @@ const alignments: List<unicode.Align> = [
 data Entry { row: Unfinished, share: Size?, forecast: Forecast }
 
 // Archives in trouble come first, then the other unfinished ones, and then the latest to be stored.
-pub fn of(catalog: Catalog, line: Overview, now: Moment) -> Text {
-  var entries = catalog.unfinished.all().values().map(row => entry_for(row, line, now))
+// `troubled` has those whose senders were lately told that the disk is failing or full.
+pub fn of(catalog: Catalog, line: Overview, troubled: Set<Archive>, now: Moment) -> Text {
+  var entries = catalog.unfinished.all().values().map(row => entry_for(row, line, troubled, now))
   entries.sort_by(entry => (not entry.forecast.outlook.is_miss, entry.row.due))
   damaged = catalog.all_damaged()
   in_trouble = damaged.size + entries.count(entry => entry.forecast.outlook.is_miss)
@@ -41,10 +43,16 @@ pub fn of(catalog: Catalog, line: Overview, now: Moment) -> Text {
     rows.push(stored_cells(row, outcome))
   }
 
+  state = if troubled.is_empty() {
+    line.allowance.mode.description
+  } else {
+    "the disk is failing or full"
+  }
+
   policy = line.allowance.policy
   queueing = line.queueing.map(time => milliseconds(time)) else "unknown"
   """
-    line: {line.allowance.mode.description}
+    line: {state}
     queueing: {queueing}, with a target of {milliseconds(policy.target)}
     allowance: {size(line.allowance.total)}/s of {size(policy.line_rate)}/s
     yielded: {span(line.yielded)} since the server started
@@ -54,14 +62,21 @@ pub fn of(catalog: Catalog, line: Overview, now: Moment) -> Text {
     """
 }
 
-fn entry_for(row: Unfinished, line: Overview, now: Moment) -> Entry {
+fn entry_for(row: Unfinished, line: Overview, troubled: Set<Archive>, now: Moment) -> Entry {
+  // **Forecasts.** An archive that the disk has failed is in trouble, and no other is put down to
+  // it.
+  claim if troubled.has(row.archive) { result.forecast.outlook.is_miss }
+  claim (result.forecast.outlook is :missed_disk | :will_miss_disk) == troubled.has(row.archive)
+
   sending = line.sending.get(row.archive.name)
   (remaining, time_left) = (row.archive.size - row.saved, row.due - now)
   line_rate = line.allowance.policy.line_rate
   Entry {
     row,
     share: sending?.share,
-    forecast: if row.is_paused {
+    forecast: if troubled.has(row.archive) {
+      forecast.while_disk_fails(time_left)
+    } else if row.is_paused {
       forecast.while_paused(remaining, time_left, sending is not none, line_rate)
     } else {
       forecast.of(remaining, time_left, sending?.pace else :no_sender, line_rate)

@@ -27,19 +27,20 @@ test "the report shows progress, time spent yielding, and the archives in troubl
     ("loans", Sending { share: 100_000, pace: :bytes_a_second(1000) }),
   ])
 
-  expect of(catalog, Overview { allowance, queueing: 1500us, yielded: 3h, sending }, now) == """
-    line: the line is clear
-    queueing: 1.5 ms, with a target of 25.0 ms
-    allowance: 500.0 kB/s of 128.0 MB/s
-    yielded: 3h00m since the server started
-    archives: 4 unfinished, 3 in trouble
+  expect of(catalog, Overview { allowance, queueing: 1500us, yielded: 3h, sending }, Set(), now)
+    == """
+      line: the line is clear
+      queueing: 1.5 ms, with a target of 25.0 ms
+      allowance: 500.0 kB/s of 128.0 MB/s
+      yielded: 3h00m since the server started
+      archives: 4 unfinished, 3 in trouble
 
-    ARCHIVE  OUTLOOK                SAVED      SIZE       SHARE   TO GO  TARGET                YIELDED  RANK
-    mail     MISSED                    0%  400.0 MB           -       -  1970-01-01T11:59:59Z       0s  normal
-    loans    WILL MISS                97%  400.0 MB  100.0 kB/s   2h46m  1970-01-01T14:00:00Z    2h00m  high
-    audit    WILL MISS (no sender)     0%  400.0 MB           -       -  1970-01-01T15:00:00Z       0s  low
-    cards    on time                  25%  400.0 MB  400.0 kB/s  16m40s  1970-01-01T13:00:00Z    1m15s  normal
-    fx       stored on time          100%  400.0 MB           -       -  1970-01-01T12:00:00Z       0s  -
+      ARCHIVE  OUTLOOK                SAVED      SIZE       SHARE   TO GO  TARGET                YIELDED  RANK
+      mail     MISSED                    0%  400.0 MB           -       -  1970-01-01T11:59:59Z       0s  normal
+      loans    WILL MISS                97%  400.0 MB  100.0 kB/s   2h46m  1970-01-01T14:00:00Z    2h00m  high
+      audit    WILL MISS (no sender)     0%  400.0 MB           -       -  1970-01-01T15:00:00Z       0s  low
+      cards    on time                  25%  400.0 MB  400.0 kB/s  16m40s  1970-01-01T13:00:00Z    1m15s  normal
+      fx       stored on time          100%  400.0 MB           -       -  1970-01-01T12:00:00Z       0s  -
 
-    """
+      """
 }
