@@ -1149,6 +1149,59 @@ test "a check that's stuck on the disk holds up no other transfer" {
   })
 }
 
+// In milliseconds.
+fn time_to_store(name: Str) -> Int {
+  began = checkpoint().at
+  expect exit_code_of_sending(name, contents(200_000)) == 0
+  took = checkpoint().at - began
+  expect row_of(name).ends_with(" 0s  -")
+  took
+}
+
+// The disk takes 200 ms over each copy, and an archive that arrives has to be read back too.
+// `scene` is given the time that one may take, which is a second more than it takes alone.
+fn with_slow_reads(scene: fn(Int)) {
+  with_server(reads: Reads { time: 200ms }, scene: () => {
+    alone = time_to_store("alone")
+    wait(10s)  // Its total is forgotten.
+    scene(alone + 1000)
+  })
+}
+
+test "copies that are checked together hold up no new archive, and each sender gets its verdict" {
+  set_time_limit(120s)
+  with_slow_reads(allowed => {
+    names = List.filled_by(40, i => "old-{i}")
+    is_known = each(false, true)
+    for name in names {
+      write_file("data/archives/{name}", name)
+      if is_known { expect exit_code_of_sending(name, name) == 0 }
+    }
+
+    write_file("data/archives/old-39", "damage")
+    senders = names.map(name => start_sending("other", name, name, "--within 1h --patience 2s"))
+    expect time_to_store("new") <= allowed
+    expect senders.map(sending => sending.wait_for_exit(1m)) == List.filled(39, some(0)) + [some(1)]
+  })
+}
+
+test "however many copies are being checked, a new archive finds room, and keeps its pace" {
+  with_slow_reads(allowed => {
+    copies = each(1, 100, 256, 600)
+    some(:verdict(:stale, challenge)) =
+      say_once(1, offer("any", ""), secret) else panic("no challenge")
+    play(List.filled_by(copies, i => {
+      name = Name.of("old-{i}") else panic("that's a name")
+      write_file("data/archives/{name}", name)
+      archive = Archive { name, size: name.size, digest: sha256.sha256(name) }
+      body: Body = :offer(Offer { archive, time_left: 1h, challenge })
+      wire.encode(key_of(secret), Message { transfer: TransferId(u64(100 + i)), body })
+    }))
+
+    expect time_to_store("new") <= allowed
+  })
+}
+
 // ## A failing disk, in the report
 
 const disk_line = "line: the disk is failing or full\n"
