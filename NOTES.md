@@ -28,6 +28,8 @@
     and matched.
 15. An unfinished archive's name never passes to other contents within five seconds of its sender
     being heard, or of the server starting.
+16. However many stored copies are being checked, an archive that's arriving keeps its pace and isn't
+    left waiting behind them all.
 
 ## Other rules
 - A cut reaches a sender with its next grant. If grants are lost, it stops within a second.
@@ -83,6 +85,9 @@
   even if it's refused. The five seconds begin again after a pause of over a second in the server.
 - A stored file is only read back when the same contents are offered again, so damage goes unreported
   until then. One that can't be read counts as a failing disk, and not as damage.
+- Two stored copies are read back at a time. Counting those, one sender for each 126,000 bytes a
+  second of line may wait in order, but at least 2 and at most 16. The rest are told that the server
+  is busy, and keep trying. A file in archives/ that the catalog doesn't know takes its turn too.
 - A partial file that's replaced or written to during its check is discarded, and its sender is told
   that it didn't match. A stored copy that changes during its check is read again.
 - A datagram that's held back for under five seconds, while its transfer hasn't ended, is just late.

@@ -39,7 +39,8 @@ On a busy night, the report looks like this:
 If a stored archive is sent again, the server reads its file back. If that's missing or different,
 the sender exits with 1, and the report lists the archive as `DAMAGED` and in trouble. The file is
 left alone and the name stays taken. To mend it, copy the right bytes into data/archives/, and send
-it once more.
+it once more. Copies take turns to be checked, two at a time, so a script can send any number again
+without stopping the archives that are arriving. Its senders just wait. (src/rechecks.stet)
 
 For ten seconds after the server tells any sender that the disk is failing or full, the report's
 first line is `line: the disk is failing or full`. For those ten seconds, that sender's archive is in

@@ -42,6 +42,13 @@ fn time_for(probes: Size, rate: Rate) -> ProbeInterval {
   min(max(time, min_probe_interval), max_probe_interval)
 }
 
+// The most senders that aren't a crowd.
+pub fn max_uncrowded(line_rate: LineRate) -> Size {
+  line_rate * min_probe_interval.ms() / (60 * wire.probe_cost * 1000)
+}
+
+expect max_uncrowded(1_250_000) == 19
+
 fn Cadence.is_crowded(self) -> Bool { @slowest > min_probe_interval }
 
 // A sender is being heard for this long after its latest reading.

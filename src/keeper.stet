@@ -1,6 +1,5 @@
 // Sees each transfer onto the disk, from its offer to its verdict, and clears abandoned ones away.
 // It also saves the operators' choices, and passes them on to the transfers.
-import cores
 import io
 import tasks
 import server/rules
@@ -10,8 +9,9 @@ import /share/wire { Offer, TransferId, Verdict }
 import ./catalog { Catalog, database, Unfinished }
 import ./holds { Holds }
 import ./receiver { Line }
+import ./rechecks { find_in_turn }
 import ./terms { Choice }
-import ./vault { Vault, write_pieces }
+import ./vault { Finding, Vault, write_pieces }
 
 const write_interval = 100ms
 const checkpoint_interval = 2s
@@ -57,7 +57,9 @@ fn settle(vault: Vault, id: TransferId, offer: Offer) -> Verdict? {
     return if stored == archive { check_again(vault, archive) } else { :conflict }
   }
 
-  found = vault.find(archive)
+  // A new archive has no copy to check, so it doesn't wait for a turn.
+  var found: Finding = :nothing
+  if vault.has_copy(archive.name) { found = find_in_turn(vault, archive) else return :busy }
   if found is :different { return :conflict }
   var row = begin(offer) else return :busy
   pass_on_terms(archive.name)
@@ -101,8 +103,8 @@ fn begin(offer: Offer) -> Unfinished? {
 
 // Reads a stored archive's file back, and records what was found.
 fn check_again(vault: Vault, archive: Archive) -> Verdict {
-  // An old file may be on a slow disk, which mustn't hold up the other transfers.
-  is_damaged = cores.without_blocking(() => vault.find(archive)) is not :same
+  found = find_in_turn(vault, archive) else return :busy
+  is_damaged = found is not :same
   if is_damaged != database.state().is_damaged(archive.name) {
     database.change(
       rules.no_caller(),

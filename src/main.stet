@@ -12,8 +12,12 @@ import ./catalog { database }
 import ./console
 import ./intake
 import ./receiver { Line, Receiver }
+import ./rechecks
 import ./troubles { TroubleLog, Troubles }
 import ./vault { Vault }
+
+// **Checks.** No stored copy is read back except in its turn.
+claim never uses Vault.find except [rechecks.find_in_turn]
 
 // Receives archives over a shared line, and gives way when the line begins to queue. ARCHIVE_KEY
 // holds the senders' key, and OPERATORS has a name:token pair for each operator.
@@ -37,6 +41,8 @@ fn main() {
 
   with saved_state.Store = database.open_in("{folder}/catalog"),
       Line = Receiver(policy, Clock.monotonic()),
+      rechecks.Places = rechecks.places(policy.line_rate),
+      rechecks.Turns = rechecks.turns(),
       Troubles = TroubleLog() {
     vault = Vault.open(folder)
     socket = net.listen_udp(options.listen.host, options.listen.port)

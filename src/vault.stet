@@ -77,6 +77,8 @@ pub fn Vault.publish(self, archive: Archive, take partial: io.File) -> Bool {
   false
 }
 
+pub fn Vault.has_copy(self, name: Name) -> Bool { io.exists(@final_path(name)) }
+
 pub type Finding = nothing | same | different
 
 // Looks in archives/, which is ahead of the catalog if a run ended just after `publish`. If it's
