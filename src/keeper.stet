@@ -85,7 +85,7 @@ fn settle(vault: Vault, id: TransferId, offer: Offer) -> Verdict? {
 fn begin(offer: Offer) -> Unfinished? {
   // **Names.** Other contents are replaced only if their name has just been found free.
   claim before Catalog.begin(_, _, _, replaced) {
-    if replaced is some(other) { last Holds.is_free(other, _) returned true }
+    if replaced is some(other) { Holds.is_free(other, _) returned true }
   }
 
   var replacing: Archive? = none
