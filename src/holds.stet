@@ -48,6 +48,8 @@ pub fn Silences.note_heard(edit self, archive: Archive, at: MonotonicTime) {
 
 // Whether other contents may have this archive's name.
 pub fn Silences.is_free(self, archive: Archive, now: MonotonicTime) -> Bool {
+  claim if result { not @holds(archive, now) }
+
   now - @listened_at <= max_pause and not @holds(archive, now)
 }
 
@@ -63,10 +65,8 @@ test "a name is free once the server has listened for five seconds, and not hear
   for second in 1..40 {
     now = start + 1s * second
     if second is 8 { silences.note_heard(Archive { ..ledger, size: 2 }, now) }
-    if second is 10 | 12 {
-      silences.note_heard(ledger, start + 10s - 1s * (second - 10))
-    }
-
+    if second is 10 { silences.note_heard(ledger, now) }
+    if second is 12 { silences.note_heard(ledger, now - 4s) }  // This is older news.
     expect silences.is_free(ledger, now) == (second is 6..=9 | 16..=20 | 36..=39)
     if second is not 20..=29 { silences.note_listening(now) }
   }
