@@ -4,6 +4,9 @@
 - `drop` only asks whether a transfer is under way. So it works just after a restart, or while a
   sender waits out a failing disk, and other contents can then have the name at once. Should rule 15
   bind an operator too? For now it doesn't, since a dropped archive is no longer unfinished.
+- Senders that wait for a check still offer every two seconds, as the protocol has it. Hundreds of
+  them take a part of a slow line from the archives, which strains rule 16, as README.md's limits
+  say. Should the protocol let the server ask for a longer wait? For now it stays as it is.
 
 ## Rules that must always hold
 1. The total allowance never grows while measured queueing is above the target, even for a late

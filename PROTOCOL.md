@@ -49,8 +49,8 @@ A datagram that fails its check, or is malformed, gets no reply.
 |-|-|-|
 | 0 | stored | The archive has just been read back from the disk, and its SHA-256 matches |
 | 1 | conflict | A different archive is stored under that name |
-| 2 | corrupt | Every piece arrived, but the SHA-256 didn't match, so they were discarded |
-| 3 | busy | Someone else is sending that name or lately was, or the receiver is full. Offer again later |
+| 2 | corrupt | Every piece arrived, but the SHA-256 didn't match or the file changed during its check, so they were discarded |
+| 3 | busy | Someone else is sending that name or lately was, or the receiver is full, or has enough copies to check. Offer again later |
 | 4 | trouble | The receiver's disk failed or is full. Offer again later |
 | 5 | damaged | The same archive was stored earlier, but its file is now missing or different |
 | 6 | stale | The offer changed nothing. Offer again now, with this challenge |

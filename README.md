@@ -139,6 +139,11 @@ Each file still waits up to a second for the last one's grants to lapse.
 - If the payments surge between two files of a batch, the next file still starts at the remembered
   total. They then meet the same brief queue as when they surge during a file.
 - A longer route with losses may stop the archives for ten minutes. The payments come first.
+- A sender that's told to wait takes about 130 bytes a second, which never yields. So beside 400
+  that were waiting for checks on 10 Mbit/s, 30 MB took 44 seconds, against 38 alone.
+- If a partial file is replaced in the instant of its move, and the server or its disk fails before
+  it's moved back, the wrong file stays in archives/. It isn't reported as stored, and the archive is
+  refused as a conflict until that file is removed.
 - There's one shared key, a token for each operator, and no encryption.
 - The default target is 25 ms, at which a 30 ms burst of payments every five seconds costs the
   archives half the line.
@@ -195,6 +200,8 @@ tested. A tick is one of the server's adjustments, which come every 50 ms.
   which it never is within five seconds of the server starting to listen, or of a time noted as when
   its sender was heard. That each transfer's last datagram and each fresh offer is noted, that a
   pause in the server doesn't count as silence, and that a name does come free, is only tested.
+- **Checks.** No stored copy is read back except through the function that waits for a turn. How
+  many go at once, and that archives keep their pace meanwhile, is only tested.
 - **Recordings.** An offer starts a transfer only if its challenge is from this run of the server,
   and under five seconds old. An offer that has been used or refused never starts one afterward.
   That each run and each transfer has a number of its own, and that an ended transfer's pieces and
@@ -230,13 +237,20 @@ tested. A tick is one of the server's adjustments, which come every 50 ms.
 - That an archive which fits is saved from late ones, even 255 of them, and that a rank decides
   between two that can't both fit (src/shared_line.tests, and by hand slow/choices.py).
 - That a batch goes on as described, through a restart, a pause or a slow disk, and gives way to
-  payments at 90 and 95% (src/main.tests, src/shared_line.tests, and by hand slow/batch.py).
+  payments at 90 and 95%, and at 97% with files of 70 kB (src/main.tests, src/shared_line.tests, and
+  by hand slow/batch.py and slow/faults.py).
 - That the operators' commands are answered, logged and kept as described, even if they race, the
   disk fails or the server crashes (src/main.tests).
 - That an archive which was reported as stored survives crashes, power cuts and a failing disk, and
   that an interrupted one resumes (src/main.tests).
 - That a damaged copy stays in the report until it's found whole, and that checking one holds up no
   other transfer (src/main.tests).
+- That an archive is stored on time beside hundreds of checks, and that each of their senders gets its
+  verdict (src/main.tests, test/rechecks.py, and by hand slow/faults.py).
+- That a file which is replaced, rewritten or removed at any point of its check isn't vouched for, and
+  that sending it again works (src/vault.tests, and by hand slow/faults.py).
+- That a live archive keeps its name through a restart, a freeze or a failing disk, and that the
+  report shows such a disk (src/main.tests, and by hand slow/faults.py).
 - That neither end acts on a forged datagram, and that a recording changes no file, row or share,
   however its transfer ended (src/main.tests).
 - The protocol, the report, and the limits on senders and archives (test/limits.py).
