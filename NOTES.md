@@ -31,8 +31,8 @@
     and matched.
 15. An unfinished archive's name never passes to other contents within five seconds of its sender
     being heard, or of the server starting.
-16. However many stored copies are being checked, an archive that's arriving keeps its pace and isn't
-    left waiting behind them all.
+16. However many stored copies are being checked, an archive that's arriving keeps its pace and
+    isn't left waiting behind them all.
 
 ## Other rules
 - A cut reaches a sender with its next grant. If grants are lost, it stops within a second.

@@ -43,9 +43,9 @@ it once more. Copies take turns to be checked, two at a time, so a script can se
 without stopping the archives that are arriving. Its senders just wait. (src/rechecks.stet)
 
 For ten seconds after the server tells any sender that the disk is failing or full, the report's
-first line is `line: the disk is failing or full`. For those ten seconds, that sender's archive is in
-trouble, as `WILL MISS (disk)`, or `MISSED (disk)` once past its target. That comes before every other
-outlook, even a pause. A restart forgets it. (src/troubles.stet)
+first line is `line: the disk is failing or full`. For those ten seconds, that sender's archive is
+in trouble, as `WILL MISS (disk)`, or `MISSED (disk)` once past its target. That comes before every
+other outlook, even a pause. A restart forgets it. (src/troubles.stet)
 
 ## Operators' commands
 These go to the same port as `status`. It's plain text, so keep it on this machine or on a private
@@ -116,8 +116,8 @@ the total moves and is divided as usual. **It isn't raised if any sender's queue
 target at that tick,** since the payments come first.
 
 **A small transfer doesn't take up a total, leave one or clear one.** It's small if, when its sender
-is first heard, it has fewer bytes left to send than a fifth of the line's rate. On 10 Mbit/s, that's
-under 250,000.
+is first heard, it has fewer bytes left to send than a fifth of the line's rate. On 10 Mbit/s,
+that's under 250,000.
 
 Ten files of 1 MB take about 27 seconds on a quiet 10 Mbit/s line, where climbing for each takes 47.
 Each file still waits up to a second for the last one's grants to lapse.
@@ -142,8 +142,8 @@ Each file still waits up to a second for the last one's grants to lapse.
 - A sender that's told to wait takes about 130 bytes a second, which never yields. So beside 400
   that were waiting for checks on 10 Mbit/s, 30 MB took 44 seconds, against 38 alone.
 - If a partial file is replaced in the instant of its move, and the server or its disk fails before
-  it's moved back, the wrong file stays in archives/. It isn't reported as stored, and the archive is
-  refused as a conflict until that file is removed.
+  it's moved back, the wrong file stays in archives/. It isn't reported as stored, and the archive
+  is refused as a conflict until that file is removed.
 - There's one shared key, a token for each operator, and no encryption.
 - The default target is 25 ms, at which a 30 ms burst of payments every five seconds costs the
   archives half the line.
@@ -245,10 +245,10 @@ tested. A tick is one of the server's adjustments, which come every 50 ms.
   that an interrupted one resumes (src/main.tests).
 - That a damaged copy stays in the report until it's found whole, and that checking one holds up no
   other transfer (src/main.tests).
-- That an archive is stored on time beside hundreds of checks, and that each of their senders gets its
-  verdict (src/main.tests, test/rechecks.py, and by hand slow/faults.py).
-- That a file which is replaced, rewritten or removed at any point of its check isn't vouched for, and
-  that sending it again works (src/vault.tests, and by hand slow/faults.py).
+- That an archive is stored on time beside hundreds of checks, and that each of their senders gets
+  its verdict (src/main.tests, test/rechecks.py, and by hand slow/faults.py).
+- That a file which is replaced, rewritten or removed at any point of its check isn't vouched for,
+  and that sending it again works (src/vault.tests, and by hand slow/faults.py).
 - That a live archive keeps its name through a restart, a freeze or a failing disk, and that the
   report shows such a disk (src/main.tests, and by hand slow/faults.py).
 - That neither end acts on a forged datagram, and that a recording changes no file, row or share,
