@@ -1,8 +1,6 @@
 // These tests run the real programs on a simulated network, disk and clock.
 import io
 import net
-import random
-import semaphore
 import sha256
 import tasks
 import server/scenarios {
@@ -13,12 +11,18 @@ import server/scenarios {
 import /share/archive { Archive, Name }
 import /share/pieces { Gap }
 import /share/wire { Body, Challenge, Mark, Message, Offer, Piece, TransferId }
-import ./send/main as sender
+import ./scenes/support/datagrams {
+  Prober, key_of, offer, only_piece, play, say, say_once, verdict_on,
+}
+import ./scenes/support/operator {
+  ask, cell, command, expect_done, rate_in, row_of, status, total, traces_of,
+}
+import ./scenes/support/senders {
+  contents, exit_code_of_sending, is_stored, pieces_sent, shares_granted, start_sending,
+}
+import ./scenes/support/server { Reads, Writes, operator_token, secret, with_server }
 
 with scenarios
-
-const operator_token = "an-operators-own-token"
-const secret = "the-key-of-both-sites"
 
 const usage = """
   usage: status TOKEN
@@ -29,86 +33,6 @@ const usage = """
          drop ARCHIVE TOKEN
 
   """
-
-// Work takes no time in a simulation, so `time` stands for a sender's slow disk or busy processor.
-// A datagram of `lost_size` gets a zero in front, so the server ignores it, but it's still
-// recorded.
-type Writes { time: Duration = 0s, lost_size: Size? = none }
-
-Writes is Udp {
-  forward listen, connect, connect_public, write_all, send, send_public, receive, receive_now
-  forward reply, reply_all, close
-
-  fn write(self, socket: net.Socket, bytes: [u8]) -> Udp.write {
-    if bytes.size == @lost_size { return Udp.write(socket, concat([[u8(0)], bytes])) }
-    outcome = Udp.write(socket, bytes)
-    _ = tasks.sleep(@time)
-    outcome
-  }
-}
-
-fn run_sender(writes: Writes) -> u8 {
-  if writes == (Writes {}) { return sender.main() }
-  with Udp = writes { sender.main() }
-}
-
-locked port Spindle = semaphore.Semaphore
-
-// The server's disk does one read of an archive at a time, and each takes `time`.
-type Reads { time: Duration = 0s }
-
-Reads is Disk {
-  forward open, open_like, open_to_change, open_above, save_target, draft, draft_in_turn, draft_like
-  forward create_to_replace, publish, copy_range, read_at, write_at, sync, sync_yielding, resize
-  forward reserve, truncate_and_reopen, size, stat_file, lock, is_locked, sync_parent, unlink
-  forward keep_open, free_space, close, real_path
-
-  fn read_at_yielding(self, f: system.OpenFile, at: Int, edit into: [u8]) -> Disk.read_at_yielding {
-    _ = semaphore.with_permit(Spindle, () => tasks.sleep(@time)) catch _ { return :canceled }
-    Disk.read_at_yielding(f, at, edit into)
-  }
-}
-
-fn run_server(reads: Reads) -> u8 {
-  if reads == (Reads {}) { return main() }
-  with Spindle = semaphore.Semaphore.new(1), Disk = reads { main() }
-}
-
-fn with_server(
-  scene: fn(),
-  options: [Str] = [],
-  writes: Writes = Writes {},
-  line_rate: Int = 256_000,
-  reads: Reads = Reads {},
-) {
-  rate = "--line-rate={line_rate}"
-  var settings: List<Str> = [
-    "--listen=0.0.0.0:8091",
-    "--status=127.0.0.1:8090",
-    "--data=data",
-    rate,
-  ]
-  (operators, key) = ("OPERATORS=olga:{operator_token}", "ARCHIVE_KEY={secret}")
-  settings.extend([operators, key])
-  settings.extend(options)
-  scenarios.run(
-    () => run_server(reads),
-    settings: settings,
-    other_programs: _ => run_sender(writes),
-    () => {
-      wait(1s)  // The server grants nothing before then.
-      scene()
-    },
-  )
-}
-
-fn ask(line: Str, connection: Str = "operator") -> Text {
-  reply = write_bytes(connection, "{line}\n", 1s)
-  close(connection)
-  reply.bytes().utf8_lossy()
-}
-
-fn status() -> Text { ask("status {operator_token}") }
 
 test "only an operator sees the report" {
   with_server(() => {
@@ -127,45 +51,6 @@ test "a shutdown is prompt and clean" {
 }
 
 // ## One datagram at a time
-
-fn key_of(text: Str) -> Key { Key.of(text) else panic("a short key") }
-
-// Sends a message as sender number `from`, which also names its transfer.
-// An offer is made again if the server has a challenge for it.
-fn say(from: u64, body: Body, signed_with: Str = secret) -> Body? {
-  reply = say_once(from, body, signed_with)
-  if body is :offer(first) and reply is some(:verdict(:stale, challenge)) {
-    return say_once(from, :offer(Offer { ..first, challenge }), signed_with)
-  }
-
-  reply
-}
-
-fn say_once(from: u64, body: Body, signed_with: Str) -> Body? {
-  key = key_of(signed_with)
-  udp_connect_to("sender-{from}", 8091)
-  datagram = wire.encode(key, Message { transfer: TransferId(from), body })
-  wire.decode(key, write_bytes("sender-{from}", datagram, 300ms).bytes())?.body
-}
-
-// Skips any grants, and returns the verdict if one comes.
-fn verdict_on(from: u64, body: Body) -> wire.Verdict? {
-  var reply = say(from, body)
-  while reply is some(:grant(_)) {
-    reply = wire.decode(key_of(secret), write_bytes("sender-{from}", [], 300ms).bytes())?.body
-  }
-
-  if reply is some(:verdict(verdict, _)) { verdict } else { none }
-}
-
-fn offer(name: Name, contents: Str) -> Body {
-  archive = Archive { name, size: contents.size, digest: sha256.sha256(contents) }
-  :offer(Offer { archive, time_left: 1h, challenge: Challenge {} })
-}
-
-fn only_piece(contents: Str) -> Body {
-  :piece(Mark { sequence: 1, stamp: 0 }, Piece { index: 0, bytes: contents.bytes })
-}
 
 test "an archive is offered, asked for, sent and stored, and then can't be replaced" {
   with_server(() => {
@@ -241,25 +126,6 @@ test "a sender that falls silent gives up its name" {
   })
 }
 
-// Sender 1, whose clock is ahead by `offset` microseconds.
-type Prober { offset: u64, sequence: wire.Sequence = 0 }
-
-// Sends probes whose stamps say that they met this queue, and returns the latest share granted.
-fn Prober.share_after(edit self, length: Duration, queue: Duration) -> Size {
-  end = checkpoint().at + length.ms()
-  var share: Size? = none
-  while checkpoint().at < end {
-    stamp = u64(1000 * (checkpoint().at - queue.ms())) +% @offset
-    if say(1, :probe(Mark { sequence: @sequence, stamp })) is some(:grant(grant)) {
-      share = grant.share
-    }
-
-    @sequence += 1
-  }
-
-  share else panic("no grant came")
-}
-
 test "the server yields above the operator's target and not below it, whatever a sender's clock" {
   cases: List<(List<Str>, Duration)> = [
     ([], 25ms),
@@ -313,27 +179,6 @@ test "a restarted server grants nothing while its last run's grants may be obeye
 
 // ## With the real sender
 
-// No two pieces are alike, so one that's written in the wrong place shows.
-fn contents(size: Size, seed: u64 = 1) -> List<u8> {
-  var rng = random.new(seed)
-  List.filled_by(size, _ => u8(rng.below(256)))
-}
-
-fn start_sending(
-  machine: Str,
-  name: Str,
-  bytes: [u8],
-  options: Str = "--within 1h",
-) -> HostProcess {
-  host(machine).write_file(name, bytes)
-  host(machine)
-    .start_command("ARCHIVE_KEY={secret} {name} --to server:8091 {options}", program: "send")
-}
-
-fn is_stored(name: Str, bytes: [u8]) -> Bool {
-  read_file_bytes("data/archives/{name}") == some(copy bytes)
-}
-
 test "an archive of any length arrives byte for byte" {
   with_server(() => {
     for size in [0, 1, 1151, 1152, 1153, 300_000] {
@@ -384,11 +229,6 @@ test "an urgent archive gets the share that its target needs, even after it's in
     expect urgent.wait_for_exit(48s) == 0 and row_of("urgent").contains("stored on time")
     expect row_of("relaxed").contains("on time") and not row_of("relaxed").contains("stored")
   })
-}
-
-// How many whole pieces have left the senders, whether or not they arrived.
-fn pieces_sent() -> Int {
-  Udp.write.calls.count(call => call.args.bytes.size > pieces.piece_size)
 }
 
 test "what real senders put on the line stays within the total, when one of them is cut off" {
@@ -568,11 +408,6 @@ test "a sender with little patience doesn't give up because it's in a crowd" {
 
 // ## What operators see
 
-fn row_of(name: Str) -> Text {
-  report = status()
-  report.lines().first_where(line => line.starts_with("{name} ")) else panic("{name} isn't listed")
-}
-
 test "operators see which archives will miss their targets, before they do" {
   with_server(() => {
     _ = start_sending("a", "easy", contents(2_000_000), "--within 5m")
@@ -663,10 +498,6 @@ test "a drop that races a sender doesn't spoil the archive" {
 
 // ## What operators choose
 
-fn command(words: Str) -> Text { ask("{words} {operator_token}") }
-
-fn expect_done(words: Str) { expect command(words) == "done\n" }
-
 // The line has time for either, but not for both.
 test "a rank decides which archive is saved, and lasts through a restart" {
   (words, saved, lost) = each(
@@ -698,13 +529,6 @@ test "a new target counts for the archive's need, its forecast and its outcome" 
     expect row_of("ledger").contains("starting") and row_of("ledger").contains("T09:00:27Z")
     expect ledger.wait_for_exit(25s) == 0 and row_of("ledger").contains("stored on time")
   })
-}
-
-type Column = archive | outlook | saved | size | share | to_go | target | yielded | rank
-
-fn cell(name: Str, column: Column) -> Text {
-  row = row_of(name)
-  row.split_text("  ").filter(text => not text.is_empty())[Int(column)].trim()
 }
 
 test "a paused archive waits through a queue, a new sender and a restart, and then goes on" {
@@ -852,17 +676,6 @@ test "a command isn't done while the disk fails, and can be given again" {
   })
 }
 
-// Every share that the server has sent since its reply of that number.
-fn shares_granted(since: Size) -> List<Size> {
-  Udp.reply.calls[since..].filter_map(call => {
-    if wire.decode(key_of(secret), call.args.bytes)?.body is some(:grant(grant)) {
-      grant.share
-    } else {
-      none
-    }
-  })
-}
-
 test "a pause holds from its answer, even if it comes while a transfer is starting" {
   with_server(() => {
     _ = say(1, offer("a", "balances"))
@@ -926,23 +739,6 @@ fn after_first(scene: fn()) {
 
 // It's long enough not to finish, which is all that its size matters for.
 fn start_second() -> HostProcess { start_sending("other", "second", contents(4_000_000)) }
-
-// Reads a rate from the report, in bytes a second.
-fn rate_in(text: Str) -> Int {
-  [number, unit, ..] = text.words().list() else panic("{text} isn't a rate")
-  scale = match unit {
-    "B/s" => 1.0
-    "kB/s" => 1000.0
-    "MB/s" => 1_000_000.0
-    else => panic("{unit} isn't a unit")
-  }
-
-  (number.to_float().map(it => it * scale)?.to_int()) else panic("{number} isn't a number")
-}
-
-fn total() -> Int {
-  rate_in(status().cut_text("allowance: ").1 else panic("there's no report"))
-}
 
 test "ten files of 1 MB, one after another, are stored in under 35 seconds" {
   set_time_limit(120s)
@@ -1078,10 +874,6 @@ test "batches that run at the same time each get their files through" {
 }
 
 // ## Damaged copies
-
-fn exit_code_of_sending(name: Str, bytes: [u8], options: Str = "--within 1h") -> Int? {
-  start_sending("branch", name, bytes, options).wait_for_exit(1m)
-}
 
 fn expect_told_of_damage(name: Str, bytes: [u8]) {
   sending = start_sending("branch", name, bytes)
@@ -1427,11 +1219,6 @@ fn recording() -> List<List<u8>> {
   Udp.write.calls.map(call => copy (call.args.bytes.strip_prefix([u8(0)]) else call.args.bytes))
 }
 
-fn play(datagrams: [List<u8>], spacing: Duration = 1ms) {
-  udp_connect_to("player", 8091)
-  for datagram in datagrams { _ = write_bytes("player", datagram, spacing) }
-}
-
 test "a recording doesn't store old contents in place of new" {
   last_size = wire.piece_cost - 48 - pieces.piece_size + 200_000 % pieces.piece_size
   with_server(writes: Writes { lost_size: last_size }, scene: () => {
@@ -1475,12 +1262,6 @@ test "a recording doesn't make a live archive yield, or bring a dropped one back
     play(recorded)
     expect not status().contains("audit")
   })
-}
-
-// The rows of the report, with their shares, and the archive's files.
-fn traces_of(name: Str) -> (Text, List<u8>?, List<u8>?) {
-  rows: Text = status().cut_text("archives:").1 else panic("there's no report")
-  (rows, read_file_bytes("data/partial/{name}"), read_file_bytes("data/archives/{name}"))
 }
 
 fn expect_playing_changes_nothing(name: Str) {
