@@ -1,7 +1,6 @@
 // These tests run the real programs on a simulated network, disk and clock.
 import io
 import net
-import sha256
 import tasks
 import server/scenarios {
   HostProcess, heal_network, host, kill, partition, power_loss, read_file_bytes, checkpoint, close,
@@ -12,7 +11,7 @@ import /share/archive { Archive, Name }
 import /share/pieces { Gap }
 import /share/wire { Body, Challenge, Mark, Message, Offer, Piece, TransferId }
 import ./scenes/support/datagrams {
-  Prober, key_of, offer, only_piece, play, say, say_once, verdict_on,
+  decoded, offer, only_piece, datagram, play, say, say_once, stamp_at, start_witness, verdict_on,
 }
 import ./scenes/support/operator {
   ask, cell, command, expect_done, rate_in, row_of, status, total, traces_of,
@@ -20,7 +19,7 @@ import ./scenes/support/operator {
 import ./scenes/support/senders {
   contents, exit_code_of_sending, is_stored, pieces_sent, shares_granted, start_sending,
 }
-import ./scenes/support/server { Reads, Writes, operator_token, secret, with_server }
+import ./scenes/support/server { Reads, Writes, now, secret, wait_until, with_server }
 
 with scenarios
 
@@ -44,9 +43,9 @@ test "only an operator sees the report" {
 
 test "a shutdown is prompt and clean" {
   with_server(() => {
-    since = checkpoint()
+    (since, began) = (checkpoint(), now())
     send_sigterm()
-    expect since.exit_codes() == [0] and checkpoint().at - since.at < 1000
+    expect since.exit_codes() == [0] and now() - began < 1s
   })
 }
 
@@ -104,7 +103,8 @@ test "a file in archives/ that the catalog doesn't know is adopted if it matches
     write_file("data/archives/ledger", "balances")
     expect verdict_on(1, offer("ledger", "BALANCES")) == :conflict
     expect verdict_on(2, offer("ledger", "balances")) == :stored
-    expect read_file("data/archives/ledger") == "balances" and row_of("ledger").contains("stored")
+    expect read_file("data/archives/ledger") == "balances"
+      and cell("ledger", :outlook) == "stored on time"
   })
 }
 
@@ -135,15 +135,14 @@ test "the server yields above the operator's target and not below it, whatever a
   (options, target) = each(cases)
   offset = each(u64(0), 1 << 63)
   with_server(options: options, scene: () => {
-    _ = say(1, offer("ledger", "balances"))
-    var prober = Prober { offset }
-    expect prober.share_after(1s, queue: 0s) > 0
+    var witness = start_witness(offset)
+    expect witness.share_after(1s, queue: 0s) > 0
     expect status().contains("with a target of {target.ms()}.0 ms")
 
-    expect prober.share_after(2s, queue: target - 2ms) > 0
+    expect witness.share_after(2s, queue: target - 2ms) > 0
     expect status().starts_with("line: the line is clear\n") and status().contains("yielded: 0s")
 
-    expect prober.share_after(4s, queue: target + 2ms) == 0
+    expect witness.share_after(4s, queue: target + 2ms) == 0
     expect status().starts_with("line: yielding to a queue\n")
   })
 }
@@ -165,15 +164,13 @@ test "the server goes on answering a sender whose stamps go backward" {
 test "a restarted server grants nothing while its last run's grants may be obeyed" {
   with_server(() => {
     kill()
-    killed_at = checkpoint().at
+    killed_at = now()
     start([])
     _ = say(1, offer("ledger", "balances"))
     var sequence: wire.Sequence = 0
-    while say(1, :probe(Mark { sequence, stamp: u64(1000 * checkpoint().at) })) is none {
-      sequence += 1
-    }
+    while say(1, :probe(Mark { sequence, stamp: stamp_at(now()) })) is none { sequence += 1 }
 
-    expect 1000 <= checkpoint().at - killed_at < 1500
+    expect 1s <= now() - killed_at < 1500ms
   })
 }
 
@@ -226,8 +223,8 @@ test "an urgent archive gets the share that its target needs, even after it's in
       urgent = start_sending("b", "urgent", contents(6_000_000), "--within 10h")
     }
 
-    expect urgent.wait_for_exit(48s) == 0 and row_of("urgent").contains("stored on time")
-    expect row_of("relaxed").contains("on time") and not row_of("relaxed").contains("stored")
+    expect urgent.wait_for_exit(48s) == 0 and cell("urgent", :outlook) == "stored on time"
+    expect cell("relaxed", :outlook) == "on time"
   })
 }
 
@@ -273,10 +270,9 @@ test "real senders that start together don't all send at the same moment" {
 fn expect_prompt_stop(time_per_datagram: Duration, cut_after: Duration) {
   with_server(writes: Writes { time: time_per_datagram }, scene: () => {
     _ = start_sending("branch", "ledger", contents(4_000_000))
-    _ = say(1, offer("witness", "balances"))
-    var prober = Prober { offset: 1 << 40 }
-    _ = prober.share_after(cut_after, queue: 0s)
-    _ = prober.share_after(1ms, queue: 5s)
+    var witness = start_witness()
+    _ = witness.share_after(cut_after, queue: 0s)
+    _ = witness.share_after(1ms, queue: 5s)
 
     // The cut has arrived, and one piece may have been under way.
     before = pieces_sent()
@@ -320,15 +316,14 @@ test "a crowd that can't send takes under a tenth of the line each way, whatever
       _ = start_sending("branch", i.zero_pad(200), contents(20_000))
     }
 
-    _ = say(1, offer("witness", "balances"))
-    var prober = Prober { offset: 1 << 40 }
-    _ = prober.share_after(1s, queue: 0s)
+    var witness = start_witness()
+    _ = witness.share_after(1s, queue: 0s)
 
     obstacle = each("queue", "full disk", "outage")
     if obstacle == "full disk" { set_disk_fault(:full) }
     if obstacle == "outage" { kill() }
     [before, after] = [6s, 10s].map(length => {
-      if obstacle == "queue" { _ = prober.share_after(length, queue: 5s) } else { wait(length) }
+      if obstacle == "queue" { _ = witness.share_after(length, queue: 5s) } else { wait(length) }
       bytes_sent()
     }) else panic("there are two counts")
 
@@ -342,20 +337,15 @@ test "a sender believes no verdict that's forged, or that was meant for another 
     host("branch").write_file("ledger", "balances")
     sending = host("branch")
       .start_command("ARCHIVE_KEY={secret} ledger --to server:8092 --within 1h", program: "send")
-    id = wire.decode(key_of(secret), write_bytes("impostor", [], 1s).bytes())?.transfer
-      else panic("no offer came")
+    id = u64(decoded(write_bytes("impostor", [], 1s).bytes())?.transfer else panic("no offer came"))
 
-    tries: List<(TransferId, Str, Int?)> = [
+    tries: List<(u64, Str, Int?)> = [
       (id, "a-guess-at-the-key", none),
-      (TransferId(u64(id) +% 1), secret, none),
+      (id +% 1, secret, none),
       (id, secret, 0),
     ]
     for (transfer, signed_with, exit_code) in tries {
-      verdict = wire.encode(key_of(signed_with), Message {
-        transfer,
-        body: :verdict(:stored, Challenge {}),
-      })
-
+      verdict = datagram(transfer, :verdict(:stored, Challenge {}), signed_with)
       _ = write_bytes("impostor", verdict, 1s)
       expect sending.wait_for_exit(1s) == exit_code
     }
@@ -374,8 +364,7 @@ test "a sender gives up on a silent receiver, and refuses a name that can't be s
 test "a sender with little patience waits for a receiver that keeps answering" {
   with_server(() => {
     _ = say(1, offer("ledger", "balances"))
-    sending = start_sending("branch", "ledger", "balances", "--within 1h --patience 1s")
-    expect sending.wait_for_exit(1m) == 0
+    expect exit_code_of_sending("ledger", "balances", "--within 1h --patience 1s") == 0
   })
 }
 
@@ -394,14 +383,13 @@ test "a sender gives up only when the receiver has left it unanswered for its wh
 
 test "a sender with little patience doesn't give up because it's in a crowd" {
   with_server(() => {
-    _ = say(1, offer("witness", "balances"))
+    var witness = start_witness()
     senders = List.filled_by(
       52,
       i => start_sending("branch", "{i}", contents(20_000), "--within 1h --patience 300ms"),
     )
-    var prober = Prober { offset: 1 << 40 }
-    _ = prober.share_after(1s, queue: 0s)
-    _ = prober.share_after(6s, queue: 5s)
+    _ = witness.share_after(1s, queue: 0s)
+    _ = witness.share_after(6s, queue: 5s)
     for sending in senders { expect sending.wait_for_exit(1m) == 0 }
   })
 }
@@ -413,14 +401,14 @@ test "operators see which archives will miss their targets, before they do" {
     _ = start_sending("a", "easy", contents(2_000_000), "--within 5m")
     hard = start_sending("b", "hard", contents(8_000_000), "--within 40s")
     wait(20s)
-    expect row_of("easy").contains("on time") and row_of("hard").contains("WILL MISS")
+    expect cell("easy", :outlook) == "on time" and cell("hard", :outlook) == "WILL MISS"
     expect status().contains("2 unfinished, 1 in trouble")
 
     wait(21s)
-    expect row_of("hard").contains("MISSED")
+    expect cell("hard", :outlook) == "MISSED"
     expect hard.wait_for_exit(1m) == 0
     wait(1m)
-    expect row_of("hard").contains("stored late") and row_of("easy").contains("stored on time")
+    expect cell("hard", :outlook) == "stored late" and cell("easy", :outlook) == "stored on time"
   })
 }
 
@@ -429,7 +417,8 @@ test "a sender's date has no bearing on its target" {
     host("branch").move_clock(each(24h * -400, 24h * 400))
     _ = start_sending("branch", "ledger", contents(2_000_000))
     wait(1s)
-    expect row_of("ledger").contains("starting") and row_of("ledger").contains("2027-03-01T10:00:0")
+    expect cell("ledger", :outlook) == "starting"
+      and cell("ledger", :target).contains("2027-03-01T10:00:0")
   })
 }
 
@@ -438,9 +427,9 @@ test "the server yields to pieces that are held up, and remembers for how long" 
     _ = say(1, offer("ledger", "balances"))
 
     // Every stamp is the same, so each probe seems to have waited longer than the last.
-    began = checkpoint().at
+    began = now()
     var sequence: wire.Sequence = 0
-    while checkpoint().at - began < 10_500 {
+    while now() - began < 10_500ms {
       _ = say(1, :probe(Mark { sequence, stamp: 0 }))
       sequence += 1
     }
@@ -451,13 +440,13 @@ test "the server yields to pieces that are held up, and remembers for how long" 
     wait(10s)
     power_loss()
     start([])
-    expect row_of("ledger").contains("WILL MISS (no sender)")
-    expect row_of("ledger").ends_with(" 11s  normal")
+    expect cell("ledger", :outlook) == "WILL MISS (no sender)"
+    expect cell("ledger", :yielded) == "11s" and cell("ledger", :rank) == "normal"
 
     // The next sender's time is added to that.
     _ = say(2, offer("ledger", "balances"))
     expect verdict_on(2, only_piece("balances")) == :stored
-      and row_of("ledger").ends_with(" 11s  -")
+    expect cell("ledger", :yielded) == "11s" and cell("ledger", :rank) == "-"
   })
 }
 
@@ -465,15 +454,15 @@ test "an operator can drop an abandoned archive, but not one that's being sent o
   with_server(() => {
     sending = start_sending("branch", "ledger", contents(500_000))
     wait(3s)
-    expect ask("drop ledger {operator_token}").starts_with("it's being sent")
+    expect command("drop ledger").starts_with("it's being sent")
     sending.signal(:kill)
     wait(6s)
     expect ask("drop ledger a-guess-at-the-token") == "wrong token\n"
-    expect ask("drop ledger {operator_token}") == "dropped\n"
+    expect command("drop ledger") == "dropped\n"
     expect status().contains("0 unfinished") and read_file_bytes("data/partial/ledger") is none
 
-    expect start_sending("branch", "ledger", "balances").wait_for_exit(1m) == 0
-    expect ask("drop ledger {operator_token}").starts_with("no unfinished archive")
+    expect exit_code_of_sending("ledger", "balances") == 0
+    expect command("drop ledger").starts_with("no unfinished archive")
     expect is_stored("ledger", "balances")
   })
 }
@@ -485,14 +474,12 @@ test "a drop that races a sender doesn't spoil the archive" {
     set_disk_fault(:slow(200ms))
     simulate(only: [], () => {
       _ = tasks.all(
-        () => ask("drop ledger {operator_token}"),
-        () => {
-          expect start_sending("branch", "ledger", "balances").wait_for_exit(1m) == 0
-        },
+        () => command("drop ledger"),
+        () => { expect exit_code_of_sending("ledger", "balances") == 0 },
       )
     })
 
-    expect is_stored("ledger", "balances") and row_of("ledger").contains("stored on time")
+    expect is_stored("ledger", "balances") and cell("ledger", :outlook) == "stored on time"
   })
 }
 
@@ -516,7 +503,7 @@ test "a rank decides which archive is saved, and lasts through a restart" {
     }
 
     expect cards.wait_for_exit(1m) == 0 and loans.wait_for_exit(1m) == 0
-    expect row_of(saved).contains("stored on time") and row_of(lost).contains("stored late")
+    expect cell(saved, :outlook) == "stored on time" and cell(lost, :outlook) == "stored late"
   })
 }
 
@@ -526,8 +513,8 @@ test "a new target counts for the archive's need, its forecast and its outcome" 
     ledger = start_sending("b", "ledger", contents(3_000_000), each("--within 10h", "--within 0s"))
     wait(1s)
     expect_done("retarget ledger 25s")
-    expect row_of("ledger").contains("starting") and row_of("ledger").contains("T09:00:27Z")
-    expect ledger.wait_for_exit(25s) == 0 and row_of("ledger").contains("stored on time")
+    expect cell("ledger", :outlook) == "starting" and cell("ledger", :target).contains("T09:00:27Z")
+    expect ledger.wait_for_exit(25s) == 0 and cell("ledger", :outlook) == "stored on time"
   })
 }
 
@@ -543,10 +530,9 @@ test "a paused archive waits through a queue, a new sender and a restart, and th
     expect cell("audit", :outlook) == "paused" and status().contains("0 in trouble")
 
     row = row_of("audit").words().list().join(" ")
-    _ = say(1, offer("witness", "balances"))
-    var prober = Prober { offset: 1 << 40 }
-    _ = prober.share_after(1s, queue: 0s)
-    _ = prober.share_after(5s, queue: 250ms)
+    var witness = start_witness()
+    _ = witness.share_after(1s, queue: 0s)
+    _ = witness.share_after(5s, queue: 250ms)
     expect status().starts_with("line: yielding")
     expect row_of("audit").words().list().join(" ") == row
 
@@ -719,7 +705,7 @@ test "when operators race, no choice is lost, and the transfer follows what was 
     _ = start_sending("branch", "a", contents(500_000))
     wait(1s)
     answers =
-      simulate(only: [], () => tasks.map(choices, words => ask("{words} {operator_token}", words)))
+      simulate(only: [], () => tasks.map(choices, words => command(words, connection: words)))
     expect answers.all(answer => answer == "done\n")
     expect cell("a", :rank) == "low" and cell("a", :target).contains("T15:00:")
     wait(allowance.tick_length)  // A resumed archive has no share before the next tick.
@@ -743,13 +729,13 @@ fn start_second() -> HostProcess { start_sending("other", "second", contents(4_0
 test "ten files of 1 MB, one after another, are stored in under 35 seconds" {
   set_time_limit(120s)
   with_server(line_rate: 1_250_000, scene: () => {
-    began = checkpoint().at
+    began = now()
     for i in 0..10 {
       bytes = contents(1_000_000, u64(i))
       expect exit_code_of_sending("file-{i}", bytes) == 0 and is_stored("file-{i}", bytes)
     }
 
-    expect checkpoint().at - began < 35_000
+    expect now() - began < 35s
   })
 }
 
@@ -801,15 +787,15 @@ test "an archive leaves no total if its sender is killed, or if it doesn't match
 
 test "an empty archive, one that's stored already, and one that's refused leave the total alone" {
   after_first(() => {
-    stored_at = checkpoint().at
+    stored_at = now()
     expect exit_code_of_sending("empty", "") == 0
     expect exit_code_of_sending("first", contents(3_000_000)) == 0
     expect exit_code_of_sending("first", "forgeries") == 1
     _ = say(1, offer("ledger", "balances"))
-    wait(1ms * (stored_at + 4s.ms() - checkpoint().at))
+    wait_until(stored_at + 4s)
     expect verdict_on(1, only_piece("BALANCES")) == :corrupt
 
-    wait(1ms * (stored_at + 5s.ms() - checkpoint().at))
+    wait_until(stored_at + 5s)
     _ = start_second()
     wait(500ms)
     expect total() >= 700_000
@@ -832,9 +818,9 @@ test "an archive takes up the total only if it has a fifth of the line's rate to
 
 test "a small archive leaves the remembered total alone" {
   after_first(() => {
-    stored_at = checkpoint().at
+    stored_at = now()
     expect exit_code_of_sending("small", contents(1000)) == 0
-    wait(1ms * (stored_at + 5s.ms() - checkpoint().at))
+    wait_until(stored_at + 5s)
     _ = start_second()
     wait(500ms)
     expect total() >= 700_000
@@ -865,7 +851,7 @@ test "batches that run at the same time each get their files through" {
         for i in 0..3 {
           size = if i == 1 { 10_000 } else { 51_200 }  // Only the first of these is small.
           (name, bytes) = ("file-{batch}-{i}", contents(size, u64(3 * batch + i)))
-          expect start_sending("branch-{batch}", name, bytes).wait_for_exit(1m) == 0
+          expect exit_code_of_sending(name, bytes, machine: "branch-{batch}") == 0
           expect is_stored(name, bytes)
         }
       })
@@ -887,12 +873,12 @@ test "a damaged copy is left alone, and is in trouble until it's found whole" {
     write_file("data/archives/fx", "??????ge rates")
     expect_told_of_damage("fx", "exchange rates")
     expect is_stored("fx", "??????ge rates")
-    expect row_of("fx").contains("DAMAGED") and status().contains("0 unfinished, 1 in trouble")
+    expect cell("fx", :outlook) == "DAMAGED" and status().contains("0 unfinished, 1 in trouble")
 
     power_loss()
     start([])
     for i in 0..25 { expect exit_code_of_sending("later-{i}", "balances") == 0 }
-    expect row_of("fx").contains("DAMAGED") and status().contains("0 unfinished, 1 in trouble")
+    expect cell("fx", :outlook) == "DAMAGED" and status().contains("0 unfinished, 1 in trouble")
 
     write_file("data/archives/fx", "exchange rates")
     expect exit_code_of_sending("fx", "exchange rates") == 0
@@ -908,7 +894,7 @@ test "a missing copy keeps its name, and is reported as it was once it's back" {
 
     remove_file("data/archives/cards")
     expect_told_of_damage("cards", bytes)
-    expect row_of("cards").contains("DAMAGED") and read_file_bytes("data/archives/cards") is none
+    expect cell("cards", :outlook) == "DAMAGED" and read_file_bytes("data/archives/cards") is none
     expect verdict_on(1, offer("cards", "forgeries")) == :conflict
 
     write_file("data/archives/cards", bytes)
@@ -941,22 +927,21 @@ test "a check that's stuck on the disk holds up no other transfer" {
   })
 }
 
-// In milliseconds.
-fn time_to_store(name: Str) -> Int {
-  began = checkpoint().at
+fn time_to_store(name: Str) -> Duration {
+  began = now()
   expect exit_code_of_sending(name, contents(200_000)) == 0
-  took = checkpoint().at - began
-  expect row_of(name).ends_with(" 0s  -")
+  took = now() - began
+  expect cell(name, :yielded) == "0s" and cell(name, :rank) == "-"
   took
 }
 
 // The disk takes 200 ms over each copy, and an archive that arrives has to be read back too.
 // `scene` is given the time that one may take, which is a second more than it takes alone.
-fn with_slow_reads(scene: fn(Int)) {
+fn with_slow_reads(scene: fn(Duration)) {
   with_server(reads: Reads { time: 200ms }, scene: () => {
     alone = time_to_store("alone")
     wait(10s)  // Its total is forgotten.
-    scene(alone + 1000)
+    scene(alone + 1s)
   })
 }
 
@@ -980,14 +965,11 @@ test "copies that are checked together hold up no new archive, and each sender g
 test "however many copies are being checked, a new archive finds room, and keeps its pace" {
   with_slow_reads(allowed => {
     copies = each(1, 100, 256, 600)
-    some(:verdict(:stale, challenge)) =
-      say_once(1, offer("any", ""), secret) else panic("no challenge")
+    some(:verdict(:stale, challenge)) = say_once(1, offer("any", "")) else panic("no challenge")
     play(List.filled_by(copies, i => {
       name = Name.of("old-{i}") else panic("that's a name")
       write_file("data/archives/{name}", name)
-      archive = Archive { name, size: name.size, digest: sha256.sha256(name) }
-      body: Body = :offer(Offer { archive, time_left: 1h, challenge })
-      wire.encode(key_of(secret), Message { transfer: TransferId(u64(100 + i)), body })
+      datagram(u64(100 + i), offer(name, name, challenge))
     }))
 
     expect time_to_store("new") <= allowed
@@ -1023,7 +1005,7 @@ test "while the disk is failing or full, every look at the report says so" {
 type Obstacle = in_catalog | in_opening | in_writing | in_syncing | in_storing | in_checking
 
 // Returns the time just before it was told.
-fn meet_trouble(obstacle: Obstacle) -> Int {
+fn meet_trouble(obstacle: Obstacle) -> Moment {
   (opening, piece) = (offer("a", "balances"), only_piece("balances"))
   if obstacle is :in_writing | :in_syncing | :in_storing | :in_checking { _ = say(2, opening) }
   if obstacle is :in_checking { expect verdict_on(2, piece) == :stored }
@@ -1033,7 +1015,7 @@ fn meet_trouble(obstacle: Obstacle) -> Int {
     :in_storing => write_file("data/archives/a", "in the way")
   }
 
-  told_at = checkpoint().at
+  told_at = now()
   expect verdict_on(
     2,
     if obstacle is :in_catalog | :in_opening | :in_checking { opening } else { piece },
@@ -1051,14 +1033,14 @@ test "wherever the disk fails a sender, the report says so for ten seconds" {
     wait(6s)
     told_at = meet_trouble(obstacle)
 
-    for after in [500, 9500] {
-      wait(1ms * max(told_at + after - checkpoint().at, 0))
+    for after in [500ms, 9500ms] {
+      wait_until(told_at + after)
       expect status().starts_with(disk_line)
       expect status().count("(disk)") == if is_unfinished { 1 } else { 0 }
       if is_unfinished { expect cell("a", :outlook) == "WILL MISS (disk)" }
     }
 
-    wait(1ms * (told_at + 10_400 - checkpoint().at))
+    wait_until(told_at + 10_400ms)
     expect not status().contains("disk")
   })
 }
@@ -1168,13 +1150,13 @@ test "however its transfer ended, an unfinished archive's name is free only afte
     wait(3s)
     ending: wire.Verdict = each(:corrupt, :trouble)
     if ending is :trouble { set_disk_fault(:full) }
-    heard_at = checkpoint().at
+    heard_at = now()
     expect verdict_on(1, only_piece("BALANCES")) == ending
     set_disk_fault(:ok)
 
-    wait(1ms * (heard_at + 4600 - checkpoint().at))
+    wait_until(heard_at + 4600ms)
     expect verdict_on(2, offer("ledger", "newer balances")) == :busy
-    wait(1ms * (heard_at + 5100 - checkpoint().at))
+    wait_until(heard_at + 5100ms)
     expect say(3, offer("ledger", "newer balances")) is none
     expect verdict_on(3, only_piece("newer balances")) == :stored
   })
@@ -1256,9 +1238,9 @@ test "a recording doesn't make a live archive yield, or bring a dropped one back
     wait(15s)
 
     play(recorded, spacing: 6s / recorded.size)
-    expect status().contains("yielded: 0s") and not row_of("ledger").contains("stored")
+    expect status().contains("yielded: 0s") and not cell("ledger", :outlook).contains("stored")
 
-    expect ask("drop audit {operator_token}") == "dropped\n"
+    expect command("drop audit") == "dropped\n"
     play(recorded)
     expect not status().contains("audit")
   })
@@ -1308,7 +1290,7 @@ test "whatever a transfer's verdict, its recording changes nothing straight afte
     if verdict is :busy { expect verdict_on(1, only_piece("BALANCES")) == :corrupt }
     if verdict is :trouble { io.remove_tree("data/partial/ledger") }
     if verdict is :damaged { write_file(path, "balances") } else { remove_file(path) }
-    _ = ask("drop ledger {operator_token}")
+    _ = command("drop ledger")
     expect_playing_changes_nothing("ledger")
   })
 }
@@ -1392,7 +1374,7 @@ fn expect_stored_despite(faults: fn()) {
     power_loss()
     start([])
     expect is_stored("ledger", bytes)
-    expect start_sending("branch", "ledger", "forgeries").wait_for_exit(1m) == 1
+    expect exit_code_of_sending("ledger", "forgeries") == 1
   })
 }
 

@@ -1,15 +1,25 @@
 // Senders that a test plays by hand, one datagram at a time.
 import sha256
-import server/scenarios { checkpoint, udp_connect_to, write_bytes }
+import server/scenarios { udp_connect_to, write_bytes }
 import /share/archive { Archive, Name }
 import /share/wire { Body, Challenge, Key, Mark, Message, Offer, Piece, TransferId }
-import ./server { secret }
+import ./server { now, secret }
 
-pub fn key_of(text: Str) -> Key { Key.of(text) else panic("a short key") }
+fn key_of(text: Str) -> Key { Key.of(text) else panic("a short key") }
 
-pub fn offer(name: Name, contents: Str) -> Body {
+pub fn datagram(transfer: u64, body: Body, signed_with: Str = secret) -> List<u8> {
+  wire.encode(key_of(signed_with), Message { transfer: TransferId(transfer), body })
+}
+
+pub fn decoded(bytes: [u8], signed_with: Str = secret) -> Message? {
+  wire.decode(key_of(signed_with), bytes)
+}
+
+pub fn stamp_at(time: Moment) -> u64 { u64(1000 * time.ms()) }
+
+pub fn offer(name: Name, contents: Str, challenge: Challenge = Challenge {}) -> Body {
   archive = Archive { name, size: contents.size, digest: sha256.sha256(contents) }
-  :offer(Offer { archive, time_left: 1h, challenge: Challenge {} })
+  :offer(Offer { archive, time_left: 1h, challenge })
 }
 
 pub fn only_piece(contents: Str) -> Body {
@@ -27,18 +37,17 @@ pub fn say(from: u64, body: Body, signed_with: Str = secret) -> Body? {
   reply
 }
 
-pub fn say_once(from: u64, body: Body, signed_with: Str) -> Body? {
-  key = key_of(signed_with)
+pub fn say_once(from: u64, body: Body, signed_with: Str = secret) -> Body? {
   udp_connect_to("sender-{from}", 8091)
-  datagram = wire.encode(key, Message { transfer: TransferId(from), body })
-  wire.decode(key, write_bytes("sender-{from}", datagram, 300ms).bytes())?.body
+  reply = write_bytes("sender-{from}", datagram(from, body, signed_with), 300ms)
+  decoded(reply.bytes(), signed_with)?.body
 }
 
 // Skips any grants, and returns the verdict if one comes.
 pub fn verdict_on(from: u64, body: Body) -> wire.Verdict? {
   var reply = say(from, body)
   while reply is some(:grant(_)) {
-    reply = wire.decode(key_of(secret), write_bytes("sender-{from}", [], 300ms).bytes())?.body
+    reply = decoded(write_bytes("sender-{from}", [], 300ms).bytes())?.body
   }
 
   if reply is some(:verdict(verdict, _)) { verdict } else { none }
@@ -46,18 +55,24 @@ pub fn verdict_on(from: u64, body: Body) -> wire.Verdict? {
 
 pub fn play(datagrams: [List<u8>], spacing: Duration = 1ms) {
   udp_connect_to("player", 8091)
-  for datagram in datagrams { _ = write_bytes("player", datagram, spacing) }
+  for bytes in datagrams { _ = write_bytes("player", bytes, spacing) }
 }
 
-// Sender 1, whose clock is ahead by `offset` microseconds.
-pub data Prober { offset: u64, sequence: wire.Sequence = 0 }
+// A sender that sends no piece, and tells the server of whatever queue a test likes. It's sender 1,
+// and its clock is ahead by `offset` microseconds.
+pub type Witness { offset: u64, sequence: wire.Sequence = 0 }
+
+pub fn start_witness(offset: u64 = 1 << 40) -> Witness {
+  _ = say(1, offer("witness", "balances"))
+  Witness { offset }
+}
 
 // Sends probes whose stamps say that they met this queue, and returns the latest share granted.
-pub fn Prober.share_after(edit self, length: Duration, queue: Duration) -> Size {
-  end = checkpoint().at + length.ms()
+pub fn Witness.share_after(edit self, length: Duration, queue: Duration) -> Size {
+  end = now() + length
   var share: Size? = none
-  while checkpoint().at < end {
-    stamp = u64(1000 * (checkpoint().at - queue.ms())) +% @offset
+  while now() < end {
+    stamp = stamp_at(now() - queue) +% @offset
     if say(1, :probe(Mark { sequence: @sequence, stamp })) is some(:grant(grant)) {
       share = grant.share
     }

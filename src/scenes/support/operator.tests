@@ -8,11 +8,13 @@ pub fn ask(line: Str, connection: Str = "operator") -> Text {
   reply.bytes().utf8_lossy()
 }
 
-pub fn command(words: Str) -> Text { ask("{words} {operator_token}") }
+pub fn command(words: Str, connection: Str = "operator") -> Text {
+  ask("{words} {operator_token}", connection)
+}
 
 pub fn expect_done(words: Str) { expect command(words) == "done\n" }
 
-pub fn status() -> Text { ask("status {operator_token}") }
+pub fn status() -> Text { command("status") }
 
 pub fn row_of(name: Str) -> Text {
   report = status()

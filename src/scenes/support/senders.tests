@@ -2,8 +2,7 @@
 import random
 import server/scenarios { HostProcess, host, read_file_bytes }
 import /share/pieces
-import /share/wire
-import ./datagrams { key_of }
+import ./datagrams { decoded }
 import ./server { secret }
 
 // No two pieces are alike, so one that's written in the wrong place shows.
@@ -23,8 +22,13 @@ pub fn start_sending(
     .start_command("ARCHIVE_KEY={secret} {name} --to server:8091 {options}", program: "send")
 }
 
-pub fn exit_code_of_sending(name: Str, bytes: [u8], options: Str = "--within 1h") -> Int? {
-  start_sending("branch", name, bytes, options).wait_for_exit(1m)
+pub fn exit_code_of_sending(
+  name: Str,
+  bytes: [u8],
+  options: Str = "--within 1h",
+  machine: Str = "branch",
+) -> Int? {
+  start_sending(machine, name, bytes, options).wait_for_exit(1m)
 }
 
 pub fn is_stored(name: Str, bytes: [u8]) -> Bool {
@@ -39,10 +43,6 @@ pub fn pieces_sent() -> Int {
 // Every share that the server has sent since its reply of that number.
 pub fn shares_granted(since: Size) -> List<Size> {
   Udp.reply.calls[since..].filter_map(call => {
-    if wire.decode(key_of(secret), call.args.bytes)?.body is some(:grant(grant)) {
-      grant.share
-    } else {
-      none
-    }
+    if decoded(call.args.bytes)?.body is some(:grant(grant)) { grant.share } else { none }
   })
 }

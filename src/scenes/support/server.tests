@@ -3,7 +3,7 @@ import net
 import semaphore
 import system
 import tasks
-import server/scenarios { wait }
+import server/scenarios { checkpoint, wait }
 import /src/main as receive
 import /src/send/main as send
 
@@ -81,3 +81,8 @@ pub fn with_server(
     },
   )
 }
+
+pub fn now() -> Moment { Moment.from_ms(checkpoint().at) }
+
+// Returns at once if that time has passed.
+pub fn wait_until(time: Moment) { wait(max(time - now(), 0s)) }
