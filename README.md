@@ -227,30 +227,30 @@ tested. A tick is one of the server's adjustments, which come every 50 ms.
   payments, losses and reordering (src/shared_line.tests). The built programs run on a plainer one
   (test/shared_line.py), and by hand with 256 senders (slow/crowd.py).
 - That even a slow sender stops when it's cut, that senders which start together don't send
-  together, and that one that's waiting its turn hardly uses the line (src/main.tests).
+  together, and that one that's waiting its turn hardly uses the line (src/scenes/).
 - That a datagram that's lost cuts the total, and one that's only overtaken doesn't.
 - That what the real pacers are obeying stays within that highest total at every millisecond, as
   senders join, finish, fall silent and lose grants (src/shared_line.tests), and that real senders'
-  pieces do when one is cut off (src/main.tests).
+  pieces do when one is cut off (src/scenes/).
 - That the running server yields at the operator's `--target`, and gives an urgent archive the share
-  that its target needs (src/main.tests).
+  that its target needs (src/scenes/).
 - That an archive which fits is saved from late ones, even 255 of them, and that a rank decides
   between two that can't both fit (src/shared_line.tests, and by hand slow/choices.py).
 - That a batch goes on as described, through a restart, a pause or a slow disk, and gives way to
-  payments at 90 and 95%, and at 97% with files of 70 kB (src/main.tests, src/shared_line.tests, and
+  payments at 90 and 95%, and at 97% with files of 70 kB (src/scenes/, src/shared_line.tests, and
   by hand slow/batch.py and slow/faults.py).
 - That the operators' commands are answered, logged and kept as described, even if they race, the
-  disk fails or the server crashes (src/main.tests).
+  disk fails or the server crashes (src/scenes/).
 - That an archive which was reported as stored survives crashes, power cuts and a failing disk, and
-  that an interrupted one resumes (src/main.tests).
+  that an interrupted one resumes (src/scenes/).
 - That a damaged copy stays in the report until it's found whole, and that checking one holds up no
-  other transfer (src/main.tests).
+  other transfer (src/scenes/).
 - That an archive is stored on time beside hundreds of checks, and that each of their senders gets
-  its verdict (src/main.tests, test/rechecks.py, and by hand slow/faults.py).
+  its verdict (src/scenes/, test/rechecks.py, and by hand slow/faults.py).
 - That a file which is replaced, rewritten or removed at any point of its check isn't vouched for,
   and that sending it again works (src/vault.tests, and by hand slow/faults.py).
 - That a live archive keeps its name through a restart, a freeze or a failing disk, and that the
-  report shows such a disk (src/main.tests, and by hand slow/faults.py).
+  report shows such a disk (src/scenes/, and by hand slow/faults.py).
 - That neither end acts on a forged datagram, and that a recording changes no file, row or share,
-  however its transfer ended (src/main.tests).
+  however its transfer ended (src/scenes/).
 - The protocol, the report, and the limits on senders and archives (test/limits.py).
