@@ -246,6 +246,17 @@ fn Line.expect_harmony(edit self, length: Duration) {
   expect outcome.archives_percent >= (100 - @payments_percent) / 2
 }
 
+// It's a tenth full of payments, and has no sender yet.
+fn ordinary_line() -> Line {
+  Line { payments_percent: 10, buffer: 250ms, offer_cost: largest_offer_cost }
+}
+
+fn crowd_of(senders: Int, within: Duration = 6h) -> Line {
+  var line = ordinary_line()
+  for _ in 0..senders { line.add_sender(size: 2_000_000, within: within) }
+  line
+}
+
 test "archives give the line up when payments surge, and take it back afterward" {
   var line = Line { payments_percent: 10, route: each(2ms, 50ms) }
   (senders, late) = each((1, 0), (1, 1), (8, 0), (8, 3), (8, 8))
@@ -431,12 +442,6 @@ test "however many senders there are, and however they start, they share the lin
   line.expect_harmony(20s)
 }
 
-fn crowd_of(senders: Int, within: Duration = 6h) -> Line {
-  var line = Line { payments_percent: 10, buffer: 250ms, offer_cost: largest_offer_cost }
-  for _ in 0..senders { line.add_sender(size: 2_000_000, within: within) }
-  line
-}
-
 test "a crowd gives the line up when payments surge, and takes it back afterward" {
   set_time_limit(120s)
   senders = each(128, 256)
@@ -558,7 +563,7 @@ fn Line.is_done_by(self, sender: Int, time: Duration) -> Bool {
 }
 
 test "an archive that has already missed doesn't sink one that fits, and isn't starved" {
-  var line = crowd_of(0)
+  var line = ordinary_line()
   line.add_sender(size: 100_000_000, within: 1s)
   line.add_sender(size: 36_000_000, within: 65s)
   for _ in 0..13 {
@@ -571,7 +576,7 @@ test "an archive that has already missed doesn't sink one that fits, and isn't s
 }
 
 test "of two archives that can't both fit, the smaller is saved, unless it's outranked" {
-  var line = crowd_of(0)
+  var line = ordinary_line()
   for size in [38_000_000, 34_000_000] { line.add_sender(size: size, within: 65s) }
   _ = line.run(2s)
   (ranked, rank, saved) = each((0, Rank.normal, 1), (0, Rank.high, 0), (1, Rank.low, 0))
@@ -716,14 +721,14 @@ fn Line.send_file(edit self, size: ByteCount) -> List<Outcome> {
 }
 
 fn line_after_first() -> Line {
-  var line = crowd_of(0)
+  var line = ordinary_line()
   line.add_sender(size: 3_000_000)
   _ = line.run_until_stored(0)
   line
 }
 
 test "ten files of 1 MB, one after another, take under 35 seconds" {
-  var line = crowd_of(0)
+  var line = ordinary_line()
   for _ in 0..10 {
     expect line.send_file(1_000_000).all(outcome => outcome.worst_wait < 50ms)
   }
@@ -742,7 +747,7 @@ test "an archive that starts three seconds after another is stored goes on from 
 }
 
 test "an archive that starts twelve seconds after another is stored climbs as on a fresh server" {
-  var later = line_after_first(), fresh = crowd_of(0)
+  var later = line_after_first(), fresh = ordinary_line()
   _ = later.run(12s)
   later.add_sender(size: 100_000_000)
   fresh.add_sender(size: 100_000_000)
@@ -755,7 +760,7 @@ test "an archive that starts twelve seconds after another is stored climbs as on
 }
 
 test "an archive whose sender is killed leaves no total" {
-  var line = crowd_of(0)
+  var line = ordinary_line()
   line.add_sender(size: 100_000_000)
   _ = line.run(8s)
   line.suffer(:cut_off, 0)
@@ -766,7 +771,7 @@ test "an archive whose sender is killed leaves no total" {
 }
 
 test "a total that has climbed past the remembered one doesn't fall when a sender joins" {
-  var line = crowd_of(0)
+  var line = ordinary_line()
   for size in [1_000_000, 100_000_000] { line.add_sender(size: size) }
   _ = line.run_until_stored(0)
   _ = line.run(3s)
