@@ -131,7 +131,7 @@ test "a transfer that has fallen silent is over, even before it's removed" {
   expect bench.receiver.take_batch(TransferId(1), bench.now()).pieces.size == 10
 }
 
-test "in a crowd, one sender's high reading cuts the total once, and then holds it until the next" {
+test "in a crowd, one sender's high reading cuts the total once, and others' readings then hold it" {
   var bench = Bench(max_backlog: 100_000)
   for i in 2..60 {
     _ = bench.receiver.admit(TransferId(u64(i)), archive_named("{i}"), start)
@@ -159,6 +159,33 @@ test "on 10 Mbit/s, a high reading cuts at every tick for a second, until there 
     bench.run(1, if tick == 0 { others + [26ms] } else { others })
     expect (bench.receiver.allowance.total < before) == (tick < cuts)
   }
+}
+
+// It's a crowd by itself, but no other sender's reading comes to take the place of its own.
+test "on a slow line, a lone sender's high reading cuts the total at every tick" {
+  var receiver = Receiver(Policy { ..policy, line_rate: 32_000 }, start)
+  _ = receiver.admit(TransferId(0), archive_named("a"), start)
+  receiver.open(TransferId(0), Missing.everything(1 << 30))
+
+  var totals = List<Int>(), now = start + allowance.tick_length
+  for sequence in 0..=26 {
+    sent = 197ms * sequence
+    arrival = start + sent + if sequence == 26 { 28ms } else { 0s }
+    while now < arrival {
+      receiver.tick(now)
+      now += allowance.tick_length
+    }
+
+    receiver.hear(TransferId(0), Mark { sequence, stamp: u64(sent.micros()) }, none, arrival)
+  }
+
+  expect receiver.allowance.total == 500
+  for tick in 0..8 {
+    receiver.tick(now + allowance.tick_length * tick)
+    totals.push(receiver.allowance.total)
+  }
+
+  expect totals == [437, 382, 334, 292, 255, 223, 195, 170]
 }
 
 fn Bench.pause(edit self, name: Name) {

@@ -5,7 +5,7 @@ import server/scenarios {
   power_loss, read_file, read_file_bytes, remove_file, set_disk_fault, start, wait, write_file,
 }
 import /share/archive { Name }
-import ./support/datagrams { datagram, offer, play, say_once, verdict_on }
+import ./support/datagrams { datagram, fresh_challenge, offer, play, verdict_on }
 import ./support/operator { cell, row_of, status }
 import ./support/senders { contents, exit_code_of_sending, is_stored, pieces_sent, start_sending }
 import ./support/server { Reads, now, with_server }
@@ -128,7 +128,7 @@ test "copies that are checked together hold up no new archive, and each sender g
 test "however many copies are being checked, a new archive finds room, and keeps its pace" {
   with_slow_reads(allowed => {
     copies = each(1, 100, 256, 600)
-    some(:verdict(:stale, challenge)) = say_once(1, offer("any", "")) else panic("no challenge")
+    challenge = fresh_challenge()
     play(List.filled_by(copies, i => {
       name = Name.of("old-{i}") else panic("that's a name")
       write_file("data/archives/{name}", name)

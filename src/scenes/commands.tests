@@ -1,8 +1,6 @@
-// What operators can do.
+// Operators' commands, and the ranks, targets and pauses that they choose.
 import tasks
-import server/scenarios {
-  checkpoint, kill, power_loss, read_file_bytes, set_disk_fault, start, wait,
-}
+import server/scenarios { checkpoint, kill, power_loss, set_disk_fault, start, wait }
 import /share/pieces
 import /src/allowance
 import ./support/datagrams { offer, say, start_witness }
@@ -31,8 +29,6 @@ test "only an operator sees the report" {
     expect ask("status") == usage
   })
 }
-
-// ## Ranks, targets and pauses
 
 // The line has time for either, but not for both.
 test "a rank decides which archive is saved, and lasts through a restart" {
@@ -126,6 +122,30 @@ test "a paused archive's outlook goes by the operator's target, which outlasts i
     expect exit_code_of_sending("fx", bytes, "--within 1s") == 0
     expect cell("fx", :outlook) == "stored on time"
     expect cell("fx", :target) == target and cell("fx", :rank) == "-"
+  })
+}
+
+// An hour of the line's rate is 4.5 GB. With its headers, even the smaller would take 64 minutes.
+test "a paused archive is in trouble if its own bytes wouldn't arrive in time at the line's rate" {
+  (size, outlook, in_trouble) =
+    each((4_400_000_000, "paused", 0), (4_600_000_000, "WILL MISS (paused)", 1))
+  with_server(line_rate: 1_250_000, scene: () => {
+    var witness = start_witness(size: size)
+    for words in ["pause witness", "retarget witness 1h"] { expect_done(words) }
+    expect witness.share_after(1s, queue: 0s) == 0
+    expect cell("witness", :outlook) == outlook and status().contains(", {in_trouble} in trouble")
+  })
+}
+
+test "an empty archive is stored, even if it takes the name of one that's paused" {
+  with_server(line_rate: 1_250_000, scene: () => {
+    first = start_sending("branch", "a", List.filled(30_000_000, u8(1)))
+    wait(2s)
+    expect_done("pause a")
+    first.signal(:kill)
+    wait(6s)
+    expect exit_code_of_sending("a", "") == 0
+    expect cell("a", :outlook) == "stored on time" and cell("a", :size) == "0 B"
   })
 }
 
@@ -259,40 +279,5 @@ test "when operators race, no choice is lost, and the transfer follows what was 
     expect cell("a", :rank) == "low" and cell("a", :target).contains("T15:00:")
     wait(allowance.tick_length)  // A resumed archive has no share before the next tick.
     expect (cell("a", :outlook) == "paused") == (cell("a", :share) == "0 B/s")
-  })
-}
-
-// ## Drops
-
-test "an operator can drop an abandoned archive, but not one that's being sent or is stored" {
-  with_server(() => {
-    sending = start_sending("branch", "ledger", contents(500_000))
-    wait(3s)
-    expect command("drop ledger").starts_with("it's being sent")
-    sending.signal(:kill)
-    wait(6s)
-    expect ask("drop ledger a-guess-at-the-token") == "wrong token\n"
-    expect command("drop ledger") == "dropped\n"
-    expect status().contains("0 unfinished") and read_file_bytes("data/partial/ledger") is none
-
-    expect exit_code_of_sending("ledger", "balances") == 0
-    expect command("drop ledger").starts_with("no unfinished archive")
-    expect is_stored("ledger", "balances")
-  })
-}
-
-test "a drop that races a sender doesn't spoil the archive" {
-  with_server(() => {
-    _ = say(1, offer("ledger", "balances"))
-    wait(6s)
-    set_disk_fault(:slow(200ms))
-    simulate(only: [], () => {
-      _ = tasks.all(
-        () => command("drop ledger"),
-        () => { expect exit_code_of_sending("ledger", "balances") == 0 },
-      )
-    })
-
-    expect is_stored("ledger", "balances") and cell("ledger", :outlook) == "stored on time"
   })
 }

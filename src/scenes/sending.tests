@@ -1,5 +1,8 @@
 // The real sender: what it gets through, what it believes, and when it gives up.
-import server/scenarios { host, kill, send_sigterm, set_disk_fault, udp_listen_at, write_bytes }
+import io
+import server/scenarios {
+  host, kill, send_sigterm, set_disk_fault, udp_listen_at, wait, write_bytes,
+}
 import /share/wire { Challenge }
 import ./support/datagrams { datagram, decoded, offer, say, start_witness }
 import ./support/senders { contents, exit_code_of_sending, is_stored, start_sending }
@@ -24,6 +27,38 @@ test "several senders at once each get their own archive through" {
     for i, sending in senders {
       expect sending.wait_for_exit(1m) == 0 and is_stored("ledger-{i}", contents(50_000, u64(i)))
     }
+  })
+}
+
+test "an archive is stored under its file's own name, or under the one that's given" {
+  with_server(line_rate: 1_250_000, scene: () => {
+    for (options, name) in [("--within 1h", "x.tar"), ("--within 1h --name ledger", "ledger")] {
+      sending = start_sending("branch", "night/x.tar", "balances", options)
+      expect sending.wait_for_exit(1m) == 0 and sending.stdout() == "{name} is stored\n"
+    }
+
+    expect io.list_names("data/archives") == ["ledger", "x.tar"]
+  })
+}
+
+test "a file that grows after its sender starts is stored as it was" {
+  with_server(line_rate: 1_250_000, scene: () => {
+    (bytes, more) = (contents(1_000_000), contents(1_000_000, seed: 2))
+    sending = start_sending("branch", "ledger", bytes)
+    wait(500ms)
+    host("branch").run_function(() => io.open_to_write("ledger").write_at(bytes.size, more))
+    expect sending.wait_for_exit(1m) == 0 and is_stored("ledger", bytes)
+  })
+}
+
+test "a file that's cut short after its sender starts isn't stored" {
+  with_server(line_rate: 1_250_000, scene: () => {
+    sending = start_sending("branch", "ledger", contents(1_000_000))
+    wait(500ms)
+    host("branch").run_function(() => io.open_to_write("ledger").resize(500_000))
+    expect sending.wait_for_exit(1m) == 1
+    expect sending.stderr().contains("the file got shorter while it was being sent")
+    expect io.list_names("data/archives").is_empty()
   })
 }
 

@@ -1,7 +1,7 @@
 // Senders that a test plays by hand, one datagram at a time.
 import sha256
 import server/scenarios { udp_connect_to, write_bytes }
-import /share/archive { Archive, Name }
+import /share/archive { Archive, ByteCount, Name }
 import /share/wire { Body, Challenge, Key, Mark, Message, Offer, Piece, TransferId }
 import ./server { now, secret }
 
@@ -37,10 +37,15 @@ pub fn say(from: u64, body: Body, signed_with: Str = secret) -> Body? {
   reply
 }
 
-pub fn say_once(from: u64, body: Body, signed_with: Str = secret) -> Body? {
+fn say_once(from: u64, body: Body, signed_with: Str = secret) -> Body? {
   udp_connect_to("sender-{from}", 8091)
   reply = write_bytes("sender-{from}", datagram(from, body, signed_with), 300ms)
   decoded(reply.bytes(), signed_with)?.body
+}
+
+pub fn fresh_challenge() -> Challenge {
+  some(:verdict(:stale, challenge)) = say_once(0, offer("any", "")) else panic("no challenge")
+  challenge
 }
 
 // Skips any grants, and returns the verdict if one comes.
@@ -62,8 +67,9 @@ pub fn play(datagrams: [List<u8>], spacing: Duration = 1ms) {
 // and its clock is ahead by `offset` microseconds.
 pub type Witness { offset: u64, sequence: wire.Sequence = 0 }
 
-pub fn start_witness(offset: u64 = 1 << 40) -> Witness {
-  _ = say(1, offer("witness", "balances"))
+pub fn start_witness(offset: u64 = 1 << 40, size: ByteCount = 8) -> Witness {
+  archive = Archive { name: "witness", size, digest: [0; 32] }
+  _ = say(1, :offer(Offer { archive, time_left: 1h, challenge: Challenge {} }))
   Witness { offset }
 }
 
