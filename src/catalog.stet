@@ -71,7 +71,8 @@ pub fn Catalog.set_damaged(edit self, name: Name, is_damaged: Bool) {
 
 // Returns the archive's row, or none if the catalog is full or other contents have its name. An
 // archive that's offered again keeps its target, or retries would hide how late it is. One that
-// takes the name from `replacing` starts afresh, apart from its rank and any pause.
+// takes the name from `replacing` starts afresh, apart from its rank and any pause. Whether it may
+// replace that one is for `names.assign` to decide.
 pub fn Catalog.begin(
   edit self,
   archive: Archive,

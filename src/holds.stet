@@ -1,5 +1,5 @@
 // Keeps an unfinished archive's name for it between one transfer and the next, until the server has
-// listened for five seconds without hearing its sender.
+// listened for five seconds without hearing its sender. names.stet says how it's used.
 must not panic
 
 import /share/archive { Archive }

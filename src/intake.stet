@@ -1,5 +1,5 @@
-// The senders' port. One task reads datagrams, one sends grants, and each transfer has a task that
-// waits for the disk, so that a slow sync never holds up a measurement.
+// The senders' port. One task reads datagrams, one sends grants, and one keeps the names' clock.
+// Each transfer has a task that waits for the disk, so a slow sync never holds up a measurement.
 import net
 import tasks
 import /share/archive { Archive }
@@ -8,6 +8,7 @@ import ./allowance
 import ./challenges { Challenges }
 import ./holds { Holds, Silences }
 import ./keeper
+import ./names
 import ./outstanding { hold_time }
 import ./receiver { Admission, Line }
 import ./troubles { Troubles }
@@ -27,8 +28,7 @@ fn Addresses.remove(edit self, id: TransferId) { _ = @peers.swap_remove(id) }
 unique type Admitted { id: TransferId, offer: Offer } cleanup dismiss(id, offer.archive)
 
 fn dismiss(id: TransferId, archive: Archive) {
-  Holds.note_heard(archive, Line.heard_at(id))
-  Line.remove(id)
+  names.release(id, archive)
   Senders.remove(id)
 }
 
@@ -52,7 +52,7 @@ pub fn serve(socket: net.Socket, key: Key, vault: Vault) {
           tell(socket, key, admitted.id, with_challenge(verdict))
         },
       ),
-      () => send_grants(socket, key),
+      () => _ = tasks.all(() => send_grants(socket, key), names.keep_clock),
     )
   }
 }
@@ -80,27 +80,29 @@ fn next_transfer(socket: net.Socket, key: Key) -> tasks.Next<Admitted> {
     match take body {
       :piece(mark, piece) => Line.hear(id, mark, piece, now)
       :probe(mark) => Line.hear(id, mark, none, now)
-      :offer(offer) => match admit(id, offer, now) {
-        :started => {
+      :offer(offer) => match admit_if_fresh(id, offer, now) {
+        some(:started) => {
           Senders.set(id, peer)
           return :ok(Admitted { id, offer })
         }
-        :repeated => Senders.set(id, peer)
-        :busy => reply(socket, key, peer, Message { transfer: id, body: with_challenge(:busy) })
-        :stale => reply(socket, key, peer, Message { transfer: id, body: with_challenge(:stale) })
+        some(:repeated) => Senders.set(id, peer)
+        some(:busy) => refuse(socket, key, peer, id, :busy)
+        none => refuse(socket, key, peer, id, :stale)
       }
       :grant(_) | :verdict(_, _) => {}  // These are a receiver's own, so two can't talk forever.
     }
   }
 }
 
-fn admit(id: TransferId, offer: Offer, now: MonotonicTime) -> Admission {
-  if not Freshness.redeem(id, offer.challenge, now) {
-    return if Line.is_live(id, now) { :repeated } else { :stale }
-  }
+// Returns none for an offer that's stale. A live transfer's sender repeats the one that it began
+// with.
+fn admit_if_fresh(id: TransferId, offer: Offer, now: MonotonicTime) -> Admission? {
+  if Freshness.redeem(id, offer.challenge, now) { return names.admit(id, offer.archive, now) }
+  if Line.is_live(id, now) { :repeated } else { none }
+}
 
-  Holds.note_heard(offer.archive, now)  // Even if there's no room for it.
-  Line.admit(id, offer.archive, now)
+fn refuse(socket: net.Socket, key: Key, peer: net.Peer, id: TransferId, verdict: Verdict) {
+  reply(socket, key, peer, Message { transfer: id, body: with_challenge(verdict) })
 }
 
 // The challenge is for the sender's next transfer, if it tries again.
@@ -112,7 +114,6 @@ fn send_grants(socket: net.Socket, key: Key) {
   began = Clock.monotonic()
   while tasks.sleep(allowance.tick_length) is :woke {
     now = Clock.monotonic()
-    Holds.note_listening(now)
     if now - began < hold_time { continue }
     Line.tick(now)
     for granted in Line.latest_grants() {

@@ -7,7 +7,7 @@ import /share/archive { Archive, Name }
 import /share/pieces { Missing }
 import /share/wire { Offer, TransferId, Verdict }
 import ./catalog { Catalog, database, Unfinished }
-import ./holds { Holds }
+import ./names
 import ./receiver { Line }
 import ./rechecks { find_in_turn }
 import ./terms { Choice }
@@ -61,7 +61,7 @@ fn settle(vault: Vault, id: TransferId, offer: Offer) -> Verdict? {
   var found: Finding = :nothing
   if vault.has_copy(archive.name) { found = find_in_turn(vault, archive) else return :busy }
   if found is :different { return :conflict }
-  var row = begin(offer) else return :busy
+  var row = names.assign(offer) else return :busy
   pass_on_terms(archive.name)
   if found is :same { return record_as_stored(archive) }
 
@@ -79,26 +79,6 @@ fn settle(vault: Vault, id: TransferId, offer: Offer) -> Verdict? {
   _ = discard_pieces(archive)
   Log.line("{archive.name} didn't match its SHA-256 or changed during its check, and was discarded")
   :corrupt
-}
-
-// Returns none if the catalog is full, or the name is being held for other contents.
-fn begin(offer: Offer) -> Unfinished? {
-  // **Names.** Other contents are replaced only if their name has just been found free.
-  claim before Catalog.begin(_, _, _, replaced) {
-    if replaced is some(other) { Holds.is_free(other, _) returned true }
-  }
-
-  var replacing: Archive? = none
-  earlier = database.state().unfinished.get(offer.archive.name)?.archive
-  if earlier is some(other) and other != offer.archive {
-    if not Holds.is_free(other, Clock.monotonic()) { return none }
-    replacing = other
-  }
-
-  database.change(
-    rules.no_caller(),
-    (catalog, tx) => catalog.begin(offer.archive, tx.now + offer.time_left, replacing),
-  )
 }
 
 // Reads a stored archive's file back, and records what was found.

@@ -104,8 +104,7 @@ fn Receiver.cadence(self) -> Cadence {
 
 // ## A transfer's life
 
-// A `stale` offer is turned away before it gets here.
-pub type Admission = started | repeated | busy | stale
+pub type Admission = started | repeated | busy
 
 // Only one transfer at a time may have a name, since it has the use of that name's files.
 pub fn Receiver.admit(
