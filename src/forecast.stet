@@ -4,8 +4,15 @@ must only panic explicitly
 import /share/archive { ByteCount }
 import ./allowance { LineRate, Rate }
 
+// The allowance takes about this long to climb, so a pace means little before then.
+const warm_up = 15s
+
 // `bytes_a_second` counts only the archive's own bytes, and each just once.
 pub type Pace = no_sender | starting | bytes_a_second(Rate)
+
+pub fn Pace.after(elapsed: Duration, rate: Rate) -> Pace {
+  if elapsed < warm_up { :starting } else { :bytes_a_second(rate) }
+}
 
 pub table Outlook  | is_miss: Bool | label: Str {
   missed           | true          | "MISSED"

@@ -172,16 +172,10 @@ fn pass_on_terms(name: Name) {
 
 pub type Dropping = dropped | not_unfinished | in_use
 
-unique type Reservation { id: TransferId } cleanup Line.remove(id)
-
 // Forgets an unfinished archive, and frees its space.
 pub fn drop_unfinished(vault: Vault, name: Name) -> Dropping {
-  archive = copy (database.state().unfinished.get(name)?.archive else return :not_unfinished)
-
-  // This holds the name as a transfer does, so that no sender can start on the file meanwhile.
-  reservation = Reservation { id: TransferId.random() }
-  if Line.admit(reservation.id, archive, Clock.monotonic()) is not :started { return :in_use }
-
+  if not database.state().unfinished.has(name) { return :not_unfinished }
+  _lock = names.lock_for_drop(name) else return :in_use
   vault.remove_partial(name)
   database.change(rules.no_caller(), (catalog, _) => catalog.abandon(name))
   :dropped

@@ -1,8 +1,8 @@
 // Who may have a name. A name is protected in three ways, and each outlasts the one before.
 //
 // 1. A transfer or a drop has the sole use of its name's files while it's under way, whatever the
-//    contents. The Receiver keeps track of that, since each also takes one of its places. `admit`
-//    asks it, and `release` ends a transfer's turn.
+//    contents. The Receiver keeps track of that, since each also takes one of its places. A
+//    transfer has it from `admit` to `release`, and a drop for as long as it keeps its `DropLock`.
 // 2. An unfinished archive keeps its name in the catalog from one transfer to the next. Other
 //    contents can be admitted meanwhile, but `assign` gives them the name only once its sender has
 //    been silent for five seconds. holds.stet times that, from what `admit`, `release` and
@@ -11,7 +11,7 @@
 //    `assign`, and the catalog's own rule refuses any change that would replace it.
 import tasks
 import server/rules
-import /share/archive { Archive }
+import /share/archive { Archive, Name }
 import /share/wire { Offer, TransferId }
 import ./catalog { Catalog, database, Unfinished }
 import ./holds { Holds }
@@ -29,6 +29,14 @@ pub fn admit(id: TransferId, archive: Archive, now: MonotonicTime) -> Admission 
 pub fn release(id: TransferId, archive: Archive) {
   Holds.note_heard(archive, Line.heard_at(id))
   Line.remove(id)
+}
+
+// No sender can start on this name's files while this is kept.
+pub unique type DropLock { name: Name } cleanup Line.end_drop(name)
+
+// Returns none if there's no place, or something else is using the name.
+pub fn lock_for_drop(name: Name) -> DropLock? {
+  if Line.begin_drop(name, Clock.monotonic()) { DropLock { name } } else { none }
 }
 
 // Lists an admitted archive under its name, and returns its row. Returns none if the catalog is

@@ -32,7 +32,8 @@ pub type Receiver {
   pub readonly yielded: Duration = 0s,
   recipients: Set<TransferId> = Set(),  // Whose `grants` are to be sent.
   transfers: Map<TransferId, Transfer> = Map(),
-  clocks: SenderClocks = SenderClocks(),  // No other field holds a sender's time.
+  drops: Map<Name, MonotonicTime> = Map(),  // When each that's under way began.
+  clocks: SenderClocks = SenderClocks(),    // No other field holds a sender's time.
   outstanding: Outstanding = Outstanding(),
   carryover: Carryover = Carryover(),
   ticked_at: MonotonicTime,
@@ -40,7 +41,7 @@ pub type Receiver {
 }
   // **Shares.** What's granted never adds up to more than the total.
   claim @grants.sum(granted => granted.grant.share) <= @allowance.total
-  claim @transfers.size <= max_senders
+  claim @transfers.size + @drops.size <= max_senders
 
   // Nor does what senders may still be obeying, as Period says. Every grant is counted there, and
   // none is forgotten early, even when its transfer is removed.
@@ -89,6 +90,8 @@ pub shared port Line = Receiver {
   take_batch,
   note_stored,
   remove,
+  begin_drop,
+  end_drop,
   tick,
   latest_grants,
   overview,
@@ -99,14 +102,23 @@ pub fn Receiver.latest_grants(self) -> List<Granted> {
 }
 
 fn Receiver.cadence(self) -> Cadence {
-  Cadence(@transfers.size, @allowance.policy.line_rate, @allowance.total)
+  Cadence(@places_taken(), @allowance.policy.line_rate, @allowance.total)
+}
+
+// Each transfer and each drop takes a place.
+fn Receiver.places_taken(self) -> Int { @transfers.size + @drops.size }
+
+// Only one transfer or drop at a time may have a name, since it has the use of that name's files.
+fn Receiver.has_place_for(self, name: Name) -> Bool {
+  @places_taken() < max_senders
+    and not @drops.has(name)
+    and not @transfers.any((_, transfer) => transfer.archive.name == name)
 }
 
 // ## A transfer's life
 
 pub type Admission = started | repeated | busy
 
-// Only one transfer at a time may have a name, since it has the use of that name's files.
 pub fn Receiver.admit(
   edit self,
   id: TransferId,
@@ -114,8 +126,7 @@ pub fn Receiver.admit(
   now: MonotonicTime,
 ) -> Admission {
   if @transfers.has(id) { return :repeated }
-  if @transfers.size >= max_senders { return :busy }
-  if @transfers.any((_, other) => other.archive.name == archive.name) { return :busy }
+  if not @has_place_for(archive.name) { return :busy }
   @transfers[id] = Transfer(archive, now)
   :started
 }
@@ -213,6 +224,15 @@ pub fn Receiver.remove(edit self, id: TransferId) {
 
 // ## For operators
 
+// Returns false if there's no place for it, or its name is in use.
+pub fn Receiver.begin_drop(edit self, name: Name, now: MonotonicTime) -> Bool {
+  if not @has_place_for(name) { return false }
+  @drops[name] = now
+  true
+}
+
+pub fn Receiver.end_drop(edit self, name: Name) { _ = @drops.swap_remove(name) }
+
 pub data Sending { share: Size, pace: Pace }
 
 pub data Overview {
@@ -227,6 +247,10 @@ pub fn Receiver.overview(self, now: MonotonicTime) -> Overview {
   for id, transfer in @transfers {
     share = @grants.first_where(granted => granted.transfer == id)?.grant.share else 0
     sending[transfer.archive.name] = Sending { share, pace: transfer.pace(now) }
+  }
+
+  for name, began in @drops {
+    sending[name] = Sending { share: 0, pace: Pace.after(now - began, 0) }
   }
 
   Overview { allowance: @allowance, queueing: @seen.queueing, yielded: @yielded, sending }
@@ -253,7 +277,7 @@ pub fn Receiver.tick(edit self, now: MonotonicTime) {
 
   // Short of a crowd, a reading goes on cutting for a second. The limit is PROTOCOL.md's, and owes
   // nothing to Cadence: ten probes a second from each sender fit in a sixtieth of the line.
-  claim if 60 * 10 * 105 * @transfers.size <= @allowance.policy.line_rate {
+  claim if 60 * 10 * 105 * (@transfers.size + @drops.size) <= @allowance.policy.line_rate {
     every _, transfer in @transfers {
       if transfer.queueing(now, 1s) is some(queueing) and queueing > @allowance.policy.target {
         8 * @allowance.total <= 7 * old @allowance.total
@@ -452,6 +476,8 @@ pub type Call =
   | take_batch(TransferId, MonotonicTime)
   | note_stored(TransferId)
   | remove(TransferId)
+  | begin_drop(Name, MonotonicTime)
+  | end_drop(Name)
   | tick(MonotonicTime)
   | latest_grants
   | overview(MonotonicTime)
@@ -492,6 +518,7 @@ fn answer_alike(edit plain: Receiver, edit ahead: Receiver, offsets: Offsets, ca
     :is_live(id, now) => return plain.is_live(id, now) == ahead.is_live(id, now)
     :heard_at(id) => return plain.heard_at(id) == ahead.heard_at(id)
     :take_batch(id, now) => return plain.take_batch(id, now) == ahead.take_batch(id, now)
+    :begin_drop(name, now) => return plain.begin_drop(name, now) == ahead.begin_drop(name, now)
     :latest_grants => return plain.latest_grants() == ahead.latest_grants()
     :overview(now) => return plain.overview(now) == ahead.overview(now)
     :follow(name, terms, date, now) => {
@@ -513,6 +540,10 @@ fn answer_alike(edit plain: Receiver, edit ahead: Receiver, offsets: Offsets, ca
     :remove(id) => {
       plain.remove(id)
       ahead.remove(id)
+    }
+    :end_drop(name) => {
+      plain.end_drop(name)
+      ahead.end_drop(name)
     }
     :tick(now) => {
       plain.tick(now)

@@ -53,6 +53,15 @@ test "a name has one sender at a time, and there's a limit on senders" {
   expect receiver.admit(TransferId(0), archive_named("a"), start) == :busy
 }
 
+test "a name has one drop or one sender at a time" {
+  var receiver = Receiver(policy, start)
+  expect receiver.begin_drop("a", start) and not receiver.begin_drop("a", start)
+  expect receiver.admit(TransferId(0), archive_named("a"), start) == :busy
+  receiver.end_drop("a")
+  expect receiver.admit(TransferId(0), archive_named("a"), start) == :started
+  expect not receiver.begin_drop("a", start)
+}
+
 test "a late archive gets the larger share, and yields to a queue that only the other one sees" {
   var bench = Bench()
   bench.run(40, [0s, 0s])

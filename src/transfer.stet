@@ -13,9 +13,6 @@ import ./shares { Request }
 import ./standing { Standing }
 import ./terms { Terms }
 
-// The allowance takes about this long to climb, so a pace means little before then.
-const warm_up = 15s
-
 // An archive aims to be done this long before its target, which leaves time to check it.
 const target_margin = 10s
 
@@ -132,7 +129,7 @@ pub fn Transfer.is_heard(self, cadence: Cadence, now: MonotonicTime) -> Bool {
 }
 
 pub fn Transfer.pace(self, now: MonotonicTime) -> Pace {
-  if @is_paused() or now - @began < warm_up { :starting } else { :bytes_a_second(@progress.rate()) }
+  if @is_paused() { :starting } else { Pace.after(now - @began, @progress.rate()) }
 }
 
 // Call this at each tick at which the sender is being heard. It returns true once at most.
