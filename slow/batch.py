@@ -3,13 +3,13 @@
 
 It takes three minutes. After `stet release`, run it with BIN=out PORT=7000.
 """
-import filecmp, os, re, sys, time
+import os, re, sys, time
 
 sys.dont_write_bytecode = True
 sys.path.insert(0, os.path.join(os.path.dirname(os.path.abspath(__file__)), "../test/support"))
-from programs import command, start_server, status, stop_server, write_archive
+from programs import cell, command, is_stored, start_server, status, stop_server, write_archive
 from relay import CAPACITY
-from scene import cell, fresh_scene
+from scene import fresh_scene
 
 
 def rate(text):
@@ -23,17 +23,9 @@ def total():
     return allowance
 
 
-def await_exit(scene, name):
-    deadline = time.monotonic() + 60
-    while scene.senders[name].poll() is None and time.monotonic() < deadline:
-        scene.run(0.01)
-    assert scene.senders[name].poll() == 0
-
-
 def store(scene, name, megabytes):
     scene.send(name, megabytes, "1h")
-    await_exit(scene, name)
-    assert filecmp.cmp(name, f"data/archives/{name}", shallow=False)
+    assert scene.exit_code(name, within=60) == 0 and is_stored(name)
 
 
 def start_second(scene, after):
@@ -110,10 +102,8 @@ with fresh_scene() as scene:
 # As many senders as there may be take up the total at once, on a line that has filled up meanwhile.
 with fresh_scene() as scene:
     store(scene, "first", 3)
-    for i in range(256):
-        scene.send(f"archive-{i}", 1, "1h")
-        scene.line.run(0.005, payments=0.9)
-    scene.line.run(15, payments=0.9)
-    wait, _, _ = scene.line.run(15, payments=0.9)
+    scene.send_crowd(256, 1, "1h", payments=0.9)
+    scene.run(15, payments=0.9)
+    wait = scene.run(15, payments=0.9).wait
     print(f"median wait {wait * 1000:.1f} ms")
     assert wait < 0.025

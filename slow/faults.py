@@ -5,31 +5,21 @@ failing disk and many checks.
 It takes 25 minutes, and needs strace. After `stet release`, run it with BIN=out PORT=7000. To run
 just some of its parts, name them.
 """
-import filecmp, os, random, re, statistics, sys, tempfile, time
+import os, random, re, statistics, sys, time
 
 sys.dont_write_bytecode = True
 sys.path.insert(0, os.path.join(os.path.dirname(os.path.abspath(__file__)), "../test/support"))
 from checks import expect_new_archive_on_time
-from programs import PORT, start, start_sender, start_server, status, stop_server, write_archive
-from relay import CAPACITY
-from scene import cell, fresh_scene
-
-
-def is_stored(name, path):
-    return filecmp.cmp(path, f"data/archives/{name}", shallow=False)
-
-
-def exit_code(scene, sender, within):
-    deadline = time.monotonic() + within
-    while sender.poll() is None and time.monotonic() < deadline:
-        scene.run(0.05)
-    return sender.poll()
+from programs import (
+    cell, is_stored, start, start_sender, start_server, status, stop_server, write_archive,
+)
+from relay import CAPACITY, RELAY_PORT
+from scene import fresh_folder, fresh_scene
 
 
 def swapped_files():
     for size in [4, 1_000_000_000]:
-        with tempfile.TemporaryDirectory() as folder:
-            os.chdir(folder)
+        with fresh_folder():
             write_archive("restored", size)
             server = start_server(125_000_000)
             sender = start_sender("big", 1_000_000_000, "1h")
@@ -39,7 +29,7 @@ def swapped_files():
             if sender.wait(300) != 0:
                 assert sender.poll() == 1 and not os.path.exists("data/archives/big")
                 assert start_sender("big", 1_000_000_000, "1h").wait(300) == 0
-            assert is_stored("big", "big")
+            assert is_stored("big")
             stop_server(server)
 
 
@@ -49,7 +39,7 @@ def restarts():
             scene.send("a", 30, "1h")
             scene.run(3)
             os.mkdir("other")
-            scene.senders["other"] = start_sender("other/a", 300_000, "1h", port=PORT + 2)
+            scene.send("other/a", 0.3, "1h")
             scene.run(random.uniform(6, 8))
             stop_server(scene.server)
             if is_killed:
@@ -58,10 +48,10 @@ def restarts():
             if is_killed:
                 scene.run(4)
                 assert cell("a", "SIZE") == "30.0 MB"
-                assert exit_code(scene, scene.senders["other"], 16) == 0 and is_stored("a", "other/a")
+                assert scene.exit_code("other/a", within=16) == 0 and is_stored("other/a")
             else:
-                assert exit_code(scene, scene.senders["a"], 120) == 0 and is_stored("a", "a")
-                assert exit_code(scene, scene.senders["other"], 10) == 1
+                assert scene.exit_code("a", within=120) == 0 and is_stored("a")
+                assert scene.exit_code("other/a", within=10) == 1
 
 
 def small_files():
@@ -69,8 +59,8 @@ def small_files():
         end, waits, sender = time.monotonic() + 150, [], None
         while time.monotonic() < end:
             if not sender or sender.poll() == 0:
-                sender = start_sender(f"file-{len(waits)}", 70_000, "1h", port=PORT + 2)
-            waits.append((time.monotonic(), scene.line.run(0.01, payments=0.97)[0]))
+                sender = start_sender(f"file-{len(waits)}", 70_000, "1h", port=RELAY_PORT)
+            waits.append((time.monotonic(), scene.run(0.01, payments=0.97).wait))
         wait = statistics.median(wait for at, wait in waits if at > end - 30)
         print(f"median wait {wait * 1000:.1f} ms")
         assert wait < 0.025 and sender.poll() in [None, 0]
@@ -96,13 +86,12 @@ def failing_disk():
             strace.terminate()
             scene.run(15)
             assert "disk" not in status(), status()
-            assert exit_code(scene, scene.senders["a"], 120) == 0 and is_stored("a", "a")
+            assert scene.exit_code("a", within=120) == 0 and is_stored("a")
 
 
 def many_checks():
     for copies, size in [(100, 400_000_000), (400, 100_000_000)]:
-        with tempfile.TemporaryDirectory() as folder:
-            os.chdir(folder)
+        with fresh_folder():
             expect_new_archive_on_time(copies, size)
 
 

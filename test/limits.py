@@ -1,10 +1,10 @@
 #!/usr/bin/env python3
 """Takes the built server to its limits: the most senders, the fullest catalog, the largest offer."""
-import filecmp, hmac, itertools, os, socket, struct, sys, time
+import hmac, itertools, os, socket, struct, sys, time
 
 sys.dont_write_bytecode = True
 sys.path.insert(0, os.path.join(os.path.dirname(os.path.abspath(__file__)), "support"))
-from programs import KEY, PORT, command, start_sender, start_server, status, stop_server
+from programs import KEY, PORT, command, is_stored, start_sender, start_server, status, stop_server
 
 GRANT, VERDICT = 4, 5
 CORRUPT, BUSY, STALE = 2, 3, 6
@@ -56,7 +56,7 @@ for size in range(0, 9000, 7):
     client.send(os.urandom(size))
 for name, sender in zip(sizes, senders):
     assert sender.wait(300) == 0
-    assert filecmp.cmp(name, f"data/archives/{name}", shallow=False)
+    assert is_stored(name)
 
 # The largest archive is asked for in full.
 largest, fields, challenge = 1 << 44, b"", fresh_challenge()

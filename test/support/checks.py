@@ -1,7 +1,7 @@
 """Sends stored archives again all at once, and a new one beside them, on loopback."""
-import filecmp, os, re, time
+import os, re, time
 
-from programs import start_sender, start_server, status, stop_server
+from programs import is_stored, start_sender, start_server, status, stop_server
 
 LINE_RATE = 12_500_000
 
@@ -34,7 +34,7 @@ def expect_new_archive_on_time(copies, size):
     row = next(line for line in status().splitlines() if line.startswith("new "))
     print(f"after {time.monotonic() - began:.0f} s: {row}", flush=True)
     assert re.search(r"stored on time .* [012]s  -$", row)
-    assert filecmp.cmp("new", "data/archives/new", shallow=False)
+    assert is_stored("new")
 
     assert all(sender.wait(600) == 0 for sender in senders)
     print(f"after {time.monotonic() - began:.0f} s: all {copies} are checked", flush=True)

@@ -1,7 +1,9 @@
 """Starts the built programs for the scripts, and makes sure that they stop."""
-import atexit, fcntl, os, socket, subprocess
+import atexit, fcntl, filecmp, os, re, socket, subprocess
 
 PORT = int(os.environ["PORT"])  # The senders' port. The next one is the operators'.
+BIN = os.path.abspath(os.environ["BIN"])  # A script may move to another folder.
+SERVER = os.path.abspath(os.environ.get("PROGRAM", f"{BIN}/main"))
 KEY = "the-key-of-both-sites"
 TOKEN = "an-operators-own-token"
 
@@ -19,7 +21,7 @@ def start(*command, **options):
 
 def start_server(line_rate):
     server = start(
-        os.environ["PROGRAM"], "--data=data", f"--line-rate={line_rate}",
+        SERVER, "--data=data", f"--line-rate={line_rate}",
         f"--listen=127.0.0.1:{PORT}", f"--status=127.0.0.1:{PORT + 1}",
         stdout=subprocess.PIPE, stderr=open("server.log", "w"),
     )
@@ -42,9 +44,13 @@ def write_archive(name, size):
 def start_sender(name, size, within, port=PORT):
     write_archive(name, size)
     return start(
-        os.path.join(os.environ["BIN"], "send"), name, f"--to=127.0.0.1:{port}",
+        f"{BIN}/send", name, f"--to=127.0.0.1:{port}",
         f"--within={within}", "--patience=1m", stdout=subprocess.DEVNULL,
     )
+
+
+def is_stored(path):
+    return filecmp.cmp(path, f"data/archives/{os.path.basename(path)}", shallow=False)
 
 
 def command(words):
@@ -55,3 +61,8 @@ def command(words):
 
 def status():
     return command("status")
+
+
+def cell(name, column):
+    headings, *rows = (re.split("  +", line) for line in status().splitlines()[6:])
+    return next(row for row in rows if row[0] == name)[headings.index(column)]
