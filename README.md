@@ -238,7 +238,7 @@ tested. A tick is one of the server's adjustments, which come every 50 ms.
   between two that can't both fit (src/shared_line.tests, and by hand slow/choices.py).
 - That a batch goes on as described, through a restart, a pause or a slow disk, and gives way to
   payments at 90 and 95%, and at 97% with files of 70 kB (src/scenes/, src/shared_line.tests, and
-  by hand slow/batch.py and slow/faults.py).
+  by hand slow/batch.py and slow/small_files.py).
 - That the operators' commands are answered, logged and kept as described, even if they race, the
   disk fails or the server crashes (src/scenes/).
 - That an archive which was reported as stored survives crashes, power cuts and a failing disk, and
@@ -246,11 +246,11 @@ tested. A tick is one of the server's adjustments, which come every 50 ms.
 - That a damaged copy stays in the report until it's found whole, and that checking one holds up no
   other transfer (src/scenes/).
 - That an archive is stored on time beside hundreds of checks, and that each of their senders gets
-  its verdict (src/scenes/, test/rechecks.py, and by hand slow/faults.py).
+  its verdict (src/scenes/, test/rechecks.py, and by hand slow/many_checks.py).
 - That a file which is replaced, rewritten or removed at any point of its check isn't vouched for,
-  and that sending it again works (src/vault.tests, and by hand slow/faults.py).
+  and that sending it again works (src/vault.tests, and by hand slow/swapped_files.py).
 - That a live archive keeps its name through a restart, a freeze or a failing disk, and that the
-  report shows such a disk (src/scenes/, and by hand slow/faults.py).
+  report shows such a disk (src/scenes/, and by hand slow/restarts.py and slow/failing_disk.py).
 - That neither end acts on a forged datagram, and that a recording changes no file, row or share,
   however its transfer ended (src/scenes/).
 - The protocol, the report, and the limits on senders and archives (test/limits.py).
