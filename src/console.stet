@@ -8,7 +8,8 @@ import server/listener
 import /share/archive { Name }
 import /share/wire { TimeLeft }
 import ./catalog { database }
-import ./keeper
+import ./choices
+import ./drops
 import ./receiver { Line }
 import ./report
 import ./terms { Choice, Rank }
@@ -82,7 +83,7 @@ pub fn handle_connection(
 }
 
 fn choose(name: Name, choice: Choice, operator: Str) -> Text {
-  is_unfinished = keeper.choose(name, choice) catch e {
+  is_unfinished = choices.choose(name, choice) catch e {
     Log.line("{name} can't be {described(choice)}: {e}")
     return disk_failed
   }
@@ -102,7 +103,7 @@ fn described(choice: Choice) -> LogLine {
 }
 
 fn drop_archive(vault: Vault, name: Name, operator: Str) -> Text {
-  outcome = keeper.drop_unfinished(vault, name) catch e {
+  outcome = drops.drop_unfinished(vault, name) catch e {
     Log.line("{name} can't be dropped: {e}")
     return disk_failed
   }

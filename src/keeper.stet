@@ -1,16 +1,15 @@
-// Sees each transfer onto the disk, from its offer to its verdict, and clears abandoned ones away.
-// It also saves the operators' choices, and passes them on to the transfers.
+// Sees each transfer onto the disk, from its offer to its verdict.
 import io
 import tasks
 import server/rules
-import /share/archive { Archive, Name }
+import /share/archive { Archive }
 import /share/pieces { Missing }
 import /share/wire { Offer, TransferId, Verdict }
 import ./catalog { Catalog, database, Unfinished }
+import ./choices { pass_on_terms }
 import ./names
 import ./receiver { Line }
 import ./rechecks { find_in_turn }
-import ./terms { Choice }
 import ./vault { Finding, Vault, write_pieces }
 
 const write_interval = 100ms
@@ -141,42 +140,4 @@ fn record_as_stored(archive: Archive) -> Verdict {
   database.change(rules.no_caller(), (catalog, tx) => catalog.finish(archive.name, tx.now))
   Log.line("{archive.name} is stored")
   :stored
-}
-
-// ## Operators' choices
-
-// Returns false if no unfinished archive has that name.
-pub fn choose(name: Name, choice: Choice) -> Bool {
-  // A choice is done only once it has been saved and passed on.
-  claim if succeeds and result {
-    Catalog.choose(_, name, choice, _) returned true and pass_on_terms(name) returned _
-  }
-
-  // This has its own answer even while the disk is failing.
-  if not database.state().unfinished.has(name) { return false }
-
-  is_unfinished =
-    database.change(rules.no_caller(), (catalog, tx) => catalog.choose(name, choice, tx.now))
-  pass_on_terms(name)
-  is_unfinished
-}
-
-// This reads the catalog afresh and doesn't wait, so of two tasks that race, neither can leave the
-// transfer with older terms than those that are saved.
-fn pass_on_terms(name: Name) {
-  terms = database.state().unfinished.get(name)?.terms() else return
-  Line.follow(name, terms, Clock.now(), Clock.monotonic())
-}
-
-// ## Abandoned archives
-
-pub type Dropping = dropped | not_unfinished | in_use
-
-// Forgets an unfinished archive, and frees its space.
-pub fn drop_unfinished(vault: Vault, name: Name) -> Dropping {
-  if not database.state().unfinished.has(name) { return :not_unfinished }
-  _lock = names.lock_for_drop(name) else return :in_use
-  vault.remove_partial(name)
-  database.change(rules.no_caller(), (catalog, _) => catalog.abandon(name))
-  :dropped
 }
