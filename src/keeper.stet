@@ -51,34 +51,17 @@ fn settle(vault: Vault, id: TransferId, offer: Offer) -> Verdict? {
   // **Pauses.** No piece is asked for before the saved terms have been passed on.
   claim before fill(_, _, _) { pass_on_terms(offer.archive.name) returned _ }
 
-  archive = offer.archive
-  if database.state().stored_as(archive.name) is some(stored) {
-    return if stored == archive { check_again(vault, archive) } else { :conflict }
+  match database.state().stored_as(offer.archive.name) {
+    some(stored) => if stored == offer.archive {
+      check_again(vault, offer.archive)
+    } else {
+      :conflict
+    }
+    none => bring_in(vault, id, offer)
   }
-
-  // A new archive has no copy to check, so it doesn't wait for a turn.
-  var found: Finding = :nothing
-  if vault.has_copy(archive.name) { found = find_in_turn(vault, archive) else return :busy }
-  if found is :different { return :conflict }
-  var row = names.assign(offer) else return :busy
-  pass_on_terms(archive.name)
-  if found is :same { return record_as_stored(archive) }
-
-  // A file that's too short isn't the one that the catalog's progress was made in.
-  file = vault.open_partial(archive.name)
-  if file.size() < row.saved { row = discard_pieces(archive) }
-
-  // What came after the last checkpoint may have met a failed sync. It would still read back, and
-  // writing over it wouldn't save it, so it has to be cut off.
-  file.resize(row.saved)
-
-  if not fill(file, id, row) { return none }
-  if vault.publish(archive, file) { return record_as_stored(archive) }
-
-  _ = discard_pieces(archive)
-  Log.line("{archive.name} didn't match its SHA-256 or changed during its check, and was discarded")
-  :corrupt
 }
+
+// ## An archive that's stored already
 
 // Reads a stored archive's file back, and records what was found.
 fn check_again(vault: Vault, archive: Archive) -> Verdict {
@@ -94,6 +77,39 @@ fn check_again(vault: Vault, archive: Archive) -> Verdict {
   if not is_damaged { return :stored }
   Log.line("the stored copy of {archive.name} is missing or damaged")
   :damaged
+}
+
+// ## An archive that isn't stored yet
+
+fn bring_in(vault: Vault, id: TransferId, offer: Offer) -> Verdict? {
+  archive = offer.archive
+  found = find_unlisted_copy(vault, archive) else return :busy
+  if found is :different { return :conflict }
+
+  listed = names.assign(offer) else return :busy
+  pass_on_terms(archive.name)
+  if found is :same { return record_as_stored(archive) }
+
+  (file, row) = reopen_partial(vault, listed)
+  if fill(file, id, row) { store_or_discard(vault, archive, file) } else { none }
+}
+
+// Returns none if too many copies are waiting to be checked. Most archives have no copy, and so
+// don't wait for a turn.
+fn find_unlisted_copy(vault: Vault, archive: Archive) -> Finding? {
+  if vault.has_copy(archive.name) { find_in_turn(vault, archive) } else { :nothing }
+}
+
+// Returns the partial file and its row, once they agree on how much is saved.
+fn reopen_partial(vault: Vault, take row: Unfinished) -> (io.File, Unfinished) {
+  // A file that's too short isn't the one that the catalog's progress was made in.
+  file = vault.open_partial(row.archive.name)
+  if file.size() < row.saved { row = discard_pieces(row.archive) }
+
+  // What came after the last checkpoint may have met a failed sync. It would still read back, and
+  // writing over it wouldn't save it, so it has to be cut off.
+  file.resize(row.saved)
+  (file, row)
 }
 
 // Writes pieces as they arrive, and returns whether they all did.
@@ -128,6 +144,14 @@ fn fill(file: io.File, id: TransferId, row: Unfinished) -> Bool {
   }
 
   false
+}
+
+fn store_or_discard(vault: Vault, archive: Archive, take file: io.File) -> Verdict {
+  if vault.publish(archive, file) { return record_as_stored(archive) }
+
+  _ = discard_pieces(archive)
+  Log.line("{archive.name} didn't match its SHA-256 or changed during its check, and was discarded")
+  :corrupt
 }
 
 fn discard_pieces(archive: Archive) -> Unfinished {

@@ -81,8 +81,11 @@ pub fn Vault.has_copy(self, name: Name) -> Bool { io.exists(@final_path(name)) }
 
 pub type Finding = nothing | same | different
 
-// Looks in archives/, which is ahead of the catalog if a run ended just after `publish`. If it's
-// the same archive, it's durable when this returns.
+// Reads back the file under this archive's name in archives/. If it's the same archive, it's
+// durable when this returns. That has two uses:
+// - When a stored archive is sent again, it shows whether the copy is still whole.
+// - A file that the catalog doesn't list as stored is adopted if it's the same. One is there if a
+//   run ended just after `publish`, or if someone copied it in by hand.
 pub fn Vault.find(self, archive: Archive) -> Finding {
   claim if succeeds and result is :same {
     holds_archive(_, archive) returned true
