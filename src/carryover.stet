@@ -1,10 +1,16 @@
-// The total that a stored archive leaves behind, for the next file of its batch to go on from.
+// Remembered totals. A stored archive leaves its total behind, for the next file of its batch to go
+// on from. Carryover keeps that total, and each transfer's Stage says what it may do with it.
 must not panic
 
 import /share/wire { TransferId }
-import ./allowance { Rate }
+import ./allowance { LineRate, Rate }
 
 const lifetime = 10s
+
+// An archive that takes up a remembered total counts as able to use it for this long.
+const trust_time = 2s
+
+// ## The total that's left
 
 // The total as it was when an archive's last piece arrived.
 pub data PastTotal { total: Rate, at: MonotonicTime }
@@ -20,8 +26,8 @@ pub spec fn Carryover.holds(self, past: PastTotal) -> Bool {
   @remembered == past or any id: TransferId { @unchecked.get(id) == past }
 }
 
-pub fn Carryover.note_last_piece(edit self, id: TransferId, past: PastTotal) {
-  @unchecked[id] = past
+pub fn Carryover.note_last_piece(edit self, id: TransferId, stage: Stage, past: PastTotal) {
+  if stage is not :small { @unchecked[id] = past }
 }
 
 // A transfer with no last piece noted neither leaves a total nor clears one.
@@ -35,4 +41,47 @@ pub fn Carryover.forget(edit self, id: TransferId) { _ = @unchecked.swap_remove(
 pub fn Carryover.total(self, now: MonotonicTime) -> Rate? {
   past = try @remembered
   if now - past.at < lifetime { past.total } else { none }
+}
+
+// ## The transfers that take it up
+
+// A transfer's start is decided once, at the first tick at which its sender is heard. But that
+// often comes before the disk has said what the archive lacks, or if it's paused. So if a total is
+// remembered then, the decision waits until the transfer is opened.
+pub type Stage =
+  | offered         // It's neither opened nor decided.
+  | offered_afresh  // It was heard before it was opened, with no total.
+  | opened          // It's decided at its next tick with a sender.
+  | afresh          // It may leave a total, but took up none.
+  | took_up(total: Rate, at: MonotonicTime)
+  | small  // It takes up no total, and leaves or clears none.
+
+// A queue takes about a fifth of a second to be measured and cut, and a small transfer can be over
+// by then. It would hand the total on uncut, however busy the line was. A batch of such files would
+// keep adding to a queue that never drained, and that each new sender took for an empty line.
+fn is_small(bytes_left: Int, line_rate: LineRate) -> Bool { bytes_left < line_rate.ceil_div(5) }
+
+pub fn Stage.open(edit self, bytes_left: Int, line_rate: LineRate) {
+  if is_small(bytes_left, line_rate) { self = :small }
+  if self is :offered { self = :opened }
+  if self is :offered_afresh { self = :afresh }
+}
+
+// Returns whether it takes up the remembered total now.
+pub fn Stage.decide(edit self, remembered: Rate?, wants_share: Bool, now: MonotonicTime) -> Bool {
+  match self {
+    :offered => if remembered is none { self = :offered_afresh }
+    :opened => {
+      self = if wants_share and remembered is some(total) { :took_up(total, now) } else { :afresh }
+      return self is not :afresh
+    }
+    :offered_afresh | :afresh | :took_up(_, _) | :small => {}
+  }
+
+  false
+}
+
+// The rate that it counts as able to use, whatever its pieces have shown.
+pub fn Stage.trusted_rate(self, now: MonotonicTime) -> Rate {
+  if self is :took_up(total, at) and now - at < trust_time { total } else { 0 }
 }

@@ -195,16 +195,14 @@ pub fn Receiver.hear(
   }
 
   // A small transfer has no total to leave.
-  claim if (old @transfers).get(id)?.is_small == true { identical(@carryover, old @carryover) }
+  claim if (old @transfers).get(id)?.stage == :small { identical(@carryover, old @carryover) }
 
   edit transfer = @transfers.get(id) else return
   if transfer.is_abandoned(now) { return }
   transfer.hear(mark.sequence, @clocks.delay(id, mark.stamp, now), now)
   if @seen.is_disk_behind { return }
-  was_lacking = transfer.lacks_pieces()
-  if take piece is some(arrived) { transfer.accept(arrived) }
-  if was_lacking and not transfer.lacks_pieces() and not transfer.is_small {
-    @carryover.note_last_piece(id, PastTotal { total: @allowance.total, at: now })
+  if take piece is some(arrived) and transfer.accept(arrived) {
+    @carryover.note_last_piece(id, transfer.stage, PastTotal { total: @allowance.total, at: now })
   }
 }
 

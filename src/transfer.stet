@@ -6,6 +6,7 @@ import /share/pieces { Missing }
 import /share/wire { Grant, Piece, Sequence }
 import ./allowance { Policy, Rate, Target }
 import ./cadence { Cadence, Told }
+import ./carryover { Stage }
 import ./forecast { Pace }
 import ./link { Link, Tally }
 import ./meter { Meter }
@@ -15,11 +16,6 @@ import ./terms { Terms }
 
 // An archive aims to be done this long before its target, which leaves time to check it.
 const target_margin = 10s
-
-// An archive that takes up a remembered total counts as able to use it for this long.
-const trust_time = 2s
-
-type Start = undecided | afresh | took_up(total: Rate, at: MonotonicTime)
 
 // Once `pieces` and all the earlier batches are written, the first `unbroken` bytes of the archive
 // are complete. `yielded` is the time spent yielding since the transfer began.
@@ -33,9 +29,7 @@ pub type Transfer {
   pub readonly heard_at: MonotonicTime,
   link: Link? = none,                    // None until the first piece or probe.
   missing: Missing = Missing.nothing(),  // Nothing is asked for until `open`.
-  is_open: Bool = false,
-  pub readonly is_small: Bool = false,  // If so, it takes up no total and leaves none.
-  start: Start = :undecided,
+  pub readonly stage: Stage = :offered,
   waiting: List<Piece> = [],
   being_written: Size = 0,
   arriving: Meter = Meter(400ms),
@@ -60,14 +54,11 @@ pub fn Transfer.is_paused(self) -> Bool { @terms is some(terms) and terms.is_pau
 
 // Starts asking for pieces, once the disk is ready for them.
 pub fn Transfer.open(edit self, take missing: Missing, policy: Policy) {
-  // So little can arrive before a cut does, and a batch of such files would never let a queue
-  // drain.
-  @is_small = 5 * missing.bytes(@archive.size) < policy.line_rate
+  @stage.open(missing.bytes(@archive.size), policy.line_rate)
   @missing = missing
-  @is_open = true
 }
 
-pub fn Transfer.lacks_pieces(self) -> Bool { not @missing.is_empty() }
+fn Transfer.wants_share(self) -> Bool { not @is_paused() and not @missing.is_empty() }
 
 pub fn Transfer.hear(edit self, sequence: Sequence, delay: Duration, now: MonotonicTime) {
   if edit @link is some(link) {
@@ -83,13 +74,14 @@ pub fn Transfer.is_abandoned(self, now: MonotonicTime) -> Bool {
   now - @heard_at > wire.silence_limit
 }
 
-// Keeps a piece only if it's missing and has the right size.
-pub fn Transfer.accept(edit self, take piece: Piece) {
+// Keeps a piece only if it's missing and has the right size. Returns whether it was the last one.
+pub fn Transfer.accept(edit self, take piece: Piece) -> Bool {
   @arriving.add(wire.piece_cost)
-  if pieces.size_of(piece.index, @archive.size) != piece.bytes.size { return }
-  if not @missing.fill(piece.index) { return }
+  if pieces.size_of(piece.index, @archive.size) != piece.bytes.size { return false }
+  if not @missing.fill(piece.index) { return false }
   @progress.add(piece.bytes.size)
   @waiting.push(piece)
+  @missing.is_empty()
 }
 
 // The previous batch has to have been written.
@@ -135,34 +127,29 @@ pub fn Transfer.pace(self, now: MonotonicTime) -> Pace {
 // Call this at each tick at which the sender is being heard. It returns true once at most.
 pub fn Transfer.take_up(edit self, remembered: Rate?, now: MonotonicTime) -> Bool {
   // **Batches.** With nothing remembered, a new transfer starts afresh, and stays so.
-  claim if old @start is :undecided and remembered is none { @start is :afresh }
-  claim if old @start is not :undecided { @start == old @start }
-  claim result == (old @start is :undecided and @start is :took_up(_, _))
+  claim if old @stage is :offered | :opened and remembered is none {
+    @stage is :offered_afresh | :afresh
+  }
+
+  claim if old @stage is not :offered | :opened { @stage == old @stage }
+  claim result == (old @stage is :offered | :opened and @stage is :took_up(_, _))
   claim if result {
-    remembered is not none and not @is_paused() and not @missing.is_empty() and not @is_small
+    remembered is not none
+      and not @is_paused()
+      and not @missing.is_empty()
+      and old @stage is not :small
   }
 
-  if @start is not :undecided { return false }
-
-  // A sender's first probe often comes before it's known what the archive lacks, or if it's paused.
-  if remembered is not none and not @is_open { return false }
-
-  @start = if remembered is some(total) and @lacks_pieces() and not @is_paused() and not @is_small {
-    :took_up(total, now)
-  } else {
-    :afresh
-  }
-
-  @start is not :afresh
+  @stage.decide(remembered, @wants_share(), now)
 }
 
 // A sender may have twice what it has lately used, and a little more to get started on.
 pub fn Transfer.usable(self, policy: Policy, now: MonotonicTime) -> Rate {
-  claim if @start is not :took_up(_, _) { result <= 2 * @arriving.rate() + policy.line_rate / 64 }
+  claim if @stage is not :took_up(_, _) { result <= 2 * @arriving.rate() + policy.line_rate / 64 }
 
-  if @is_paused() or @missing.is_empty() { return 0 }
+  if not @wants_share() { return 0 }
   shown = min(2 * @arriving.rate() + 4 * policy.step(), policy.line_rate)
-  if @start is :took_up(total, at) and now - at < trust_time { max(shown, total) } else { shown }
+  max(shown, @stage.trusted_rate(now))
 }
 
 // It needs a quarter more than would just meet its target, since the line will sometimes be busy.

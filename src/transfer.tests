@@ -21,10 +21,10 @@ fn piece(index: pieces.PieceIndex, size: Size = piece_size) -> Piece {
 test "a piece is kept once, and only if it belongs to the archive" {
   var transfer = opened()
   for wrong in [piece(0, size: 1), piece(99), piece(100), piece(100, size: 0)] {
-    transfer.accept(wrong)
+    _ = transfer.accept(wrong)
   }
 
-  for right in [piece(1), piece(1), piece(99, size: 1)] { transfer.accept(right) }
+  for right in [piece(1), piece(1), piece(99, size: 1)] { _ = transfer.accept(right) }
 
   expect transfer.grant(0, Cadence(1, policy.line_rate, 0)).gaps
     == [Gap { start: 0, end: 1 }, Gap { start: 2, end: 99 }]
@@ -32,6 +32,13 @@ test "a piece is kept once, and only if it belongs to the archive" {
   expect transfer.backlog() == 2
   expect transfer.take_batch(start).pieces.is_empty()
   expect transfer.backlog() == 0
+}
+
+test "only the piece that completes an archive is its last" {
+  var transfer = opened()
+  for index in 0..99 { expect not transfer.accept(piece(index)) }
+  expect transfer.accept(piece(99, size: 1))
+  expect not transfer.accept(piece(99, size: 1))
 }
 
 test "an archive needs more as its target nears, and the whole of itself once it's late" {
@@ -49,7 +56,7 @@ test "a new target changes the need, and a step in the server's date doesn't" {
 
 test "an archive's turn goes by the bytes that it still lacks, and the time to its target" {
   var transfer = opened(time_left: 5s)
-  transfer.accept(piece(7))
+  _ = transfer.accept(piece(7))
   expect transfer.request(policy, start + 1s).standing
     == Standing { rank: :normal, bytes_left: 98 * piece_size + 1, time_left: 4s, name: "ledger" }
 }
@@ -65,7 +72,7 @@ test "the pace counts each piece once, and isn't given until the transfer has wa
   var transfer = opened()
   for index in 0..15 {
     expect transfer.pace(start + 1s * index) == :starting
-    for _ in 0..2 { transfer.accept(piece(index)) }
+    for _ in 0..2 { _ = transfer.accept(piece(index)) }
     _ = transfer.tick(1s, false, policy.target)
   }
 
@@ -86,7 +93,7 @@ test "a pause isn't yielding, is left out of the pace, and is followed by a new 
     (now, is_paused) = (start + 1s * second, 20 <= second < 120)
     transfer.follow(Terms { due: date + 1h, is_paused }, date, now)
     expect (transfer.pace(now) == :starting) == (second is not 15..=19)
-    if not is_paused { transfer.accept(piece(second % 100)) }
+    if not is_paused { _ = transfer.accept(piece(second % 100)) }
     _ = transfer.tick(1s, true, policy.target)
   }
 
