@@ -2,7 +2,7 @@
 import server/rules
 import /share/archive { Name }
 import ./catalog { Catalog, database }
-import ./receiver { Line }
+import ./receiver { SharedReceiver }
 import ./terms { Choice }
 
 // Returns false if no unfinished archive has that name.
@@ -25,5 +25,5 @@ pub fn choose(name: Name, choice: Choice) -> Bool {
 // transfer with older terms than those that are saved.
 pub fn pass_on_terms(name: Name) {
   terms = database.state().unfinished.get(name)?.terms() else return
-  Line.follow(name, terms, Clock.now(), Clock.monotonic())
+  SharedReceiver.follow(name, terms, Clock.now(), Clock.monotonic())
 }

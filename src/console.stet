@@ -10,10 +10,10 @@ import /share/wire { TimeLeft }
 import ./catalog { database }
 import ./choices
 import ./drops
-import ./receiver { Line }
+import ./receiver { SharedReceiver }
 import ./report
 import ./terms { Choice, Rank }
-import ./troubles { Troubles }
+import ./troubles { SharedTroubles }
 import ./vault { Vault }
 
 const max_line_size = 512
@@ -120,7 +120,7 @@ fn drop_archive(vault: Vault, name: Name, operator: Str) -> Text {
 
 fn status() -> Text {
   now = Clock.monotonic()
-  report.of(database.state(), Line.overview(now), Troubles.recent(now), Clock.now())
+  report.of(database.state(), SharedReceiver.overview(now), SharedTroubles.recent(now), Clock.now())
 }
 
 pub fn send_goodbye(socket: net.Conn, reason: listener.EndReason) {

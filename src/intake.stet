@@ -6,16 +6,16 @@ import /share/archive { Archive }
 import /share/wire { Body, Key, Message, Offer, TransferId, Verdict }
 import ./allowance
 import ./challenges { Challenges }
-import ./holds { Holds, Silences }
+import ./holds { SharedHolds, Holds }
 import ./keeper
 import ./names
 import ./outstanding { hold_time }
-import ./receiver { Admission, Line }
-import ./troubles { Troubles }
+import ./receiver { Admission, SharedReceiver }
+import ./troubles { SharedTroubles }
 import ./vault { Vault }
 
-shared port Freshness = Challenges { issue, redeem }
-shared port Senders = Addresses { set, get, remove }
+shared port SharedChallenges = Challenges { issue, redeem }
+shared port SharedAddresses = Addresses { set, get, remove }
 
 // Where each transfer's latest offer came from.
 type Addresses { peers: Map<TransferId, net.Peer> = Map() }
@@ -29,26 +29,29 @@ unique type Admitted { id: TransferId, offer: Offer } cleanup dismiss(id, offer.
 
 fn dismiss(id: TransferId, archive: Archive) {
   names.release(id, archive)
-  Senders.remove(id)
+  SharedAddresses.remove(id)
 }
 
 // Runs until it's canceled.
 pub fn serve(socket: net.Socket, key: Key, vault: Vault) {
   // **Shares.** Nothing is granted for the first second, while an earlier run's grants lapse.
-  claim before Line.tick(now) {
+  claim before SharedReceiver.tick(now) {
     any Clock.monotonic returned began { now - began >= 1s }
   }
 
-  with Senders = Addresses {},
-      Holds = Silences(Clock.monotonic()),
-      Freshness = Challenges(wire.random_u64(), Clock.monotonic()) {
+  with SharedAddresses = Addresses {},
+      SharedHolds = Holds(Clock.monotonic()),
+      SharedChallenges = Challenges(wire.random_u64(), Clock.monotonic()) {
     tasks.cancel_when(
       () => tasks.workers<Admitted>(
         max_tasks: tasks.unlimited,  // The Receiver limits them, and reading must never stop.
         () => next_transfer(socket, key),
         admitted => {
           verdict = keeper.receive(vault, admitted.id, admitted.offer) else return
-          if verdict is :trouble { Troubles.note(admitted.offer.archive, Clock.monotonic()) }
+          if verdict is :trouble {
+            SharedTroubles.note(admitted.offer.archive, Clock.monotonic())
+          }
+
           tell(socket, key, admitted.id, with_challenge(verdict))
         },
       ),
@@ -60,7 +63,9 @@ pub fn serve(socket: net.Socket, key: Key, vault: Vault) {
 // Handles datagrams until one of them starts a transfer.
 fn next_transfer(socket: net.Socket, key: Key) -> tasks.Next<Admitted> {
   // **Recordings.** No offer reaches the receiver unless it has just been found fresh.
-  claim before Line.admit(admitted, _, at) { last Freshness.redeem(admitted, _, at) returned true }
+  claim before SharedReceiver.admit(admitted, _, at) {
+    last SharedChallenges.redeem(admitted, _, at) returned true
+  }
 
   var datagram = List<u8>()
   loop {
@@ -78,14 +83,14 @@ fn next_transfer(socket: net.Socket, key: Key) -> tasks.Next<Admitted> {
     now = Clock.monotonic()
     Message { transfer: id, body } = wire.decode(key, datagram) else continue
     match take body {
-      :piece(mark, piece) => Line.hear(id, mark, piece, now)
-      :probe(mark) => Line.hear(id, mark, none, now)
+      :piece(mark, piece) => SharedReceiver.hear(id, mark, piece, now)
+      :probe(mark) => SharedReceiver.hear(id, mark, none, now)
       :offer(offer) => match admit_if_fresh(id, offer, now) {
         some(:started) => {
-          Senders.set(id, peer)
+          SharedAddresses.set(id, peer)
           return :ok(Admitted { id, offer })
         }
-        some(:repeated) => Senders.set(id, peer)
+        some(:repeated) => SharedAddresses.set(id, peer)
         some(:busy) => refuse(socket, key, peer, id, :busy)
         none => refuse(socket, key, peer, id, :stale)
       }
@@ -97,8 +102,11 @@ fn next_transfer(socket: net.Socket, key: Key) -> tasks.Next<Admitted> {
 // Returns none for an offer that's stale. A live transfer's sender repeats the one that it began
 // with.
 fn admit_if_fresh(id: TransferId, offer: Offer, now: MonotonicTime) -> Admission? {
-  if Freshness.redeem(id, offer.challenge, now) { return names.admit(id, offer.archive, now) }
-  if Line.is_live(id, now) { :repeated } else { none }
+  if SharedChallenges.redeem(id, offer.challenge, now) {
+    return names.admit(id, offer.archive, now)
+  }
+
+  if SharedReceiver.is_live(id, now) { :repeated } else { none }
 }
 
 fn refuse(socket: net.Socket, key: Key, peer: net.Peer, id: TransferId, verdict: Verdict) {
@@ -107,7 +115,7 @@ fn refuse(socket: net.Socket, key: Key, peer: net.Peer, id: TransferId, verdict:
 
 // The challenge is for the sender's next transfer, if it tries again.
 fn with_challenge(verdict: Verdict) -> Body {
-  :verdict(verdict, Freshness.issue(Clock.monotonic()))
+  :verdict(verdict, SharedChallenges.issue(Clock.monotonic()))
 }
 
 fn send_grants(socket: net.Socket, key: Key) {
@@ -115,15 +123,15 @@ fn send_grants(socket: net.Socket, key: Key) {
   while tasks.sleep(allowance.tick_length) is :woke {
     now = Clock.monotonic()
     if now - began < hold_time { continue }
-    Line.tick(now)
-    for granted in Line.latest_grants() {
+    SharedReceiver.tick(now)
+    for granted in SharedReceiver.latest_grants() {
       tell(socket, key, granted.transfer, :grant(granted.grant))
     }
   }
 }
 
 fn tell(socket: net.Socket, key: Key, id: TransferId, body: Body) {
-  peer = Senders.get(id) else return  // The transfer has ended since the tick.
+  peer = SharedAddresses.get(id) else return  // The transfer has ended since the tick.
   reply(socket, key, peer, Message { transfer: id, body })
 }
 

@@ -8,7 +8,7 @@ import /share/wire { Offer, TransferId, Verdict }
 import ./catalog { Catalog, database, Unfinished }
 import ./choices { pass_on_terms }
 import ./names
-import ./receiver { Line }
+import ./receiver { SharedReceiver }
 import ./rechecks { find_in_turn }
 import ./vault { Finding, Vault, write_pieces }
 
@@ -18,7 +18,7 @@ const checkpoint_interval = 2s
 // Returns none if the sender fell silent, or the server is stopping.
 pub fn receive(vault: Vault, id: TransferId, offer: Offer) -> Verdict? {
   // **Batches.** Only a transfer that ends as stored can leave a total.
-  claim before Line.note_stored(noted) { noted == id and settle returned some(:stored) }
+  claim before SharedReceiver.note_stored(noted) { noted == id and settle returned some(:stored) }
 
   verdict = settle(vault, id, offer) catch e {
     if tasks.is_canceled() { return none }
@@ -26,7 +26,7 @@ pub fn receive(vault: Vault, id: TransferId, offer: Offer) -> Verdict? {
     return :trouble
   }
 
-  if verdict is some(:stored) { Line.note_stored(id) }
+  if verdict is some(:stored) { SharedReceiver.note_stored(id) }
   verdict
 }
 
@@ -115,11 +115,11 @@ fn reopen_partial(vault: Vault, take row: Unfinished) -> (io.File, Unfinished) {
 // Writes pieces as they arrive, and returns whether they all did.
 fn fill(file: io.File, id: TransferId, row: Unfinished) -> Bool {
   missing = Missing.after(row.saved, row.archive.size)
-  Line.open(id, missing)
+  SharedReceiver.open(id, missing)
 
   var checkpoint_at = Clock.monotonic() + checkpoint_interval
   while tasks.sleep(write_interval) is :woke {
-    batch = Line.take_batch(id, Clock.monotonic())
+    batch = SharedReceiver.take_batch(id, Clock.monotonic())
     write_pieces(file, batch.pieces)
 
     is_whole = batch.unbroken == row.archive.size

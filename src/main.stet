@@ -11,9 +11,9 @@ import ./allowance { LineRate, Policy, Target }
 import ./catalog { database }
 import ./console
 import ./intake
-import ./receiver { Line, Receiver }
+import ./receiver { SharedReceiver, Receiver }
 import ./rechecks
-import ./troubles { TroubleLog, Troubles }
+import ./troubles { Troubles, SharedTroubles }
 import ./vault { Vault }
 
 // **Checks.** No stored copy is read back except in its turn.
@@ -40,10 +40,10 @@ fn main() {
   folder = options.data.path()
 
   with saved_state.Store = database.open_in("{folder}/catalog"),
-      Line = Receiver(policy, Clock.monotonic()),
+      SharedReceiver = Receiver(policy, Clock.monotonic()),
       rechecks.Places = rechecks.places(policy.line_rate),
       rechecks.Turns = rechecks.turns(),
-      Troubles = TroubleLog() {
+      SharedTroubles = Troubles() {
     vault = Vault.open(folder)
     socket = net.listen_udp(options.listen.host, options.listen.port)
     database.upkeep().run(() => {

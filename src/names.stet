@@ -14,29 +14,29 @@ import server/rules
 import /share/archive { Archive, Name }
 import /share/wire { Offer, TransferId }
 import ./catalog { Catalog, database, Unfinished }
-import ./holds { Holds }
-import ./receiver { Admission, Line }
+import ./holds { SharedHolds }
+import ./receiver { Admission, SharedReceiver }
 
 const clock_interval = 50ms
 
 // Starts a transfer for a fresh offer, if there's a place and nothing else is using its name.
 pub fn admit(id: TransferId, archive: Archive, now: MonotonicTime) -> Admission {
-  Holds.note_heard(archive, now)  // Its sender is alive, even if it has to wait.
-  Line.admit(id, archive, now)
+  SharedHolds.note_heard(archive, now)  // Its sender is alive, even if it has to wait.
+  SharedReceiver.admit(id, archive, now)
 }
 
 // Ends a transfer. The five seconds count from when its sender was last heard.
 pub fn release(id: TransferId, archive: Archive) {
-  Holds.note_heard(archive, Line.heard_at(id))
-  Line.remove(id)
+  SharedHolds.note_heard(archive, SharedReceiver.heard_at(id))
+  SharedReceiver.remove(id)
 }
 
 // No sender can start on this name's files while this is kept.
-pub unique type DropLock { name: Name } cleanup Line.end_drop(name)
+pub unique type DropLock { name: Name } cleanup SharedReceiver.end_drop(name)
 
 // Returns none if there's no place, or something else is using the name.
 pub fn lock_for_drop(name: Name) -> DropLock? {
-  if Line.begin_drop(name, Clock.monotonic()) { DropLock { name } } else { none }
+  if SharedReceiver.begin_drop(name, Clock.monotonic()) { DropLock { name } } else { none }
 }
 
 // Lists an admitted archive under its name, and returns its row. Returns none if the catalog is
@@ -44,13 +44,13 @@ pub fn lock_for_drop(name: Name) -> DropLock? {
 pub fn assign(offer: Offer) -> Unfinished? {
   // **Names.** Other contents are replaced only if their name has just been found free.
   claim before Catalog.begin(_, _, _, replaced) {
-    if replaced is some(other) { Holds.is_free(other, _) returned true }
+    if replaced is some(other) { SharedHolds.is_free(other, _) returned true }
   }
 
   var replacing: Archive? = none
   earlier = database.state().unfinished.get(offer.archive.name)?.archive
   if earlier is some(other) and other != offer.archive {
-    if not Holds.is_free(other, Clock.monotonic()) { return none }
+    if not SharedHolds.is_free(other, Clock.monotonic()) { return none }
     replacing = other
   }
 
@@ -63,5 +63,5 @@ pub fn assign(offer: Offer) -> Unfinished? {
 // Silence only counts while the server is running, so this keeps saying that it is, until it's
 // canceled.
 pub fn keep_clock() {
-  while tasks.sleep(clock_interval) is :woke { Holds.note_listening(Clock.monotonic()) }
+  while tasks.sleep(clock_interval) is :woke { SharedHolds.note_listening(Clock.monotonic()) }
 }

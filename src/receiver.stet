@@ -80,7 +80,7 @@ pub fn Receiver.new(
 }
 
 // The server's tasks share one Receiver through this.
-pub shared port Line = Receiver {
+pub shared port SharedReceiver = Receiver {
   admit,
   is_live,
   heard_at,
@@ -463,7 +463,7 @@ fn allot(
 
 // ## The difference between the clocks
 
-// There's a case for each operation of `Line`.
+// There's a case for each operation of `SharedReceiver`.
 pub type Call =
   | admit(TransferId, Archive, MonotonicTime)
   | is_live(TransferId, MonotonicTime)

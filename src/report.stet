@@ -28,8 +28,9 @@ data Entry { row: Unfinished, share: Size?, forecast: Forecast }
 
 // Archives in trouble come first, then the other unfinished ones, and then the latest to be stored.
 // `troubled` has those whose senders were lately told that the disk is failing or full.
-pub fn of(catalog: Catalog, line: Overview, troubled: Set<Archive>, now: Moment) -> Text {
-  var entries = catalog.unfinished.all().values().map(row => entry_for(row, line, troubled, now))
+pub fn of(catalog: Catalog, overview: Overview, troubled: Set<Archive>, now: Moment) -> Text {
+  var entries =
+    catalog.unfinished.all().values().map(row => entry_for(row, overview, troubled, now))
   entries.sort_by(entry => (not entry.forecast.outlook.is_miss, entry.row.due))
   damaged = catalog.all_damaged()
   in_trouble = damaged.size + entries.count(entry => entry.forecast.outlook.is_miss)
@@ -44,33 +45,33 @@ pub fn of(catalog: Catalog, line: Overview, troubled: Set<Archive>, now: Moment)
   }
 
   state = if troubled.is_empty() {
-    line.allowance.mode.description
+    overview.allowance.mode.description
   } else {
     "the disk is failing or full"
   }
 
-  policy = line.allowance.policy
-  queueing = line.queueing.map(time => milliseconds(time)) else "unknown"
+  policy = overview.allowance.policy
+  queueing = overview.queueing.map(time => milliseconds(time)) else "unknown"
   """
     line: {state}
     queueing: {queueing}, with a target of {milliseconds(policy.target)}
-    allowance: {size(line.allowance.total)}/s of {size(policy.line_rate)}/s
-    yielded: {span(line.yielded)} since the server started
+    allowance: {size(overview.allowance.total)}/s of {size(policy.line_rate)}/s
+    yielded: {span(overview.yielded)} since the server started
     archives: {entries.size} unfinished, {in_trouble} in trouble
 
     {unicode.format_table(rows, alignments)}
     """
 }
 
-fn entry_for(row: Unfinished, line: Overview, troubled: Set<Archive>, now: Moment) -> Entry {
+fn entry_for(row: Unfinished, overview: Overview, troubled: Set<Archive>, now: Moment) -> Entry {
   // **Forecasts.** An archive that the disk has failed is in trouble, and no other is put down to
   // it.
   claim if troubled.has(row.archive) { result.forecast.outlook.is_miss }
   claim (result.forecast.outlook is :missed_disk | :will_miss_disk) == troubled.has(row.archive)
 
-  sending = line.sending.get(row.archive.name)
+  sending = overview.sending.get(row.archive.name)
   (remaining, time_left) = (row.archive.size - row.saved, row.due - now)
-  line_rate = line.allowance.policy.line_rate
+  line_rate = overview.allowance.policy.line_rate
   Entry {
     row,
     share: sending?.share,

@@ -6,18 +6,18 @@ import /share/archive { Archive }
 
 const lifetime = 10s
 
-pub shared port Troubles = TroubleLog { note, recent }
+pub shared port SharedTroubles = Troubles { note, recent }
 
-pub type TroubleLog { told_at: Map<Archive, MonotonicTime> = Map() }
+pub type Troubles { told_at: Map<Archive, MonotonicTime> = Map() }
 
-pub fn TroubleLog.new() -> TroubleLog { TroubleLog {} }
+pub fn Troubles.new() -> Troubles { Troubles {} }
 
-pub fn TroubleLog.note(edit self, archive: Archive, now: MonotonicTime) {
+pub fn Troubles.note(edit self, archive: Archive, now: MonotonicTime) {
   @told_at.retain((_, at) => now - at < lifetime)
   @told_at[archive] = now
 }
 
-pub fn TroubleLog.recent(self, now: MonotonicTime) -> Set<Archive> {
+pub fn Troubles.recent(self, now: MonotonicTime) -> Set<Archive> {
   var recent = Set<Archive>()
   for archive, at in @told_at {
     if now - at < lifetime { recent.add(archive) }
@@ -30,11 +30,11 @@ test "each archive is in trouble for ten seconds after its own sender was last t
   start = Clock.monotonic()
   cards = Archive { name: "cards", size: 1, digest: [0; 32] }
   loans = Archive { ..cards, name: "loans" }
-  var log = TroubleLog()
-  for i, told in [cards, loans, cards] { log.note(told, start + 1s * i) }
-  expect log.recent(start + 10_999ms) == Set.of([cards, loans])
-  expect log.recent(start + 11s) == Set.of([cards]) and log.recent(start + 12s).is_empty()
+  var troubles = Troubles()
+  for i, told in [cards, loans, cards] { troubles.note(told, start + 1s * i) }
+  expect troubles.recent(start + 10_999ms) == Set.of([cards, loans])
+  expect troubles.recent(start + 11s) == Set.of([cards]) and troubles.recent(start + 12s).is_empty()
 
-  log.note(loans, start + 1m)
-  expect log.told_at.size == 1
+  troubles.note(loans, start + 1m)
+  expect troubles.told_at.size == 1
 }
