@@ -119,19 +119,19 @@ fn fill(file: io.File, id: TransferId, row: Unfinished) -> Bool {
 
   var checkpoint_at = Clock.monotonic() + checkpoint_interval
   while tasks.sleep(write_interval) is :woke {
-    batch = SharedReceiver.take_batch(id, Clock.monotonic())
-    write_pieces(file, batch.pieces)
+    arrivals = SharedReceiver.take_arrivals(id, Clock.monotonic())
+    write_pieces(file, arrivals.pieces)
 
-    is_whole = batch.unbroken == row.archive.size
-    is_over = is_whole or batch.is_abandoned
+    is_whole = arrivals.unbroken == row.archive.size
+    is_over = is_whole or arrivals.is_abandoned
     if is_over or Clock.monotonic() >= checkpoint_at {
       file.sync()
       database.change(
         rules.no_caller(),
         (catalog, _) => catalog.record_progress(
           row.archive.name,
-          batch.unbroken,
-          row.yielded + batch.yielded,
+          arrivals.unbroken,
+          row.yielded + arrivals.yielded,
         ),
       )
       checkpoint_at = Clock.monotonic() + checkpoint_interval

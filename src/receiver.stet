@@ -14,7 +14,7 @@ import ./outstanding { Outstanding }
 import ./sender_clock { Offsets, SenderClocks, set_ahead }
 import ./shares { max_senders }
 import ./terms { Terms }
-import ./transfer { Batch, Transfer }
+import ./transfer { Arrivals, Transfer }
 
 // About 128 MiB of pieces may wait for the disk.
 const default_max_backlog = 116_000
@@ -87,7 +87,7 @@ pub shared port SharedReceiver = Receiver {
   follow,
   open,
   hear,
-  take_batch,
+  take_arrivals,
   note_stored,
   remove,
   begin_drop,
@@ -206,9 +206,9 @@ pub fn Receiver.hear(
   }
 }
 
-pub fn Receiver.take_batch(edit self, id: TransferId, now: MonotonicTime) -> Batch {
+pub fn Receiver.take_arrivals(edit self, id: TransferId, now: MonotonicTime) -> Arrivals {
   edit transfer = @transfers.get(id) else panic("a transfer is written before it's removed")
-  transfer.take_batch(now)
+  transfer.take_arrivals(now)
 }
 
 // Call this before the transfer is removed.
@@ -471,7 +471,7 @@ pub type Call =
   | follow(Name, Terms, Moment, MonotonicTime)
   | open(TransferId, Missing)
   | hear(TransferId, Mark, Piece?, MonotonicTime)
-  | take_batch(TransferId, MonotonicTime)
+  | take_arrivals(TransferId, MonotonicTime)
   | note_stored(TransferId)
   | remove(TransferId)
   | begin_drop(Name, MonotonicTime)
@@ -515,7 +515,7 @@ fn answer_alike(edit plain: Receiver, edit ahead: Receiver, offsets: Offsets, ca
       return plain.admit(id, archive, now) == ahead.admit(id, archive, now)
     :is_live(id, now) => return plain.is_live(id, now) == ahead.is_live(id, now)
     :heard_at(id) => return plain.heard_at(id) == ahead.heard_at(id)
-    :take_batch(id, now) => return plain.take_batch(id, now) == ahead.take_batch(id, now)
+    :take_arrivals(id, now) => return plain.take_arrivals(id, now) == ahead.take_arrivals(id, now)
     :begin_drop(name, now) => return plain.begin_drop(name, now) == ahead.begin_drop(name, now)
     :latest_grants => return plain.latest_grants() == ahead.latest_grants()
     :overview(now) => return plain.overview(now) == ahead.overview(now)

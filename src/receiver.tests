@@ -73,7 +73,7 @@ test "a late archive gets the larger share, and yields to a queue that only the 
   bench.run(20, [0s, 50ms])
   expect bench.shares() == [0, 0]
   expect bench.receiver.yielded == 1s
-  expect bench.receiver.take_batch(TransferId(0), bench.now()).yielded == 1s
+  expect bench.receiver.take_arrivals(TransferId(0), bench.now()).yielded == 1s
 }
 
 test "a silent sender's share goes to the other, and the total fades when both are silent" {
@@ -91,9 +91,9 @@ test "while the disk is behind, pieces are dropped and the total shrinks" {
   var bench = Bench(max_backlog: 10)
   bench.run(100, [0s])
   expect bench.receiver.allowance.mode == :disk_behind and bench.receiver.allowance.total == 0
-  expect bench.receiver.take_batch(TransferId(0), bench.now()).pieces.size == 10
+  expect bench.receiver.take_arrivals(TransferId(0), bench.now()).pieces.size == 10
 
-  _ = bench.receiver.take_batch(TransferId(0), bench.now())
+  _ = bench.receiver.take_arrivals(TransferId(0), bench.now())
   bench.run(1, [0s])
   expect bench.receiver.allowance.mode == :clear
 }
@@ -137,7 +137,7 @@ test "a transfer that has fallen silent is over, even before it's removed" {
   bench.run(10, [0s, 5s])
   expect not bench.receiver.is_live(TransferId(1), bench.now())
   expect bench.shares().size == 1 and bench.receiver.yielded == 0s
-  expect bench.receiver.take_batch(TransferId(1), bench.now()).pieces.size == 10
+  expect bench.receiver.take_arrivals(TransferId(1), bench.now()).pieces.size == 10
 }
 
 test "in a crowd, one sender's high reading cuts the total once, and others' readings then hold it" {
@@ -216,8 +216,8 @@ test "a paused archive has no part of the total, but its pieces are kept and its
 
   bench.run(2, [0s, 0s, 50ms])
   expect bench.receiver.allowance.total == 10_000
-  batch = bench.receiver.take_batch(TransferId(2), bench.now())
-  expect batch.pieces.size == 42 and batch.yielded == 0s
+  arrivals = bench.receiver.take_arrivals(TransferId(2), bench.now())
+  expect arrivals.pieces.size == 42 and arrivals.yielded == 0s
 }
 
 test "the total doesn't grow for paused archives" {

@@ -227,11 +227,11 @@ fn Line.tick(edit self) {
 
   for i, edit sender in @senders {
     if sender.done_at is not none { continue }
-    batch = @receiver.take_batch(TransferId(u64(i)), now)
-    sender.delivered += batch.pieces.size
+    arrivals = @receiver.take_arrivals(TransferId(u64(i)), now)
+    sender.delivered += arrivals.pieces.size
 
     // The verdict is lost, so the sender goes on until its grant lapses.
-    if batch.unbroken == sender.archive.size {
+    if arrivals.unbroken == sender.archive.size {
       sender.done_at = @elapsed
       if @remembers_totals { @receiver.note_stored(TransferId(u64(i))) }
       @receiver.remove(TransferId(u64(i)))

@@ -17,9 +17,14 @@ import ./terms { Terms }
 // An archive aims to be done this long before its target, which leaves time to check it.
 const target_margin = 10s
 
-// Once `pieces` and all the earlier batches are written, the first `unbroken` bytes of the archive
-// are complete. `yielded` is the time spent yielding since the transfer began.
-pub data Batch { pieces: List<Piece>, unbroken: ByteCount, yielded: Duration, is_abandoned: Bool }
+// Once `pieces` and all that were taken earlier are written, the first `unbroken` bytes of the
+// archive are complete. `yielded` is the time spent yielding since the transfer began.
+pub data Arrivals {
+  pieces: List<Piece>,
+  unbroken: ByteCount,
+  yielded: Duration,
+  is_abandoned: Bool,
+}
 
 pub type Transfer {
   pub readonly archive: Archive,
@@ -84,10 +89,10 @@ pub fn Transfer.accept(edit self, take piece: Piece) -> Bool {
   @missing.is_empty()
 }
 
-// The previous batch has to have been written.
-pub fn Transfer.take_batch(edit self, now: MonotonicTime) -> Batch {
+// The pieces that were taken last time have to have been written.
+pub fn Transfer.take_arrivals(edit self, now: MonotonicTime) -> Arrivals {
   @being_written = @waiting.size
-  Batch {
+  Arrivals {
     pieces: replace(edit @waiting, []),
     unbroken: @missing.unbroken_bytes(@archive.size),
     yielded: @yielded,

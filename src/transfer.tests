@@ -28,9 +28,9 @@ test "a piece is kept once, and only if it belongs to the archive" {
 
   expect transfer.grant(0, Cadence(1, policy.line_rate, 0)).gaps
     == [Gap { start: 0, end: 1 }, Gap { start: 2, end: 99 }]
-  expect transfer.take_batch(start).pieces.map(kept => kept.index) == [1, 99]
+  expect transfer.take_arrivals(start).pieces.map(kept => kept.index) == [1, 99]
   expect transfer.backlog() == 2
-  expect transfer.take_batch(start).pieces.is_empty()
+  expect transfer.take_arrivals(start).pieces.is_empty()
   expect transfer.backlog() == 0
 }
 
@@ -64,8 +64,8 @@ test "an archive's turn goes by the bytes that it still lacks, and the time to i
 test "a sender is given up on after five silent seconds, and copies don't keep it going" {
   var transfer = opened()
   transfer.hear(0, 4s, start + 4s)
-  expect not transfer.take_batch(start + 5s).is_abandoned
-  expect transfer.take_batch(start + 5001ms).is_abandoned
+  expect not transfer.take_arrivals(start + 5s).is_abandoned
+  expect transfer.take_arrivals(start + 5001ms).is_abandoned
 }
 
 test "the pace counts each piece once, and isn't given until the transfer has warmed up" {
@@ -84,7 +84,7 @@ test "an archive that has all arrived isn't yielding while it waits to be checke
   _ = transfer.tick(1s, true, policy.target)
   transfer.open(Missing.nothing(), policy)
   _ = transfer.tick(1s, true, policy.target)
-  expect transfer.take_batch(start).yielded == 1s
+  expect transfer.take_arrivals(start).yielded == 1s
 }
 
 test "a pause isn't yielding, is left out of the pace, and is followed by a new warm-up" {
@@ -98,7 +98,7 @@ test "a pause isn't yielding, is left out of the pace, and is followed by a new 
   }
 
   expect transfer.pace(start + 135s) == :bytes_a_second(piece_size)
-  expect transfer.take_batch(start).yielded == 35s
+  expect transfer.take_arrivals(start).yielded == 35s
 }
 
 test "an archive that took up a total can use no less than before, and nothing once it has arrived" {

@@ -26,9 +26,9 @@ pub fn Vault.open_partial(self, name: Name) -> io.File { io.open_to_write(@parti
 pub fn Vault.remove_partial(self, name: Name) { io.remove(@partial_path(name)) }
 
 // Pieces that follow one another are written together. They aren't synced.
-pub fn write_pieces(file: io.File, batch: [Piece]) {
+pub fn write_pieces(file: io.File, arrived: [Piece]) {
   var run = List<u8>(), run_start = 0
-  for piece in batch {
+  for piece in arrived {
     at = piece.index * piece_size
     if at != run_start + run.size or run.size >= max_write_size {
       write_run(file, run_start, run)

@@ -20,19 +20,19 @@ fn all_pieces() -> List<Piece> {
   })
 }
 
-fn publish_from(vault: Vault, batch: [Piece]) -> Bool {
+fn publish_from(vault: Vault, arrived: [Piece]) -> Bool {
   file = vault.open_partial("ledger")
-  write_pieces(file, batch)
+  write_pieces(file, arrived)
   vault.publish(ledger(), file)
 }
 
 test "pieces in any order make the archive" {
   vault = Vault.open("data")
-  var batch = all_pieces(), rng = random.new(1)
-  if each(false, true) { rng.shuffle(edit batch) }
+  var arrived = all_pieces(), rng = random.new(1)
+  if each(false, true) { rng.shuffle(edit arrived) }
 
   expect vault.find(ledger()) == :nothing
-  expect publish_from(vault, batch)
+  expect publish_from(vault, arrived)
   expect io.read("data/archives/ledger") == contents() and io.list_names("data/partial").is_empty()
   expect vault.find(ledger()) == :same
   expect vault.find(Archive { ..ledger(), digest: [0; 32] }) == :different
@@ -40,9 +40,9 @@ test "pieces in any order make the archive" {
 
 test "a file with one wrong byte isn't published" {
   vault = Vault.open("data")
-  var batch = all_pieces()
-  batch[each(0, 300, 600)].bytes[4] ^= 1
-  expect not publish_from(vault, batch)
+  var arrived = all_pieces()
+  arrived[each(0, 300, 600)].bytes[4] ^= 1
+  expect not publish_from(vault, arrived)
   expect io.list_names("data/archives").is_empty()
 }
 

@@ -72,15 +72,15 @@ assert fields[16:] == struct.pack(">HQQ", 100, 0, -(-largest // 1152))
 names = {f"{i:0200}" for i in range(9_999)}
 while names:
     challenge = fresh_challenge()
-    batch = {next(transfers): name for name in itertools.islice(names, 50)}
-    for transfer, name in batch.items():
+    offered = {next(transfers): name for name in itertools.islice(names, 50)}
+    for transfer, name in offered.items():
         client.send(offer(transfer, challenge, name, 0))
-    while batch:
+    while offered:
         try:
             reply = client.recv(2000)
         except socket.timeout:
             break
-        name = batch.pop(int.from_bytes(reply[1:9], "big"), None)
+        name = offered.pop(int.from_bytes(reply[1:9], "big"), None)
         if name and reply[9] != BUSY:
             assert (reply[0], reply[9]) == (VERDICT, CORRUPT)
             names.remove(name)
