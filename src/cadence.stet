@@ -71,7 +71,8 @@ pub fn Cadence.heard_for(self) -> Duration {
 }
 
 // A reading goes on cutting the total for this long. In a crowd that's for just one tick, since its
-// sender's next reading may come long after the queue has gone.
+// sender's next reading may come long after the queue has gone. But a tick with no fresh reading
+// from anyone goes by the older ones, and so cuts again.
 pub fn Cadence.fresh_for(self) -> Duration {
   claim result + 1us >= 50ms
   claim if @probe_interval == 100ms { result >= 1s }

@@ -45,16 +45,16 @@ pub fn Carryover.total(self, now: MonotonicTime) -> Rate? {
 
 // ## The transfers that take it up
 
-// A transfer's start is decided once, at the first tick at which its sender is heard. But that
-// often comes before the disk has said what the archive lacks, or if it's paused. So if a total is
-// remembered then, the decision waits until the transfer is opened.
+// Whether a transfer takes up the total is decided once, at the first tick at which its sender is
+// heard. That often comes before the transfer is opened, which is when the disk has said what the
+// archive lacks and if it's paused. So if a total is remembered, the decision waits for that.
 pub type Stage =
-  | offered         // It's neither opened nor decided.
-  | offered_afresh  // It was heard before it was opened, with no total.
-  | opened          // It's decided at its next tick with a sender.
-  | afresh          // It may leave a total, but took up none.
+  | offered         // It hasn't been opened, and nothing is decided.
+  | offered_afresh  // It hasn't been opened, and was heard while no total was remembered.
+  | opened          // It has been opened, and nothing is decided.
+  | small           // It takes up no total, and neither leaves one nor clears one.
+  | afresh          // It took up no total, but may leave one.
   | took_up(total: Rate, at: MonotonicTime)
-  | small  // It takes up no total, and leaves or clears none.
 
 // A queue takes about a fifth of a second to be measured and cut, and a small transfer can be over
 // by then. It would hand the total on uncut, however busy the line was. A batch of such files would
@@ -75,7 +75,7 @@ pub fn Stage.decide(edit self, remembered: Rate?, wants_share: Bool, now: Monoto
       self = if wants_share and remembered is some(total) { :took_up(total, now) } else { :afresh }
       return self is not :afresh
     }
-    :offered_afresh | :afresh | :took_up(_, _) | :small => {}
+    :offered_afresh | :small | :afresh | :took_up(_, _) => {}
   }
 
   false

@@ -62,7 +62,8 @@ pub fn of(remaining: ByteCount, time_left: Duration, pace: Pace, line_rate: Line
   Forecast { outlook, time_to_go: seconds_to_go.map(seconds => Duration.from_seconds(seconds)) }
 }
 
-// A paused archive has no pace, so it's only in trouble if resuming it couldn't save it.
+// A paused archive has no pace, so it's only in trouble if resuming it couldn't save it. Like one
+// that's starting, it's judged by the line's rate with no headers, which is a tenth too hopeful.
 pub fn while_paused(
   remaining: ByteCount,
   time_left: Duration,
