@@ -42,13 +42,11 @@ README.md explains the words that are used here.
 - The total doesn't grow past about twice what the senders are using, except for a remembered total.
 
 ### Shares
-- Since a grant lasts a second, nothing is sent over a round trip that's longer than that.
-- A paused archive's readings count like any other's.
 - A sender's probes take up to 1 kB/s beyond its share, even when that's nothing.
 - Among archives of one rank that are at or past their targets, the earliest target goes first. Ties
   go by name.
-- A paused archive's pieces that are already on their way are kept, even if they complete it. An
-  empty archive needs no share, so it's stored even if it's paused.
+- A paused archive's readings count, and pieces already on their way are kept, even if they complete
+  it. An empty archive needs no share, so it's stored even if it's paused.
 
 ### Remembered totals
 - An archive's last piece is the one that completes it. Copies that come later don't count. If its
@@ -63,8 +61,9 @@ README.md explains the words that are used here.
 
 ### The report and the commands
 - The report lists every unfinished or damaged archive, and the latest 20 to be stored.
-- Time spent yielding is the time in which a queue or losses were cutting the total, or holding it
-  at nothing. An archive's survives a restart, and the server's own doesn't. It leaves out pauses.
+- Time spent yielding is the time in which a queue or losses were cutting the total, even if it was
+  nothing already. It leaves out an archive's pauses. An archive's survives a restart, and the
+  server's own doesn't.
 - A forecast goes by the last 20 unpaused seconds or so. For the first 15, and for 15 after a pause,
   an archive is "starting", unless the bytes that it lacks wouldn't arrive in time at the line's
   rate. As for a paused archive, that leaves out the headers, so it's a tenth too hopeful.
